@@ -1,0 +1,14 @@
+# Notes
+
+## Open questions
+- **What do the client's charts look like?** SPEC.md has no sample, so README.md sets out a notation. It should be tried on real charts.
+- **Should a broken chart give the pseudocode up to the break?** "Stops the conversion at that spot" is taken to mean that the spot is reported and no pseudocode is written, since half a procedure could pass for a whole one.
+- **Which steps are exits?** They are recognized by their English wording, so `return the book` counts as one and `stop the motor` doesn't. A wrong guess only adds or omits a warning.
+
+## Rules that must always hold
+1. A procedure that I draw and read again has the same steps and nesting, and every label is the same to the letter, however it was wrapped.
+2. The branch that is labeled yes is the one that runs on yes, whichever side it's drawn on.
+3. A loop's test comes before or after its body as its frame shows, whatever its wording.
+4. A broken border never moves, merges or loses a step. If a step's owner is uncertain, I get the spot and no pseudocode.
+5. Every step that is stranded after an exit is pointed out, and no step that can run is.
+6. A chart is never wider than I asked for.
