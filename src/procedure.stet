@@ -1,0 +1,43 @@
+// A procedure, as both a chart and pseudocode describe it.
+import ./source { Spot }
+
+// Only the first procedure of a file can be without a name.
+pub data Procedure { name: Text?, body: List<Statement> }
+
+// The label is a step's text, a choice's condition or a loop's whole test, such as "until done".
+// The spot is where the statement was read from.
+pub data Statement { label: Text, shape: Shape, spot: Spot }
+
+pub type Shape =
+  | step
+  | choice(yes: List<Statement>, no: List<Statement>)
+  | test_first(body: List<Statement>)
+  | test_last(body: List<Statement>)
+
+// Returns the word that may be a keyword, in lowercase: "while" for "While(x)".
+pub fn first_word(label: Str) -> Text {
+  label[..label.find_in(word_ends) else label.size].lower_ascii()
+}
+
+const word_ends = ascii_set(" (:;")
+
+// Says whether a label tells how a loop repeats, which a bare condition such as "done?" doesn't.
+pub fn is_loop_test(label: Str) -> Bool {
+  match first_word(label) {
+    "forever" => true
+    "while" | "until" | "for" | "foreach" | "repeat" | "loop" | "do" => not is_one_word(label)
+    else => false
+  }
+}
+
+// A colon after the word doesn't count, so "else:" is one word.
+pub fn is_one_word(label: Str) -> Bool { label.trim_suffix(":").size == first_word(label).size }
+
+test is_loop_test {
+  "While(x)"       => true
+  "repeat 3 times" => true
+  "forever"        => true
+  "repeat"         => false
+  "for_sale"       => false
+  "done?"          => false
+}

@@ -1,0 +1,192 @@
+// Reads and writes pseudocode, in which indentation alone shows the nesting.
+import ./procedure { Procedure, Shape, Statement, first_word, is_loop_test, is_one_word }
+import ./source { Fault, Problem, Spot }
+
+const indent_unit = "  "
+const step_prefix = "step:"
+
+// What a line is, going by its text alone.
+type Kind =
+  | comment
+  | heading
+  | choice
+  | otherwise
+  | loop_test
+  | repeat
+  | pass
+  | block_end
+  | marked_step
+  | plain
+
+fn kind_of(text: Str) -> Kind {
+  lower = text.lower_ascii()
+  if lower.starts_with("#") { return :comment }
+  if lower.starts_with(step_prefix) { return :marked_step }
+  if lower == "pass" { return :pass }
+  if lower.strip_prefix("end") is some(rest)
+      and rest.trim() is "" | "if" | "while" | "for" | "loop" | "procedure" {
+    return :block_end
+  }
+
+  match first_word(text) {
+    "procedure" => :heading
+    "if" => :choice
+    "else" => :otherwise
+    "while" | "until" | "for" | "foreach" => :loop_test
+    "repeat" | "do" if is_one_word(text) => :repeat
+    // "do the dishes" and "do 3 times" are both plain, and a body below makes a loop of either.
+    else => :plain
+  }
+}
+
+pub fn write(procedures: [Procedure]) -> Text {
+  var out = ""
+  for procedure in procedures {
+    if not out.is_empty() { out.add("\n") }
+    if procedure.name is some(name) {
+      write_under(edit out, "procedure {name}", procedure.body, "")
+    } else {
+      write_block(edit out, procedure.body, "")
+    }
+  }
+
+  out
+}
+
+fn write_under(edit out: Text, header: Str, body: [Statement], indent: Str) {
+  out.add("{indent}{header}\n")
+  write_block(edit out, body, indent + indent_unit)
+}
+
+fn write_block(edit out: Text, block: [Statement], indent: Str) {
+  if block.is_empty() { out.add("{indent}pass\n") }
+  for statement in block {
+    label = statement.label
+    match statement.shape {
+      :step if kind_of(label) is :plain => out.add("{indent}{label}\n")
+      :step => out.add("{indent}{step_prefix} {label}\n")
+      :choice(yes, no) => {
+        write_under(edit out, "if {label}", yes, indent)
+        if not no.is_empty() { write_under(edit out, "else", no, indent) }
+      }
+      :test_first(body) => write_under(edit out, label, body, indent)
+      :test_last(body) => {
+        write_under(edit out, "repeat", body, indent)
+        out.add("{indent}{label}\n")
+      }
+    }
+  }
+}
+
+// The spot's column is the line's indentation.
+type Line { text: Text, kind: Kind, spot: Spot }
+
+fn Line.problem(self, fault: Fault) -> Problem { Problem { spot: @spot, fault } }
+
+fn Line.after(self, keyword: Str) -> Text {
+  rest = @text[keyword.size..].trim()
+  if rest.is_empty() { fail @problem(:missing_label) }
+  rest
+}
+
+type Parser { unread: Deque<Line> }
+
+pub fn read(lines: [Text]) -> List<Procedure> {
+  var parser = Parser.new(lines), procedures = List<Procedure>()
+  first = parser.unread.first() else fail Fault.no_procedure.at(0, 0)
+  margin = first.spot.column
+  if first.kind is not :heading {
+    procedures.push(Procedure { name: none, body: parser.block(margin) })
+  }
+
+  while parser.next_at(margin) is some(line) {
+    if line.kind is not :heading { fail line.problem(:outside_procedure) }
+    procedures.push(Procedure { name: line.after("procedure"), body: parser.body_of(line) })
+  }
+
+  if parser.unread.first() is some(line) { fail line.problem(:bad_indent) }
+  procedures
+}
+
+fn Parser.new(lines: [Text]) -> Parser {
+  var unread = Deque<Line>()
+  for row, line in lines {
+    text = line.trim_start()
+    kind = kind_of(text)
+    if text.is_empty() or kind is :comment { continue }
+    unread.push_back(Line { text, kind, spot: Spot { row, column: line.size - text.size } })
+  }
+
+  Parser { unread }
+}
+
+// Returns the kind of the next line, or none if the block with this indentation has ended.
+fn Parser.kind_at(self, indent: Int) -> Kind? {
+  line = try @unread.first()
+  if line.spot.column > indent { fail line.problem(:bad_indent) }
+  if line.spot.column == indent { line.kind } else { none }
+}
+
+fn Parser.next_at(edit self, indent: Int) -> Line? {
+  if @kind_at(indent) is none { none } else { @unread.pop_front() }
+}
+
+fn Parser.has_body(self, header: Line) -> Bool {
+  @unread.first() is some(line) and line.spot.column > header.spot.column
+}
+
+fn Parser.body_of(edit self, header: Line) -> List<Statement> {
+  if not @has_body(header) { fail header.problem(:missing_body) }
+  indent = @unread[0].spot.column
+  body = @block(indent)
+  if @next_at(indent) is some(heading) { fail heading.problem(:nested_procedure) }
+  body
+}
+
+// Reads statements up to a line that's indented less, or that begins a procedure.
+fn Parser.block(edit self, indent: Int) -> List<Statement> {
+  var block = List<Statement>()
+  while @kind_at(indent) != :heading and @next_at(indent) is some(line) {
+    if line.kind is not :pass { block.push(@statement(line)) }
+  }
+
+  block
+}
+
+fn Parser.statement(edit self, line: Line) -> Statement {
+  spot = line.spot
+  match line.kind {
+    :choice => @choice(line)
+    :repeat => {
+      body = @body_of(line)
+      last = @next_at(spot.column) else fail line.problem(:repeat_without_test)
+      if not is_loop_test(last.text) or @has_body(last) { fail line.problem(:repeat_without_test) }
+      Statement { label: last.text, shape: :test_last(body), spot }
+    }
+    :loop_test | :plain if is_loop_test(line.text) and @has_body(line) => {
+      Statement { label: line.text, shape: :test_first(@body_of(line)), spot }
+    }
+    :plain => Statement { label: line.text, shape: :step, spot }
+    :marked_step => Statement { label: line.after(step_prefix), shape: :step, spot }
+    :loop_test => fail line.problem(if @has_body(line) { :missing_label } else { :missing_body })
+    :otherwise => fail line.problem(:stray_else)
+    :block_end => fail line.problem(:stray_end)
+    :comment | :heading | :pass => panic("this kind of line isn't a statement")
+  }
+}
+
+fn Parser.choice(edit self, line: Line) -> Statement {
+  label = line.after("if")
+  yes = @body_of(line)
+  Statement { label, shape: :choice(yes, @else_branch(line.spot.column)), spot: line.spot }
+}
+
+fn Parser.else_branch(edit self, indent: Int) -> List<Statement> {
+  if @kind_at(indent) != :otherwise { return [] }
+  line = @next_at(indent) else panic("the line was just seen")
+  if is_one_word(line.text) { return @body_of(line) }
+
+  text = line.after("else")
+  if kind_of(text) is not :choice { fail line.problem(:stray_else) }
+  [@choice(Line { text, kind: :choice, spot: line.spot })]
+}

@@ -1,0 +1,48 @@
+import ./source
+
+fn rewritten(text: Str) -> Text {
+  write(read(source.lines(text))) catch e {
+    "{e.fault.name} at {e.spot.row + 1}:{e.spot.column + 1}"
+  }
+}
+
+test "every construct is written as it was read" {
+  text = """
+    do the dishes
+    step: if in doubt, ask
+
+    procedure Ship
+      if in stock?
+        for each item
+          pack it
+      else
+        repeat
+          repeat 3 times
+            pass
+        while nobody answers
+
+    """
+  expect rewritten(text) == text
+}
+
+test rewritten {
+  "IF a\n\tb\n\n# why\nElse:\n     c" => "if a\n  b\nelse\n  c\n"
+  "if a\n b\nelse if c\n d\nelse\n e" => "if a\n  b\nelse\n  if c\n    d\n  else\n    e\n"
+  "if a\n if b\n  c\nelse\n d"        => "if a\n  if b\n    c\nelse\n  d\n"
+  "do\n a\nwhile b"                   => "repeat\n  a\nwhile b\n"
+  "step: pass\nstep: # 1\nstep: a"    => "step: pass\nstep: # 1\na\n"
+  "# nothing"                         => "no_procedure at 1:1"
+  "a\n  b"                            => "bad_indent at 2:3"
+  "  a\nb"                            => "bad_indent at 2:1"
+  "if a\n    b\n  c"                  => "bad_indent at 3:3"
+  "while a\nb"                        => "missing_body at 1:1"
+  "if\n a"                            => "missing_label at 1:1"
+  "while\n a"                         => "missing_label at 1:1"
+  "a\nelse\n b"                       => "stray_else at 2:1"
+  "if a\n b\nelse c"                  => "stray_else at 3:1"
+  "if a\n b\nend if"                  => "stray_end at 3:1"
+  "repeat\n a\nb"                     => "repeat_without_test at 1:1"
+  "repeat\n a\nwhile b\n c"           => "repeat_without_test at 1:1"
+  "procedure a\n procedure b\n  c"    => "nested_procedure at 2:2"
+  "procedure a\n b\nc"                => "outside_procedure at 3:1"
+}

@@ -1,0 +1,69 @@
+// Input text as lines, and what can be wrong at a spot in it. Both notations start from here.
+import unicode
+
+const tab_width = 8
+
+// Rows and columns count from 0, and columns are those of a terminal, where 漢 takes two.
+pub data Spot { row: Int, column: Int }
+
+// Something that stops a conversion.
+pub data Problem { spot: Spot, fault: Fault }
+
+pub table Fault       | message: Str {
+  not_utf8            | "this line isn't UTF-8"
+  control_character   | "this line has a control character"
+  no_procedure        | "there is no procedure here"
+  bad_indent          | "this line's indentation matches no block above it"
+  missing_body        | "expected an indented body below this line; if it's a plain step, put 'step:' before it"
+  missing_label       | "expected more text after this keyword"
+  stray_else          | "this isn't the 'else' or 'else if' of any 'if'"
+  stray_end           | "a block ends where its indentation does; if this is a plain step, put 'step:' before it"
+  repeat_without_test | "expected a line such as 'until done' after the body of this 'repeat'"
+  nested_procedure    | "a procedure can't be inside another; if this is a plain step, put 'step:' before it"
+  outside_procedure   | "this line isn't indented under the procedure above it"
+}
+
+pub fn Fault.at(self, row: Int, column: Int) -> Problem {
+  Problem { spot: Spot { row, column }, fault: self }
+}
+
+// Returns lines that are safe to print, with spaces in place of tabs and none at their ends.
+pub fn lines(input: [u8]) -> List<Text> {
+  var cleaned = List<Text>()
+  for bytes in input.split('\n') {
+    line = bytes.utf8() else fail Fault.not_utf8.at(cleaned.size, 0)
+    cleaned.push(clean(line.trim_end(), cleaned.size))
+  }
+
+  cleaned
+}
+
+fn clean(line: Str, row: Int) -> Text {
+  var text = "", column = 0
+  for char in line.chars {
+    width = if char == '\t' { tab_width - column % tab_width } else { unicode.char_width(char) }
+    match char {
+      // Mail and word processors leave no-break spaces and byte order marks behind.
+      '\t' | '\u{a0}' | '\u{feff}' => text.add(" ".repeat(width))
+      _ if char.is_unsafe_to_print() => fail Fault.control_character.at(row, column)
+      else => text.push_char(char)
+    }
+
+    column += width
+  }
+
+  text.trim_end()
+}
+
+test "line endings, tabs and invisible spaces are evened out" {
+  expect lines("\u{feff}a\u{a0}b \r\n漢\tc") == ["a b", "漢      c"]
+}
+
+test "what can't be shown is refused at its spot" {
+  expect lines("a\n漢\u{1b}") fails Problem {
+    spot: Spot { row: 1, column: 2 },
+    fault: :control_character,
+  }
+
+  expect lines([10, 255]) fails Problem { spot: Spot { row: 1, column: 0 }, fault: :not_utf8 }
+}
