@@ -1,0 +1,97 @@
+// Wraps a label into the rows of a box, and recovers it from them.
+//
+// Rows are joined by a space, unless the earlier one ends in the middle of a word, with a hyphen
+// that is kept or a tilde that isn't. A row that would be misread is quoted `like this'.
+import unicode
+import ./marks
+
+// A row can always hold one wide character, its quotes and a tilde.
+pub const least_room = 5
+
+pub fn width(text: Str) -> Int {
+  var total = 0
+  for char in text.chars { total += unicode.char_width(char) }
+  total
+}
+
+pub fn is_quoted(row: Str) -> Bool {
+  row.size >= 2 and row[0] == '`' and row[row.size - 1] == '\''
+}
+
+fn unquoted(row: Str) -> Str {
+  if is_quoted(row) { row[1..row.size - 1] } else { row }
+}
+
+fn ends_word_with(row: Str, sign: u8) -> Bool {
+  row.size >= 2 and row[row.size - 1] == sign and row[row.size - 2] != ' '
+}
+
+fn is_hyphenated(row: Str) -> Bool { ends_word_with(row, '-') and not row.ends_with("--") }
+
+// Returns what a row adds to its label when another row follows it.
+fn continued(row: Str) -> Text {
+  if ends_word_with(row, '~') { return unquoted(row[..row.size - 1]) }
+  if is_hyphenated(row) { row } else { unquoted(row) + " " }
+}
+
+pub fn unwrap(rows: [Text]) -> Text {
+  last = rows.last() else return ""
+  var label = ""
+  for row in rows[..rows.size - 1] { label.add(continued(row)) }
+  label + unquoted(last)
+}
+
+// Says whether the text would blur into the padding or the lines around it.
+fn blends_in(text: Str) -> Bool {
+  first = text.chars.first() else return true
+  unicode.char_width(first) == 0 or first == ' ' or marks.looks_drawn(text)
+}
+
+// Returns the text as a row of its own.
+pub fn spelled(text: Str) -> Text {
+  has_signs = is_quoted(text) or ends_word_with(text, '~') or is_hyphenated(text)
+  has_blank_end = text.is_empty() or text.ends_with(" ")
+  if has_signs or has_blank_end or blends_in(text) { "`{text}'" } else { text }
+}
+
+// Returns the row that holds the first `cut` bytes of the text, and the text that's left.
+fn break_at(text: Str, cut: Int) -> (Text, Str) {
+  require 0 <= cut < text.size
+
+  row = spelled(text[..cut])
+  if text[cut] == ' ' { (row, text[cut + 1..]) } else { (row + "~", text[cut..]) }
+}
+
+// Chooses the last space that fits, or else splits a word. Returns none if all of the text fits.
+fn best_cut(text: Str, room: Int) -> Int? {
+  require room >= least_room
+
+  var cuts = List<Int>(), used = 0
+  for (at, char) in unicode.char_indices(text) {
+    // An accent stays with its letter.
+    if used > 0 and unicode.char_width(char) > 0 { cuts.push(at) }
+    used += unicode.char_width(char)
+    if used > room { break }
+  }
+
+  if used <= room and width(spelled(text)) <= room { return none }
+  cut = cuts.last_where(at => text[at] == ' ' and fits(text, at, room))
+    else cuts.last_where(at => fits(text, at, room))
+    else panic("one character always fits")
+  cut
+}
+
+fn fits(text: Str, cut: Int, room: Int) -> Bool { width(break_at(text, cut).0) <= room }
+
+// `room` gives the width of each row, since a choice's rows narrow between its slants.
+pub fn wrap(label: Str, room: fn(Int) -> Int) -> List<Text> {
+  var rows = List<Text>(), rest = label
+  while best_cut(rest, room(rows.size)) is some(cut) {
+    (row, after) = break_at(rest, cut)
+    rows.push(row)
+    rest = after
+  }
+
+  rows.push(spelled(rest))
+  rows
+}

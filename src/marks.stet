@@ -1,0 +1,51 @@
+// The characters that charts are drawn with.
+
+pub type Mark = blank | dash | bar | corner | left_slant | right_slant | other
+
+// Box-drawing corners, tees and crosses all count as a '+', whichever way they point.
+pub table mark_of(char: Char) -> Mark {
+  ' '                           => :blank
+  '-' or '─' or '━' or '═'      => :dash
+  '|' or '│' or '┃' or '║'      => :bar
+  '+' or '┌'..='╋' or '╒'..='╰' => :corner
+  '\\' or '\u{2572}'            => :left_slant
+  '/' or '\u{2571}'             => :right_slant
+  else                          => :other
+}
+
+fn marks_of(text: Str) -> List<Mark> { text.char_list().map(char => mark_of(char)) }
+
+// A bar with another beside it is the operator "||", and never a wall.
+pub fn is_lone_bar(before: Mark?, mark: Mark, after: Mark?) -> Bool {
+  mark is :bar and before != :bar and after != :bar
+}
+
+pub fn has_lone_bar(text: Str) -> Bool {
+  marks = marks_of(text)
+  for at, mark in marks {
+    if is_lone_bar(marks.get(at - 1), mark, marks.get(at + 1)) { return true }
+  }
+
+  false
+}
+
+// Says whether a row of text could be mistaken for a border, a wall or a pair of slants.
+pub fn looks_drawn(text: Str) -> Bool {
+  marks = marks_of(text)
+  is_line = marks.all(mark => mark is not :other) or is_underscores(text)
+  has_slants = marks.find(:left_slant) is some(at) and marks[at..].has(:right_slant)
+  is_line or has_slants or has_lone_bar(text)
+}
+
+// Underscores are the flat part of a slant.
+pub fn is_underscores(text: Str) -> Bool { text.bytes.all(byte => byte is '_' | ' ') }
+
+test looks_drawn {
+  "+--+"          => true
+  "──"            => true
+  "__"            => true
+  "cat a | sort"  => true
+  `a \ b / c`     => true
+  "a || b"        => false
+  "a / b + c - d" => false
+}
