@@ -14,9 +14,12 @@ pub fn width(text: Str) -> Int {
   total
 }
 
-pub fn is_quoted(row: Str) -> Bool {
+fn is_quoted(row: Str) -> Bool {
   row.size >= 2 and row[0] == '`' and row[row.size - 1] == '\''
 }
+
+// Says whether a row is marked as text, whatever it looks like.
+pub fn is_literal(row: Str) -> Bool { is_quoted(row.trim_suffix("~")) }
 
 fn unquoted(row: Str) -> Str {
   if is_quoted(row) { row[1..row.size - 1] } else { row }

@@ -21,6 +21,11 @@ pub table Fault       | message: Str {
   repeat_without_test | "expected a line such as 'until done' after the body of this 'repeat'"
   nested_procedure    | "a procedure can't be inside another; if this is a plain step, put 'step:' before it"
   outside_procedure   | "this line isn't indented under the procedure above it"
+  broken_wall         | "a wall is broken here, so it's uncertain which box the text beside it belongs to"
+  broken_line         | "a line is broken here, so it's uncertain where one box ends and the next begins"
+  stray_wall          | "this wall belongs to no choice or loop, so it's uncertain what owns the steps beside it"
+  stray_corner        | "a line is missing from this corner, so it's uncertain which box the text near it belongs to"
+  outside_chart       | "this text is outside the chart's border, so no box owns it"
 }
 
 pub fn Fault.at(self, row: Int, column: Int) -> Problem {

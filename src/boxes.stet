@@ -1,0 +1,123 @@
+// Takes the text out of a chart's boxes, once their borders show that it's theirs.
+import ./grid { Frame, Grid }
+import ./labels
+import ./marks
+import ./source { Fault, Problem, Spot }
+
+// One chart, while it's being read.
+pub type Sheet {
+  pub readonly grid: read Grid,
+  outline: Frame,
+  // Each '+' in a border has to be the corner of some box, or else a line has been lost.
+  corners_seen: Set<Spot> = Set(),
+  corners_of_boxes: Set<Spot> = Set(),
+}
+
+pub fn Sheet.new(grid: Grid, outline: Frame) -> Sheet { Sheet { grid, outline } }
+
+pub fn Sheet.is_line(self, row: Int, left: Int, right: Int) -> Bool {
+  overshoots = right == @outline.right and @grid.last_column(row) > right
+  not overshoots and @grid.is_line(row, left, right)
+}
+
+// Cuts a frame at each line that crosses all of it.
+pub fn Sheet.bands(self, frame: Frame) -> List<Frame> {
+  var bands = List<Frame>(), top = frame.top
+  for row in frame.top + 1..=frame.bottom {
+    if row == frame.bottom or @is_line(row, frame.left, frame.right) {
+      bands.push(Frame { ..frame, top, bottom: row })
+      top = row
+    }
+  }
+
+  bands
+}
+
+// Returns the label of a box that holds no others. It's empty if the box is.
+pub fn Sheet.label(edit self, box: Frame) -> Text {
+  @note_corners(box)
+  var texts = List<Text>(), rows = List<Int>()
+  for row in box.top + 1..box.bottom {
+    @refuse_stub(box, row)
+    text = @grid.text_between(row, box.left, @right_wall(box, row))
+    if text.is_empty() { continue }
+    texts.push(text)
+    rows.push(row)
+  }
+
+  if rows is [first, .., last] { @refuse_lost_line(box, first, last) }
+  if not rows.is_empty() {
+    @refuse_lost_wall(box, box.top + 1, box.top)
+    @refuse_lost_wall(box, box.bottom - 1, box.bottom)
+  }
+
+  labels.unwrap(texts).trim()
+}
+
+// Checks both of a box's walls in one row, and returns the column of the right one.
+pub fn Sheet.right_wall(self, box: Frame, row: Int) -> Int {
+  for wall in [box.left, box.right] {
+    if not @grid.is_wall(row, wall) { fail Fault.broken_wall.at(row, wall) }
+  }
+
+  if box.right == @outline.right and @grid.last_column(row) > box.right {
+    fail Fault.outside_chart.at(row, @grid.last_column(row))
+  }
+
+  box.right
+}
+
+// A stub is a line that leaves a wall, and doesn't reach the other one.
+fn Sheet.refuse_stub(self, box: Frame, row: Int) {
+  for (wall, inward) in [(box.left, 1), (box.right, -1)] {
+    var end = wall + inward
+    while box.left < end < box.right and @grid.mark(row, end) is :dash { end += inward }
+
+    // A tight label such as "|i--|" may touch a plain wall with two dashes.
+    allowed = if @grid.mark(row, wall) is :corner { 0 } else { 2 }
+    if (end - wall).abs() - 1 > allowed { fail Fault.broken_line.at(row, end) }
+  }
+}
+
+// Several rows of text are two steps, and not one, if a line used to run among them.
+fn Sheet.refuse_lost_line(self, box: Frame, first: Int, last: Int) {
+  for row in first..=last {
+    text = @grid.text_between(row, box.left, box.right)
+    joins_corners = @grid.mark(row, box.left) is :corner and @grid.mark(row, box.right) is :corner
+    is_bare = text.chars.all(char => marks.mark_of(char) is :blank | :dash | :corner)
+    dashes = text.char_list().count(char => marks.mark_of(char) is :dash)
+    if is_bare and (joins_corners or dashes > 1) { fail Fault.broken_line.at(row, box.left + 1) }
+  }
+}
+
+// A bar is part of the label, unless it meets a corner in the border beside its row.
+fn Sheet.refuse_lost_wall(self, box: Frame, row: Int, border: Int) {
+  if labels.is_literal(@grid.text_between(row, box.left, box.right)) { return }
+  for column in box.left + 1..box.right {
+    if @grid.mark(border, column) is :corner and @grid.is_lone_bar(row, column) {
+      fail Fault.stray_wall.at(row, column)
+    }
+  }
+}
+
+pub fn Sheet.note_corners(edit self, box: Frame) {
+  for row in [box.top, box.bottom] {
+    for column in box.left..=box.right { @note_if_corner(row, column) }
+    for column in [box.left, box.right] { @corners_of_boxes.add(Spot { row, column }) }
+  }
+
+  for row in box.top + 1..box.bottom {
+    for column in [box.left, box.right] { @note_if_corner(row, column) }
+  }
+}
+
+fn Sheet.note_if_corner(edit self, row: Int, column: Int) {
+  if @grid.mark(row, column) is :corner { @corners_seen.add(Spot { row, column }) }
+}
+
+// Call this when every box has been read.
+pub fn Sheet.refuse_stray_corners(self) {
+  for spot in @corners_seen {
+    if not @corners_of_boxes.has(spot) { fail Problem { spot, fault: :stray_corner } }
+  }
+}

@@ -1,0 +1,89 @@
+// Lines of text as cells, addressed by row and by the column in which a terminal shows them.
+import unicode
+import ./marks { Mark }
+
+// A rectangle, given by the rows and columns that its borders are drawn in.
+pub data Frame { top: Int, bottom: Int, left: Int, right: Int }
+
+// `start` and `end` are the character's bytes in its line. A wide character fills two cells, and
+// an accent none.
+type Cell { mark: Mark, start: Size, end: Size }
+type Row { text: Text, cells: List<Cell> }
+
+// Everything beyond the text is blank.
+pub type Grid { rows: List<Row> }
+
+pub fn Grid.new(lines: [Text]) -> Grid { Grid { rows: lines.map(line => Row.new(line)) } }
+
+fn Row.new(text: Str) -> Row {
+  var cells = List<Cell>()
+  for (start, char) in unicode.char_indices(text) {
+    cell = Cell { mark: marks.mark_of(char), start, end: start + char.utf8_size() }
+    cells.grow_by(unicode.char_width(char), cell)
+  }
+
+  Row { text, cells }
+}
+
+pub fn Grid.mark(self, row: Int, column: Int) -> Mark {
+  @rows[row].cells.get(column)?.mark else :blank
+}
+
+pub fn Grid.is_wall(self, row: Int, column: Int) -> Bool { @mark(row, column) is :bar | :corner }
+
+pub fn Grid.is_lone_bar(self, row: Int, column: Int) -> Bool {
+  marks.is_lone_bar(@mark(row, column - 1), @mark(row, column), @mark(row, column + 1))
+}
+
+pub fn Grid.last_column(self, row: Int) -> Int { @rows[row].cells.size - 1 }
+
+// This and the searches below look between two columns, and at neither of them.
+pub fn Grid.text_between(self, row: Int, left: Int, right: Int) -> Str {
+  line = @rows[row]
+  start = line.cells.get(left)?.end else line.text.size
+  end = line.cells.get(right)?.start else line.text.size
+  if start < end { line.text[start..end].trim() } else { "" }
+}
+
+pub fn Grid.find(self, row: Int, left: Int, right: Int, is_wanted: fn(Mark) -> Bool) -> Int? {
+  for column in left + 1..right {
+    if is_wanted(@mark(row, column)) { return column }
+  }
+
+  none
+}
+
+pub fn Grid.find_last(self, row: Int, left: Int, right: Int, is_wanted: fn(Mark) -> Bool) -> Int? {
+  for column in reverse left + 1..right {
+    if is_wanted(@mark(row, column)) { return column }
+  }
+
+  none
+}
+
+// Says whether a horizontal line joins the two columns. It may have gaps, as long as there is a
+// dash between each corner and the next.
+pub fn Grid.is_line(self, row: Int, left: Int, right: Int) -> Bool {
+  if not (@ends_line(row, left, left + 1) and @ends_line(row, right, right - 1)) { return false }
+
+  var has_dash = false
+  for column in left + 1..right {
+    match @mark(row, column) {
+      :dash => has_dash = true
+      :corner if has_dash => has_dash = false
+      :blank => {}
+      else => return false
+    }
+  }
+
+  has_dash
+}
+
+// A line has to reach its end, or it's a label such as the one in "| --- |".
+fn Grid.ends_line(self, row: Int, end: Int, inward: Int) -> Bool {
+  match @mark(row, end) {
+    :corner => true
+    :bar | :dash | :blank => @mark(row, inward) is :dash
+    else => false
+  }
+}
