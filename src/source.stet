@@ -26,6 +26,9 @@ pub table Fault       | message: Str {
   stray_wall          | "this wall belongs to no choice or loop, so it's uncertain what owns the steps beside it"
   stray_corner        | "a line is missing from this corner, so it's uncertain which box the text near it belongs to"
   outside_chart       | "this text is outside the chart's border, so no box owns it"
+  no_chart            | "there is no chart here"
+  missing_border      | "a chart has to begin and end with a border such as +---+, with no blank line between them"
+  untitled_chart      | "it's uncertain whether this continues the chart above; join it to that one, or give it a title"
 }
 
 pub fn Fault.at(self, row: Int, column: Int) -> Problem {

@@ -1,0 +1,96 @@
+// Finds the charts in a text, and reads each one's boxes as statements.
+//
+// A frame is cut into bands at the lines that cross all of it, and a band's shape says what it is.
+import ./boxes { Sheet }
+import ./grid { Frame, Grid }
+import ./labels
+import ./marks
+import ./procedure { Procedure, Statement }
+import ./source { Fault, Spot }
+
+pub fn read(lines: [Text]) -> List<Procedure> {
+  grid = Grid.new(lines)
+  var procedures = List<Procedure>()
+  for chart in find_charts(lines, grid) {
+    var sheet = Sheet.new(grid, chart.outline)
+    body = read_block(edit sheet, chart.outline)
+    sheet.refuse_stray_corners()
+    procedures.push(Procedure { name: chart.name, body })
+  }
+
+  procedures
+}
+
+type Chart { name: Text?, outline: Frame }
+
+fn find_charts(lines: [Text], grid: Grid) -> List<Chart> {
+  var charts = List<Chart>(), title_rows = List<Int>(), row = 0
+  while row < lines.size {
+    text = lines[row].trim()
+    if is_part_of_chart(text) {
+      outline = outline_from(lines, grid, row)
+      name = name_in(labels.unwrap(title_rows.map(at => copy lines[at].trim())))
+
+      // Without a title, this could be the lower half of a chart that has lost a row.
+      if name is none and not charts.is_empty() { fail Fault.untitled_chart.at(row, outline.left) }
+      charts.push(Chart { name, outline })
+      title_rows.clear()
+      row = outline.bottom
+    } else if not text.is_empty() {
+      title_rows.push(row)
+    }
+
+    row += 1
+  }
+
+  if charts.is_empty() { fail Fault.no_chart.at(0, 0) }
+  if title_rows is [stray, ..] { fail Fault.outside_chart.at(stray, indent_of(lines[stray])) }
+  charts
+}
+
+fn is_part_of_chart(text: Str) -> Bool {
+  not text.is_empty() and marks.looks_drawn(text) and not labels.is_literal(text)
+}
+
+fn indent_of(line: Str) -> Int { line.size - line.trim_start().size }
+
+fn name_in(title: Str) -> Text? {
+  var name = title.trim()
+  if procedure.first_word(name) == "procedure" {
+    name = name["procedure".size..].trim_prefix(":").trim()
+  }
+
+  if name.is_empty() { none } else { name }
+}
+
+// A chart runs from its top border to the next blank line.
+fn outline_from(lines: [Text], grid: Grid, top: Int) -> Frame {
+  bottom = top + (lines[top..].find_where(line => line.is_empty()) else lines.size - top) - 1
+  left = min(indent_of(lines[top]), indent_of(lines[bottom]))
+  for row in [top, bottom] {
+    start = indent_of(lines[row])
+    if top == bottom or not grid.is_line(row, start, grid.last_column(row)) {
+      fail Fault.missing_border.at(row, start)
+    }
+  }
+
+  for row in top..=bottom {
+    if indent_of(lines[row]) < left { fail Fault.outside_chart.at(row, indent_of(lines[row])) }
+  }
+
+  Frame { top, bottom, left, right: max(grid.last_column(top), grid.last_column(bottom)) }
+}
+
+fn read_block(edit sheet: Sheet, frame: Frame) -> List<Statement> {
+  var block = List<Statement>()
+  for band in sheet.bands(frame) {
+    label = sheet.label(band)
+    if not label.is_empty() {
+      block.push(Statement { label, shape: :step, spot: spot_of(band) })
+    }
+  }
+
+  block
+}
+
+fn spot_of(frame: Frame) -> Spot { Spot { row: frame.top + 1, column: frame.left + 1 } }
