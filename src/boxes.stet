@@ -2,18 +2,23 @@
 import ./grid { Frame, Grid }
 import ./labels
 import ./marks
-import ./source { Fault, Problem, Spot }
+import ./source { Concern, Fault, Problem, Spot, Warning }
 
 // One chart, while it's being read.
 pub type Sheet {
   pub readonly grid: read Grid,
   outline: Frame,
+  pub readonly warnings: Set<Warning> = Set(),
   // Each '+' in a border has to be the corner of some box, or else a line has been lost.
   corners_seen: Set<Spot> = Set(),
   corners_of_boxes: Set<Spot> = Set(),
 }
 
 pub fn Sheet.new(grid: Grid, outline: Frame) -> Sheet { Sheet { grid, outline } }
+
+pub fn Sheet.warn(edit self, spot: Spot, concern: Concern) {
+  @warnings.add(Warning { spot, concern })
+}
 
 pub fn Sheet.is_line(self, row: Int, left: Int, right: Int) -> Bool {
   overshoots = right == @outline.right and @grid.last_column(row) > right

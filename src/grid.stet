@@ -1,9 +1,13 @@
 // Lines of text as cells, addressed by row and by the column in which a terminal shows them.
 import unicode
 import ./marks { Mark }
+import ./source { Spot }
 
 // A rectangle, given by the rows and columns that its borders are drawn in.
 pub data Frame { top: Int, bottom: Int, left: Int, right: Int }
+
+// Returns the first cell inside the frame.
+pub fn Frame.spot(self) -> Spot { Spot { row: @top + 1, column: @left + 1 } }
 
 // `start` and `end` are the character's bytes in its line. A wide character fills two cells, and
 // an accent none.

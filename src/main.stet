@@ -3,7 +3,7 @@ import cli
 import io
 import ./pseudocode
 import ./reading
-import ./source { Problem, Spot }
+import ./source { Problem, Spot, Warning }
 
 // Converts structograms (Nassi-Shneiderman charts) in text to indented pseudocode, and back.
 type Command =
@@ -19,18 +19,28 @@ ReadOptions is cli.Cli { file as "FILE" }
 fn main() -> u8 {
   command = cli.read<Command>("structogram") catch e { return cli.report(e) }
   match command {
-    :read(options) => run(options.file, lines => pseudocode.write(reading.read(lines)))
+    :read(options) => run(
+      options.file,
+      (lines, edit warnings) => pseudocode.write(reading.read(lines, edit warnings)),
+    )
   }
 }
 
-fn run(file: cli.FileOrDash?, convert: fn([Text]) -> Text fails Problem) -> u8 {
+fn run(file: cli.FileOrDash?, convert: fn([Text], edit List<Warning>) -> Text fails Problem) -> u8 {
   input = io.reader_or_stdin(file?.path()).read_all() catch e {
     return io.report(2, "structogram: {e}")
   }
 
   name = if file is some(named) and named.text() != "-" { named.text() } else { "<stdin>" }
   lines = source.lines(input) catch problem { return report(name, problem, []) }
-  output = convert(lines) catch problem { return report(name, problem, lines) }
+  var warnings = List<Warning>()
+  output = convert(lines, edit warnings) catch problem { return report(name, problem, lines) }
+
+  warnings.sort_by(warning => (warning.spot.row, warning.spot.column))
+  for warning in warnings {
+    print_at(name, warning.spot, "warning: {warning.concern.message}")
+  }
+
   io.with_stdout(add => add(output)) catch e {
     return io.report(3, "structogram: the output is incomplete: {e}")
   }

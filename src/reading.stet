@@ -4,17 +4,19 @@
 import ./boxes { Sheet }
 import ./grid { Frame, Grid }
 import ./labels
+import ./loops
 import ./marks
 import ./procedure { Procedure, Statement }
-import ./source { Fault, Spot }
+import ./source { Fault, Spot, Warning }
 
-pub fn read(lines: [Text]) -> List<Procedure> {
+pub fn read(lines: [Text], edit warnings: List<Warning>) -> List<Procedure> {
   grid = Grid.new(lines)
   var procedures = List<Procedure>()
   for chart in find_charts(lines, grid) {
     var sheet = Sheet.new(grid, chart.outline)
     body = read_block(edit sheet, chart.outline)
     sheet.refuse_stray_corners()
+    warnings.extend(sheet.warnings.keys())
     procedures.push(Procedure { name: chart.name, body })
   }
 
@@ -84,13 +86,25 @@ fn outline_from(lines: [Text], grid: Grid, top: Int) -> Frame {
 fn read_block(edit sheet: Sheet, frame: Frame) -> List<Statement> {
   var block = List<Statement>()
   for band in sheet.bands(frame) {
-    label = sheet.label(band)
-    if not label.is_empty() {
-      block.push(Statement { label, shape: :step, spot: spot_of(band) })
+    if loops.find(sheet, band) is some(found) {
+      block.push(read_loop(edit sheet, found, band.spot()))
+    } else {
+      label = sheet.label(band)
+      if not label.is_empty() {
+        block.push(Statement { label, shape: :step, spot: band.spot() })
+      }
     }
   }
 
   block
 }
 
-fn spot_of(frame: Frame) -> Spot { Spot { row: frame.top + 1, column: frame.left + 1 } }
+fn read_loop(edit sheet: Sheet, frame: loops.LoopFrame, spot: Spot) -> Statement {
+  label = frame.read_test(edit sheet)
+  body = read_block(edit sheet, frame.body)
+  Statement {
+    label,
+    shape: if frame.tests_first() { :test_first(body) } else { :test_last(body) },
+    spot,
+  }
+}

@@ -1,9 +1,14 @@
 import ./pseudocode
 
-// Returns a chart's pseudocode, or what stopped the conversion.
+// Returns a chart's pseudocode and then its warnings, or what stopped the conversion.
 fn converted(chart: Str) -> Text {
-  procedures = read(source.lines(chart)) catch e { return located(e.fault.name, e.spot) }
-  pseudocode.write(procedures).trim_end()
+  var warnings = List<Warning>()
+  procedures = read(source.lines(chart), edit warnings) catch e {
+    return located(e.fault.name, e.spot)
+  }
+
+  notes = warnings.map(warning => located(warning.concern.name, warning.spot))
+  (pseudocode.write(procedures) + notes.join("\n")).trim_end()
 }
 
 fn located(name: Str, spot: Spot) -> Text { "{name} at {spot.row + 1}:{spot.column + 1}" }
@@ -36,4 +41,50 @@ test converted {
   "  +---+\nb | a |\n  +---+"                  => "outside_chart at 2:1"
   "+---+\n| a |\n+---+\n\n b"                  => "outside_chart at 5:2"
   "+---+\n| a |\n+---+\n\n+---+\n| b |\n+---+" => "untitled_chart at 5:1"
+}
+
+test "the frame says when a loop is tested, whatever its wording" {
+  label = each("while a", "until a")
+  chart = """
+    +----------+
+    | {label}  |
+    |   +------+
+    |   | b    |
+    +---+------+
+    |   | c    |
+    |   +------+
+    |   | d    |
+    |   +------+
+    | {label}  |
+    +----------+
+    """
+  expect converted(chart) == "{label}\n  b\nrepeat\n  c\n  d\n{label}"
+}
+
+test "loops nest, and their tests may be wrapped" {
+  chart = """
+    +-------------+
+    | while a     |
+    |   || b      |
+    |   +-+-------+
+    |   | | c     |
+    |   | +-------+
+    |   | until d |
+    +---+---------+
+    """
+  expect converted(chart) == "while a || b\n  repeat\n    c\n  until d"
+}
+
+test "a bare condition gets the usual keyword for its frame, and a warning" {
+  expect converted("+---+\n|a? |\n| +-+\n| |b|\n+-+-+") == "while a?\n  b\nassumed_while at 2:2"
+  expect converted("+-+-+\n| |b|\n| +-+\n|a? |\n+---+")
+    == "repeat\n  b\nuntil a?\nassumed_until at 4:2"
+}
+
+test "a frame that isn't a clear L is refused" {
+  expect converted("+---+\n|a  |\n| +-+\n| |b|\n| +-+\n|c  |\n+---+") == "two_tests at 2:2"
+  expect converted("+---+\n|   |\n| +-+\n| |b|\n+-+-+") == "missing_test at 2:2"
+  expect converted("+---+\n|a  |\n| +-+\n|  b|\n+-+-+") == "broken_wall at 4:3"
+  expect converted("+---+\n|a  |\n| +-+\n| |b|\n|x|c|\n+-+-+") == "stray_wall at 5:3"
+  expect converted("+-+-+\n| |a|\n| +-+\n| |b|\n+-+-+") == "stray_wall at 2:3"
 }

@@ -29,6 +29,16 @@ pub table Fault       | message: Str {
   no_chart            | "there is no chart here"
   missing_border      | "a chart has to begin and end with a border such as +---+, with no blank line between them"
   untitled_chart      | "it's uncertain whether this continues the chart above; join it to that one, or give it a title"
+  two_tests           | "this loop's frame runs both above and below its body, so it's uncertain when it's tested"
+  missing_test        | "this loop has no test"
+}
+
+// Something that's worth a look, but doesn't stop a conversion.
+pub data Warning { spot: Spot, concern: Concern }
+
+pub table Concern | message: Str {
+  assumed_while   | "this test says neither 'while' nor 'until', and is taken as 'while'"
+  assumed_until   | "this test says neither 'while' nor 'until', and is taken as 'until'"
 }
 
 pub fn Fault.at(self, row: Int, column: Int) -> Problem {
