@@ -73,7 +73,7 @@ pub fn Sheet.right_wall(self, box: Frame, row: Int) -> Int {
 }
 
 // A stub is a line that leaves a wall, and doesn't reach the other one.
-fn Sheet.refuse_stub(self, box: Frame, row: Int) {
+pub fn Sheet.refuse_stub(self, box: Frame, row: Int) {
   for (wall, inward) in [(box.left, 1), (box.right, -1)] {
     var end = wall + inward
     while box.left < end < box.right and @grid.mark(row, end) is :dash { end += inward }

@@ -1,6 +1,6 @@
 // The characters that charts are drawn with.
 
-pub type Mark = blank | dash | bar | corner | left_slant | right_slant | other
+pub type Mark = blank | dash | bar | corner | left_slant | right_slant | underscore | other
 
 // Box-drawing corners, tees and crosses all count as a '+', whichever way they point.
 pub table mark_of(char: Char) -> Mark {
@@ -10,6 +10,7 @@ pub table mark_of(char: Char) -> Mark {
   '+' or '┌'..='╋' or '╒'..='╰' => :corner
   '\\' or '\u{2572}'            => :left_slant
   '/' or '\u{2571}'             => :right_slant
+  '_'                           => :underscore
   else                          => :other
 }
 
@@ -32,13 +33,10 @@ pub fn has_lone_bar(text: Str) -> Bool {
 // Says whether a row of text could be mistaken for a border, a wall or a pair of slants.
 pub fn looks_drawn(text: Str) -> Bool {
   marks = marks_of(text)
-  is_line = marks.all(mark => mark is not :other) or is_underscores(text)
+  is_line = marks.all(mark => mark is not :other)
   has_slants = marks.find(:left_slant) is some(at) and marks[at..].has(:right_slant)
   is_line or has_slants or has_lone_bar(text)
 }
-
-// Underscores are the flat part of a slant.
-pub fn is_underscores(text: Str) -> Bool { text.bytes.all(byte => byte is '_' | ' ') }
 
 test looks_drawn {
   "+--+"          => true

@@ -2,11 +2,12 @@
 //
 // A frame is cut into bands at the lines that cross all of it, and a band's shape says what it is.
 import ./boxes { Sheet }
+import ./choices
 import ./grid { Frame, Grid }
 import ./labels
 import ./loops
 import ./marks
-import ./procedure { Procedure, Statement }
+import ./procedure { Procedure, Shape, Statement }
 import ./source { Fault, Spot, Warning }
 
 pub fn read(lines: [Text], edit warnings: List<Warning>) -> List<Procedure> {
@@ -84,10 +85,18 @@ fn outline_from(lines: [Text], grid: Grid, top: Int) -> Frame {
 }
 
 fn read_block(edit sheet: Sheet, frame: Frame) -> List<Statement> {
-  var block = List<Statement>()
-  for band in sheet.bands(frame) {
+  bands = sheet.bands(frame)
+  var block = List<Statement>(), next = 0
+  while bands.get(next) is some(band) {
+    next += 1
     if loops.find(sheet, band) is some(found) {
       block.push(read_loop(edit sheet, found, band.spot()))
+    } else if choices.is_header(sheet.grid, band) {
+      header = choices.read_header(edit sheet, band)
+      if next == bands.size { fail Fault.missing_branches.at(band.bottom, header.divider) }
+      next += choices.divided_bands(sheet.grid, bands[next..], header.divider)
+      branches = Frame { ..band, top: band.bottom, bottom: bands[next - 1].bottom }
+      block.push(read_choice(edit sheet, header, branches, band.spot()))
     } else {
       label = sheet.label(band)
       if not label.is_empty() {
@@ -107,4 +116,24 @@ fn read_loop(edit sheet: Sheet, frame: loops.LoopFrame, spot: Spot) -> Statement
     shape: if frame.tests_first() { :test_first(body) } else { :test_last(body) },
     spot,
   }
+}
+
+fn read_choice(
+  edit sheet: Sheet,
+  header: choices.Header,
+  branches: Frame,
+  spot: Spot,
+) -> Statement {
+  left = read_block(edit sheet, Frame { ..branches, right: header.divider })
+  right = read_block(edit sheet, Frame { ..branches, left: header.divider })
+  if sheet.grid.mark(branches.bottom, header.divider) is :dash {
+    fail Fault.missing_divider.at(branches.bottom, header.divider)
+  }
+
+  shape: Shape = match header.yes_side {
+    :left => :choice(left, right)
+    :right => :choice(right, left)
+  }
+
+  Statement { label: header.condition, shape, spot }
 }

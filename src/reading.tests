@@ -88,3 +88,53 @@ test "a frame that isn't a clear L is refused" {
   expect converted("+---+\n|a  |\n| +-+\n| |b|\n|x|c|\n+-+-+") == "stray_wall at 5:3"
   expect converted("+-+-+\n| |a|\n| +-+\n| |b|\n+-+-+") == "stray_wall at 2:3"
 }
+
+fn choice_labeled(left: Str, right: Str) -> Text {
+  converted("""
+    +-------------------+
+    |\\    a / b > 1    /|
+    | {left.pad_end(4)} \\     / {right.pad_end(4)} |
+    +---------+---------+
+    | left    | right   |
+    +---------+---------+
+    """)
+}
+
+test choice_labeled {
+  "yes", "no"   => "if a / b > 1\n  left\nelse\n  right"
+  "no", "yes"   => "if a / b > 1\n  right\nelse\n  left"
+  "", "T"       => "if a / b > 1\n  right\nelse\n  left"
+  "", "F"       => "if a / b > 1\n  left\nelse\n  right"
+  "", ""        => "unlabeled_branches at 2:2"
+  "yes", "yes"  => "unlabeled_branches at 2:2"
+  "yes", "late" => "unknown_answer at 3:15"
+}
+
+const slant_styles: [u8] = embed "../examples/slants.txt"
+
+test "slants may be drawn in several ways" {
+  text = slant_styles.utf8_lossy()
+  body = "  if paid?\n    ship\n  else\n    wait"
+  expect converted(text)
+    == ["Pointed", "Flat", "Compact"].map(name => "procedure {name}\n{body}").join("\n\n")
+}
+
+fn choice_followed_by(rows: Str) -> Text {
+  converted("+-------+\n|y\\ c /n|\n+---+---+\n| a | b |\n+---+---+\n{rows}")
+}
+
+test choice_followed_by {
+  "| d | e |\n+---+---+"                       => "if c\n  a\n  d\nelse\n  b\n  e"
+  "| d   e |\n+-------+"                       => "if c\n  a\nelse\n  b\nd   e"
+  "|d\\e f/g|\n+-------+"                      => "if c\n  a\nelse\n  b\nd\\e f/g"
+  "|   | d |\n|   +---+\n|until e|\n+-------+" => "if c\n  a\nelse\n  b\nrepeat\n  d\nuntil e"
+  "| d   e |\n+---+---+"                       => "broken_wall at 6:5"
+  "| d  |e |\n+---+---+"                       => "broken_wall at 6:5"
+  "| d | e |\n+-------+"                       => "missing_divider at 7:5"
+}
+
+test "a choice has a condition and exactly two branches" {
+  expect converted("+-----+\n|y\\ /n|\n+--+--+\n|a |b |\n+--+--+") == "missing_condition at 2:2"
+  expect converted("+-----+\n|y\\c/n|\n+--+--+") == "missing_branches at 3:4"
+  expect converted("+-----+\n|y\\c/n|\n+-+-+-+\n|a|b|c|\n+-+-+-+") == "extra_branch at 3:5"
+}

@@ -31,6 +31,13 @@ pub table Fault       | message: Str {
   untitled_chart      | "it's uncertain whether this continues the chart above; join it to that one, or give it a title"
   two_tests           | "this loop's frame runs both above and below its body, so it's uncertain when it's tested"
   missing_test        | "this loop has no test"
+  broken_slant        | "a slant is broken in this row, so it's uncertain what's the condition and what's a branch's label"
+  missing_condition   | "this choice has no condition between its slants"
+  unknown_answer      | "expected one label, yes or no, on this side of the slant"
+  unlabeled_branches  | "this choice's labels don't say which branch is yes and which is no"
+  missing_divider     | "expected a '+' where the wall between a choice's branches meets this line"
+  missing_branches    | "this choice has no branches below it"
+  extra_branch        | "this starts a third branch, but a choice has only two"
 }
 
 // Something that's worth a look, but doesn't stop a conversion.

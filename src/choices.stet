@@ -1,0 +1,158 @@
+// Recognizes a choice's slanted header, and finds how far its branches run.
+//
+//     +-------------------+
+//     |\    condition    /|
+//     | yes \       / no  |
+//     +---------+---------+
+import ./answers { Answer, Side }
+import ./boxes { Sheet }
+import ./grid { Frame, Grid }
+import ./labels
+import ./source { Fault, Problem }
+
+// The divider is the column of the wall between the branches.
+pub data Header { condition: Text, divider: Int, yes_side: Side }
+
+// The columns of a row's outermost \ and /, so that a condition may have slashes of its own.
+type Slants { left: Int, right: Int }
+
+fn slants_in(grid: Grid, band: Frame, row: Int) -> Slants? {
+  left = try grid.find(row, band.left, band.right, mark => mark is :left_slant)
+  Slants { left, right: try grid.find_last(row, left, band.right, mark => mark is :right_slant) }
+}
+
+const slant_filling = ascii_set("_ ")
+
+fn side_text(grid: Grid, row: Int, left: Int, right: Int) -> Str {
+  grid.text_between(row, left, right).trim_chars(slant_filling)
+}
+
+// A step such as "copy a\b to c/d" has slants too, but it has other words outside them.
+pub fn is_header(grid: Grid, band: Frame) -> Bool {
+  for row in band.top + 1..band.bottom {
+    slants = slants_in(grid, band, row) else continue
+    sides = [
+      side_text(grid, row, band.left, slants.left),
+      side_text(grid, row, slants.right, band.right),
+    ]
+    if sides.all(text => text.is_empty() or answers.answer_in(text) is not none) { return true }
+  }
+
+  false
+}
+
+// What a header's rows have said so far.
+type Findings {
+  condition: List<Text> = [],
+  slants: Slants? = none,
+  left: Answer? = none,
+  right: Answer? = none,
+}
+
+pub fn read_header(edit sheet: Sheet, band: Frame) -> Header {
+  sheet.note_corners(band)
+  var walls = List<Int>()
+  for row in band.top + 1..band.bottom {
+    sheet.refuse_stub(band, row)
+    walls.push(sheet.right_wall(band, row))
+  }
+
+  divider = divider_of(sheet.grid, band)
+  var found = Findings {}
+  for index, right in walls {
+    found.read_row(sheet.grid, Frame { ..band, right }, band.top + 1 + index, divider)
+  }
+
+  condition: Text = labels.unwrap(found.condition).trim()
+  if condition.is_empty() {
+    fail Problem { spot: band.spot(), fault: :missing_condition }
+  }
+
+  yes_side = answers.yes_side(found.left, found.right)
+    else fail Problem { spot: band.spot(), fault: :unlabeled_branches }
+
+  Header { condition, divider, yes_side }
+}
+
+fn divider_of(grid: Grid, band: Frame) -> Int {
+  row = band.bottom
+  divider = grid.find(row, band.left, band.right, mark => mark is :corner) else {
+    gap = grid.find(row, band.left, band.right, mark => mark is :blank)
+    fail Fault.missing_divider.at(row, gap else (band.left + band.right) / 2)
+  }
+
+  if grid.find(row, divider, band.right, mark => mark is :corner) is some(extra) {
+    fail Fault.extra_branch.at(row, extra)
+  }
+
+  divider
+}
+
+fn Findings.read_row(edit self, grid: Grid, band: Frame, row: Int, divider: Int) {
+  // Below the point where the slants meet, the labels are on either side of the divider.
+  var edges = Slants { left: divider, right: divider }
+  if slants_in(grid, band, row) is some(slants) {
+    // Slants that spread apart mean that a slash of the condition was taken for a missing one.
+    if @slants is some(above) {
+      if slants.left < above.left { fail Fault.broken_slant.at(row, slants.left) }
+      if slants.right > above.right { fail Fault.broken_slant.at(row, slants.right) }
+    }
+
+    text = condition_in(grid, row, slants)
+    if not text.trim_chars(slant_filling).is_empty() { @condition.push(text) }
+    @slants = slants
+    edges = slants
+  } else if @slants is none or not is_below_slants(grid, band, row, divider) {
+    fail Fault.broken_slant.at(row, band.left + 1)
+  }
+
+  read_answer(edit @left, grid, row, band.left, edges.left)
+  read_answer(edit @right, grid, row, edges.right, band.right)
+}
+
+fn is_below_slants(grid: Grid, band: Frame, row: Int, divider: Int) -> Bool {
+  grid.find(row, band.left, band.right, mark => mark is :left_slant | :right_slant) is none
+    and (grid.mark(row, divider) is :bar
+      or grid.text_between(row, divider - 1, divider + 1) is "" | "V" | "v")
+}
+
+// Leaves out the flat parts of the slants, as in "\__ paid? __/".
+fn condition_in(grid: Grid, row: Int, slants: Slants) -> Str {
+  var left = slants.left, right = slants.right
+  if grid.find(row, left, right, mark => mark is not :underscore) is some(at)
+      and grid.mark(row, at) is :blank {
+    left = at
+  }
+
+  if grid.find_last(row, left, right, mark => mark is not :underscore) is some(at)
+      and grid.mark(row, at) is :blank {
+    right = at
+  }
+
+  grid.text_between(row, left, right)
+}
+
+fn read_answer(edit answer: Answer?, grid: Grid, row: Int, left: Int, right: Int) {
+  text = side_text(grid, row, left, right)
+  if text.is_empty() { return }
+  found = answers.answer_in(text)
+  if found is none or answer is not none { fail Fault.unknown_answer.at(row, left + 1) }
+  answer = found
+}
+
+// Counts the bands below a header that its divider runs through. There are several when both
+// branches have a line in the same row.
+pub fn divided_bands(grid: Grid, below: [Frame], divider: Int) -> Int {
+  require not below.is_empty()
+
+  1 + (below[1..].find_where(band => not is_divided(grid, band, divider)) else below.size - 1)
+}
+
+// Any sign of the divider counts, so that a broken one is reported, and its two steps aren't read
+// as one that follows the choice. The signs are at the band's foot, because its top may be the
+// inner wall of a loop that's tested last.
+fn is_divided(grid: Grid, band: Frame, divider: Int) -> Bool {
+  row = band.bottom - 1
+  is_text = labels.is_literal(grid.text_between(row, band.left, band.right))
+  grid.mark(band.bottom, divider) is not :dash or (grid.is_lone_bar(row, divider) and not is_text)
+}
