@@ -1,0 +1,98 @@
+// Decides which columns a chart's walls go in.
+//
+// Loops' inner walls go in even columns and choices' dividers in odd ones. So one never seems to
+// continue the other, and a gap in either can't leave a chart that looks whole.
+import ./labels
+import ./procedure { Statement }
+
+// How much a label may be squeezed.
+pub type Fit = split_words | whole_words | one_row
+
+table roomier(fit: Fit) -> Fit {
+  :split_words             => :whole_words
+  :whole_words or :one_row => :one_row
+}
+
+// The columns of a box that its label can't use: a space on each side, and one of the walls.
+const box_margin = 3
+
+// Slants move in by a column for this many rows, and then run straight down.
+pub const most_inset = 3
+
+pub fn label_room(left: Int, right: Int) -> Int { right - left - box_margin }
+
+pub fn condition_room(left: Int, right: Int, row: Int) -> Int { right - left - header_margin(row) }
+
+fn header_margin(row: Int) -> Int { box_margin + 2 * (1 + min(row, most_inset)) }
+
+pub fn loop_wall(left: Int) -> Int { left + 4 - left % 2 }
+
+fn odd_from(column: Int) -> Int { column + 1 - column % 2 }
+
+fn room_for(label: Str, fit: Fit) -> Int {
+  var room = labels.least_room
+  match fit {
+    :split_words => {}
+    :whole_words => for word in label.words() {
+      room = max(room, labels.width(labels.spelled(word)))
+    }
+    :one_row => room = max(room, labels.width(labels.spelled(label)))
+  }
+
+  room
+}
+
+fn header_span(condition: Str, fit: Fit) -> Int {
+  min(
+    room_for(condition, :one_row) + header_margin(0),
+    room_for(condition, fit) + header_margin(most_inset),
+  )
+}
+
+// Returns the nearest column that a block's right wall can be in.
+pub fn right_wall(block: [Statement], left: Int, fit: Fit) -> Int {
+  var right = left + box_margin + labels.least_room
+  for statement in block {
+    for_label = left + box_margin + room_for(statement.label, fit)
+    right = max(right, match statement.shape {
+      :step => for_label
+      :test_first(body) | :test_last(body) => max(for_label, right_wall(body, loop_wall(left), fit))
+      :choice(yes, no) => max(
+        left + header_span(statement.label, fit),
+        first_divider(yes, left, fit) + span_after_divider(no, fit),
+      )
+    })
+  }
+
+  right
+}
+
+fn first_divider(yes: [Statement], left: Int, fit: Fit) -> Int {
+  odd_from(right_wall(yes, left, fit))
+}
+
+// This is the same for every odd column.
+fn span_after_divider(no: [Statement], fit: Fit) -> Int { right_wall(no, 1, fit) - 1 }
+
+// Gives both branches the best fit that there's room for, and shares the columns that are left in
+// proportion to what each would need for a better one.
+pub fn divider(yes: [Statement], no: [Statement], left: Int, right: Int) -> Int {
+  for fit in reverse Fit.all {
+    first = first_divider(yes, left, fit)
+    span = span_after_divider(no, fit)
+    spare = right - span - first
+    if spare < 0 { continue }
+
+    yes_wants = max(first_divider(yes, left, roomier(fit)) - first, 0)
+    no_wants = max(span_after_divider(no, roomier(fit)) - span, 0)
+    share = if yes_wants == no_wants {
+      spare / 2
+    } else {
+      spare * yes_wants / (yes_wants + no_wants)
+    }
+
+    return first + share - share % 2
+  }
+
+  panic("the chart's width was checked")
+}
