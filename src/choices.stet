@@ -8,6 +8,7 @@ import ./answers { Answer, Side }
 import ./boxes { Sheet }
 import ./grid { Frame, Grid }
 import ./labels
+import ./loops
 import ./source { Fault, Problem }
 
 // The divider is the column of the wall between the branches.
@@ -49,7 +50,8 @@ type Findings {
   right: Answer? = none,
 }
 
-pub fn read_header(edit sheet: Sheet, band: Frame) -> Header {
+// `below` is the next band, in which the branches begin.
+pub fn read_header(edit sheet: Sheet, band: Frame, below: Frame) -> Header {
   sheet.note_corners(band)
   var walls = List<Int>()
   for row in band.top + 1..band.bottom {
@@ -57,7 +59,7 @@ pub fn read_header(edit sheet: Sheet, band: Frame) -> Header {
     walls.push(sheet.right_wall(band, row))
   }
 
-  divider = divider_of(sheet.grid, band)
+  divider = divider_of(sheet.grid, below)
   var found = Findings {}
   for index, right in walls {
     found.read_row(sheet.grid, Frame { ..band, right }, band.top + 1 + index, divider)
@@ -74,18 +76,35 @@ pub fn read_header(edit sheet: Sheet, band: Frame) -> Header {
   Header { condition, divider, yes_side }
 }
 
-fn divider_of(grid: Grid, band: Frame) -> Int {
-  row = band.bottom
-  divider = grid.find(row, band.left, band.right, mark => mark is :corner) else {
-    gap = grid.find(row, band.left, band.right, mark => mark is :blank)
-    fail Fault.missing_divider.at(row, gap else (band.left + band.right) / 2)
+// A branch that begins with a loop that's tested last has a wall below the header too, but that
+// one stops at the loop's test. So the divider is the wall that's most nearly whole.
+fn divider_of(grid: Grid, below: Frame) -> Int {
+  var walls = List<Int>()
+  for column in below.left + 1..below.right {
+    if grid.mark(below.top, column) is :corner { walls.push(column) }
   }
 
-  if grid.find(row, divider, band.right, mark => mark is :corner) is some(extra) {
-    fail Fault.extra_branch.at(row, extra)
+  divider = walls.min_by(column => missing_cells(grid, below, column)) else {
+    gap = grid.find(below.top, below.left, below.right, mark => mark is :blank)
+    fail Fault.missing_divider.at(below.top, gap else (below.left + below.right) / 2)
+  }
+
+  for column in walls {
+    if column != divider and missing_cells(grid, below, column) == 0 {
+      fail Fault.extra_branch.at(below.top, column)
+    }
   }
 
   divider
+}
+
+fn missing_cells(grid: Grid, band: Frame, column: Int) -> Int {
+  var missing = 0
+  for row in band.top..=band.bottom {
+    if not grid.is_wall(row, column) { missing += 1 }
+  }
+
+  missing
 }
 
 fn Findings.read_row(edit self, grid: Grid, band: Frame, row: Int, divider: Int) {
@@ -142,16 +161,21 @@ fn read_answer(edit answer: Answer?, grid: Grid, row: Int, left: Int, right: Int
 
 // Counts the bands below a header that its divider runs through. There are several when both
 // branches have a line in the same row.
-pub fn divided_bands(grid: Grid, below: [Frame], divider: Int) -> Int {
+pub fn divided_bands(sheet: Sheet, below: [Frame], divider: Int) -> Int {
   require not below.is_empty()
 
-  1 + (below[1..].find_where(band => not is_divided(grid, band, divider)) else below.size - 1)
+  1 + (below[1..].find_where(band => not is_divided(sheet, band, divider)) else below.size - 1)
 }
 
-// Any sign of the divider counts, so that a broken one is reported, and its two steps aren't read
-// as one that follows the choice. The signs are at the band's foot, because its top may be the
-// inner wall of a loop that's tested last.
-fn is_divided(grid: Grid, band: Frame, divider: Int) -> Bool {
+fn is_divided(sheet: Sheet, band: Frame, divider: Int) -> Bool {
+  grid = sheet.grid
+  if missing_cells(grid, band, divider) == 0 { return true }
+
+  // The next choice, or one inside a loop, may have its own divider in the same column.
+  if is_header(grid, band) or loops.has_inner_wall(sheet, band, before: divider) { return false }
+
+  // Otherwise the foot of a wall is enough, so that a broken divider is reported, and its two steps
+  // aren't read as one that follows the choice.
   row = band.bottom - 1
   is_text = labels.is_literal(grid.text_between(row, band.left, band.right))
   grid.mark(band.bottom, divider) is not :dash or (grid.is_lone_bar(row, divider) and not is_text)

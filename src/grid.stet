@@ -65,22 +65,26 @@ pub fn Grid.find_last(self, row: Int, left: Int, right: Int, is_wanted: fn(Mark)
   none
 }
 
-// Says whether a horizontal line joins the two columns. It may have gaps, as long as there is a
-// dash between each corner and the next.
+// Says whether a horizontal line joins the two columns. It may have gaps, but none that runs all
+// the way from one corner to the next.
 pub fn Grid.is_line(self, row: Int, left: Int, right: Int) -> Bool {
   if not (@ends_line(row, left, left + 1) and @ends_line(row, right, right - 1)) { return false }
 
-  var has_dash = false
+  // These are about the stretch since the last corner.
+  var has_dash = false, has_gap = false
   for column in left + 1..right {
     match @mark(row, column) {
       :dash => has_dash = true
-      :corner if has_dash => has_dash = false
-      :blank => {}
+      :blank => has_gap = true
+      :corner if has_dash or not has_gap => {
+        has_dash = false
+        has_gap = false
+      }
       else => return false
     }
   }
 
-  has_dash
+  (has_dash or not has_gap) and @find(row, left, right, mark => mark is :dash) is not none
 }
 
 // A line has to reach its end, or it's a label such as the one in "| --- |".

@@ -4,6 +4,7 @@ test is_whole_line {
   "+---+--+" => true
   "├── ──┤"  => true
   "|-----|"  => true
+  "+--++-++" => true
   "+   +--+" => false
   "| --- |"  => false
   "+--x--+"  => false

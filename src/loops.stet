@@ -36,6 +36,10 @@ pub fn find(sheet: Sheet, band: Frame) -> LoopFrame? {
   }
 }
 
+pub fn has_inner_wall(sheet: Sheet, band: Frame, before: Int) -> Bool {
+  inner_wall(sheet, band) is some(wall) and wall.column < before
+}
+
 fn first_mark(sheet: Sheet, band: Frame, row: Int) -> Int? {
   sheet.grid.find(row, band.left, band.right, mark => mark is not :blank)
 }

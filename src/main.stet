@@ -1,6 +1,7 @@
 // The command line: it reads one input, converts it, and prints the result or what stopped it.
 import cli
 import io
+import ./drawing { TooNarrow }
 import ./pseudocode
 import ./reading
 import ./source { Problem, Spot, Warning }
@@ -8,25 +9,43 @@ import ./source { Problem, Spot, Warning }
 // Converts structograms (Nassi-Shneiderman charts) in text to indented pseudocode, and back.
 type Command =
   | read(ReadOptions)  // write a chart as pseudocode
+  | draw(DrawOptions)  // draw pseudocode as a chart
 
 data ReadOptions {
   file: cli.FileOrDash?,  // the chart; without it, standard input
 }
 
+data DrawOptions {
+  file: cli.FileOrDash?,  // the pseudocode; without it, standard input
+  width: Width = 80,      // the most columns that the chart may take
+}
+
+type Width = Int where it > 0, "has to be above 0"
+
 Command is cli.Cli
 ReadOptions is cli.Cli { file as "FILE" }
+DrawOptions is cli.Cli { file as "FILE", width as "-w --width" }
 
 fn main() -> u8 {
   command = cli.read<Command>("structogram") catch e { return cli.report(e) }
   match command {
-    :read(options) => run(
-      options.file,
-      (lines, edit warnings) => pseudocode.write(reading.read(lines, edit warnings)),
-    )
+    :read(options) => run(options.file, to_pseudocode)
+    :draw(options) => run(options.file, (lines, edit _warnings) => to_chart(lines, options.width))
   }
 }
 
-fn run(file: cli.FileOrDash?, convert: fn([Text], edit List<Warning>) -> Text fails Problem) -> u8 {
+fn to_pseudocode(lines: [Text], edit warnings: List<Warning>) -> Text {
+  pseudocode.write(reading.read(lines, edit warnings))
+}
+
+fn to_chart(lines: [Text], width: Width) -> Text {
+  drawing.draw(pseudocode.read(lines), width).join("\n") + "\n"
+}
+
+fn run(
+  file: cli.FileOrDash?,
+  convert: fn([Text], edit List<Warning>) -> Text fails Problem | TooNarrow,
+) -> u8 {
   input = io.reader_or_stdin(file?.path()).read_all() catch e {
     return io.report(2, "structogram: {e}")
   }
@@ -34,7 +53,13 @@ fn run(file: cli.FileOrDash?, convert: fn([Text], edit List<Warning>) -> Text fa
   name = if file is some(named) and named.text() != "-" { named.text() } else { "<stdin>" }
   lines = source.lines(input) catch problem { return report(name, problem, []) }
   var warnings = List<Warning>()
-  output = convert(lines, edit warnings) catch problem { return report(name, problem, lines) }
+  output = convert(lines, edit warnings) catch e {
+    return match e {
+      Problem(problem) => report(name, problem, lines)
+      TooNarrow(narrow) =>
+        io.report(1, "structogram: this needs a width of at least {narrow.least_width}")
+    }
+  }
 
   warnings.sort_by(warning => (warning.spot.row, warning.spot.column))
   for warning in warnings {

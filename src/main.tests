@@ -45,3 +45,13 @@ test "a missing file or a wrong command exits with 2" with scenarios {
     expect run_command("--help").stdout.contains("usage")
   })
 }
+
+test "pseudocode is drawn within the width, or the width that it needs is given" with scenarios {
+  with_tool(() => {
+    expect run_command("draw --width 9", input: "pay now")
+      == CommandResult { stdout: "+-------+\n| pay   |\n| now   |\n+-------+\n" }
+    expect run_command("draw -w 17", input: "if a\n  b")
+      == CommandResult { exit_code: 1, stderr: "structogram: this needs a width of at least 18\n" }
+    expect run_command("draw -w 0", input: "pay").exit_code == 2
+  })
+}

@@ -1,4 +1,5 @@
 // The characters that charts are drawn with.
+import unicode
 
 pub type Mark = blank | dash | bar | corner | left_slant | right_slant | underscore | other
 
@@ -14,7 +15,10 @@ pub table mark_of(char: Char) -> Mark {
   else                          => :other
 }
 
-fn marks_of(text: Str) -> List<Mark> { text.char_list().map(char => mark_of(char)) }
+// Returns the marks that take up a column.
+fn marks_of(text: Str) -> List<Mark> {
+  text.chars.filter(char => unicode.char_width(char) > 0).map(char => mark_of(char))
+}
 
 // A bar with another beside it is the operator "||", and never a wall.
 pub fn is_lone_bar(before: Mark?, mark: Mark, after: Mark?) -> Bool {

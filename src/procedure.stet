@@ -14,6 +14,24 @@ pub type Shape =
   | test_first(body: List<Statement>)
   | test_last(body: List<Statement>)
 
+// Two procedures have the same steps and nesting if this makes them equal.
+pub fn without_spots(procedures: [Procedure]) -> List<Procedure> {
+  procedures.map(each => Procedure { name: each.name, body: block_without_spots(each.body) })
+}
+
+fn block_without_spots(block: [Statement]) -> List<Statement> {
+  block.map(statement => {
+    shape: Shape = match statement.shape {
+      :step => :step
+      :choice(yes, no) => :choice(block_without_spots(yes), block_without_spots(no))
+      :test_first(body) => :test_first(block_without_spots(body))
+      :test_last(body) => :test_last(block_without_spots(body))
+    }
+
+    Statement { label: statement.label, shape, spot: Spot { row: 0, column: 0 } }
+  })
+}
+
 // Returns the word that may be a keyword, in lowercase: "while" for "While(x)".
 pub fn first_word(label: Str) -> Text {
   label[..label.find_in(word_ends) else label.size].lower_ascii()

@@ -92,9 +92,9 @@ fn read_block(edit sheet: Sheet, frame: Frame) -> List<Statement> {
     if loops.find(sheet, band) is some(found) {
       block.push(read_loop(edit sheet, found, band.spot()))
     } else if choices.is_header(sheet.grid, band) {
-      header = choices.read_header(edit sheet, band)
-      if next == bands.size { fail Fault.missing_branches.at(band.bottom, header.divider) }
-      next += choices.divided_bands(sheet.grid, bands[next..], header.divider)
+      below = bands.get(next) else fail Fault.missing_branches.at(band.bottom, band.left)
+      header = choices.read_header(edit sheet, band, below)
+      next += choices.divided_bands(sheet, bands[next..], header.divider)
       branches = Frame { ..band, top: band.bottom, bottom: bands[next - 1].bottom }
       block.push(read_choice(edit sheet, header, branches, band.spot()))
     } else {

@@ -135,6 +135,19 @@ test choice_followed_by {
 
 test "a choice has a condition and exactly two branches" {
   expect converted("+-----+\n|y\\ /n|\n+--+--+\n|a |b |\n+--+--+") == "missing_condition at 2:2"
-  expect converted("+-----+\n|y\\c/n|\n+--+--+") == "missing_branches at 3:4"
+  expect converted("+-----+\n|y\\c/n|\n+--+--+") == "missing_branches at 3:1"
   expect converted("+-----+\n|y\\c/n|\n+-+-+-+\n|a|b|c|\n+-+-+-+") == "extra_branch at 3:5"
+}
+
+test "a loop's wall below a header isn't taken for the divider" {
+  chart = """
+    +-------------------+
+    | no \\    c    / yes|
+    +---+-----+---+-----+
+    |   | a   |   | b   |
+    |   +-----+   +-----+
+    | until d | until e |
+    +---------+---------+
+    """
+  expect converted(chart) == "if c\n  repeat\n    b\n  until e\nelse\n  repeat\n    a\n  until d"
 }

@@ -1,4 +1,8 @@
-// Generated labels, made of the pieces that are most easily mistaken for notation.
+// Generated procedures, with labels made of the pieces that are most easily mistaken for notation.
+import random
+import ./drawing
+import ./procedure { Procedure, Shape, Statement }
+import ./source { Spot }
 
 pub table Piece | text: Str {
   letter        | "a"
@@ -33,4 +37,39 @@ pub table Piece | text: Str {
 pub fn label_of(pieces: [Piece]) -> Text {
   text = pieces.map(piece => piece.text).join("")
   if text.is_blank() { "x" } else { text.trim() }
+}
+
+// Returns a block that nests up to `depth` deep.
+pub fn block(edit rng: random.Rng, depth: Int) -> List<Statement> {
+  var statements = List<Statement>()
+  for _ in 0..rng.below(4) {
+    text = label(edit rng)
+    statements.push(match if depth == 0 { 0 } else { rng.below(6) } {
+      0 | 1 => statement(text, :step)
+      2 => statement("until {text}", :test_first(block(edit rng, depth - 1)))
+      3 => statement("while {text}", :test_last(block(edit rng, depth - 1)))
+      else => {
+        yes = block(edit rng, depth - 1)
+        statement(text, :choice(yes, block(edit rng, depth - 1)))
+      }
+    })
+  }
+
+  statements
+}
+
+pub fn label(edit rng: random.Rng) -> Text {
+  var pieces = List<Piece>()
+  for _ in 0..rng.below(7) { pieces.push(Piece.all[rng.below(Piece.all.size)]) }
+  label_of(pieces)
+}
+
+pub fn statement(text: Str, take shape: Shape) -> Statement {
+  Statement { label: text, shape, spot: Spot { row: 0, column: 0 } }
+}
+
+// Returns the width that a refusal asks for.
+pub fn least_width(procedures: [Procedure]) -> Int {
+  _ = drawing.draw(procedures, 0) catch e { return e.least_width }
+  panic("nothing fits in no columns")
 }

@@ -1,0 +1,121 @@
+// Draws procedures as charts.
+import ./canvas { Canvas }
+import ./labels
+import ./layout
+import ./procedure { Procedure, Statement }
+import ./reading
+import ./source { Warning }
+
+pub data TooNarrow { least_width: Int }
+
+pub fn draw(procedures: [Procedure], width: Int) -> List<Text> {
+  claim if succeeds { result.all(line => labels.width(line) <= width) }
+  claim if succeeds { reads_as(result, procedures) }
+
+  least_width = procedures.map(each => layout.right_wall(each.body, 0, :split_words) + 1).max()
+  if least_width is some(least) and least > width { fail TooNarrow { least_width: least } }
+
+  var lines = List<Text>()
+  for each in procedures {
+    if not lines.is_empty() { lines.push("") }
+    if each.name is some(name) { lines.append(labels.wrap("procedure {name}", _ => width)) }
+    lines.append(draw_chart(each.body, width))
+  }
+
+  if not lines.all(line => labels.width(line) <= width) { panic("the chart came out too wide") }
+  if not reads_as(lines, procedures) { panic("the chart doesn't read back as its procedure") }
+  lines
+}
+
+pub fn reads_as(lines: [Text], procedures: [Procedure]) -> Bool {
+  var warnings = List<Warning>()
+  found = reading.read(lines, edit warnings) catch _ { return false }
+  warnings.is_empty() and procedure.without_spots(found) == procedure.without_spots(procedures)
+}
+
+fn draw_chart(body: [Statement], width: Int) -> List<Text> {
+  right = min(width - 1, layout.right_wall(body, 0, :one_row))
+  var canvas = Canvas.new(right + 1)
+  bottom = draw_block(edit canvas, body, Slot { top: 0, left: 0, right })
+  canvas.line(bottom, 0, right)
+  for column in [0, right] { canvas.wall(column, 0, bottom) }
+  canvas.lines()
+}
+
+// A frame whose bottom isn't known yet. Each function below fills one, and returns the row for the
+// line under what it drew. Whatever comes next draws that line.
+type Slot { top: Int, left: Int, right: Int }
+
+fn draw_block(edit canvas: Canvas, block: [Statement], slot: Slot) -> Int {
+  if block.is_empty() {
+    canvas.line(slot.top, slot.left, slot.right)
+    return slot.top + 2
+  }
+
+  var top = slot.top
+  for statement in block {
+    canvas.line(top, slot.left, slot.right)
+    top = draw_statement(edit canvas, statement, Slot { ..slot, top })
+  }
+
+  top
+}
+
+fn draw_statement(edit canvas: Canvas, statement: Statement, slot: Slot) -> Int {
+  match statement.shape {
+    :step => draw_label(edit canvas, statement.label, slot)
+    :test_first(body) => {
+      top = draw_label(edit canvas, statement.label, slot)
+      left = layout.loop_wall(slot.left)
+      canvas.open_wall(top, left)
+      draw_block(edit canvas, body, Slot { ..slot, top, left })
+    }
+    :test_last(body) => {
+      left = layout.loop_wall(slot.left)
+      top = draw_block(edit canvas, body, Slot { ..slot, left })
+      canvas.wall(left, slot.top, top)
+      canvas.line(top, left, slot.right)
+      draw_label(edit canvas, statement.label, Slot { ..slot, top })
+    }
+    :choice(yes, no) => {
+      divider = layout.divider(yes, no, slot.left, slot.right)
+      top = draw_header(edit canvas, statement.label, slot, divider)
+      canvas.open_wall(top, divider)
+      yes_bottom = draw_block(edit canvas, yes, Slot { ..slot, top, right: divider })
+      no_bottom = draw_block(edit canvas, no, Slot { ..slot, top, left: divider })
+      max(yes_bottom, no_bottom)
+    }
+  }
+}
+
+fn draw_label(edit canvas: Canvas, label: Str, slot: Slot) -> Int {
+  rows = labels.wrap(label, _ => layout.label_room(slot.left, slot.right))
+  for index, text in rows { canvas.write(slot.top + 1 + index, slot.left + 2, text) }
+  slot.top + rows.size + 1
+}
+
+// |\      condition      /|
+// | \________   ________/ |
+// | yes      \ /       no |
+fn draw_header(edit canvas: Canvas, condition: Str, slot: Slot, divider: Int) -> Int {
+  rows = labels.wrap(condition, index => layout.condition_room(slot.left, slot.right, index))
+  for index in 0..=rows.size {
+    row = slot.top + 1 + index
+    inset = 1 + min(index, layout.most_inset)
+    canvas.stroke(row, slot.left + inset, '\\')
+    canvas.stroke(row, slot.right - inset, '/')
+    if rows.get(index) is some(text) {
+      canvas.write(row, (slot.left + slot.right + 1 - labels.width(text)) / 2, text)
+    } else {
+      for column in slot.left + inset + 1..slot.right - inset {
+        if (column - divider).abs() > 1 { canvas.stroke(row, column, '_') }
+      }
+    }
+  }
+
+  last = slot.top + rows.size + 2
+  canvas.write(last, slot.left + 2, "yes")
+  canvas.write(last, divider - 1, `\ /`)
+  canvas.write(last, slot.right - 3, "no")
+  last + 1
+}
