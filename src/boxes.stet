@@ -26,10 +26,12 @@ pub fn Sheet.is_line(self, row: Int, left: Int, right: Int) -> Bool {
 }
 
 // Cuts a frame at each line that crosses all of it.
-pub fn Sheet.bands(self, frame: Frame) -> List<Frame> {
+pub fn Sheet.bands(edit self, frame: Frame) -> List<Frame> {
+  @warn_of_gaps(frame, frame.top)
   var bands = List<Frame>(), top = frame.top
   for row in frame.top + 1..=frame.bottom {
     if row == frame.bottom or @is_line(row, frame.left, frame.right) {
+      @warn_of_gaps(frame, row)
       bands.push(Frame { ..frame, top, bottom: row })
       top = row
     }
@@ -38,13 +40,23 @@ pub fn Sheet.bands(self, frame: Frame) -> List<Frame> {
   bands
 }
 
+fn Sheet.warn_of_gaps(edit self, frame: Frame, row: Int) {
+  var is_in_gap = false
+  for column in frame.left..=frame.right {
+    is_blank = @grid.mark(row, column) is :blank
+    if is_blank and not is_in_gap { @warn(Spot { row, column }, :gap) }
+    is_in_gap = is_blank
+  }
+}
+
 // Returns the label of a box that holds no others. It's empty if the box is.
 pub fn Sheet.label(edit self, box: Frame) -> Text {
   @note_corners(box)
   var texts = List<Text>(), rows = List<Int>()
   for row in box.top + 1..box.bottom {
     @refuse_stub(box, row)
-    text = @grid.text_between(row, box.left, @right_wall(box, row))
+    right = @check_walls(box, row)
+    text = @grid.text_between(row, box.left, right)
     if text.is_empty() { continue }
     texts.push(text)
     rows.push(row)
@@ -60,16 +72,47 @@ pub fn Sheet.label(edit self, box: Frame) -> Text {
 }
 
 // Checks both of a box's walls in one row, and returns the column of the right one.
-pub fn Sheet.right_wall(self, box: Frame, row: Int) -> Int {
-  for wall in [box.left, box.right] {
-    if not @grid.is_wall(row, wall) { fail Fault.broken_wall.at(row, wall) }
+pub fn Sheet.check_walls(edit self, box: Frame, row: Int) -> Int {
+  @check_wall(box, row, box.left, opposite: box.right)
+  end = @grid.last_column(row)
+  if box.right == @outline.right and end != box.right {
+    // Editing a label often pushes the chart's right edge in or out.
+    if @is_next_wall(row, box.left, end) {
+      @warn(Spot { row, column: end }, :ragged_edge)
+      return end
+    }
+
+    if end > box.right { fail Fault.outside_chart.at(row, end) }
   }
 
-  if box.right == @outline.right and @grid.last_column(row) > box.right {
-    fail Fault.outside_chart.at(row, @grid.last_column(row))
-  }
-
+  @check_wall(box, row, box.right, opposite: box.left)
   box.right
+}
+
+fn Sheet.is_next_wall(self, row: Int, left: Int, column: Int) -> Bool {
+  column > left
+    and @grid.is_lone_bar(row, column)
+    and not marks.has_lone_bar(@grid.text_between(row, left, column))
+}
+
+fn Sheet.check_wall(edit self, box: Frame, row: Int, wall: Int, opposite: Int) {
+  if @grid.is_wall(row, wall) { return }
+  if @grid.mark(row, wall) is not :blank or not @is_harmless_gap(box, row, wall, opposite) {
+    fail Fault.broken_wall.at(row, wall)
+  }
+
+  @warn(Spot { row, column: wall }, :gap)
+}
+
+fn Sheet.is_harmless_gap(self, box: Frame, row: Int, wall: Int, opposite: Int) -> Bool {
+  text = @grid.text_between(row, box.left, box.right)
+
+  // An empty row has nothing to own, and a plain wall opposite shows that no line crossed it.
+  if text.is_empty() { return @grid.mark(row, opposite) is :bar }
+
+  // Beyond the chart's edge, there is no other box that the text could belong to.
+  is_edge = wall == @outline.left or wall == @outline.right
+  is_edge and @grid.is_wall(row, opposite) and not marks.has_lone_bar(text)
 }
 
 // A stub is a line that leaves a wall, and doesn't reach the other one.

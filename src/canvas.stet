@@ -2,11 +2,11 @@
 import ./labels
 import ./source { Spot }
 
-type Row { strokes: List<u8>, texts: List<(Int, Text)> = [] }
+pub data Row { strokes: List<u8>, texts: List<(Int, Text)> = [] }
 
 pub type Canvas {
   width: Size,
-  rows: List<Row> = [],
+  pub readonly rows: List<Row> = [],
   // The tops of the walls whose ends aren't known yet.
   open_walls: List<Spot> = [],
 }

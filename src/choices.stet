@@ -56,7 +56,7 @@ pub fn read_header(edit sheet: Sheet, band: Frame, below: Frame) -> Header {
   var walls = List<Int>()
   for row in band.top + 1..band.bottom {
     sheet.refuse_stub(band, row)
-    walls.push(sheet.right_wall(band, row))
+    walls.push(sheet.check_walls(band, row))
   }
 
   divider = divider_of(sheet.grid, below)

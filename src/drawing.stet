@@ -19,7 +19,7 @@ pub fn draw(procedures: [Procedure], width: Int) -> List<Text> {
   for each in procedures {
     if not lines.is_empty() { lines.push("") }
     if each.name is some(name) { lines.append(labels.wrap("procedure {name}", _ => width)) }
-    lines.append(draw_chart(each.body, width))
+    lines.append(draw_chart(each.body, width).lines())
   }
 
   if not lines.all(line => labels.width(line) <= width) { panic("the chart came out too wide") }
@@ -33,13 +33,13 @@ pub fn reads_as(lines: [Text], procedures: [Procedure]) -> Bool {
   warnings.is_empty() and procedure.without_spots(found) == procedure.without_spots(procedures)
 }
 
-fn draw_chart(body: [Statement], width: Int) -> List<Text> {
+fn draw_chart(body: [Statement], width: Int) -> Canvas {
   right = min(width - 1, layout.right_wall(body, 0, :one_row))
   var canvas = Canvas.new(right + 1)
   bottom = draw_block(edit canvas, body, Slot { top: 0, left: 0, right })
   canvas.line(bottom, 0, right)
   for column in [0, right] { canvas.wall(column, 0, bottom) }
-  canvas.lines()
+  canvas
 }
 
 // A frame whose bottom isn't known yet. Each function below fills one, and returns the row for the
@@ -115,7 +115,8 @@ fn draw_header(edit canvas: Canvas, condition: Str, slot: Slot, divider: Int) ->
 
   last = slot.top + rows.size + 2
   canvas.write(last, slot.left + 2, "yes")
-  canvas.write(last, divider - 1, `\ /`)
+  canvas.stroke(last, divider - 1, '\\')
+  canvas.stroke(last, divider + 1, '/')
   canvas.write(last, slot.right - 3, "no")
   last + 1
 }

@@ -1,4 +1,5 @@
 import random
+import ./grid { Frame }
 import ./pseudocode
 import ./samples
 
@@ -53,4 +54,51 @@ test "a later choice's divider doesn't continue an earlier one in the same colum
 test "walls may meet a line in neighboring columns" {
   chart = draw(parsed("if a\n b\nrepeat\n repeat\n  c\n until d\nuntil e"), 18)
   expect chart.has("+---+---++-------+")
+}
+
+// Erases the borders in a rectangle, edges included, and leaves the text. Returns none if it has no
+// border to erase.
+fn torn(canvas: Canvas, tear: Frame) -> List<Text>? {
+  var damaged = Canvas.new(canvas.rows[0].strokes.size), erased = 0
+  for row, drawn in canvas.rows {
+    for (column, text) in drawn.texts { damaged.write(row, column, text) }
+    for column, stroke in drawn.strokes {
+      is_torn = tear.top <= row <= tear.bottom and tear.left <= column <= tear.right
+      if is_torn and stroke != ' ' { erased += 1 }
+      damaged.stroke(row, column, if is_torn { ' ' } else { stroke })
+    }
+  }
+
+  if erased == 0 { none } else { source.lines(damaged.lines().join("\n")) }
+}
+
+// A tear runs along a row, runs down a column, or is a patch that's narrower than any chart. One
+// that takes a whole box off the top or the bottom leaves another chart, with nothing wrong in it.
+fn random_tear(edit rng: random.Rng, canvas: Canvas) -> Frame {
+  top = rng.below(canvas.rows.size)
+  left = rng.below(canvas.rows[0].strokes.size)
+  (down, across) = match rng.below(3) {
+    0 => (0, rng.below(40))
+    1 => (rng.below(12), 0)
+    else => (rng.below(4), rng.below(8))
+  }
+
+  Frame { top, bottom: top + down, left, right: left + across }
+}
+
+fn box_strokes(lines: [Text]) -> Int { lines.join("").bytes.count(byte => byte is '+' | '-' | '|') }
+
+test "a torn chart is refused, or gives the same procedure with a warning" (seed: u64) {
+  var rng = random.new(seed)
+  procedures = [Procedure { name: none, body: samples.block(edit rng, 2) }]
+  canvas = draw_chart(procedures[0].body, samples.least_width(procedures) + rng.below(20))
+  for _ in 0..20 {
+    lines = torn(canvas, random_tear(edit rng, canvas)) else continue
+    var warnings = List<Warning>()
+    found = reading.read(lines, edit warnings) catch _ { continue }
+    expect procedure.without_spots(found) == procedures
+
+    // Slants are still whole without their flat parts or their tips, so those need no warning.
+    expect warnings.is_empty() == (box_strokes(lines) == box_strokes(canvas.lines()))
+  }
 }

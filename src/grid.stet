@@ -87,10 +87,11 @@ pub fn Grid.is_line(self, row: Int, left: Int, right: Int) -> Bool {
   (has_dash or not has_gap) and @find(row, left, right, mark => mark is :dash) is not none
 }
 
-// A line has to reach its end, or it's a label such as the one in "| --- |".
+// A line has to touch its end. A space there could be the padding of a label, as in "| --- |", or
+// the open arm of a loop whose corner is lost, as in "+    ---+".
 fn Grid.ends_line(self, row: Int, end: Int, inward: Int) -> Bool {
   match @mark(row, end) {
-    :corner => true
+    :corner => @mark(row, inward) is :dash | :corner
     :bar | :dash | :blank => @mark(row, inward) is :dash
     else => false
   }

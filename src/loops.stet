@@ -14,6 +14,11 @@ pub data LoopFrame { test: Frame, body: Frame }
 
 pub fn LoopFrame.tests_first(self) -> Bool { @test.top < @body.top }
 
+// Returns the row of the line between the test and the body.
+pub fn LoopFrame.bend(self) -> Int {
+  if @tests_first() { @test.bottom } else { @test.top }
+}
+
 // The column of the wall beside the arm, and the first and last rows in which a line leaves it.
 type InnerWall { column: Int, first: Int, last: Int }
 
@@ -89,12 +94,13 @@ pub fn LoopFrame.read_test(self, edit sheet: Sheet) -> Text {
   arm = Frame { ..@body, left: @test.left, right: @body.left }
   sheet.note_corners(arm)
   for row in arm.top + 1..arm.bottom {
-    text = sheet.grid.text_between(row, arm.left, sheet.right_wall(arm, row))
+    _ = sheet.check_walls(arm, row)
+    text = sheet.grid.text_between(row, arm.left, arm.right)
     if not text.is_empty() { fail Fault.stray_wall.at(row, arm.right) }
   }
 
   // The row at the bend of the L is inside neither the arm nor the test.
-  _ = sheet.right_wall(arm, if @tests_first() { arm.top } else { arm.bottom })
+  _ = sheet.check_walls(arm, @bend())
 
   label = sheet.label(@test)
   if label.is_empty() { fail Problem { spot: @test.spot(), fault: :missing_test } }

@@ -109,6 +109,11 @@ fn read_block(edit sheet: Sheet, frame: Frame) -> List<Statement> {
 }
 
 fn read_loop(edit sheet: Sheet, frame: loops.LoopFrame, spot: Spot) -> Statement {
+  // A choice looks like a loop if it loses the line above an empty left branch.
+  if choices.is_header(sheet.grid, frame.test) {
+    fail Fault.broken_line.at(frame.bend(), frame.test.left + 1)
+  }
+
   label = frame.read_test(edit sheet)
   body = read_block(edit sheet, frame.body)
   Statement {

@@ -151,3 +151,44 @@ test "a loop's wall below a header isn't taken for the divider" {
     """
   expect converted(chart) == "if c\n  repeat\n    b\n  until e\nelse\n  repeat\n    a\n  until d"
 }
+
+test "a break that leaves every owner clear only gets a warning" {
+  chart = """
+    +--- ---+
+    | a
+    +-------+
+    |y\\ b /n|
+    +---+---+
+      c | longer |
+    |       |
+    +---+----
+    """
+  expect converted(chart)
+    == "a\nif b\n  c\nelse\n  longer\ngap at 1:5\ngap at 2:9\ngap at 6:1\ngap at 7:5\nragged_edge at 6:14"
+}
+
+test "a break that might hide a line or shift a wall stops the conversion" {
+  expect converted("+---+\n| a |\n    +\n| b |\n+---+") == "broken_wall at 3:1"
+  expect converted("+---+\n  a\n+---+") == "broken_wall at 2:1"
+  expect converted("+---+\n | a |\n+---+") == "broken_wall at 2:1"
+  expect converted("+---+\n| a | b |\n+---+") == "outside_chart at 2:9"
+}
+
+test "a step doesn't leave a loop whose wall is torn beside a neighbor's corner" {
+  chart = """
+    +-------------+
+    |y\\    c    /n|
+    +---+-- ------+
+    | a |   first |
+    +---+   ------+
+    | b |  | next |
+    |   |  +------+
+    |   | until d |
+    +---+---------+
+    """
+  expect converted(chart) == "broken_wall at 5:8"
+}
+
+test "a choice that has lost the line above an empty branch isn't a loop" {
+  expect converted("+-------+\n|y\\ c /n|\n|   +---+\n|   | b |\n+---+---+") == "broken_line at 3:2"
+}

@@ -46,6 +46,8 @@ pub data Warning { spot: Spot, concern: Concern }
 pub table Concern | message: Str {
   assumed_while   | "this test says neither 'while' nor 'until', and is taken as 'while'"
   assumed_until   | "this test says neither 'while' nor 'until', and is taken as 'until'"
+  gap             | "a border has a gap here, but it's clear what each box holds"
+  ragged_edge     | "this wall is out of line with the chart's edge, but it's clear what its box holds"
 }
 
 pub fn Fault.at(self, row: Int, column: Int) -> Problem {
