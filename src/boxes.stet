@@ -34,6 +34,8 @@ pub fn Sheet.bands(edit self, frame: Frame) -> List<Frame> {
       @warn_of_gaps(frame, row)
       bands.push(Frame { ..frame, top, bottom: row })
       top = row
+    } else if @grid.smudge(row, frame.left, frame.right) is some(column) {
+      fail Fault.broken_line.at(row, column)
     }
   }
 
@@ -96,8 +98,11 @@ fn Sheet.is_next_wall(self, row: Int, left: Int, column: Int) -> Bool {
 }
 
 fn Sheet.check_wall(edit self, box: Frame, row: Int, wall: Int, opposite: Int) {
-  if @grid.is_wall(row, wall) { return }
-  if @grid.mark(row, wall) is not :blank or not @is_harmless_gap(box, row, wall, opposite) {
+  // If a chart's whole side is torn off, the end of a label may be where its edge now seems to be.
+  is_operator = @grid.mark(row, wall) is :bar and @grid.mark(row, wall - 1) is :bar
+  if @grid.is_wall(row, wall) and not (is_operator and wall == @outline.right) { return }
+  is_gap = @grid.mark(row, wall) is :blank and @grid.text_between(row, wall, wall + 1).is_empty()
+  if not is_gap or not @is_harmless_gap(box, row, wall, opposite) {
     fail Fault.broken_wall.at(row, wall)
   }
 
@@ -134,7 +139,10 @@ fn Sheet.refuse_lost_line(self, box: Frame, first: Int, last: Int) {
     joins_corners = @grid.mark(row, box.left) is :corner and @grid.mark(row, box.right) is :corner
     is_bare = text.chars.all(char => marks.mark_of(char) is :blank | :dash | :corner)
     dashes = text.char_list().count(char => marks.mark_of(char) is :dash)
-    if is_bare and (joins_corners or dashes > 1) { fail Fault.broken_line.at(row, box.left + 1) }
+    if is_bare and (joins_corners or dashes > 1) {
+      end = @grid.find_last(row, box.left, box.right, mark => mark is not :blank) else box.left
+      fail Fault.broken_line.at(row, end + 1)
+    }
   }
 }
 

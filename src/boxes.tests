@@ -19,7 +19,7 @@ test "a label may use the characters that borders do" {
 test "what's left of a border isn't taken for a label" {
   expect label_in(["+-----+", "| a   |", "+--x--+", "| b   |", "+-----+"]) == "broken_line at 3:4"
   expect label_in(["+-----+", "| a   |", "+     +", "| b   |", "+-----+"]) == "broken_line at 3:2"
-  expect label_in(["+-----+", "| a   |", "| --- |", "| b   |", "+-----+"]) == "broken_line at 3:2"
+  expect label_in(["+-----+", "| a   |", "| --- |", "| b   |", "+-----+"]) == "broken_line at 3:6"
   expect label_in(["+-----+", "| a   |", "|     +", "| b   |", "+-----+"]) == "stray_corner at 3:7"
   expect label_in(["+--+--+", "| a|b |", "+-----+"]) == "stray_wall at 2:4"
 }

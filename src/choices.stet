@@ -81,13 +81,19 @@ pub fn read_header(edit sheet: Sheet, band: Frame, below: Frame) -> Header {
 fn divider_of(grid: Grid, below: Frame) -> Int {
   var walls = List<Int>()
   for column in below.left + 1..below.right {
-    if grid.mark(below.top, column) is :corner { walls.push(column) }
+    top = grid.mark(below.top, column)
+    if top is :corner or (top is :blank and grid.is_lone_bar(below.top + 1, column)) {
+      walls.push(column)
+    }
   }
 
   divider = walls.min_by(column => missing_cells(grid, below, column)) else {
     gap = grid.find(below.top, below.left, below.right, mark => mark is :blank)
     fail Fault.missing_divider.at(below.top, gap else (below.left + below.right) / 2)
   }
+
+  // Without its corner, this could be a bar in a label, beside a divider that's lost altogether.
+  if grid.mark(below.top, divider) is :blank { fail Fault.missing_divider.at(below.top, divider) }
 
   for column in walls {
     if column != divider and missing_cells(grid, below, column) == 0 {
@@ -122,11 +128,24 @@ fn Findings.read_row(edit self, grid: Grid, band: Frame, row: Int, divider: Int)
     @slants = slants
     edges = slants
   } else if @slants is none or not is_below_slants(grid, band, row, divider) {
-    fail Fault.broken_slant.at(row, band.left + 1)
+    fail Fault.broken_slant.at(row, @lost_slant(grid, band, row))
   }
 
   read_answer(edit @left, grid, row, band.left, edges.left)
   read_answer(edit @right, grid, row, edges.right, band.right)
+}
+
+// Returns the column in which a row's missing slant would continue from the row above.
+fn Findings.lost_slant(self, grid: Grid, band: Frame, row: Int) -> Int {
+  above = @slants else Slants { left: band.left, right: band.right }
+  has_left = grid.find(row, band.left, band.right, mark => mark is :left_slant) is not none
+  past_flat_part = if has_left {
+    grid.find_last(row - 1, above.left, above.right, mark => mark is not :underscore)
+  } else {
+    grid.find(row - 1, above.left, above.right, mark => mark is not :underscore)
+  }
+
+  past_flat_part else above.left
 }
 
 fn is_below_slants(grid: Grid, band: Frame, row: Int, divider: Int) -> Bool {

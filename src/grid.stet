@@ -96,3 +96,11 @@ fn Grid.ends_line(self, row: Int, end: Int, inward: Int) -> Bool {
     else => false
   }
 }
+
+// Returns the column of the one character that keeps a row from being a line, as in "+--x--+".
+pub fn Grid.smudge(self, row: Int, left: Int, right: Int) -> Int? {
+  column = try @find(row, left - 1, right + 1, mark => mark is not :dash | :corner)
+  is_alone = @find(row, column, right + 1, mark => mark is not :dash | :corner) is none
+  touches_dash = @mark(row, column - 1) is :dash or @mark(row, column + 1) is :dash
+  if @mark(row, column) is :other | :blank and is_alone and touches_dash { column } else { none }
+}

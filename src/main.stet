@@ -2,6 +2,8 @@
 import cli
 import io
 import ./drawing { TooNarrow }
+import ./exits
+import ./procedure { Procedure }
 import ./pseudocode
 import ./reading
 import ./source { Problem, Spot, Warning }
@@ -30,16 +32,26 @@ fn main() -> u8 {
   command = cli.read<Command>("structogram") catch e { return cli.report(e) }
   match command {
     :read(options) => run(options.file, to_pseudocode)
-    :draw(options) => run(options.file, (lines, edit _warnings) => to_chart(lines, options.width))
+    :draw(options) =>
+      run(options.file, (lines, edit warnings) => to_chart(lines, options.width, edit warnings))
   }
 }
 
 fn to_pseudocode(lines: [Text], edit warnings: List<Warning>) -> Text {
-  pseudocode.write(reading.read(lines, edit warnings))
+  procedures = reading.read(lines, edit warnings)
+  warnings += stranded_warnings(procedures)
+  pseudocode.write(procedures)
 }
 
-fn to_chart(lines: [Text], width: Width) -> Text {
-  drawing.draw(pseudocode.read(lines), width).join("\n") + "\n"
+fn to_chart(lines: [Text], width: Width, edit warnings: List<Warning>) -> Text {
+  procedures = pseudocode.read(lines)
+  warnings += stranded_warnings(procedures)
+  drawing.draw(procedures, width).join("\n") + "\n"
+}
+
+fn stranded_warnings(procedures: [Procedure]) -> List<Warning> {
+  spots = procedures.flat_map(each => exits.stranded(each.body))
+  spots.map(spot => Warning { spot, concern: :stranded })
 }
 
 fn run(

@@ -55,3 +55,15 @@ test "pseudocode is drawn within the width, or the width that it needs is given"
     expect run_command("draw -w 0", input: "pay").exit_code == 2
   })
 }
+
+test "a stranded step is pointed out by both commands, and kept" with scenarios {
+  drawn = "+-------+\n| exit  |\n+-------+\n| pay   |\n+-------+\n"
+  code = "exit\n# stranded after an exit: the rest of this block never runs\npay\n"
+  warning = "warning: this is stranded after an exit, and can never run\n"
+  with_tool(() => {
+    expect run_command("read", input: drawn)
+      == CommandResult { stdout: code, stderr: "<stdin>:4:2: {warning}" }
+    expect run_command("draw", input: code)
+      == CommandResult { stdout: drawn, stderr: "<stdin>:3:1: {warning}" }
+  })
+}

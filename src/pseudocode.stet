@@ -1,4 +1,5 @@
 // Reads and writes pseudocode, in which indentation alone shows the nesting.
+import ./exits
 import ./procedure { Procedure, Shape, Statement, first_word, is_loop_test, is_one_word }
 import ./source { Fault, Problem, Spot }
 
@@ -60,7 +61,12 @@ fn write_under(edit out: Text, header: Str, body: [Statement], indent: Str) {
 
 fn write_block(edit out: Text, block: [Statement], indent: Str) {
   if block.is_empty() { out.add("{indent}pass\n") }
-  for statement in block {
+  reached = exits.reached_count(block)
+  for index, statement in block {
+    if index == reached {
+      out.add("{indent}# stranded after an exit: the rest of this block never runs\n")
+    }
+
     label = statement.label
     match statement.shape {
       :step if kind_of(label) is :plain => out.add("{indent}{label}\n")

@@ -73,7 +73,7 @@ fn outline_from(lines: [Text], grid: Grid, top: Int) -> Frame {
   for row in [top, bottom] {
     start = indent_of(lines[row])
     if top == bottom or not grid.is_line(row, start, grid.last_column(row)) {
-      fail Fault.missing_border.at(row, start)
+      fail Fault.missing_border.at(row, grid.smudge(row, start, grid.last_column(row)) else start)
     }
   }
 

@@ -192,3 +192,40 @@ test "a step doesn't leave a loop whose wall is torn beside a neighbor's corner"
 test "a choice that has lost the line above an empty branch isn't a loop" {
   expect converted("+-------+\n|y\\ c /n|\n|   +---+\n|   | b |\n+---+---+") == "broken_line at 3:2"
 }
+
+const ship_chart: [u8] = embed "../examples/ship.txt"
+
+test "losing any one character of a border is reported there, or just above" {
+  lines = source.lines(ship_chart)
+  whole = converted(lines.join("\n"))
+  for row, line in lines {
+    for column, byte in line.bytes {
+      if byte is not '+' | '-' | '|' | '\\' | '/' { continue }
+      var damaged = copy lines
+      damaged[row] = "{line[..column]} {line[column + 1..]}"
+      found = converted(damaged.join("\n"))
+
+      match (row + 1, column + 1) {
+        // This could be the foot of the divider above, so it's the wall that's reported.
+        (17, 22) => expect found == "broken_wall at 16:22"
+        else => expect found == "{whole}\n{located("gap", Spot { row, column })}"
+          or Fault.all.any(fault => found == located(fault.name, Spot { row, column }))
+      }
+    }
+  }
+}
+
+test "a stray character in a line is reported where it is" {
+  expect choice_followed_by("| d | e |\n+---+-x-+\n| f     |\n+-------+") == "broken_line at 7:7"
+  expect converted("+---+\n| a |\n+-x-+") == "missing_border at 3:3"
+}
+
+test "a bar in a label doesn't stand in for a lost divider" {
+  expect converted("+-------+\n|y\\ c /n|\n+--   --+\n|   a|b |\n+--   --+")
+    == "missing_divider at 3:6"
+}
+
+test "a chart whose right side is torn off doesn't lose the end of a label" {
+  expect converted("+-----\n| a ||\n+-----") == "broken_wall at 2:6"
+  expect converted("+---\n| a \u{301}\n+---") == "broken_wall at 2:4"
+}

@@ -1,0 +1,140 @@
+// Finds the statements that are stranded after an exit. Conditions aren't evaluated, so each choice
+// and each loop's test may go either way.
+import ./procedure { Statement, first_word }
+import ./source { Spot }
+
+// Where control goes when a statement is done.
+pub type Ending = next_statement | next_round | out_of_loop | out_of_procedure
+
+// "return" and "exit" may take a value. The other words are exits only alone or with "loop", since
+// "stop the motor" and "break the seal" are ordinary steps.
+pub fn ending_of(step: Str) -> Ending {
+  word = first_word(step)
+  rest = step[word.size..].lower_ascii()
+  object = rest.trim().trim_suffix(";").trim_prefix("the ")
+  if object.starts_with("=")
+      or object.starts_with(":=")
+      or object.starts_with("<-")
+      or object.starts_with("←") {
+    return :next_statement
+  }
+
+  ending_for(word, object)
+}
+
+table ending_for(word: Str, object: Str) -> Ending {
+  "exit" or "leave" or "break" | "loop" or "while" or "for" => :out_of_loop
+  "leave" or "break"           | ""                         => :out_of_loop
+  "continue"                   | "" or "loop"               => :next_round
+  "return" or "exit"           | _                          => :out_of_procedure
+  "stop" or "halt" or "abort"  | ""                         => :out_of_procedure
+  _                            | _                          => :next_statement
+}
+
+// The rule: a run of the statement can end in this way.
+pub spec fn may_end(statement: Statement, ending: Ending) -> Bool {
+  match statement.shape {
+    :step => ending_of(statement.label) == ending
+    :choice(yes, no) => block_may_end(yes, yes.size, ending) or block_may_end(no, no.size, ending)
+    :test_first(body) => ending == :next_statement
+      or (ending == :out_of_procedure and block_may_end(body, body.size, :out_of_procedure))
+    :test_last(body) => match ending {
+      :next_statement => block_may_end(body, body.size, :next_statement)
+        or block_may_end(body, body.size, :next_round)
+        or block_may_end(body, body.size, :out_of_loop)
+      :out_of_procedure => block_may_end(body, body.size, :out_of_procedure)
+      :next_round | :out_of_loop => false
+    }
+  }
+}
+
+// The same, for a run of the first `count` statements of a block.
+pub spec fn block_may_end(block: [Statement], count: Int, ending: Ending) -> Bool {
+  if count <= 0 or count > block.size { return ending == :next_statement }
+  (ending != :next_statement and block_may_end(block, count - 1, ending))
+    or (block_may_end(block, count - 1, :next_statement) and may_end(block[count - 1], ending))
+}
+
+// `reached` counts the statements that can run, and `leaves_round` says that one of them can break
+// or continue the loop around the block.
+type Flow { reached: Size, goes_on: Bool, leaves_round: Bool }
+
+fn flow_of(block: [Statement]) -> Flow {
+  claim result.reached <= block.size
+  claim every index in 0..block.size {
+    block_may_end(block, index, :next_statement) == (index < result.reached)
+  }
+
+  claim result.goes_on == block_may_end(block, block.size, :next_statement)
+  claim result.leaves_round
+    == (block_may_end(block, block.size, :next_round)
+      or block_may_end(block, block.size, :out_of_loop))
+
+  var reached = 0, goes_on = true, leaves_round = false
+  for at, statement in block {
+    invariant 0 <= reached <= at and (reached == at or not goes_on)
+    invariant every index in 0..at {
+      block_may_end(block, index, :next_statement) == (index < reached)
+    }
+
+    invariant goes_on == block_may_end(block, at, :next_statement)
+    invariant leaves_round
+      == (block_may_end(block, at, :next_round) or block_may_end(block, at, :out_of_loop))
+
+    if not goes_on { continue }
+    (passes, leaves) = ways_out(statement)
+    reached += 1
+    goes_on = passes
+    leaves_round = leaves_round or leaves
+  }
+
+  Flow { reached, goes_on, leaves_round }
+}
+
+// Returns a Flow's `goes_on` and `leaves_round` for one statement.
+fn ways_out(statement: Statement) -> (Bool, Bool) {
+  claim result.0 == may_end(statement, :next_statement)
+  claim result.1 == (may_end(statement, :next_round) or may_end(statement, :out_of_loop))
+
+  match statement.shape {
+    :step => {
+      ending = ending_of(statement.label)
+      (ending is :next_statement, ending is :next_round | :out_of_loop)
+    }
+    :choice(yes, no) => {
+      (first, second) = (flow_of(yes), flow_of(no))
+      (first.goes_on or second.goes_on, first.leaves_round or second.leaves_round)
+    }
+    // Its body may never run, while the body of a loop that's tested last always does.
+    :test_first(_) => (true, false)
+    :test_last(body) => {
+      round = flow_of(body)
+      (round.goes_on or round.leaves_round, false)
+    }
+  }
+}
+
+// Returns how many of a block's statements can run once it has begun. The rest are stranded.
+pub fn reached_count(block: [Statement]) -> Size {
+  claim result <= block.size
+  claim every index in 0..block.size {
+    block_may_end(block, index, :next_statement) == (index < result)
+  }
+
+  flow_of(block).reached
+}
+
+// Lists the stranded statements at every depth, but not those inside one that's already listed.
+pub fn stranded(block: [Statement]) -> List<Spot> {
+  reached = reached_count(block)
+  var spots = List<Spot>()
+  for statement in block[..reached] {
+    match statement.shape {
+      :step => {}
+      :choice(yes, no) => spots += stranded(yes) + stranded(no)
+      :test_first(body) | :test_last(body) => spots += stranded(body)
+    }
+  }
+
+  spots + block[reached..].map(statement => statement.spot)
+}

@@ -1,0 +1,119 @@
+import random
+import ./procedure { Shape }
+import ./pseudocode
+
+test ending_of {
+  "Return total"    => :out_of_procedure
+  "exit(1);"        => :out_of_procedure
+  "STOP"            => :out_of_procedure
+  "exit the loop"   => :out_of_loop
+  "break;"          => :out_of_loop
+  "continue"        => :next_round
+  "stop the motor"  => :next_statement
+  "exit := 3"       => :next_statement
+  "return_code = 1" => :next_statement
+}
+
+fn stranded_lines(code: Str) -> List<Int> {
+  stranded(pseudocode.read(source.lines(code))[0].body).map(spot => spot.row + 1)
+}
+
+test stranded_lines {
+  "a\nreturn\nb\nwhile c\n d"                      => [3, 4]
+  "if a\n return\nb"                               => []
+  "if a\n return\nelse\n stop\nb"                  => [5]
+  "while a\n return\nb"                            => []
+  "repeat\n return\nuntil a\nb"                    => [4]
+  "repeat\n break\n a\nuntil b\nc"                 => [3]
+  "repeat\n if a\n  continue\n return\nuntil b\nc" => []
+  "repeat\n while a\n  break\n return\nuntil b\nc" => [6]
+}
+
+// Each statement gets a row of its own, which serves as its name.
+fn random_block(edit rng: random.Rng, edit rows: Int, depth: Int) -> List<Statement> {
+  var block = List<Statement>()
+  for _ in 0..rng.below(4) {
+    shape: Shape = match if depth == 0 { 0 } else { rng.below(4) } {
+      0 => :step
+      1 => :test_first(random_block(edit rng, edit rows, depth - 1))
+      2 => :test_last(random_block(edit rng, edit rows, depth - 1))
+      else => {
+        yes = random_block(edit rng, edit rows, depth - 1)
+        :choice(yes, random_block(edit rng, edit rows, depth - 1))
+      }
+    }
+
+    rows += 1
+    label = ["work", "work", "return", "break", "continue"][rng.below(5)]
+    block.push(Statement { label, shape, spot: Spot { row: rows, column: 0 } })
+  }
+
+  block
+}
+
+// The model is a flowchart, in which 0 is the end and a loop's test is minus its row. This adds a
+// block's arrows, and returns where it starts.
+fn add_arrows(
+  edit arrows: List<(Int, Int)>,
+  block: [Statement],
+  after: Int,
+  on_break: Int,
+  on_continue: Int,
+) -> Int {
+  var next = after
+  for statement in reverse block {
+    row = statement.spot.row
+    match statement.shape {
+      :step => arrows.push(
+        (
+          row,
+          match statement.label {
+            "return" => 0
+            "break" => on_break
+            "continue" => on_continue
+            else => next
+          },
+        )
+      )
+      :choice(yes, no) => for branch in [yes, no] {
+        start = add_arrows(edit arrows, branch, next, on_break, on_continue)
+        arrows.push((row, start))
+      }
+      :test_first(body) | :test_last(body) => {
+        start = add_arrows(edit arrows, body, -row, next, -row)
+        arrows.extend([
+          (row, if statement.shape is :test_first(_) { -row } else { start }),
+          (-row, start),
+          (-row, next),
+        ])
+      }
+    }
+
+    next = row
+  }
+
+  next
+}
+
+fn outermost_unvisited(block: [Statement], visited: Set<Int>) -> List<Int> {
+  block.flat_map(statement => match statement.shape {
+    _ if not visited.has(statement.spot.row) => List.filled(1, statement.spot.row)
+    :step => List<Int>()
+    :choice(yes, no) => outermost_unvisited(yes, visited) + outermost_unvisited(no, visited)
+    :test_first(body) | :test_last(body) => outermost_unvisited(body, visited)
+  })
+}
+
+test "the stranded statements are those that no path through a flowchart visits" (seed: u64) {
+  var rng = random.new(seed), rows = 0, arrows = List<(Int, Int)>()
+  block = random_block(edit rng, edit rows, 4)
+  var waiting: List<Int> = [add_arrows(edit arrows, block, 0, 0, 0)], visited = Set<Int>()
+  while waiting.pop() is some(row) {
+    visited.add(row)
+    for (from, to) in arrows {
+      if from == row and not visited.has(to) { waiting.push(to) }
+    }
+  }
+
+  expect stranded(block).map(spot => spot.row) == outermost_unvisited(block, visited)
+}
