@@ -33,11 +33,15 @@ fn is_hyphenated(row: Str) -> Bool { ends_word_with(row, '-') and not row.ends_w
 
 // Returns what a row adds to its label when another row follows it.
 fn continued(row: Str) -> Text {
+  claim result == as_earlier_row(row)
+
   if ends_word_with(row, '~') { return unquoted(row[..row.size - 1]) }
   if is_hyphenated(row) { row } else { unquoted(row) + " " }
 }
 
 pub fn unwrap(rows: [Text]) -> Text {
+  claim result == label_in(rows)
+
   last = rows.last() else return ""
   var label = ""
   for row in rows[..rows.size - 1] { label.add(continued(row)) }
@@ -52,6 +56,10 @@ fn blends_in(text: Str) -> Bool {
 
 // Returns the text as a row of its own.
 pub fn spelled(text: Str) -> Text {
+  claim as_last_row(result) == text
+  claim as_earlier_row(result) == text.bytes + [' ']
+  claim as_earlier_row(result.bytes + ['~']) == text
+
   has_signs = is_quoted(text) or ends_word_with(text, '~') or is_hyphenated(text)
   has_blank_end = text.is_empty() or text.ends_with(" ")
   if has_signs or has_blank_end or blends_in(text) { "`{text}'" } else { text }
@@ -60,6 +68,7 @@ pub fn spelled(text: Str) -> Text {
 // Returns the row that holds the first `cut` bytes of the text, and the text that's left.
 fn break_at(text: Str, cut: Int) -> (Text, Str) {
   require 0 <= cut < text.size
+  claim as_earlier_row(result.0) + result.1.bytes == text
 
   row = spelled(text[..cut])
   if text[cut] == ' ' { (row, text[cut + 1..]) } else { (row + "~", text[cut..]) }
@@ -88,8 +97,13 @@ fn fits(text: Str, cut: Int, room: Int) -> Bool { width(break_at(text, cut).0) <
 
 // `room` gives the width of each row, since a choice's rows narrow between its slants.
 pub fn wrap(label: Str, room: fn(Int) -> Int) -> List<Text> {
+  // Unwrapping gives the label back, to the byte.
+  claim unwrap(result) == label
+
   var rows = List<Text>(), rest = label
   while best_cut(rest, room(rows.size)) is some(cut) {
+    invariant rows.flat_map(each => as_earlier_row(each)) + rest.bytes == label
+
     (row, after) = break_at(rest, cut)
     rows.push(row)
     rest = after
@@ -97,4 +111,27 @@ pub fn wrap(label: Str, room: fn(Int) -> Int) -> List<Text> {
 
   rows.push(spelled(rest))
   rows
+}
+
+// What rows mean, for the proof that wrapping loses nothing.
+pub spec fn label_in(rows: [Text]) -> [u8] {
+  last = rows.last() else return []
+  rows[..rows.size - 1].flat_map(row => as_earlier_row(row)) + as_last_row(last)
+}
+
+pub spec fn as_last_row(row: [u8]) -> [u8] {
+  if row.size >= 2 and row[0] == '`' and row[row.size - 1] == '\'' {
+    row[1..row.size - 1]
+  } else {
+    row
+  }
+}
+
+pub spec fn as_earlier_row(row: [u8]) -> [u8] {
+  if row is [.., before, last] and before != ' ' {
+    if last == '~' { return as_last_row(row[..row.size - 1]) }
+    if last == '-' and before != '-' { return row }
+  }
+
+  as_last_row(row) + [' ']
 }
