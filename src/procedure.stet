@@ -43,7 +43,10 @@ const word_ends = ascii_set(" (:;")
 pub fn is_loop_test(label: Str) -> Bool {
   match first_word(label) {
     "forever" => true
-    "while" | "until" | "for" | "foreach" | "repeat" | "loop" | "do" => not is_one_word(label)
+    "while" | "until" | "for" | "foreach" | "repeat" | "loop" => not is_one_word(label)
+    // "do the dishes" is a step.
+    "do" => label.lower_ascii().ends_with(" times")
+      or first_word(label["do".size..].trim()) is "while" | "until" | "for" | "forever"
     else => false
   }
 }
@@ -56,6 +59,8 @@ test is_loop_test {
   "repeat 3 times" => true
   "forever"        => true
   "repeat"         => false
+  "do until x"     => true
+  "do the dishes"  => false
   "for_sale"       => false
   "done?"          => false
 }

@@ -35,7 +35,7 @@ fn kind_of(text: Str) -> Kind {
     "else" => :otherwise
     "while" | "until" | "for" | "foreach" => :loop_test
     "repeat" | "do" if is_one_word(text) => :repeat
-    // "do the dishes" and "do 3 times" are both plain, and a body below makes a loop of either.
+    // "repeat the offer" and "repeat 3 times" are both plain, unless they have a body below.
     else => :plain
   }
 }
@@ -90,7 +90,7 @@ type Line { text: Text, kind: Kind, spot: Spot }
 fn Line.problem(self, fault: Fault) -> Problem { Problem { spot: @spot, fault } }
 
 fn Line.after(self, keyword: Str) -> Text {
-  rest = @text[keyword.size..].trim()
+  rest = @text[keyword.size..].trim_prefix(":").trim()
   if rest.is_empty() { fail @problem(:missing_label) }
   rest
 }

@@ -31,6 +31,8 @@ test rewritten {
   "if a\n if b\n  c\nelse\n d"        => "if a\n  if b\n    c\nelse\n  d\n"
   "do\n a\nwhile b"                   => "repeat\n  a\nwhile b\n"
   "step: pass\nstep: # 1\nstep: a"    => "step: pass\nstep: # 1\na\n"
+  "Procedure: Pay\n a"                => "procedure Pay\n  a\n"
+  "repeat\n a\ndo the dishes"         => "repeat_without_test at 1:1"
   "# nothing"                         => "no_procedure at 1:1"
   "a\n  b"                            => "bad_indent at 2:3"
   "  a\nb"                            => "bad_indent at 2:1"
