@@ -1,0 +1,29 @@
+#!/bin/sh
+# Draws procedures far larger than anyone would, and reads them back with the built program.
+set -eu
+
+round_trip() {
+  "$PROGRAM" draw --width "$2" "$1" > chart
+  "$PROGRAM" read chart > again
+  cmp "$1" again
+}
+
+awk 'BEGIN {
+  for (i = 0; i < 20000; i++) {
+    print "if order " i " is paid?\n  for each item\n    pack it and print a label"
+    print "else\n  repeat\n    send a reminder\n  until it is answered"
+  }
+}' > long
+round_trip long 50
+
+awk 'BEGIN {
+  for (i = 0; i < 300; i++) {
+    print indent (i % 2 ? "if a" : "while b")
+    indent = indent "  "
+  }
+  print indent "work"
+}' > deep
+round_trip deep 2000
+
+awk 'BEGIN { for (i = 0; i < 200000; i++) printf "word%d%s", i, i % 9 ? "_" : " "; print "end" }' > wordy
+round_trip wordy 30
