@@ -54,18 +54,22 @@ fn Sheet.warn_of_gaps(edit self, frame: Frame, row: Int) {
 // Returns the label of a box that holds no others. It's empty if the box is.
 pub fn Sheet.label(edit self, box: Frame) -> Text {
   @note_corners(box)
-  var texts = List<Text>(), rows = List<Int>()
+  var texts = List<Text>(), row_ends = List<Spot>()
   for row in box.top + 1..box.bottom {
-    @refuse_stub(box, row)
+    @refuse_partial_line(box, row)
     right = @check_walls(box, row)
     text = @grid.text_between(row, box.left, right)
     if text.is_empty() { continue }
     texts.push(text)
-    rows.push(row)
+    row_ends.push(Spot { row, column: right })
   }
 
-  if rows is [first, .., last] { @refuse_lost_line(box, first, last) }
-  if not rows.is_empty() {
+  if row_ends is [first, .., last] { @refuse_lost_line(box, first.row, last.row) }
+  for end in row_ends {
+    @refuse_loose_wall(Frame { ..box, right: end.column }, end.row)
+  }
+
+  if not texts.is_empty() {
     @refuse_lost_wall(box, box.top + 1, box.top)
     @refuse_lost_wall(box, box.bottom - 1, box.bottom)
   }
@@ -120,8 +124,8 @@ fn Sheet.is_harmless_gap(self, box: Frame, row: Int, wall: Int, opposite: Int) -
   is_edge and @grid.is_wall(row, opposite) and not marks.has_lone_bar(text)
 }
 
-// A stub is a line that leaves a wall, and doesn't reach the other one.
-pub fn Sheet.refuse_stub(self, box: Frame, row: Int) {
+// Refuses a line that leaves a wall and doesn't reach the other one, or that isn't made of dashes.
+pub fn Sheet.refuse_partial_line(self, box: Frame, row: Int) {
   for (wall, inward) in [(box.left, 1), (box.right, -1)] {
     var end = wall + inward
     while box.left < end < box.right and @grid.mark(row, end) is :dash { end += inward }
@@ -129,6 +133,12 @@ pub fn Sheet.refuse_stub(self, box: Frame, row: Int) {
     // A tight label such as "|i--|" may touch a plain wall with two dashes.
     allowed = if @grid.mark(row, wall) is :corner { 0 } else { 2 }
     if (end - wall).abs() - 1 > allowed { fail Fault.broken_line.at(row, end) }
+  }
+
+  text = @grid.text_between(row, box.left, box.right)
+  fills_row = text.size >= 3 and text.size == box.right - box.left - 1
+  if fills_row and text.bytes.all(byte => byte is '_' | '=' | '~') {
+    fail Fault.unknown_line.at(row, box.left + 1)
   }
 }
 
@@ -146,7 +156,19 @@ fn Sheet.refuse_lost_line(self, box: Frame, first: Int, last: Int) {
   }
 }
 
-// A bar is part of the label, unless it meets a corner in the border beside its row.
+// A bar that stands at the start of a row, or right below another, is a wall that joins nothing.
+fn Sheet.refuse_loose_wall(self, box: Frame, row: Int) {
+  if labels.is_literal(@grid.text_between(row, box.left, box.right)) { return }
+  for column in box.left + 1..box.right {
+    if not @grid.is_lone_bar(row, column) { continue }
+    is_first =
+      @grid.mark(row, column + 1) is :blank and @grid.text_between(row, box.left, column).is_empty()
+    is_stacked = row - 1 > box.top and @grid.is_lone_bar(row - 1, column)
+    if is_first or is_stacked { fail Fault.stray_wall.at(row, column) }
+  }
+}
+
+// A bar is also a wall if it meets a corner in the border beside its row.
 fn Sheet.refuse_lost_wall(self, box: Frame, row: Int, border: Int) {
   if labels.is_literal(@grid.text_between(row, box.left, box.right)) { return }
   for column in box.left + 1..box.right {

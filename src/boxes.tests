@@ -23,3 +23,9 @@ test "what's left of a border isn't taken for a label" {
   expect label_in(["+-----+", "| a   |", "|     +", "| b   |", "+-----+"]) == "stray_corner at 3:7"
   expect label_in(["+--+--+", "| a|b |", "+-----+"]) == "stray_wall at 2:4"
 }
+
+test "nor is a wall without corners, or a line of other characters" {
+  expect label_in(["+-----+", "| a|b |", "| c|d |", "+-----+"]) == "stray_wall at 3:4"
+  expect label_in(["+-----+", "| a   |", "| | b |", "+-----+"]) == "stray_wall at 3:3"
+  expect label_in(["+-----+", "| a   |", "|=====|", "| b   |", "+-----+"]) == "unknown_line at 3:2"
+}

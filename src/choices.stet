@@ -55,7 +55,7 @@ pub fn read_header(edit sheet: Sheet, band: Frame, below: Frame) -> Header {
   sheet.note_corners(band)
   var walls = List<Int>()
   for row in band.top + 1..band.bottom {
-    sheet.refuse_stub(band, row)
+    sheet.refuse_partial_line(band, row)
     walls.push(sheet.check_walls(band, row))
   }
 

@@ -131,7 +131,7 @@ fn read_choice(
 ) -> Statement {
   left = read_block(edit sheet, Frame { ..branches, right: header.divider })
   right = read_block(edit sheet, Frame { ..branches, left: header.divider })
-  if sheet.grid.mark(branches.bottom, header.divider) is :dash {
+  if not sheet.grid.is_wall(branches.bottom, header.divider) {
     fail Fault.missing_divider.at(branches.bottom, header.divider)
   }
 

@@ -131,6 +131,7 @@ test choice_followed_by {
   "| d   e |\n+---+---+"                       => "broken_wall at 6:5"
   "| d  |e |\n+---+---+"                       => "broken_wall at 6:5"
   "| d | e |\n+-------+"                       => "missing_divider at 7:5"
+  "| d | e |\n+--- ---+"                       => "missing_divider at 7:5"
 }
 
 test "a choice has a condition and exactly two branches" {

@@ -38,6 +38,7 @@ pub table Fault       | message: Str {
   missing_divider     | "expected a '+' where the wall between a choice's branches meets this line"
   missing_branches    | "this choice has no branches below it"
   extra_branch        | "this starts a third branch, but a choice has only two"
+  unknown_line        | "it's uncertain whether this is text or a line between two boxes; draw a line with '-'"
 }
 
 // Something that's worth a look, but doesn't stop a conversion.
