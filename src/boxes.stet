@@ -103,8 +103,9 @@ fn Sheet.is_next_wall(self, row: Int, left: Int, column: Int) -> Bool {
 
 fn Sheet.check_wall(edit self, box: Frame, row: Int, wall: Int, opposite: Int) {
   // If a chart's whole side is torn off, the end of a label may be where its edge now seems to be.
-  is_operator = @grid.mark(row, wall) is :bar and @grid.mark(row, wall - 1) is :bar
-  if @grid.is_wall(row, wall) and not (is_operator and wall == @outline.right) { return }
+  is_operator = @grid.mark(row, wall) is :bar and not @grid.is_lone_bar(row, wall)
+  if @grid.is_wall(row, wall) and not (is_operator and @is_edge(wall)) { return }
+
   is_gap = @grid.mark(row, wall) is :blank and @grid.text_between(row, wall, wall + 1).is_empty()
   if not is_gap or not @is_harmless_gap(box, row, wall, opposite) {
     fail Fault.broken_wall.at(row, wall)
@@ -113,6 +114,8 @@ fn Sheet.check_wall(edit self, box: Frame, row: Int, wall: Int, opposite: Int) {
   @warn(Spot { row, column: wall }, :gap)
 }
 
+fn Sheet.is_edge(self, column: Int) -> Bool { column == @outline.left or column == @outline.right }
+
 fn Sheet.is_harmless_gap(self, box: Frame, row: Int, wall: Int, opposite: Int) -> Bool {
   text = @grid.text_between(row, box.left, box.right)
 
@@ -120,8 +123,7 @@ fn Sheet.is_harmless_gap(self, box: Frame, row: Int, wall: Int, opposite: Int) -
   if text.is_empty() { return @grid.mark(row, opposite) is :bar }
 
   // Beyond the chart's edge, there is no other box that the text could belong to.
-  is_edge = wall == @outline.left or wall == @outline.right
-  is_edge and @grid.is_wall(row, opposite) and not marks.has_lone_bar(text)
+  @is_edge(wall) and @grid.is_wall(row, opposite) and not marks.has_lone_bar(text)
 }
 
 // Refuses a line that leaves a wall and doesn't reach the other one, or that isn't made of dashes.

@@ -42,6 +42,13 @@ pub fn is_header(grid: Grid, band: Frame) -> Bool {
   false
 }
 
+// Says whether a box is a header, or what's left of one.
+pub fn has_traces_of_header(grid: Grid, box: Frame) -> Bool {
+  is_header(grid, box)
+    or grid.mark(box.top + 1, box.left + 1) is :left_slant
+    or grid.mark(box.top + 1, box.right - 1) is :right_slant
+}
+
 // What a header's rows have said so far.
 type Findings {
   condition: List<Text> = [],
@@ -149,9 +156,15 @@ fn Findings.lost_slant(self, grid: Grid, band: Frame, row: Int) -> Int {
 }
 
 fn is_below_slants(grid: Grid, band: Frame, row: Int, divider: Int) -> Bool {
-  grid.find(row, band.left, band.right, mark => mark is :left_slant | :right_slant) is none
-    and (grid.mark(row, divider) is :bar
-      or grid.text_between(row, divider - 1, divider + 1) is "" | "V" | "v")
+  for later in row..band.bottom {
+    if grid.find(later, band.left, band.right, mark => mark is :left_slant | :right_slant)
+        is not none {
+      return false
+    }
+  }
+
+  grid.mark(row, divider) is :blank | :bar
+    or grid.text_between(row, divider - 1, divider + 1) is "V" | "v"
 }
 
 // Leaves out the flat parts of the slants, as in "\__ paid? __/".

@@ -110,7 +110,7 @@ fn read_block(edit sheet: Sheet, frame: Frame) -> List<Statement> {
 
 fn read_loop(edit sheet: Sheet, frame: loops.LoopFrame, spot: Spot) -> Statement {
   // A choice looks like a loop if it loses the line above an empty left branch.
-  if choices.is_header(sheet.grid, frame.test) {
+  if choices.has_traces_of_header(sheet.grid, frame.test) {
     fail Fault.broken_line.at(frame.bend(), frame.test.left + 1)
   }
 

@@ -191,6 +191,8 @@ test "a step doesn't leave a loop whose wall is torn beside a neighbor's corner"
 }
 
 test "a choice that has lost the line above an empty branch isn't a loop" {
+  expect converted("+-------+\n|   c  /|\n|y   /n |\n|   +---+\n|   | b |\n+---+---+")
+    == "broken_line at 4:2"
   expect converted("+-------+\n|y\\ c /n|\n|   +---+\n|   | b |\n+---+---+") == "broken_line at 3:2"
 }
 
@@ -226,7 +228,13 @@ test "a bar in a label doesn't stand in for a lost divider" {
     == "missing_divider at 3:6"
 }
 
-test "a chart whose right side is torn off doesn't lose the end of a label" {
+test "a chart whose side is torn off doesn't lose the end of a label" {
+  expect converted("-----+\n|| a |\n-----+") == "broken_wall at 2:1"
   expect converted("+-----\n| a ||\n+-----") == "broken_wall at 2:6"
   expect converted("+---\n| a \u{301}\n+---") == "broken_wall at 2:4"
+}
+
+test "a condition doesn't lose a row along with its slants" {
+  expect converted("+-------+\n|\\  c  /|\n|   v   |\n|y \\ / n|\n+---+---+\n| a | b |\n+---+---+")
+    == "broken_slant at 3:3"
 }
