@@ -65,26 +65,22 @@ pub fn Grid.find_last(self, row: Int, left: Int, right: Int, is_wanted: fn(Mark)
   none
 }
 
-// Says whether a horizontal line joins the two columns. It may have gaps, but none that runs all
-// the way from one corner to the next.
+// Says whether a horizontal line joins the two columns. It may have gaps, but not just before a
+// corner, since that's how a loop's open arm looks.
 pub fn Grid.is_line(self, row: Int, left: Int, right: Int) -> Bool {
   if not (@ends_line(row, left, left + 1) and @ends_line(row, right, right - 1)) { return false }
 
-  // These are about the stretch since the last corner.
-  var has_dash = false, has_gap = false
+  var has_dash = false
   for column in left + 1..right {
     match @mark(row, column) {
       :dash => has_dash = true
-      :blank => has_gap = true
-      :corner if has_dash or not has_gap => {
-        has_dash = false
-        has_gap = false
-      }
+      :blank => {}
+      :corner if @mark(row, column - 1) is not :blank => {}
       else => return false
     }
   }
 
-  (has_dash or not has_gap) and @find(row, left, right, mark => mark is :dash) is not none
+  has_dash
 }
 
 // A line has to touch its end. A space there could be the padding of a label, as in "| --- |", or

@@ -6,6 +6,7 @@ test is_whole_line {
   "|-----|"  => true
   "+--++-++" => true
   "+   +--+" => false
+  "+-  +--+" => false
   "| --- |"  => false
   "+--x--+"  => false
 }
