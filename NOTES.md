@@ -12,3 +12,14 @@
 4. A broken border never moves, merges or loses a step. If a step's owner is uncertain, I get the spot and no pseudocode.
 5. Every step that is stranded after an exit is pointed out, and no step that can run is.
 6. A chart is never wider than I asked for.
+
+## Other rules
+- A gap in the middle of a line, a gap in the chart's edge or beside empty space, and a ragged right edge get a warning. Any other break stops the conversion of the whole file.
+- A choice with no labels is refused. Yes is never assumed to be on the left.
+- A loop's test that has no keyword becomes `while …` above its body and `until …` below it, with a warning.
+- A frame that runs both above and below its body is refused, and so is a choice with three branches.
+- Conditions aren't evaluated, so a step after `forever` or `while true` isn't called stranded.
+- A stranded step is kept in the output. A stranded choice or loop gets one warning, and the steps inside it get none.
+- `else if` is a choice inside the no branch, and is read back from a chart in that form.
+- Charts are drawn in ASCII, with yes on the left, and no wider than they need to be.
+- Columns are a terminal's: a wide character takes two, and tabs stop at every eighth. Tabs and no-break spaces become spaces, and other control characters are refused.

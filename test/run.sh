@@ -28,3 +28,9 @@ expect_text err 'expected:1:1: error: there is no chart here'
 
 expect_exit 2 "$PROGRAM" read missing
 expect_text err 'no such file or folder'
+
+printf 'if paid?\n  return\n  ship it\n' > code
+expect_exit 0 "$PROGRAM" draw --width 18 code
+expect_text err 'code:3:3: warning: this is stranded'
+expect_exit 1 "$PROGRAM" draw --width 17 code
+expect_text err 'at least 18'
