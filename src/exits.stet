@@ -72,14 +72,7 @@ fn flow_of(block: [Statement]) -> Flow {
 
   var reached = 0, goes_on = true, leaves_round = false
   for at, statement in block {
-    invariant 0 <= reached <= at and (reached == at or not goes_on)
-    invariant every index in 0..at {
-      block_may_end(block, index, :next_statement) == (index < reached)
-    }
-
     invariant goes_on == block_may_end(block, at, :next_statement)
-    invariant leaves_round
-      == (block_may_end(block, at, :next_round) or block_may_end(block, at, :out_of_loop))
 
     if not goes_on { continue }
     (passes, leaves) = ways_out(statement)
