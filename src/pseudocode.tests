@@ -33,6 +33,8 @@ test rewritten {
   "step: pass\nstep: # 1\nstep: a"    => "step: pass\nstep: # 1\na\n"
   "Procedure: Pay\n a"                => "procedure Pay\n  a\n"
   "repeat\n a\ndo the dishes"         => "repeat_without_test at 1:1"
+  "if a\nb"                           => "missing_body at 1:1"
+  "repeat\n a"                        => "repeat_without_test at 1:1"
   "# nothing"                         => "no_procedure at 1:1"
   "a\n  b"                            => "bad_indent at 2:3"
   "  a\nb"                            => "bad_indent at 2:1"

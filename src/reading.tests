@@ -238,3 +238,8 @@ test "a condition doesn't lose a row along with its slants" {
   expect converted("+-------+\n|\\  c  /|\n|   v   |\n|y \\ / n|\n+---+---+\n| a | b |\n+---+---+")
     == "broken_slant at 3:3"
 }
+
+test "a backslash in a condition doesn't stand in for a lost slant" {
+  expect converted("+-------+\n|   \\c /|\n|y\\  / n|\n+---+---+\n| a | b |\n+---+---+")
+    == "broken_slant at 3:3"
+}
