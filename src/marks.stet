@@ -5,14 +5,23 @@ pub type Mark = blank | dash | bar | corner | left_slant | right_slant | undersc
 
 // Box-drawing corners, tees and crosses all count as a '+', whichever way they point.
 pub table mark_of(char: Char) -> Mark {
-  ' '                           => :blank
-  '-' or '─' or '━' or '═'      => :dash
-  '|' or '│' or '┃' or '║'      => :bar
-  '+' or '┌'..='╋' or '╒'..='╰' => :corner
-  '\\' or '\u{2572}'            => :left_slant
-  '/' or '\u{2571}'             => :right_slant
-  '_'                           => :underscore
-  else                          => :other
+  ' '                                    => :blank
+  '-' or '─' or '━' or '═'               => :dash
+  '┄' or '┅' or '┈' or '┉' or '╌' or '╍' => :dash
+  '╴' or '╶' or '╸' or '╺' or '╼' or '╾' => :dash
+  '|' or '│' or '┃' or '║'               => :bar
+  '┆' or '┇' or '┊' or '┋' or '╎' or '╏' => :bar
+  '╵' or '╷' or '╹' or '╻' or '╽' or '╿' => :bar
+  '+' or '┌'..='╋' or '╒'..='╰'          => :corner
+  '\\' or '\u{2572}'                     => :left_slant
+  '/' or '\u{2571}'                      => :right_slant
+  '_'                                    => :underscore
+  else                                   => :other
+}
+
+// Nothing in Unicode's block of box-drawing characters is taken for text, but for the cross '╳'.
+claim every char: Char {
+  if 0x2500 <= Int(char) <= 0x257f and char != '\u{2573}' { mark_of(char) is not :other }
 }
 
 // Returns the marks that take up a column.

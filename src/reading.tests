@@ -43,6 +43,12 @@ test converted {
   "+---+\n| a |\n+---+\n\n+---+\n| b |\n+---+" => "untitled_chart at 5:1"
 }
 
+test "dashed, dotted and half lines are borders too" {
+  line = each("┄", "┅", "┈", "┉", "╌", "╍", "╴", "╶", "╸", "╺", "╼", "╾").repeat(6)
+  wall = each("|", "┆", "┇", "┊", "┋", "╎", "╏", "╵", "╷", "╹", "╻", "╽", "╿")
+  expect converted("+------+\n{wall} pay  |\n|{line}|\n| ship {wall}\n+------+") == "pay\nship"
+}
+
 test "the frame says when a loop is tested, whatever its wording" {
   label = each("while a", "until a")
   chart = """
