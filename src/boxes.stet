@@ -102,9 +102,7 @@ fn Sheet.is_next_wall(self, row: Int, left: Int, column: Int) -> Bool {
 }
 
 fn Sheet.check_wall(edit self, box: Frame, row: Int, wall: Int, opposite: Int) {
-  // If a chart's whole side is torn off, the end of a label may be where its edge now seems to be.
-  is_operator = @grid.mark(row, wall) is :bar and not @grid.is_lone_bar(row, wall)
-  if @grid.is_wall(row, wall) and not (is_operator and @is_edge(wall)) { return }
+  if @grid.is_wall(row, wall) { return }
 
   is_gap = @grid.mark(row, wall) is :blank and @grid.text_between(row, wall, wall + 1).is_empty()
   if not is_gap or not @is_harmless_gap(box, row, wall, opposite) {

@@ -114,7 +114,7 @@ fn divider_of(grid: Grid, below: Frame) -> Int {
 fn missing_cells(grid: Grid, band: Frame, column: Int) -> Int {
   var missing = 0
   for row in band.top..=band.bottom {
-    if not grid.is_wall(row, column) { missing += 1 }
+    if not grid.is_wall(row, column) or grid.is_plus_sign(row, column) { missing += 1 }
   }
 
   missing

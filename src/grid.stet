@@ -33,7 +33,16 @@ pub fn Grid.mark(self, row: Int, column: Int) -> Mark {
   @rows[row].cells.get(column)?.mark else :blank
 }
 
-pub fn Grid.is_wall(self, row: Int, column: Int) -> Bool { @mark(row, column) is :bar | :corner }
+pub fn Grid.is_wall(self, row: Int, column: Int) -> Bool {
+  @mark(row, column) is :corner or @is_lone_bar(row, column)
+}
+
+// Says whether a '+' has no line beside it, as in "a + b".
+pub fn Grid.is_plus_sign(self, row: Int, column: Int) -> Bool {
+  @mark(row, column) is :corner
+    and @mark(row, column - 1) is not :dash | :corner
+    and @mark(row, column + 1) is not :dash | :corner
+}
 
 pub fn Grid.is_lone_bar(self, row: Int, column: Int) -> Bool {
   marks.is_lone_bar(@mark(row, column - 1), @mark(row, column), @mark(row, column + 1))

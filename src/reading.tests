@@ -1,4 +1,6 @@
+import random
 import ./pseudocode
+import ./sketches
 
 // Returns a chart's pseudocode and then its warnings, or what stopped the conversion.
 fn converted(chart: Str) -> Text {
@@ -248,4 +250,24 @@ test "a condition doesn't lose a row along with its slants" {
 test "a backslash in a condition doesn't stand in for a lost slant" {
   expect converted("+-------+\n|   \\c /|\n|y\\  / n|\n+---+---+\n| a | b |\n+---+---+")
     == "broken_slant at 3:3"
+}
+
+test "an operator in a label doesn't continue the divider above it" {
+  expect choice_followed_by("|y\\a||/n|\n+---+---+\n| d | e |\n+---+---+")
+    == "if c\n  a\nelse\n  b\nif a||\n  d\nelse\n  e"
+  expect choice_followed_by("|y\\a+b/n|\n+---+---+\n| d | e |\n+---+---+")
+    == "if c\n  a\nelse\n  b\nif a+b\n  d\nelse\n  e"
+  expect choice_followed_by("| d || e|\n|   +---+\n|   | f |\n+---+---+") == "broken_wall at 6:5"
+}
+
+test "in any style, branches follow their labels and loops follow their frames" (seed: u64) {
+  var rng = random.new(seed), warnings = List<Warning>()
+  sketch = sketches.new(edit rng, 3)
+  found = read(sketch.lines(), edit warnings) catch e {
+    expect sketch.looks_broken_at(e.spot)
+    return
+  }
+
+  expect procedure.without_spots(found) == sketch.procedures
+  expect warnings.all(warning => sketch.looks_broken_at(warning.spot))
 }

@@ -1,0 +1,340 @@
+// Generated charts in the styles that people draw, each with the procedure that it means. They
+// follow README.md's notation, and share no code with the program's own drawing or reading.
+import random
+import unicode
+import ./procedure { Procedure, Shape, Statement }
+import ./source { Spot }
+
+// The corners run from top left to bottom right, with the tees and the cross between them.
+table Pen | dash: Char | bar: Char | corners: Str | slants: Str {
+  ascii   | '-'        | '|'       | "+++++++++"  | `\/`
+  no_tees | '-'        | '|'       | "+++|+|+++"  | `\/`
+  light   | '─'        | '│'       | "┌┬┐├┼┤└┴┘"  | "\u{2572}\u{2571}"
+  heavy   | '━'        | '┃'       | "┏┳┓┣╋┫┗┻┛"  | `\/`
+  double  | '═'        | '║'       | "╔╦╗╠╬╣╚╩╝"  | "\u{2572}\u{2571}"
+  dashed  | '┄'        | '┆'       | "╭┬╮├┼┤╰┴╯"  | `\/`
+}
+
+// A row is never broken inside one of these.
+const phrases: List<Text> = [
+  "pay",
+  "ship",
+  "it",
+  "order",
+  "n",
+  "no",
+  "10",
+  "a || b",
+  "x - y",
+  "i--",
+  "-1",
+  "a / b",
+  `c:\tmp`,
+  "+ tax",
+  "&&",
+  "==",
+  "...",
+  "re-run",
+  "my_id",
+  "漢字",
+  "cafe\u{301}",
+]
+
+const widest_phrase = 6
+
+const answer_pairs: List<(Text, Text)> = [
+  ("yes", "no"),
+  ("Y", "N"),
+  ("true", "false"),
+  ("[T]", "[F]"),
+  ("then", "else"),
+]
+
+const widest_answer = 5
+
+pub type Role = blank | text | line | wall | corner | slant
+
+// The second column of a wide character has no glyph.
+pub data Cell { glyph: Text = " ", role: Role = :blank }
+
+pub data Sketch { rows: List<List<Cell>>, procedures: List<Procedure> }
+
+pub fn Sketch.lines(self) -> List<Text> {
+  @rows.map(row => copy row.map(cell => cell.glyph).join("").trim_end())
+}
+
+// Says whether a sound chart looks just like a broken one here. Two walls that end opposite each
+// other look like one with a gap, and a label's dash against a corner looks like a line's stub.
+pub fn Sketch.looks_broken_at(self, spot: Spot) -> Bool {
+  column = @rows.map(row => row[spot.column].role)
+  above = column[..spot.row].last_where(role => role is not :blank | :text)
+  below = column[spot.row..].first_where(role => role is not :blank | :text)
+  if above == :corner and below == :corner { return true }
+
+  row = @rows[spot.row]
+  for at, cell in row {
+    is_dash = cell == Cell { glyph: "-", role: :text }
+    is_at_spot = (at - spot.column).abs() <= 2
+    if is_dash and is_at_spot and (row[at - 1].role is :corner or row[at + 1].role is :corner) {
+      return true
+    }
+  }
+
+  false
+}
+
+pub fn new(edit rng: random.Rng, depth: Int) -> Sketch {
+  plan = random_block(edit rng, depth)
+  var artist = Artist { rng: random.new(rng.next()), pen: Pen.all[rng.below(Pen.all.size)] }
+  left = rng.below(2) * 3
+  right = left + least_span(plan) + rng.below(16)
+  var sides = artist.block(plan, 0, left, right)
+  sides.open_walls.extend([Spot { row: 0, column: left }, Spot { row: 0, column: right }])
+  artist.close(sides, left, right)
+  Sketch { rows: artist.inked(), procedures: [Procedure { name: none, body: meaning(plan) }] }
+}
+
+// A chart as it looks, in which a choice's branches are its left one and then its right one.
+type Plan =
+  | step(Label)
+  | split(Label, yes_is_left: Bool, List<Plan>, List<Plan>)
+  | frame(Label, test_is_above: Bool, List<Plan>)
+
+type Label = List<Text>
+
+fn random_block(edit rng: random.Rng, depth: Int) -> List<Plan> {
+  var block = List<Plan>()
+  for _ in 0..rng.below(4) {
+    var label = List<Text>()
+    for _ in 0..=rng.below(3) { label.push(phrases[rng.below(phrases.size)]) }
+    is_heads = rng.chance(0.5)
+    block.push(match if depth == 0 { 0 } else { rng.below(3) } {
+      0 => :step(label)
+      1 => {
+        label.insert(0, ["while", "until", "for", "repeat"][rng.below(4)])
+        :frame(label, is_heads, random_block(edit rng, depth - 1))
+      }
+      else => {
+        left = random_block(edit rng, depth - 1)
+        :split(label, is_heads, left, random_block(edit rng, depth - 1))
+      }
+    })
+  }
+
+  block
+}
+
+fn meaning(block: [Plan]) -> List<Statement> {
+  block.map(plan => {
+    (label, shape) = match plan {
+      :step(label) => (label, Shape.step)
+      :split(label, true, left, right) => (label, Shape.choice(meaning(left), meaning(right)))
+      :split(label, false, left, right) => (label, Shape.choice(meaning(right), meaning(left)))
+      :frame(label, true, body) => (label, Shape.test_first(meaning(body)))
+      :frame(label, false, body) => (label, Shape.test_last(meaning(body)))
+    }
+
+    Statement { label: label.join(" "), shape, spot: Spot { row: 0, column: 0 } }
+  })
+}
+
+// Returns the fewest columns from a block's left wall to its right one.
+fn least_span(block: [Plan]) -> Int {
+  spans = block.map(plan => match plan {
+    :step(_) => widest_phrase + 1
+    :split(_, _, left, right) =>
+      max(least_span(left) + least_span(right), 2 * (widest_answer + 1) + widest_phrase + 1)
+    :frame(_, _, body) => 2 + least_span(body)
+  })
+
+  spans.max() else widest_phrase + 1
+}
+
+// The directions in which a border leaves a cell.
+data Arms { up: Bool = false, down: Bool = false, left: Bool = false, right: Bool = false }
+
+type Artist {
+  rng: random.Rng,
+  pen: Pen,
+  cells: Map<Spot, Cell> = Map(),
+  borders: Map<Spot, Arms> = Map(),
+  wall_columns: List<Int> = [],
+}
+
+// The row for the line under what was just drawn, and the tops of the walls that end at that line.
+data Foot { row: Int, open_walls: List<Spot> = [] }
+
+fn Artist.close(edit self, foot: Foot, left: Int, right: Int) {
+  for column in left..right {
+    @borders.get_or_insert(Spot { row: foot.row, column }, Arms {}).right = true
+    @borders.get_or_insert(Spot { row: foot.row, column: column + 1 }, Arms {}).left = true
+  }
+
+  for top in foot.open_walls {
+    for row in top.row..foot.row {
+      @borders.get_or_insert(Spot { ..top, row }, Arms {}).down = true
+      @borders.get_or_insert(Spot { ..top, row: row + 1 }, Arms {}).up = true
+    }
+  }
+}
+
+fn Artist.block(edit self, block: [Plan], top: Int, left: Int, right: Int) -> Foot {
+  var foot = Foot { row: top }
+  for plan in block {
+    @close(foot, left, right)
+    foot = @statement(plan, foot.row, left, right)
+  }
+
+  // An empty box fills an empty block, and sometimes the space below a short one.
+  if not block.is_empty() and @rng.chance(0.9) { return foot }
+  @close(foot, left, right)
+  Foot { row: foot.row + 2 }
+}
+
+fn Artist.statement(edit self, plan: Plan, top: Int, left: Int, right: Int) -> Foot {
+  match plan {
+    :step(label) => @box(label, top, left, right)
+    :frame(label, test_is_above, body) => {
+      column = @wall_between(left + 2, right - least_span(body))
+      body_top = if test_is_above { @box(label, top, left, right).row } else { top }
+      var foot = @block(body, body_top, column, right)
+      foot.open_walls.push(Spot { row: body_top, column })
+      if test_is_above { return foot }
+      @close(foot, column, right)
+      @box(label, foot.row, left, right)
+    }
+    :split(label, yes_is_left, left_branch, right_branch) => {
+      column = @wall_between(left + least_span(left_branch), right - least_span(right_branch))
+      row = @header(label, yes_is_left, top, left, column, right)
+      first = @block(left_branch, row, left, column)
+      second = @block(right_branch, row, column, right)
+      Foot {
+        row: max(first.row, second.row),
+        open_walls: first.open_walls + second.open_walls + [Spot { row, column }],
+      }
+    }
+  }
+}
+
+// People line their walls up, so this often picks a column that has had one already.
+fn Artist.wall_between(edit self, low: Int, high: Int) -> Int {
+  used = @wall_columns.filter(column => low <= column <= high)
+  fresh = min(low + @rng.below(10), high)
+  column = if @rng.chance(0.5) { @rng.choice(used) else fresh } else { fresh }
+  @wall_columns.push(column)
+  column
+}
+
+fn Artist.box(edit self, label: Label, top: Int, left: Int, right: Int) -> Foot {
+  var row = top + if @rng.chance(0.1) { 1 } else { 0 }
+  for text in @wrapped(label, right - left - 1) {
+    row += 1
+    @place(text, row, left, right)
+  }
+
+  Foot { row: row + if @rng.chance(0.1) { 2 } else { 1 } }
+}
+
+type HeaderStyle = compact | pointed | flat
+
+// Draws a header in one of the styles of examples/slants.txt, and returns the row below it.
+fn Artist.header(
+  edit self,
+  condition: Label,
+  yes_is_left: Bool,
+  top: Int,
+  left: Int,
+  divider: Int,
+  right: Int,
+) -> Int {
+  style = HeaderStyle.all[@rng.below(HeaderStyle.all.size)]
+  beside_answers = widest_answer + 1
+  var row = top, inset = 0
+  for text in @wrapped(condition, right - left - 2 * beside_answers - 1) {
+    row += 1
+    inset = if style is :compact { beside_answers } else { inset + 1 }
+    @slants(row, left + inset, right - inset)
+    @place(text, row, left + inset, right - inset)
+  }
+
+  var left_end = left + beside_answers, right_end = right - beside_answers
+  match style {
+    :compact => {}
+    :pointed => {
+      row += 1
+      @slants(row, left_end, right_end)
+    }
+    :flat => {
+      @slants(row + 1, left + inset + 1, right - inset - 1)
+      for column in left + inset + 2..right - inset - 1 { @put("_", :slant, row + 1, column) }
+      row += 2
+      @put(["V", " ", "{@pen.bar}"][@rng.below(3)], :slant, row, divider)
+      left_end = divider
+      right_end = divider
+    }
+  }
+
+  (yes, no) = answer_pairs[@rng.below(answer_pairs.size)]
+  left_out = @rng.below(4)
+  if left_out != 0 {
+    @place(if yes_is_left { yes } else { no }, row, left, left_end)
+  }
+
+  if left_out != 1 {
+    @place(if yes_is_left { no } else { yes }, row, right_end, right)
+  }
+
+  row + 1
+}
+
+fn Artist.slants(edit self, row: Int, left: Int, right: Int) {
+  pair = @pen.slants.char_list()
+  @put("{pair[0]}", :slant, row, left)
+  @put("{pair[1]}", :slant, row, right)
+}
+
+fn Artist.wrapped(edit self, label: Label, room: Int) -> List<Text> {
+  var rows = List<Text>()
+  for phrase in label {
+    if edit rows.last() is some(row)
+        and unicode.display_width("{row} {phrase}") <= room
+        and @rng.chance(0.7) {
+      row.add(" {phrase}")
+    } else {
+      rows.push(phrase)
+    }
+  }
+
+  rows
+}
+
+// Writes between two columns: against either of them, a space from the left one, or in the middle.
+fn Artist.place(edit self, text: Str, row: Int, left: Int, right: Int) {
+  spare = right - left - 1 - unicode.display_width(text)
+  var column = left + 1 + [0, min(1, spare), min(1, spare), spare / 2, spare][@rng.below(5)]
+  for glyph in unicode.graphemes(text) {
+    @put(glyph, if glyph == " " { :blank } else { :text }, row, column)
+    if unicode.display_width(glyph) == 2 { @put("", :text, row, column + 1) }
+    column += unicode.display_width(glyph)
+  }
+}
+
+fn Artist.put(edit self, glyph: Str, role: Role, row: Int, column: Int) {
+  @cells[Spot { row, column }] = Cell { glyph, role }
+}
+
+fn Artist.inked(self) -> List<List<Cell>> {
+  corner = @borders.keys().max_by(spot => (spot.row, spot.column)) else panic("it has a border")
+  var rows = List.filled(corner.row + 1, List.filled(corner.column + 1, Cell {}))
+  for spot, cell in @cells { rows[spot.row][spot.column] = cell }
+  for spot, arms in @borders { rows[spot.row][spot.column] = @pen.cell(arms) }
+  rows
+}
+
+fn Pen.cell(self, arms: Arms) -> Cell {
+  if not (arms.up or arms.down) { return Cell { glyph: "{@dash}", role: :line } }
+  if not (arms.left or arms.right) { return Cell { glyph: "{@bar}", role: :wall } }
+  row = if not arms.up { 0 } else if arms.down { 1 } else { 2 }
+  column = if not arms.left { 0 } else if arms.right { 1 } else { 2 }
+  Cell { glyph: "{@corners.char_list()[3 * row + column]}", role: :corner }
+}
