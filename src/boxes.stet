@@ -126,33 +126,41 @@ fn Sheet.is_harmless_gap(self, box: Frame, row: Int, wall: Int, opposite: Int) -
 
 // Refuses a line that leaves a wall and doesn't reach the other one, or that isn't made of dashes.
 pub fn Sheet.refuse_partial_line(self, box: Frame, row: Int) {
+  text = @grid.text_between(row, box.left, box.right)
   for (wall, inward) in [(box.left, 1), (box.right, -1)] {
     var end = wall + inward
     while box.left < end < box.right and @grid.mark(row, end) is :dash { end += inward }
 
     // A tight label such as "|i--|" may touch a plain wall with two dashes.
     allowed = if @grid.mark(row, wall) is :corner { 0 } else { 2 }
-    if (end - wall).abs() - 1 > allowed { fail Fault.broken_line.at(row, end) }
+    dashes = (end - wall).abs() - 1
+    if dashes > allowed or (dashes > 0 and is_bare(text)) { fail Fault.broken_line.at(row, end) }
   }
 
-  text = @grid.text_between(row, box.left, box.right)
   fills_row = text.size >= 3 and text.size == box.right - box.left - 1
   if fills_row and text.bytes.all(byte => byte is '_' | '=' | '~') {
     fail Fault.unknown_line.at(row, box.left + 1)
   }
 }
 
+// Says whether a row has nothing but what a line would leave behind.
+fn is_bare(text: Str) -> Bool {
+  text.chars.all(char => marks.mark_of(char) is :blank | :dash | :corner)
+}
+
 // Several rows of text are two steps, and not one, if a line used to run among them.
-fn Sheet.refuse_lost_line(self, box: Frame, first: Int, last: Int) {
+fn Sheet.refuse_lost_line(edit self, box: Frame, first: Int, last: Int) {
   for row in first..=last {
     text = @grid.text_between(row, box.left, box.right)
     joins_corners = @grid.mark(row, box.left) is :corner and @grid.mark(row, box.right) is :corner
-    is_bare = text.chars.all(char => marks.mark_of(char) is :blank | :dash | :corner)
     dashes = text.char_list().count(char => marks.mark_of(char) is :dash)
-    if is_bare and (joins_corners or dashes > 1) {
+    if is_bare(text) and (joins_corners or dashes > 1) {
       end = @grid.find_last(row, box.left, box.right, mark => mark is not :blank) else box.left
       fail Fault.broken_line.at(row, end + 1)
     }
+
+    // A line that's drawn as "|-----|" leaves no trace at all if it's erased.
+    if text.is_empty() { @warn(Spot { row, column: box.left + 1 }, :blank_row) }
   }
 }
 

@@ -28,6 +28,8 @@ fn side_text(grid: Grid, row: Int, left: Int, right: Int) -> Str {
   grid.text_between(row, left, right).trim_chars(slant_filling)
 }
 
+fn is_side_label(text: Str) -> Bool { text.is_empty() or answers.answer_in(text) is not none }
+
 // A step such as "copy a\b to c/d" has slants too, but it has other words outside them.
 pub fn is_header(grid: Grid, band: Frame) -> Bool {
   for row in band.top + 1..band.bottom {
@@ -36,7 +38,7 @@ pub fn is_header(grid: Grid, band: Frame) -> Bool {
       side_text(grid, row, band.left, slants.left),
       side_text(grid, row, slants.right, band.right),
     ]
-    if sides.all(text => text.is_empty() or answers.answer_in(text) is not none) { return true }
+    if sides.all(is_side_label) { return true }
   }
 
   false
@@ -47,6 +49,24 @@ pub fn has_traces_of_header(grid: Grid, box: Frame) -> Bool {
   is_header(grid, box)
     or grid.mark(box.top + 1, box.left + 1) is :left_slant
     or grid.mark(box.top + 1, box.right - 1) is :right_slant
+}
+
+// Says whether a box has one slant of a header. A label such as "total / n" has one too, so this is
+// no reason to refuse a box unless something else is wrong with it.
+pub fn has_one_slant(grid: Grid, box: Frame) -> Bool {
+  for row in box.top + 1..box.bottom {
+    if grid.find(row, box.left, box.right, mark => mark is :left_slant) is some(slant)
+        and is_side_label(side_text(grid, row, box.left, slant)) {
+      return true
+    }
+
+    if grid.find_last(row, box.left, box.right, mark => mark is :right_slant) is some(slant)
+        and is_side_label(side_text(grid, row, slant, box.right)) {
+      return true
+    }
+  }
+
+  false
 }
 
 // What a header's rows have said so far.

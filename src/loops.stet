@@ -7,7 +7,6 @@
 //     +-----+-------+     +-------------+
 import ./boxes { Sheet }
 import ./grid { Frame }
-import ./procedure
 import ./source { Fault, Problem }
 
 pub data LoopFrame { test: Frame, body: Frame }
@@ -89,7 +88,7 @@ fn why_unattached(sheet: Sheet, band: Frame, column: Int) -> Problem {
   Problem { spot: band.spot(), fault: :two_tests }
 }
 
-// Reads the whole of the L, and returns a test that begins with its keyword.
+// Reads the whole of the L, and returns its label.
 pub fn LoopFrame.read_test(self, edit sheet: Sheet) -> Text {
   arm = Frame { ..@body, left: @test.left, right: @body.left }
   sheet.note_corners(arm)
@@ -104,8 +103,5 @@ pub fn LoopFrame.read_test(self, edit sheet: Sheet) -> Text {
 
   label = sheet.label(@test)
   if label.is_empty() { fail Problem { spot: @test.spot(), fault: :missing_test } }
-  if procedure.is_loop_test(label) { return label }
-
-  sheet.warn(@test.spot(), if @tests_first() { :assumed_while } else { :assumed_until })
-  if @tests_first() { "while {label}" } else { "until {label}" }
+  label
 }

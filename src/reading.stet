@@ -97,24 +97,38 @@ fn read_block(edit sheet: Sheet, frame: Frame) -> List<Statement> {
       next += choices.divided_bands(sheet, bands[next..], header.divider)
       branches = Frame { ..band, top: band.bottom, bottom: bands[next - 1].bottom }
       block.push(read_choice(edit sheet, header, branches, band.spot()))
-    } else {
-      label = sheet.label(band)
-      if not label.is_empty() {
-        block.push(Statement { label, shape: :step, spot: band.spot() })
-      }
+    } else if read_step(edit sheet, band) is some(step) {
+      block.push(step)
     }
   }
 
   block
 }
 
-fn read_loop(edit sheet: Sheet, frame: loops.LoopFrame, spot: Spot) -> Statement {
-  // A choice looks like a loop if it loses the line above an empty left branch.
-  if choices.has_traces_of_header(sheet.grid, frame.test) {
-    fail Fault.broken_line.at(frame.bend(), frame.test.left + 1)
+// Returns none for an empty box.
+fn read_step(edit sheet: Sheet, box: Frame) -> Statement? {
+  // A choice looks like two steps if one tear takes both a slant and the divider.
+  if sheet.grid.find(box.bottom, box.left, box.right, mark => mark is :blank) is some(gap)
+      and choices.has_one_slant(sheet.grid, box) {
+    fail Fault.missing_divider.at(box.bottom, gap)
   }
 
-  label = frame.read_test(edit sheet)
+  label = sheet.label(box)
+  if label.is_empty() { none } else { Statement { label, shape: :step, spot: box.spot() } }
+}
+
+fn read_loop(edit sheet: Sheet, frame: loops.LoopFrame, spot: Spot) -> Statement {
+  // A choice looks like a loop if it loses the line above an empty left branch.
+  lost_line = Fault.broken_line.at(frame.bend(), frame.test.left + 1)
+  if choices.has_traces_of_header(sheet.grid, frame.test) { fail lost_line }
+
+  var label = frame.read_test(edit sheet)
+  if not procedure.is_loop_test(label) {
+    if choices.has_one_slant(sheet.grid, frame.test) { fail lost_line }
+    sheet.warn(frame.test.spot(), if frame.tests_first() { :assumed_while } else { :assumed_until })
+    label = if frame.tests_first() { "while {label}" } else { "until {label}" }
+  }
+
   body = read_block(edit sheet, frame.body)
   Statement {
     label,

@@ -271,3 +271,26 @@ test "in any style, branches follow their labels and loops follow their frames" 
   expect procedure.without_spots(found) == sketch.procedures
   expect warnings.all(warning => sketch.looks_broken_at(warning.spot))
 }
+
+fn pay_then_ship(row: Str) -> Text {
+  converted("+----------+\n| pay      |\n{row}\n| ship     |\n+----------+")
+}
+
+test pay_then_ship {
+  "|----------|" => "pay\nship"
+  "|          |" => "pay ship\nblank_row at 3:2"
+  "|-         |" => "broken_line at 3:3"
+  "|-"           => "broken_line at 3:3"
+  "| -        |" => "pay - ship"
+}
+
+test "a choice that has lost a slant isn't taken for steps, or for a loop" {
+  expect converted("+-------+\n|y\\ c   |\n+--   --+\n| a   b |\n+--   --+")
+    == "missing_divider at 3:4"
+  expect converted("+-------+\n|  c /y |\n|  +----+\n|  | b  |\n+--+----+") == "broken_line at 3:2"
+}
+
+test "a label may end as a header's row does" {
+  expect converted("+-----------+\n|while a / n|\n|  +--------+\n|  | b / n  |\n+--+--------+")
+    == "while a / n\n  b / n"
+}

@@ -57,7 +57,8 @@ pub type Role = blank | text | line | wall | corner | slant
 // The second column of a wide character has no glyph.
 pub data Cell { glyph: Text = " ", role: Role = :blank }
 
-pub data Sketch { rows: List<List<Cell>>, procedures: List<Procedure> }
+// Without tees, a line that ends at a wall is drawn as "|-----|".
+pub data Sketch { rows: List<List<Cell>>, has_tees: Bool, procedures: List<Procedure> }
 
 pub fn Sketch.lines(self) -> List<Text> {
   @rows.map(row => copy row.map(cell => cell.glyph).join("").trim_end())
@@ -91,7 +92,8 @@ pub fn new(edit rng: random.Rng, depth: Int) -> Sketch {
   var sides = artist.block(plan, 0, left, right)
   sides.open_walls.extend([Spot { row: 0, column: left }, Spot { row: 0, column: right }])
   artist.close(sides, left, right)
-  Sketch { rows: artist.inked(), procedures: [Procedure { name: none, body: meaning(plan) }] }
+  procedure = Procedure { name: none, body: meaning(plan) }
+  Sketch { rows: artist.inked(), has_tees: artist.pen is not :no_tees, procedures: [procedure] }
 }
 
 // A chart as it looks, in which a choice's branches are its left one and then its right one.
@@ -247,7 +249,9 @@ fn Artist.header(
   divider: Int,
   right: Int,
 ) -> Int {
-  style = HeaderStyle.all[@rng.below(HeaderStyle.all.size)]
+  // If a last row such as "\ no /" lost both its slants, it would be a sound row of answers.
+  ends_in_answer = condition[condition.size - 1] is "n" | "no"
+  style = if ends_in_answer { :pointed } else { HeaderStyle.all[@rng.below(HeaderStyle.all.size)] }
   beside_answers = widest_answer + 1
   var row = top, inset = 0
   for text in @wrapped(condition, right - left - 2 * beside_answers - 1) {
@@ -313,7 +317,7 @@ fn Artist.place(edit self, text: Str, row: Int, left: Int, right: Int) {
   spare = right - left - 1 - unicode.display_width(text)
   var column = left + 1 + [0, min(1, spare), min(1, spare), spare / 2, spare][@rng.below(5)]
   for glyph in unicode.graphemes(text) {
-    @put(glyph, if glyph == " " { :blank } else { :text }, row, column)
+    @put(glyph, :text, row, column)
     if unicode.display_width(glyph) == 2 { @put("", :text, row, column + 1) }
     column += unicode.display_width(glyph)
   }

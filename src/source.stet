@@ -49,6 +49,7 @@ pub table Concern | message: Str {
   assumed_until   | "this test says neither 'while' nor 'until', and is taken as 'until'"
   gap             | "a border has a gap here, but it's clear what each box holds"
   ragged_edge     | "this wall is out of line with the chart's edge, but it's clear what its box holds"
+  blank_row       | "the text on both sides of this empty row is read as one label, but a line may be missing here"
   stranded        | "this is stranded after an exit, and can never run"
 }
 
