@@ -66,7 +66,9 @@ pub fn Sheet.label(edit self, box: Frame) -> Text {
 
   if row_ends is [first, .., last] { @refuse_lost_line(box, first.row, last.row) }
   for end in row_ends {
-    @refuse_loose_wall(Frame { ..box, right: end.column }, end.row)
+    walled = Frame { ..box, right: end.column }
+    @refuse_loose_wall(walled, end.row)
+    @refuse_overtyped_line(walled, end.row)
   }
 
   if not texts.is_empty() {
@@ -141,6 +143,16 @@ pub fn Sheet.refuse_partial_line(self, box: Frame, row: Int) {
   if fills_row and text.bytes.all(byte => byte is '_' | '=' | '~') {
     fail Fault.unknown_line.at(row, box.left + 1)
   }
+}
+
+// A box has at least one row, so no line can have been in its first or its last.
+fn Sheet.refuse_overtyped_line(self, box: Frame, row: Int) {
+  if row == box.top + 1 or row == box.bottom - 1 { return }
+  fills_box = [box.left + 1, box.right - 1].all(column => @grid.mark(row, column) is not :blank)
+
+  // A tilde at the end may only say that the word goes on in the next row.
+  text = @grid.text_between(row, box.left, box.right).trim_suffix("~")
+  if marks.looks_ruled(text, fills_box) { fail Fault.unknown_line.at(row, box.left + 1) }
 }
 
 // Says whether a row has nothing but what a line would leave behind.

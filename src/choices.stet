@@ -9,6 +9,7 @@ import ./boxes { Sheet }
 import ./grid { Frame, Grid }
 import ./labels
 import ./loops
+import ./marks
 import ./source { Fault, Problem }
 
 // The divider is the column of the wall between the branches.
@@ -200,7 +201,17 @@ fn condition_in(grid: Grid, row: Int, slants: Slants) -> Str {
     right = at
   }
 
-  grid.text_between(row, left, right)
+  // What's typed over a flat part isn't more of the condition, as in "\___x___/".
+  text = grid.text_between(row, left, right)
+  touches_slant = (left == slants.left and grid.mark(row, left + 1) is not :blank)
+    or (right == slants.right and grid.mark(row, right - 1) is not :blank)
+  if touches_slant
+      and not text.trim_chars(slant_filling).is_empty()
+      and marks.looks_ruled(grid.text_between(row, slants.left, slants.right), fills_box: true) {
+    fail Fault.broken_slant.at(row, left + 1)
+  }
+
+  text
 }
 
 fn read_answer(edit answer: Answer?, grid: Grid, row: Int, left: Int, right: Int) {

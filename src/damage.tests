@@ -7,8 +7,6 @@ import ./reading
 import ./sketches { Cell, Sketch }
 import ./source { Warning }
 
-fn is_border(cell: Cell) -> Bool { cell.role is not :blank | :text }
-
 // Damage runs along a row, runs down a column, or covers a patch that's narrower than any box. A
 // wider one could take away a whole box, which leaves another chart with nothing wrong in it.
 fn random_area(edit rng: random.Rng, sketch: Sketch) -> Frame {
@@ -28,7 +26,27 @@ fn erase(edit rng: random.Rng, edit sketch: Sketch) {
   area = random_area(edit rng, sketch)
   for edit row in sketch.rows[area.top..area.bottom + 1] {
     for edit cell in row[area.left..area.right + 1] {
-      if is_border(cell) { cell = Cell {} }
+      if cell.is_border() { cell = Cell {} }
+    }
+  }
+}
+
+const keys = "x0o=_~.*#:!^<>'\u{2014}\u{2013}\u{2212}\u{203e}·•█-|+/\\"
+
+// Types one character over the borders in an area. Inside a line, it may leave regular gaps.
+fn overtype(edit rng: random.Rng, edit sketch: Sketch) {
+  area = random_area(edit rng, sketch)
+  key = rng.choice(keys.char_list()) else panic("there are keys")
+  gap_every = if rng.chance(0.3) { rng.between(2, 6) } else { Int.max_value() }
+  for edit row in sketch.rows[area.top..area.bottom + 1] {
+    for at in area.left..=area.right {
+      if not row[at].is_border() { continue }
+
+      // Dashes over a wall and the corner at its end leave a sound box, with a dash in its label.
+      if key == '-' and area.top < area.bottom and row[at].role is :corner { continue }
+
+      is_inside = row[at].role is :line and row[at - 1].role is :line and row[at + 1].role is :line
+      row[at].glyph = if is_inside and at % gap_every == 0 { " " } else { "{key}" }
     }
   }
 }
@@ -49,4 +67,8 @@ fn expect_no_misreading(seed: u64, damage: fn(edit random.Rng, edit Sketch)) {
 
 test "a chart with an erased border is refused, or gives the same procedure" (seed: u64) {
   expect_no_misreading(seed, erase)
+}
+
+test "a chart with an overtyped border is refused, or gives the same procedure" (seed: u64) {
+  expect_no_misreading(seed, overtype)
 }

@@ -51,7 +51,10 @@ pub fn unwrap(rows: [Text]) -> Text {
 // Says whether the text would blur into the padding or the lines around it.
 fn blends_in(text: Str) -> Bool {
   first = text.chars.first() else return true
-  unicode.char_width(first) == 0 or first == ' ' or marks.looks_drawn(text)
+  unicode.char_width(first) == 0
+    or first == ' '
+    or marks.looks_drawn(text)
+    or marks.looks_ruled(text, fills_box: false)
 }
 
 // Returns the text as a row of its own.

@@ -7,6 +7,7 @@ test wrapped {
   "recalculate it", 8      => "recalcu~\nlate it"
   "注文を読む", 5          => "注文~\nを読~\nむ"
   "pre- and post", 6       => "`pre-'\nand\npost"
+  "ab ===== cd", 7         => "ab\n`====='\ncd"
   "ls | wc", 9             => "`ls | wc'"
 }
 

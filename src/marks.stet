@@ -51,6 +51,29 @@ pub fn looks_drawn(text: Str) -> Bool {
   is_line or has_slants or has_lone_bar(text)
 }
 
+// The characters that people draw lines with, whether or not they make a border.
+fn is_stroke(char: Char) -> Bool {
+  mark_of(char) is :dash | :corner | :underscore
+    or char is '=' | '~' | '\u{af}' | '\u{203e}' | '\u{2212}' | '\u{2010}'..='\u{2015}'
+}
+
+// Says whether a row could be a line that was drawn or overtyped with other characters: it has
+// strokes, one other sign over and over, or both. If it fills its box, a letter counts as a sign.
+pub fn looks_ruled(text: Str, fills_box: Bool) -> Bool {
+  var size = 0, sign: Char? = none
+  for char in text.chars {
+    if char == ' ' { continue }
+    size += 1
+    if is_stroke(char) { continue }
+    is_word = unicode.is_letter(char) or unicode.is_digit(char)
+    if (is_word and not fills_box) or (sign else char) != char { return false }
+    sign = char
+  }
+
+  // "==" and "..." are text.
+  size >= if sign is none { 3 } else { 4 }
+}
+
 test looks_drawn {
   "+--+"          => true
   "──"            => true
@@ -59,4 +82,16 @@ test looks_drawn {
   `a \ b / c`     => true
   "a || b"        => false
   "a / b + c - d" => false
+}
+
+test looks_ruled {
+  "__ _", false    => true
+  "=-=-", false    => true
+  "* * * *", false => true
+  "--xx--", true   => true
+  "xxxx", false    => false
+  "==", true       => false
+  "...", true      => false
+  "i--", true      => false
+  "i == 0", true   => false
 }

@@ -281,7 +281,36 @@ test pay_then_ship {
   "|          |" => "pay ship\nblank_row at 3:2"
   "|-         |" => "broken_line at 3:3"
   "|-"           => "broken_line at 3:3"
+  "|┄┄┄┄┄┄┄┄┄┄|" => "pay\nship"
+  "|_____ ____|" => "unknown_line at 3:2"
+  "| ======== |" => "unknown_line at 3:2"
+  "| * * * *  |" => "unknown_line at 3:2"
+  "|--xxxxxx--|" => "unknown_line at 3:2"
+  "| `======' |" => "pay ====== ship"
+  "| ...      |" => "pay ... ship"
   "| -        |" => "pay - ship"
+}
+
+expect pay_then_ship("|{"\u{2014}".repeat(10)}|") == "unknown_line at 3:2"
+
+test "an overtyped line isn't hidden by the corners of its neighbors" {
+  chart = """
+    +-------------+
+    |y\\    c    /n|
+    +---+---------+
+    | a |y\\ d   /n|
+    |   +----+----+
+    |   | b  | e  |
+    +---+xxxx+----+
+    | f | g  | h  |
+    +---+----+----+
+    """
+  expect converted(chart) == "unknown_line at 7:6"
+}
+
+test "what's typed over a slant's flat part doesn't join the condition" {
+  expect converted("+-------+\n|\\  c  /|\n|\\__x__/|\n| y   n |\n+---+---+\n| a | b |\n+---+---+")
+    == "broken_slant at 3:3"
 }
 
 test "a choice that has lost a slant isn't taken for steps, or for a loop" {

@@ -17,6 +17,10 @@ pub table Piece | text: Str {
   slash         | "/"
   backslash     | "\\"
   underscore    | "_"
+  equals        | "=="
+  dots          | "..."
+  long_dash     | "\u{2014}"
+  dashed_line   | "┄"
   tilde         | "~"
   open_quote    | "`"
   close_quote   | "'"

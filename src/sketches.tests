@@ -57,6 +57,8 @@ pub type Role = blank | text | line | wall | corner | slant
 // The second column of a wide character has no glyph.
 pub data Cell { glyph: Text = " ", role: Role = :blank }
 
+pub fn Cell.is_border(self) -> Bool { @role is not :blank | :text }
+
 // Without tees, a line that ends at a wall is drawn as "|-----|".
 pub data Sketch { rows: List<List<Cell>>, has_tees: Bool, procedures: List<Procedure> }
 
@@ -64,14 +66,21 @@ pub fn Sketch.lines(self) -> List<Text> {
   @rows.map(row => copy row.map(cell => cell.glyph).join("").trim_end())
 }
 
-// Says whether a sound chart looks just like a broken one here. Two walls that end opposite each
-// other look like one with a gap, and a label's dash against a corner looks like a line's stub.
+// Says whether a sound chart looks just like a broken one here.
 pub fn Sketch.looks_broken_at(self, spot: Spot) -> Bool {
-  column = @rows.map(row => row[spot.column].role)
-  above = column[..spot.row].last_where(role => role is not :blank | :text)
-  below = column[spot.row..].first_where(role => role is not :blank | :text)
-  if above == :corner and below == :corner { return true }
+  @is_between_walls(spot) or @has_dash_at_corner(spot) or @repeats_one_sign(spot)
+}
 
+// Two walls that end opposite each other look like one with a gap.
+fn Sketch.is_between_walls(self, spot: Spot) -> Bool {
+  column = @rows.map(row => row[spot.column])
+  above = column[..spot.row].last_where(cell => cell.is_border())
+  below = column[spot.row..].first_where(cell => cell.is_border())
+  above?.role == :corner and below?.role == :corner
+}
+
+// A label's dash against a corner looks like the stub of a line.
+fn Sketch.has_dash_at_corner(self, spot: Spot) -> Bool {
   row = @rows[spot.row]
   for at, cell in row {
     is_dash = cell == Cell { glyph: "-", role: :text }
@@ -82,6 +91,14 @@ pub fn Sketch.looks_broken_at(self, spot: Spot) -> Bool {
   }
 
   false
+}
+
+// A row such as "&& &&" looks like a line that was typed over.
+fn Sketch.repeats_one_sign(self, spot: Spot) -> Bool {
+  rest = @rows[spot.row][spot.column..]
+  cells = rest[..rest.find_where(cell => cell.is_border()) else rest.size]
+  glyphs = cells.map(cell => cell.glyph).filter(glyph => glyph != " ")
+  glyphs.size >= 4 and Set.of(glyphs.filter(glyph => glyph is not "-" | "=")).size <= 1
 }
 
 pub fn new(edit rng: random.Rng, depth: Int) -> Sketch {
