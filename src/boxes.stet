@@ -20,8 +20,10 @@ pub fn Sheet.warn(edit self, spot: Spot, concern: Concern) {
   @warnings.add(Warning { spot, concern })
 }
 
+// In a row that's too long, a line only counts if it runs from wall to wall, short of the edge.
 pub fn Sheet.is_line(self, row: Int, left: Int, right: Int) -> Bool {
-  overshoots = right == @outline.right and @grid.last_column(row) > right
+  overshoots = @grid.last_column(row) > @outline.right
+    and (right == @outline.right or not @grid.is_wall(row, left) or not @grid.is_wall(row, right))
   not overshoots and @grid.is_line(row, left, right)
 }
 
@@ -69,6 +71,7 @@ pub fn Sheet.label(edit self, box: Frame) -> Text {
     walled = Frame { ..box, right: end.column }
     @refuse_loose_wall(walled, end.row)
     @refuse_overtyped_line(walled, end.row)
+    @refuse_shifted_border(walled, end.row)
   }
 
   if not texts.is_empty() {
@@ -97,8 +100,9 @@ pub fn Sheet.check_walls(edit self, box: Frame, row: Int) -> Int {
   box.right
 }
 
+// A wall with no room before it may be the end of a line that has lost all of its dashes.
 fn Sheet.is_next_wall(self, row: Int, left: Int, column: Int) -> Bool {
-  column > left
+  column > left + 1
     and @grid.is_lone_bar(row, column)
     and not marks.has_lone_bar(@grid.text_between(row, left, column))
 }
@@ -119,8 +123,14 @@ fn Sheet.is_edge(self, column: Int) -> Bool { column == @outline.left or column 
 fn Sheet.is_harmless_gap(self, box: Frame, row: Int, wall: Int, opposite: Int) -> Bool {
   text = @grid.text_between(row, box.left, box.right)
 
-  // An empty row has nothing to own, and a plain wall opposite shows that no line crossed it.
-  if text.is_empty() { return @grid.mark(row, opposite) is :bar }
+  if text.is_empty() {
+    // In a row that's too long or too short, one wall may have been pushed into another's place.
+    is_only_box = @is_edge(wall) and @is_edge(opposite)
+    if not is_only_box and @grid.last_column(row) != @outline.right { return false }
+
+    // An empty row has nothing to own, and a plain wall opposite shows that no line crossed it.
+    return @grid.mark(row, opposite) is :bar
+  }
 
   // Beyond the chart's edge, there is no other box that the text could belong to.
   @is_edge(wall) and @grid.is_wall(row, opposite) and not marks.has_lone_bar(text)
@@ -185,6 +195,16 @@ fn Sheet.refuse_loose_wall(self, box: Frame, row: Int) {
       @grid.mark(row, column + 1) is :blank and @grid.text_between(row, box.left, column).is_empty()
     is_stacked = row - 1 > box.top and @grid.is_lone_bar(row - 1, column)
     if is_first or is_stacked { fail Fault.stray_wall.at(row, column) }
+  }
+}
+
+// In a row that doesn't end at the chart's edge, any border may have been pushed into a label.
+fn Sheet.refuse_shifted_border(self, box: Frame, row: Int) {
+  if @grid.last_column(row) == @outline.right { return }
+  text = @grid.text_between(row, box.left, box.right)
+  if marks.looks_drawn(text) and not labels.is_literal(text) {
+    column = @grid.find(row, box.left, box.right, mark => mark is :bar | :corner | :dash)
+    fail Fault.broken_wall.at(row, column else box.right)
   }
 }
 

@@ -90,7 +90,12 @@ pub fn read_header(edit sheet: Sheet, band: Frame, below: Frame) -> Header {
   divider = divider_of(sheet.grid, below)
   var found = Findings {}
   for index, right in walls {
-    found.read_row(sheet.grid, Frame { ..band, right }, band.top + 1 + index, divider)
+    row = band.top + 1 + index
+    walled = Frame { ..band, right }
+    found.read_row(sheet.grid, walled, row, divider)
+    if right != band.right and has_lone_answer(sheet.grid, walled, row, divider) {
+      fail Fault.shifted_answer.at(row, right)
+    }
   }
 
   condition: Text = labels.unwrap(found.condition).trim()
@@ -102,6 +107,13 @@ pub fn read_header(edit sheet: Sheet, band: Frame, below: Frame) -> Header {
     else fail Problem { spot: band.spot(), fault: :unlabeled_branches }
 
   Header { condition, divider, yes_side }
+}
+
+// Below the slants, only its column says which branch a single label belongs to.
+fn has_lone_answer(grid: Grid, band: Frame, row: Int, divider: Int) -> Bool {
+  left = side_text(grid, row, band.left, min(divider, band.right))
+  right = side_text(grid, row, divider, band.right)
+  slants_in(grid, band, row) is none and left.is_empty() != right.is_empty()
 }
 
 // A branch that begins with a loop that's tested last has a wall below the header too, but that

@@ -51,6 +51,42 @@ fn overtype(edit rng: random.Rng, edit sketch: Sketch) {
   }
 }
 
+// Adds or deletes spaces or dashes in a few rows, which pushes the rest of each row along.
+fn shift(edit rng: random.Rng, edit sketch: Sketch) {
+  top = rng.below(sketch.rows.size)
+  bottom = min(top + [1, 1, 2, 5][rng.below(4)], sketch.rows.size)
+  column = rng.below(sketch.rows[0].size)
+  distance = [1, 1, 2, 3, 8][rng.below(5)]
+  is_added = rng.chance(0.5)
+  for edit row in sketch.rows[top..bottom] {
+    at = column + (row[column..].find_where(cell => cell.role is :blank | :line) else continue)
+    filler = row[at]
+    for _ in 0..distance {
+      if is_added { row.insert(at, filler) } else if row.get(at) == filler { row.remove(at) }
+    }
+  }
+}
+
+// Moves a stretch of one wall sideways, into the space beside it. It takes at most one corner
+// along, since a wall that's moved with both its ends makes another sound chart.
+fn nudge(edit rng: random.Rng, edit sketch: Sketch) {
+  top = rng.below(sketch.rows.size)
+  bottom = min(top + 1 + rng.below(6), sketch.rows.size)
+  columns = List.filled_by(sketch.rows[top].size, at => at)
+  from = rng.choice(columns.filter(at => sketch.rows[top][at].role is :wall | :corner | :slant))
+    else return
+  to = from + [-2, -1, 1, 2][rng.below(4)]
+  var corners = 0
+  for edit row in sketch.rows[top..bottom] {
+    if row[from].role is :corner { corners += 1 }
+    if corners > 1 { return }
+    if to < 0 or to >= row.size or row[from].role is not :wall | :corner | :slant { continue }
+    if row[min(from, to)..max(from, to) + 1].count(cell => cell.role is not :blank | :line) == 1 {
+      row.swap(from, to)
+    }
+  }
+}
+
 fn expect_no_misreading(seed: u64, damage: fn(edit random.Rng, edit Sketch)) {
   var rng = random.new(seed)
   sketch = sketches.new(edit rng, rng.between(1, 2))
@@ -71,4 +107,12 @@ test "a chart with an erased border is refused, or gives the same procedure" (se
 
 test "a chart with an overtyped border is refused, or gives the same procedure" (seed: u64) {
   expect_no_misreading(seed, overtype)
+}
+
+test "a chart with shifted rows is refused, or gives the same procedure" (seed: u64) {
+  expect_no_misreading(seed, shift)
+}
+
+test "a chart with a wall out of line is refused, or gives the same procedure" (seed: u64) {
+  expect_no_misreading(seed, nudge)
 }

@@ -323,3 +323,66 @@ test "a label may end as a header's row does" {
   expect converted("+-----------+\n|while a / n|\n|  +--------+\n|  | b / n  |\n+--+--------+")
     == "while a / n\n  b / n"
 }
+
+test "a border that's pushed along its row doesn't become part of a label" {
+  expect pay_then_ship("|--|") == "broken_wall at 3:2"
+  expect pay_then_ship("| +|") == "broken_wall at 3:3"
+  expect choice_followed_by("| d | e |\n|---+|\n| f | g |\n+---+---+") == "broken_wall at 7:9"
+  expect converted("+-------+\n|y\\ c /n|\n+---+---+\n|d| |\n+---+---+") == "broken_wall at 4:3"
+}
+
+test "a step doesn't join a branch because the chart's edge is pushed to the divider" {
+  expect choice_followed_by("| d |\n+---+") == "broken_wall at 6:9"
+  expect choice_followed_by("|   | e |\n|   +---+\n|d  |\n+---+") == "broken_wall at 8:9"
+  expect choice_followed_by("    | for d |\n|   +---+\n|   | e |\n+---+---+")
+    == "broken_wall at 6:1"
+}
+
+test "nor because an inner wall is pushed there" {
+  chart = """
+    +-----------+
+    |y\\   c   /n|
+    +---+-------+
+    |   |y\\ d /n|
+    |   +---+---+
+    |   | a | b |
+    |   +---+---+
+    |       | for e |
+    |   |   +---+
+    |   |   | f |
+    +---+---+---+
+    """
+  expect converted(chart) == "broken_wall at 8:5"
+}
+
+test "nor because a line is stretched there" {
+  chart = """
+    +-----------+
+    |y\\   c   /n|
+    +---+-------+
+    |   |y\\ d /n|
+    |   +---+---+
+    |   | a | b |
+    |   +---+---+
+    |   |       |
+    +-------+ e     |
+    |   +---+---+
+    |   |   | f |
+    |   |   +---+
+    |   | for g |
+    +---+-------+
+    """
+  expect converted(chart) == "broken_line at 9:5"
+}
+
+fn choice_answered_by(row: Str) -> Text {
+  converted("+-------+\n|\\__ c /|\n{row}\n+---+---+\n| a | b |\n+---+---+")
+}
+
+test choice_answered_by {
+  "| y     |"    => "if c\n  a\nelse\n  b"
+  "|     y |"    => "if c\n  b\nelse\n  a"
+  "|    y     |" => "shifted_answer at 3:12"
+  "|  y |"       => "shifted_answer at 3:6"
+  "| n   y   |"  => "if c\n  b\nelse\n  a\nragged_edge at 3:11"
+}

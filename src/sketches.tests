@@ -79,14 +79,13 @@ fn Sketch.is_between_walls(self, spot: Spot) -> Bool {
   above?.role == :corner and below?.role == :corner
 }
 
-// A label's dash against a corner looks like the stub of a line.
+// A label's dash looks like the stub of a line if it's against a corner, or against such a gap.
 fn Sketch.has_dash_at_corner(self, spot: Spot) -> Bool {
   row = @rows[spot.row]
   for at, cell in row {
-    is_dash = cell == Cell { glyph: "-", role: :text }
-    is_at_spot = (at - spot.column).abs() <= 2
-    if is_dash and is_at_spot and (row[at - 1].role is :corner or row[at + 1].role is :corner) {
-      return true
+    if cell != Cell { glyph: "-", role: :text } or (at - spot.column).abs() > 2 { continue }
+    for column in [at - 1, at + 1] {
+      if row[column].role is :corner or @is_between_walls(Spot { ..spot, column }) { return true }
     }
   }
 

@@ -35,6 +35,7 @@ pub table Fault       | message: Str {
   missing_condition   | "this choice has no condition between its slants"
   unknown_answer      | "expected one label, yes or no, on this side of the slant"
   unlabeled_branches  | "this choice's labels don't say which branch is yes and which is no"
+  shifted_answer      | "this row is out of line, so it's uncertain which branch its label belongs to"
   missing_divider     | "expected a '+' where the wall between a choice's branches meets this line"
   missing_branches    | "this choice has no branches below it"
   extra_branch        | "this starts a third branch, but a choice has only two"
