@@ -4,6 +4,7 @@
 - **What do the client's charts look like?** SPEC.md has no sample, so README.md sets out a notation. It should be tried on real charts.
 - **Should a broken chart give the pseudocode up to the break?** "Stops the conversion at that spot" is taken to mean that the spot is reported and no pseudocode is written, since half a procedure could pass for a whole one.
 - **Which steps are exits?** They are recognized by their English wording, so `return the book` counts as one and `stop the motor` doesn't. A wrong guess only adds or omits a warning.
+- **What does a `continue` or `break` that's in no loop mean?** It's taken as an ordinary step, since `continue` in one branch of a choice usually means "carry on". So it strands nothing. If the client uses it to end a procedure, a warning is missed.
 
 ## Rules that must always hold
 1. A procedure that I draw and read again has the same steps and nesting, and every label is the same to the letter, however it was wrapped.

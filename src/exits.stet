@@ -31,51 +31,67 @@ table ending_for(word: Str, object: Str) -> Ending {
   _                            | _                          => :next_statement
 }
 
+// Whether a statement has a loop around it, at any depth.
+pub type Place = in_loop | in_no_loop
+
+// With no loop to leave, "continue" only means "carry on", and "break" or "leave" is a plain step.
+fn ending_at(step: Str, place: Place) -> Ending {
+  ending = ending_of(step)
+  if place is :in_no_loop and ending is :next_round | :out_of_loop {
+    :next_statement
+  } else {
+    ending
+  }
+}
+
 // The rule: a run of the statement can end in this way.
-pub spec fn may_end(statement: Statement, ending: Ending) -> Bool {
+pub spec fn may_end(statement: Statement, place: Place, ending: Ending) -> Bool {
   match statement.shape {
-    :step => ending_of(statement.label) == ending
-    :choice(yes, no) => block_may_end(yes, yes.size, ending) or block_may_end(no, no.size, ending)
+    :step => ending_at(statement.label, place) == ending
+    :choice(yes, no) =>
+      block_may_end(yes, place, yes.size, ending) or block_may_end(no, place, no.size, ending)
     :test_first(body) => ending == :next_statement
-      or (ending == :out_of_procedure and block_may_end(body, body.size, :out_of_procedure))
+      or (ending == :out_of_procedure
+        and block_may_end(body, :in_loop, body.size, :out_of_procedure))
     :test_last(body) => match ending {
-      :next_statement => block_may_end(body, body.size, :next_statement)
-        or block_may_end(body, body.size, :next_round)
-        or block_may_end(body, body.size, :out_of_loop)
-      :out_of_procedure => block_may_end(body, body.size, :out_of_procedure)
+      :next_statement => block_may_end(body, :in_loop, body.size, :next_statement)
+        or block_may_end(body, :in_loop, body.size, :next_round)
+        or block_may_end(body, :in_loop, body.size, :out_of_loop)
+      :out_of_procedure => block_may_end(body, :in_loop, body.size, :out_of_procedure)
       :next_round | :out_of_loop => false
     }
   }
 }
 
 // The same, for a run of the first `count` statements of a block.
-pub spec fn block_may_end(block: [Statement], count: Int, ending: Ending) -> Bool {
+pub spec fn block_may_end(block: [Statement], place: Place, count: Int, ending: Ending) -> Bool {
   if count <= 0 or count > block.size { return ending == :next_statement }
-  (ending != :next_statement and block_may_end(block, count - 1, ending))
-    or (block_may_end(block, count - 1, :next_statement) and may_end(block[count - 1], ending))
+  (ending != :next_statement and block_may_end(block, place, count - 1, ending))
+    or (block_may_end(block, place, count - 1, :next_statement)
+      and may_end(block[count - 1], place, ending))
 }
 
 // `reached` counts the statements that can run, and `leaves_round` says that one of them can break
 // or continue the loop around the block.
 type Flow { reached: Size, goes_on: Bool, leaves_round: Bool }
 
-fn flow_of(block: [Statement]) -> Flow {
+fn flow_of(block: [Statement], place: Place) -> Flow {
   claim result.reached <= block.size
   claim every index in 0..block.size {
-    block_may_end(block, index, :next_statement) == (index < result.reached)
+    block_may_end(block, place, index, :next_statement) == (index < result.reached)
   }
 
-  claim result.goes_on == block_may_end(block, block.size, :next_statement)
+  claim result.goes_on == block_may_end(block, place, block.size, :next_statement)
   claim result.leaves_round
-    == (block_may_end(block, block.size, :next_round)
-      or block_may_end(block, block.size, :out_of_loop))
+    == (block_may_end(block, place, block.size, :next_round)
+      or block_may_end(block, place, block.size, :out_of_loop))
 
   var reached = 0, goes_on = true, leaves_round = false
   for at, statement in block {
-    invariant goes_on == block_may_end(block, at, :next_statement)
+    invariant goes_on == block_may_end(block, place, at, :next_statement)
 
     if not goes_on { continue }
-    (passes, leaves) = ways_out(statement)
+    (passes, leaves) = ways_out(statement, place)
     reached += 1
     goes_on = passes
     leaves_round = leaves_round or leaves
@@ -85,47 +101,48 @@ fn flow_of(block: [Statement]) -> Flow {
 }
 
 // Returns a Flow's `goes_on` and `leaves_round` for one statement.
-fn ways_out(statement: Statement) -> (Bool, Bool) {
-  claim result.0 == may_end(statement, :next_statement)
-  claim result.1 == (may_end(statement, :next_round) or may_end(statement, :out_of_loop))
+fn ways_out(statement: Statement, place: Place) -> (Bool, Bool) {
+  claim result.0 == may_end(statement, place, :next_statement)
+  claim result.1
+    == (may_end(statement, place, :next_round) or may_end(statement, place, :out_of_loop))
 
   match statement.shape {
     :step => {
-      ending = ending_of(statement.label)
+      ending = ending_at(statement.label, place)
       (ending is :next_statement, ending is :next_round | :out_of_loop)
     }
     :choice(yes, no) => {
-      (first, second) = (flow_of(yes), flow_of(no))
+      (first, second) = (flow_of(yes, place), flow_of(no, place))
       (first.goes_on or second.goes_on, first.leaves_round or second.leaves_round)
     }
     // Its body may never run, while the body of a loop that's tested last always does.
     :test_first(_) => (true, false)
     :test_last(body) => {
-      round = flow_of(body)
+      round = flow_of(body, :in_loop)
       (round.goes_on or round.leaves_round, false)
     }
   }
 }
 
 // Returns how many of a block's statements can run once it has begun. The rest are stranded.
-pub fn reached_count(block: [Statement]) -> Size {
+pub fn reached_count(block: [Statement], place: Place) -> Size {
   claim result <= block.size
   claim every index in 0..block.size {
-    block_may_end(block, index, :next_statement) == (index < result)
+    block_may_end(block, place, index, :next_statement) == (index < result)
   }
 
-  flow_of(block).reached
+  flow_of(block, place).reached
 }
 
 // Lists the stranded statements at every depth, but not those inside one that's already listed.
-pub fn stranded(block: [Statement]) -> List<Spot> {
-  reached = reached_count(block)
+pub fn stranded(block: [Statement], place: Place) -> List<Spot> {
+  reached = reached_count(block, place)
   var spots = List<Spot>()
   for statement in block[..reached] {
     match statement.shape {
       :step => {}
-      :choice(yes, no) => spots += stranded(yes) + stranded(no)
-      :test_first(body) | :test_last(body) => spots += stranded(body)
+      :choice(yes, no) => spots += stranded(yes, place) + stranded(no, place)
+      :test_first(body) | :test_last(body) => spots += stranded(body, :in_loop)
     }
   }
 

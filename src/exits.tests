@@ -15,18 +15,21 @@ test ending_of {
 }
 
 fn stranded_lines(code: Str) -> List<Int> {
-  stranded(pseudocode.read(source.lines(code))[0].body).map(spot => spot.row + 1)
+  stranded(pseudocode.read(source.lines(code))[0].body, :in_no_loop).map(spot => spot.row + 1)
 }
 
 test stranded_lines {
-  "a\nreturn\nb\nwhile c\n d"                      => [3, 4]
-  "if a\n return\nb"                               => []
-  "if a\n return\nelse\n stop\nb"                  => [5]
-  "while a\n return\nb"                            => []
-  "repeat\n return\nuntil a\nb"                    => [4]
-  "repeat\n break\n a\nuntil b\nc"                 => [3]
-  "repeat\n if a\n  continue\n return\nuntil b\nc" => []
-  "repeat\n while a\n  break\n return\nuntil b\nc" => [6]
+  "a\nreturn\nb\nwhile c\n d"                       => [3, 4]
+  "if a\n return\nb"                                => []
+  "if a\n return\nelse\n stop\nb"                   => [5]
+  "if a\n continue\nelse\n return\nb"               => []
+  "break\na\nwhile b\n leave\n c\nleave\nd"         => [5]
+  "while a\n if b\n  continue\n else\n  return\n c" => [6]
+  "while a\n return\nb"                             => []
+  "repeat\n return\nuntil a\nb"                     => [4]
+  "repeat\n break\n a\nuntil b\nc"                  => [3]
+  "repeat\n if a\n  continue\n return\nuntil b\nc"  => []
+  "repeat\n while a\n  break\n return\nuntil b\nc"  => [6]
 }
 
 // Each statement gets a row of its own, which serves as its name.
@@ -52,13 +55,14 @@ fn random_block(edit rng: random.Rng, edit rows: Int, depth: Int) -> List<Statem
 }
 
 // The model is a flowchart, in which 0 is the end and a loop's test is minus its row. This adds a
-// block's arrows, and returns where it starts.
+// block's arrows, and returns where it starts. Outside every loop, there is nowhere to break or
+// continue to.
 fn add_arrows(
   edit arrows: List<(Int, Int)>,
   block: [Statement],
   after: Int,
-  on_break: Int,
-  on_continue: Int,
+  on_break: Int?,
+  on_continue: Int?,
 ) -> Int {
   var next = after
   for statement in reverse block {
@@ -69,8 +73,8 @@ fn add_arrows(
           row,
           match statement.label {
             "return" => 0
-            "break" => on_break
-            "continue" => on_continue
+            "break" => on_break else next
+            "continue" => on_continue else next
             else => next
           },
         )
@@ -107,7 +111,7 @@ fn outermost_unvisited(block: [Statement], visited: Set<Int>) -> List<Int> {
 test "the stranded statements are those that no path through a flowchart visits" (seed: u64) {
   var rng = random.new(seed), rows = 0, arrows = List<(Int, Int)>()
   block = random_block(edit rng, edit rows, 4)
-  var waiting: List<Int> = [add_arrows(edit arrows, block, 0, 0, 0)], visited = Set<Int>()
+  var waiting: List<Int> = [add_arrows(edit arrows, block, 0, none, none)], visited = Set<Int>()
   while waiting.pop() is some(row) {
     visited.add(row)
     for (from, to) in arrows {
@@ -115,5 +119,5 @@ test "the stranded statements are those that no path through a flowchart visits"
     }
   }
 
-  expect stranded(block).map(spot => spot.row) == outermost_unvisited(block, visited)
+  expect stranded(block, :in_no_loop).map(spot => spot.row) == outermost_unvisited(block, visited)
 }

@@ -50,7 +50,7 @@ fn to_chart(lines: [Text], width: Width, edit warnings: List<Warning>) -> Text {
 }
 
 fn stranded_warnings(procedures: [Procedure]) -> List<Warning> {
-  spots = procedures.flat_map(each => exits.stranded(each.body))
+  spots = procedures.flat_map(each => exits.stranded(each.body, :in_no_loop))
   spots.map(spot => Warning { spot, concern: :stranded })
 }
 

@@ -1,5 +1,5 @@
 // Reads and writes pseudocode, in which indentation alone shows the nesting.
-import ./exits
+import ./exits { Place }
 import ./procedure { Procedure, Shape, Statement, first_word, is_loop_test, is_one_word }
 import ./source { Fault, Problem, Spot }
 
@@ -45,23 +45,23 @@ pub fn write(procedures: [Procedure]) -> Text {
   for procedure in procedures {
     if not out.is_empty() { out.add("\n") }
     if procedure.name is some(name) {
-      write_under(edit out, "procedure {name}", procedure.body, "")
+      write_under(edit out, "procedure {name}", procedure.body, :in_no_loop, "")
     } else {
-      write_block(edit out, procedure.body, "")
+      write_block(edit out, procedure.body, :in_no_loop, "")
     }
   }
 
   out
 }
 
-fn write_under(edit out: Text, header: Str, body: [Statement], indent: Str) {
+fn write_under(edit out: Text, header: Str, body: [Statement], place: Place, indent: Str) {
   out.add("{indent}{header}\n")
-  write_block(edit out, body, indent + indent_unit)
+  write_block(edit out, body, place, indent + indent_unit)
 }
 
-fn write_block(edit out: Text, block: [Statement], indent: Str) {
+fn write_block(edit out: Text, block: [Statement], place: Place, indent: Str) {
   if block.is_empty() { out.add("{indent}pass\n") }
-  reached = exits.reached_count(block)
+  reached = exits.reached_count(block, place)
   for index, statement in block {
     if index == reached {
       out.add("{indent}# stranded after an exit: the rest of this block never runs\n")
@@ -72,12 +72,12 @@ fn write_block(edit out: Text, block: [Statement], indent: Str) {
       :step if kind_of(label) is :plain => out.add("{indent}{label}\n")
       :step => out.add("{indent}{step_prefix} {label}\n")
       :choice(yes, no) => {
-        write_under(edit out, "if {label}", yes, indent)
-        if not no.is_empty() { write_under(edit out, "else", no, indent) }
+        write_under(edit out, "if {label}", yes, place, indent)
+        if not no.is_empty() { write_under(edit out, "else", no, place, indent) }
       }
-      :test_first(body) => write_under(edit out, label, body, indent)
+      :test_first(body) => write_under(edit out, label, body, :in_loop, indent)
       :test_last(body) => {
-        write_under(edit out, "repeat", body, indent)
+        write_under(edit out, "repeat", body, :in_loop, indent)
         out.add("{indent}{label}\n")
       }
     }
