@@ -136,15 +136,93 @@ pub fn reached_count(block: [Statement], place: Place) -> Size {
 
 // Lists the stranded statements at every depth, but not those inside one that's already listed.
 pub fn stranded(block: [Statement], place: Place) -> List<Spot> {
+  claim result == stranded_among(block, place, block.size)
+
   reached = reached_count(block, place)
   var spots = List<Spot>()
-  for statement in block[..reached] {
+  for at, statement in block {
+    invariant spots == stranded_among(block, place, at)
+
     match statement.shape {
+      _ if at >= reached => spots.push(statement.spot)
       :step => {}
       :choice(yes, no) => spots += stranded(yes, place) + stranded(no, place)
       :test_first(body) | :test_last(body) => spots += stranded(body, :in_loop)
     }
   }
 
-  spots + block[reached..].map(statement => statement.spot)
+  spots
+}
+
+// What has to be pointed out among the first `count` statements of a block.
+pub spec fn stranded_among(block: [Statement], place: Place, count: Int) -> [Spot] {
+  if count <= 0 or count > block.size { return [] }
+  last = block[count - 1]
+  can_run = block_may_end(block, place, count - 1, :next_statement)
+  stranded_among(block, place, count - 1)
+    + if can_run { stranded_inside(last, place) } else { [last.spot] }
+}
+
+spec fn stranded_inside(statement: Statement, place: Place) -> [Spot] {
+  match statement.shape {
+    :step => []
+    :choice(yes, no) => stranded_among(yes, place, yes.size) + stranded_among(no, place, no.size)
+    :test_first(body) | :test_last(body) => stranded_among(body, :in_loop, body.size)
+  }
+}
+
+spec fn has_return(statement: Statement) -> Bool {
+  match statement.shape {
+    :step => ending_of(statement.label) is :out_of_procedure
+    :choice(yes, no) => has_return_among(yes, yes.size) or has_return_among(no, no.size)
+    :test_first(body) | :test_last(body) => has_return_among(body, body.size)
+  }
+}
+
+spec fn has_return_among(block: [Statement], count: Int) -> Bool {
+  0 < count <= block.size and (has_return_among(block, count - 1) or has_return(block[count - 1]))
+}
+
+// Outside a loop, only an exit from the procedure can strand a step. No mix of loops, choices,
+// "break" and "continue" before it does.
+pub proof fn only_a_return_strands(block: [Statement], count: Int) {
+  require 0 <= count <= block.size, not has_return_among(block, count)
+  claim block_may_end(block, :in_no_loop, count, :next_statement)
+
+  block_has_way_on(block, :in_no_loop, count)
+}
+
+proof fn block_has_way_on(block: [Statement], place: Place, count: Int) {
+  require 0 <= count <= block.size, not has_return_among(block, count)
+  claim block_may_end(block, place, count, :next_statement)
+    or (place is :in_loop
+      and (block_may_end(block, place, count, :next_round)
+        or block_may_end(block, place, count, :out_of_loop)))
+
+  if count > 0 {
+    block_has_way_on(block, place, count - 1)
+    has_way_on(block[count - 1], place)
+  }
+}
+
+proof fn has_way_on(statement: Statement, place: Place) {
+  require not has_return(statement)
+  claim may_end(statement, place, :next_statement)
+    or (place is :in_loop
+      and (may_end(statement, place, :next_round) or may_end(statement, place, :out_of_loop)))
+
+  match statement.shape {
+    :step | :test_first(_) => {}
+    :choice(yes, _) => block_has_way_on(yes, place, yes.size)
+    :test_last(body) => block_has_way_on(body, :in_loop, body.size)
+  }
+}
+
+// Whatever follows a "return" in its block is stranded, however far down it is.
+pub proof fn a_return_strands_the_rest(block: [Statement], place: Place, at: Int, later: Int) {
+  require 0 <= at < later < block.size
+  require block[at].shape is :step, ending_of(block[at].label) is :out_of_procedure
+  claim not block_may_end(block, place, later, :next_statement)
+
+  if later > at + 1 { a_return_strands_the_rest(block, place, at, later - 1) }
 }
