@@ -2,8 +2,8 @@
 // lost by that.
 import random
 import ./grid { Frame }
-import ./procedure
 import ./reading
+import ./samples
 import ./sketches { Cell, Sketch }
 import ./source { Warning }
 
@@ -97,7 +97,7 @@ fn expect_no_misreading(seed: u64, damage: fn(edit random.Rng, edit Sketch)) {
 
     // All that's left of an erased line without tees is an empty row, which gets a warning.
     if not sketch.has_tees and warnings.any(warning => warning.concern is :blank_row) { continue }
-    expect procedure.without_spots(found) == sketch.procedures
+    expect samples.without_spots(found) == sketch.procedures
   }
 }
 

@@ -30,7 +30,7 @@ pub fn draw(procedures: [Procedure], width: Int) -> List<Text> {
 pub fn reads_as(lines: [Text], procedures: [Procedure]) -> Bool {
   var warnings = List<Warning>()
   found = reading.read(lines, edit warnings) catch _ { return false }
-  warnings.is_empty() and procedure.without_spots(found) == procedure.without_spots(procedures)
+  warnings.is_empty() and procedure.are_same(found, procedures)
 }
 
 fn draw_chart(body: [Statement], width: Int) -> Canvas {

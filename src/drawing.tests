@@ -34,14 +34,14 @@ test "a procedure is the same after pseudocode and a chart, at any width that's 
   var rng = random.new(seed)
   body = samples.block(edit rng, 3)
   procedures = [Procedure { name: none, body }, Procedure { name: samples.label(edit rng), body }]
-  expect procedure.without_spots(parsed(pseudocode.write(procedures))) == procedures
+  expect samples.without_spots(parsed(pseudocode.write(procedures))) == procedures
 
   least = samples.least_width(procedures)
   expect draw(procedures, least - 1) fails TooNarrow { .. }
   for width in [least, least + 1, least + spare] {
     lines = source.lines(draw(procedures, width).join("\n"))
     var warnings = List<Warning>()
-    expect procedure.without_spots(reading.read(lines, edit warnings)) == procedures
+    expect samples.without_spots(reading.read(lines, edit warnings)) == procedures
     expect lines.all(line => labels.width(line) <= width)
   }
 }
@@ -96,7 +96,7 @@ test "a torn chart is refused, or gives the same procedure with a warning" (seed
     lines = torn(canvas, random_tear(edit rng, canvas)) else continue
     var warnings = List<Warning>()
     found = reading.read(lines, edit warnings) catch _ { continue }
-    expect procedure.without_spots(found) == procedures
+    expect samples.without_spots(found) == procedures
 
     // Slants are still whole without their flat parts or their tips, so those need no warning.
     expect warnings.is_empty() == (box_strokes(lines) == box_strokes(canvas.lines()))

@@ -14,22 +14,36 @@ pub type Shape =
   | test_first(body: List<Statement>)
   | test_last(body: List<Statement>)
 
-// Two procedures have the same steps and nesting if this makes them equal.
-pub fn without_spots(procedures: [Procedure]) -> List<Procedure> {
-  procedures.map(each => Procedure { name: each.name, body: block_without_spots(each.body) })
+// Says whether the names, steps and nesting are the same, wherever they were read from.
+pub fn are_same(ours: [Procedure], theirs: [Procedure]) -> Bool {
+  if ours.size != theirs.size { return false }
+  for at, each in ours {
+    if each.name != theirs[at].name or not is_same_block(each.body, theirs[at].body) {
+      return false
+    }
+  }
+
+  true
 }
 
-fn block_without_spots(block: [Statement]) -> List<Statement> {
-  block.map(statement => {
-    shape: Shape = match statement.shape {
-      :step => :step
-      :choice(yes, no) => :choice(block_without_spots(yes), block_without_spots(no))
-      :test_first(body) => :test_first(block_without_spots(body))
-      :test_last(body) => :test_last(block_without_spots(body))
-    }
+fn is_same_block(ours: [Statement], theirs: [Statement]) -> Bool {
+  if ours.size != theirs.size { return false }
+  for at, statement in ours {
+    if not is_same_statement(statement, theirs[at]) { return false }
+  }
 
-    Statement { label: statement.label, shape, spot: Spot { row: 0, column: 0 } }
-  })
+  true
+}
+
+fn is_same_statement(ours: Statement, theirs: Statement) -> Bool {
+  ours.label == theirs.label and match ours.shape {
+    :step => theirs.shape is :step
+    :choice(yes, no) => theirs.shape is :choice(their_yes, their_no)
+      and is_same_block(yes, their_yes)
+      and is_same_block(no, their_no)
+    :test_first(body) => theirs.shape is :test_first(their_body) and is_same_block(body, their_body)
+    :test_last(body) => theirs.shape is :test_last(their_body) and is_same_block(body, their_body)
+  }
 }
 
 // Returns the word that may be a keyword, in lowercase: "while" for "While(x)".

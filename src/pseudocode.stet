@@ -41,17 +41,25 @@ fn kind_of(text: Str) -> Kind {
 }
 
 pub fn write(procedures: [Procedure]) -> Text {
+  claim reads_as(result, procedures)
+
   var out = ""
-  for procedure in procedures {
+  for each in procedures {
     if not out.is_empty() { out.add("\n") }
-    if procedure.name is some(name) {
-      write_under(edit out, "procedure {name}", procedure.body, :in_no_loop, "")
+    if each.name is some(name) {
+      write_under(edit out, "procedure {name}", each.body, :in_no_loop, "")
     } else {
-      write_block(edit out, procedure.body, :in_no_loop, "")
+      write_block(edit out, each.body, :in_no_loop, "")
     }
   }
 
+  if not reads_as(out, procedures) { panic("the pseudocode doesn't read back as its procedure") }
   out
+}
+
+pub fn reads_as(code: Str, procedures: [Procedure]) -> Bool {
+  found = read(source.lines(code)) catch _ { return false }
+  procedure.are_same(found, procedures)
 }
 
 fn write_under(edit out: Text, header: Str, body: [Statement], place: Place, indent: Str) {

@@ -50,3 +50,39 @@ test rewritten {
   "procedure a\n procedure b\n  c"    => "nested_procedure at 2:2"
   "procedure a\n b\nc"                => "outside_procedure at 3:1"
 }
+
+// No two of these are the same procedures.
+const different: List<Text> = [
+  "a",
+  "b",
+  "a\na",
+  "pass",
+  "procedure p\n a",
+  "procedure q\n a",
+  "a\nprocedure p\n a",
+  "if a\n b",
+  "if a\n c",
+  "if c\n b",
+  "if a\n pass\nelse\n b",
+  "if a\n b\nelse\n c",
+  "if a\n b\nelse\n d",
+  "if a\n b\nc",
+  "step: while a",
+  "while a\n b",
+  "while a\n c",
+  "while a\n b\n c",
+  "while a\n b\nc",
+  "repeat\n b\nwhile a",
+  "repeat\n c\nwhile a",
+  "repeat\n b\nuntil a",
+]
+
+test "the check on what's written notices another name, label, branch, nesting or kind of loop" {
+  for code in different {
+    for other in different {
+      expect reads_as("\n{code}", read(source.lines(other))) == (code == other)
+    }
+  }
+
+  expect not reads_as("if a", read(["a"]))
+}

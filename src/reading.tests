@@ -1,5 +1,6 @@
 import random
 import ./pseudocode
+import ./samples
 import ./sketches
 
 // Returns a chart's pseudocode and then its warnings, or what stopped the conversion.
@@ -268,7 +269,7 @@ test "in any style, branches follow their labels and loops follow their frames" 
     return
   }
 
-  expect procedure.without_spots(found) == sketch.procedures
+  expect samples.without_spots(found) == sketch.procedures
   expect warnings.all(warning => sketch.looks_broken_at(warning.spot))
 }
 

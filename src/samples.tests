@@ -35,6 +35,9 @@ pub table Piece | text: Str {
   repeat_word   | "repeat "
   pass_word     | "pass"
   step_word     | "step:"
+  end_word      | "end"
+  heading       | "procedure "
+  return_word   | "return "
   colon         | ":"
 }
 
@@ -43,15 +46,20 @@ pub fn label_of(pieces: [Piece]) -> Text {
   if text.is_blank() { "x" } else { text.trim() }
 }
 
+const loop_keywords: List<Text> = [
+  "while", "Until", "for", "foreach", "repeat", "loop", "do while", "forever",
+]
+
 // Returns a block that nests up to `depth` deep.
 pub fn block(edit rng: random.Rng, depth: Int) -> List<Statement> {
   var statements = List<Statement>()
   for _ in 0..rng.below(4) {
     text = label(edit rng)
+    keyword = loop_keywords[rng.below(loop_keywords.size)]
     statements.push(match if depth == 0 { 0 } else { rng.below(6) } {
       0 | 1 => statement(text, :step)
-      2 => statement("until {text}", :test_first(block(edit rng, depth - 1)))
-      3 => statement("while {text}", :test_last(block(edit rng, depth - 1)))
+      2 => statement("{keyword} {text}", :test_first(block(edit rng, depth - 1)))
+      3 => statement("{keyword} {text}", :test_last(block(edit rng, depth - 1)))
       else => {
         yes = block(edit rng, depth - 1)
         statement(text, :choice(yes, block(edit rng, depth - 1)))
@@ -76,4 +84,22 @@ pub fn statement(text: Str, take shape: Shape) -> Statement {
 pub fn least_width(procedures: [Procedure]) -> Int {
   _ = drawing.draw(procedures, 0) catch e { return e.least_width }
   panic("nothing fits in no columns")
+}
+
+// Two procedures have the same steps and nesting if this makes them equal.
+pub fn without_spots(procedures: [Procedure]) -> List<Procedure> {
+  procedures.map(each => Procedure { name: each.name, body: block_without_spots(each.body) })
+}
+
+fn block_without_spots(block: [Statement]) -> List<Statement> {
+  block.map(statement => {
+    shape: Shape = match statement.shape {
+      :step => :step
+      :choice(yes, no) => :choice(block_without_spots(yes), block_without_spots(no))
+      :test_first(body) => :test_first(block_without_spots(body))
+      :test_last(body) => :test_last(block_without_spots(body))
+    }
+
+    Statement { label: statement.label, shape, spot: Spot { row: 0, column: 0 } }
+  })
 }
