@@ -5,6 +5,7 @@ import ./source { Fault, Problem, Spot }
 
 const indent_unit = "  "
 const step_prefix = "step:"
+const stranded_mark = "# stranded after an exit: the rest of this block never runs"
 
 // What a line is, going by its text alone.
 type Kind =
@@ -41,10 +42,13 @@ fn kind_of(text: Str) -> Kind {
 }
 
 pub fn write(procedures: [Procedure]) -> Text {
+  claim result == file_text(procedures, procedures.size)
   claim reads_as(result, procedures)
 
   var out = ""
-  for each in procedures {
+  for at, each in procedures {
+    invariant out == file_text(procedures, at)
+
     if not out.is_empty() { out.add("\n") }
     if each.name is some(name) {
       write_under(edit out, "procedure {name}", each.body, :in_no_loop, "")
@@ -63,17 +67,21 @@ pub fn reads_as(code: Str, procedures: [Procedure]) -> Bool {
 }
 
 fn write_under(edit out: Text, header: Str, body: [Statement], place: Place, indent: Str) {
+  claim out == (old out).bytes + text_under(header, body, place, indent)
+
   out.add("{indent}{header}\n")
   write_block(edit out, body, place, indent + indent_unit)
 }
 
 fn write_block(edit out: Text, block: [Statement], place: Place, indent: Str) {
+  claim out == (old out).bytes + block_text(block, place, indent, block.size)
+
   if block.is_empty() { out.add("{indent}pass\n") }
   reached = exits.reached_count(block, place)
   for index, statement in block {
-    if index == reached {
-      out.add("{indent}# stranded after an exit: the rest of this block never runs\n")
-    }
+    invariant out == (old out).bytes + block_text(block, place, indent, index)
+
+    if index == reached { out.add("{indent}{stranded_mark}\n") }
 
     label = statement.label
     match statement.shape {
@@ -91,6 +99,50 @@ fn write_block(edit out: Text, block: [Statement], place: Place, indent: Str) {
     }
   }
 }
+
+// The text that has to be written for the first `count` procedures.
+pub spec fn file_text(procedures: [Procedure], count: Int) -> [u8] {
+  if count <= 0 or count > procedures.size { return [] }
+  earlier = file_text(procedures, count - 1)
+  last = procedures[count - 1]
+  text = match last.name {
+    some(name) => text_under("procedure ".bytes + name.bytes, last.body, :in_no_loop, [])
+    none => block_text(last.body, :in_no_loop, [], last.body.size)
+  }
+
+  if earlier.size == 0 { text } else { earlier + ['\n'] + text }
+}
+
+// The mark goes before a statement that can't run, if the one above it can.
+spec fn block_text(block: [Statement], place: Place, indent: [u8], count: Int) -> [u8] {
+  if block.size == 0 { return line_text(indent, "pass") }
+  if count <= 0 or count > block.size { return [] }
+  is_first_stranded = not exits.block_may_end(block, place, count - 1, :next_statement)
+    and exits.block_may_end(block, place, count - 2, :next_statement)
+  mark: [u8] = if is_first_stranded { line_text(indent, stranded_mark) } else { [] }
+  block_text(block, place, indent, count - 1)
+    + mark
+    + statement_text(block[count - 1], place, indent)
+}
+
+spec fn statement_text(statement: Statement, place: Place, indent: [u8]) -> [u8] {
+  label = statement.label.bytes
+  match statement.shape {
+    :step if kind_of(statement.label) is :plain => line_text(indent, label)
+    :step => line_text(indent, "step: ".bytes + label)
+    :choice(yes, no) if no.size == 0 => text_under("if ".bytes + label, yes, place, indent)
+    :choice(yes, no) =>
+      text_under("if ".bytes + label, yes, place, indent) + text_under("else", no, place, indent)
+    :test_first(body) => text_under(label, body, :in_loop, indent)
+    :test_last(body) => text_under("repeat", body, :in_loop, indent) + line_text(indent, label)
+  }
+}
+
+spec fn text_under(header: [u8], body: [Statement], place: Place, indent: [u8]) -> [u8] {
+  line_text(indent, header) + block_text(body, place, indent + "  ".bytes, body.size)
+}
+
+spec fn line_text(indent: [u8], text: [u8]) -> [u8] { indent + text + ['\n'] }
 
 // The spot's column is the line's indentation.
 type Line { text: Text, kind: Kind, spot: Spot }
