@@ -29,6 +29,37 @@ ReadOptions is cli.Cli { file as "FILE" }
 DrawOptions is cli.Cli { file as "FILE", width as "-w --width" }
 
 fn main() -> u8 {
+  // Neither command succeeds without converting its input.
+  claim if result == 0 {
+    after cli.read<Command>(_, _, _, _, _) returned command {
+      if command is :read(_) { pseudocode.write returned _ } else { drawing.draw returned _ }
+    }
+  }
+
+  // What's printed is the pseudocode of the procedures that were found, and nothing else.
+  claim before pseudocode.write(procedures) {
+    last reading.read returned found and found == procedures
+  }
+
+  claim if result == 0 {
+    every pseudocode.write(_) returned code { io.printed() == code.bytes }
+  }
+
+  // A chart that's refused gives no pseudocode at all.
+  claim if (reading.read failed Problem) { result == 1 and io.printed() == "".bytes }
+
+  // A chart is drawn from the procedures that were found, for the width that was asked.
+  claim before drawing.draw(procedures, width) {
+    (last pseudocode.read returned found and found == procedures)
+      and any cli.read<Command>(_, _, _, _, _) returned command {
+        command is :draw(options) and options.width == width
+      }
+  }
+
+  claim if result == 0 {
+    every drawing.draw(_, _) returned chart { io.printed() == chart_text(chart) }
+  }
+
   command = cli.read<Command>("structogram") catch e { return cli.report(e) }
   match command {
     :read(options) => run(options.file, to_pseudocode)
@@ -46,10 +77,16 @@ fn to_pseudocode(lines: [Text], edit warnings: List<Warning>) -> Text {
 fn to_chart(lines: [Text], width: Width, edit warnings: List<Warning>) -> Text {
   procedures = pseudocode.read(lines)
   warnings += stranded_warnings(procedures)
-  drawing.draw(procedures, width).join("\n") + "\n"
+  chart_text(drawing.draw(procedures, width))
 }
 
+fn chart_text(lines: [Text]) -> Text { lines.join("\n") + "\n" }
+
 fn stranded_warnings(procedures: [Procedure]) -> List<Warning> {
+  claim result.map(warning => warning.spot)
+    == procedures.flat_map(each => exits.stranded_among(each.body, :in_no_loop, each.body.size))
+  claim every warning in result { warning.concern == :stranded }
+
   spots = procedures.flat_map(each => exits.stranded(each.body, :in_no_loop))
   spots.map(spot => Warning { spot, concern: :stranded })
 }

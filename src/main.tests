@@ -67,3 +67,34 @@ test "a stranded step is pointed out by both commands, and kept" with scenarios 
       == CommandResult { stdout: drawn, stderr: "<stdin>:3:1: {warning}" }
   })
 }
+
+test "stranded steps are marked and reported in every procedure, at every depth" with scenarios {
+  mark = "# stranded after an exit: the rest of this block never runs"
+  code = """
+    if a
+      continue
+    else
+      return
+      {mark}
+      b
+    c
+
+    procedure d
+      while e
+        break
+        {mark}
+        f
+        g
+      h
+
+    """
+  with_tool(() => {
+    drawn = run_command("draw", input: code)
+    expect drawn.stderr.lines().map(line => line.cut(' ').0)
+      == ["<stdin>:6:3:", "<stdin>:13:5:", "<stdin>:14:5:"]
+
+    again = run_command("read", input: drawn.stdout)
+    expect again.stdout == code
+    expect again.stderr.count("stranded") == 3
+  })
+}
