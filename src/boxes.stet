@@ -29,6 +29,26 @@ pub fn Sheet.is_line(self, row: Int, left: Int, right: Int) -> Bool {
 
 // Cuts a frame at each line that crosses all of it.
 pub fn Sheet.bands(edit self, frame: Frame) -> List<Frame> {
+  // The bands fill the frame from top to bottom, and no row with text in it is cut out as a line.
+  claim if succeeds and frame.top < frame.bottom {
+    result.size > 0
+      and result[0].top == frame.top
+      and result[result.size - 1].bottom == frame.bottom
+  }
+
+  claim if succeeds {
+    every band in result {
+      band.left == frame.left and band.right == frame.right and band.top < band.bottom
+    }
+  }
+
+  claim if succeeds {
+    every at in 1..result.size {
+      result[at].top == result[at - 1].bottom
+        and @grid.has_no_text(result[at].top, frame.left, frame.right)
+    }
+  }
+
   @warn_of_gaps(frame, frame.top)
   var bands = List<Frame>(), top = frame.top
   for row in frame.top + 1..=frame.bottom {

@@ -77,6 +77,8 @@ pub fn Grid.find_last(self, row: Int, left: Int, right: Int, is_wanted: fn(Mark)
 // Says whether a horizontal line joins the two columns. It may have gaps, but not just before a
 // corner, since that's how a loop's open arm looks.
 pub fn Grid.is_line(self, row: Int, left: Int, right: Int) -> Bool {
+  claim if result { @has_no_text(row, left, right) }
+
   if not (@ends_line(row, left, left + 1) and @ends_line(row, right, right - 1)) { return false }
 
   var has_dash = false
@@ -90,6 +92,10 @@ pub fn Grid.is_line(self, row: Int, left: Int, right: Int) -> Bool {
   }
 
   has_dash
+}
+
+pub spec fn Grid.has_no_text(self, row: Int, left: Int, right: Int) -> Bool {
+  every column in left + 1..right { @mark(row, column) is :dash | :corner | :blank }
 }
 
 // A line has to touch its end. A space there could be the padding of a label, as in "| --- |", or

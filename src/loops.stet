@@ -23,6 +23,17 @@ type InnerWall { column: Int, first: Int, last: Int }
 
 // Returns none if the band has no line that starts short of its left wall.
 pub fn find(sheet: Sheet, band: Frame) -> LoopFrame? {
+  // The test and the body share the band's rows, and the one on top comes first.
+  claim if succeeds and result is some(found) {
+    (upper, lower) = if found.tests_first() {
+      (found.test, found.body)
+    } else {
+      (found.body, found.test)
+    }
+
+    upper.top == band.top and upper.bottom == lower.top and lower.bottom == band.bottom
+  }
+
   InnerWall { column, first, last } = try inner_wall(sheet, band)
   runs_up = has_wall(sheet, Frame { ..band, bottom: first }, column)
   runs_down = has_wall(sheet, Frame { ..band, top: last }, column)

@@ -118,6 +118,15 @@ fn read_step(edit sheet: Sheet, box: Frame) -> Statement? {
 }
 
 fn read_loop(edit sheet: Sheet, frame: loops.LoopFrame, spot: Spot) -> Statement {
+  // The wording has no say in when the loop is tested.
+  claim if succeeds {
+    if frame.test.top < frame.body.top {
+      result.shape is :test_first(_)
+    } else {
+      result.shape is :test_last(_)
+    }
+  }
+
   // A choice looks like a loop if it loses the line above an empty left branch.
   lost_line = Fault.broken_line.at(frame.bend(), frame.test.left + 1)
   if choices.has_traces_of_header(sheet.grid, frame.test) { fail lost_line }
