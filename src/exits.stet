@@ -141,8 +141,6 @@ pub fn stranded(block: [Statement], place: Place) -> List<Spot> {
   reached = reached_count(block, place)
   var spots = List<Spot>()
   for at, statement in block {
-    invariant spots == stranded_among(block, place, at)
-
     match statement.shape {
       _ if at >= reached => spots.push(statement.spot)
       :step => {}

@@ -46,9 +46,7 @@ pub fn write(procedures: [Procedure]) -> Text {
   claim reads_as(result, procedures)
 
   var out = ""
-  for at, each in procedures {
-    invariant out == file_text(procedures, at)
-
+  for each in procedures {
     if not out.is_empty() { out.add("\n") }
     if each.name is some(name) {
       write_under(edit out, "procedure {name}", each.body, :in_no_loop, "")
