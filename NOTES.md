@@ -3,8 +3,9 @@
 ## Open questions
 - **What do the client's charts look like?** SPEC.md has no sample, so README.md sets out a notation. It should be tried on real charts.
 - **Should a broken chart give the pseudocode up to the break?** "Stops the conversion at that spot" is taken to mean that the spot is reported and no pseudocode is written, since half a procedure could pass for a whole one.
-- **Which steps are exits?** They are recognized by their English wording, so `return the book` counts as one and `stop the motor` doesn't. A wrong guess only adds or omits a warning.
+- **Which steps are exits?** They are recognized by their English wording, so `return the book` and `exit when done` count as exits that are always taken, and `stop the motor` isn't one. A wrong guess only adds or omits a warning.
 - **What does a `continue` or `break` that's in no loop mean?** It's taken as an ordinary step, since `continue` in one branch of a choice usually means "carry on". So it strands nothing. If the client uses it to end a procedure, a warning is missed.
+- **Should an empty row inside a label be refused?** It's all that's left of an erased `|-----|`, so reading past it can merge two steps, against rule 4. But a sound chart may have one too, so it only gets a warning.
 
 ## Rules that must always hold
 1. A procedure that I draw and read again has the same steps and nesting, and every label is the same to the letter, however it was wrapped.
@@ -16,6 +17,9 @@
 
 ## Other rules
 - A gap in the middle of a line, a gap in the chart's edge or beside empty space, and a ragged right edge get a warning. Any other break stops the conversion of the whole file.
+- In a row that's too long or too short, it's also a break if an empty box with a neighbor lacks a wall, if a label looks like part of the drawing, or if a choice has a single label there below its slants.
+- A row inside a label is refused unless it's quoted, if it could be a line: three or more strokes such as `_`, `=` or `—`, or four of one sign. So is a label's dash that touches a `+` in a wall, and `||` never counts as a wall.
+- A sound chart is refused, or warned of, if it looks just like one with a gap in a divider. That happens when a loop's wall lines up with the divider of a choice just above it, with one box between them. Moving the wall by a column mends it.
 - A choice with no labels is refused. Yes is never assumed to be on the left.
 - A loop's test that has no keyword becomes `while …` above its body and `until …` below it, with a warning.
 - A frame that runs both above and below its body is refused, and so is a choice with three branches.
