@@ -46,7 +46,7 @@ fn main() -> u8 {
   }
 
   // A chart that's refused gives no pseudocode at all.
-  claim if (reading.read failed Problem) { result == 1 and io.printed() == "".bytes }
+  claim if reading.read failed _ { result == 1 and io.printed() == "".bytes }
 
   // A chart is drawn from the procedures that were found, for the width that was asked.
   claim before drawing.draw(procedures, width) {
