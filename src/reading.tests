@@ -385,5 +385,6 @@ test choice_answered_by {
   "|     y |"    => "if c\n  b\nelse\n  a"
   "|    y     |" => "shifted_answer at 3:12"
   "|  y |"       => "shifted_answer at 3:6"
+  "|  y"         => "shifted_answer at 3:9"
   "| n   y   |"  => "if c\n  b\nelse\n  a\nragged_edge at 3:11"
 }
