@@ -67,6 +67,22 @@ fn shift(edit rng: random.Rng, edit sketch: Sketch) {
   }
 }
 
+// Deletes all but the text from a stretch of a row that has some, which pulls the text to the left.
+fn close_up(edit rng: random.Rng, edit sketch: Sketch) {
+  rows = List.filled_by(sketch.rows.size, at => at)
+  at = rng.choice(rows.filter(at => sketch.rows[at].any(cell => cell.role is :text))) else return
+  edit row = sketch.rows[at]
+  from = rng.below(row.size)
+  to = min(from + [2, 4, 10, row.size][rng.below(4)], row.size)
+  for column in reverse from..to {
+    // A label keeps the spaces between its words.
+    parts_words = row[column].role is :blank
+      and row.get(column - 1)?.role == :text
+      and row.get(column + 1)?.role == :text
+    if row[column].role is not :text and not parts_words { row.remove(column) }
+  }
+}
+
 // Moves a stretch of one wall sideways, into the space beside it. It takes at most one corner
 // along, since a wall that's moved with both its ends makes another sound chart.
 fn nudge(edit rng: random.Rng, edit sketch: Sketch) {
@@ -115,4 +131,8 @@ test "a chart with shifted rows is refused, or gives the same procedure" (seed: 
 
 test "a chart with a wall out of line is refused, or gives the same procedure" (seed: u64) {
   expect_no_misreading(seed, nudge)
+}
+
+test "a chart with a row closed up is refused, or gives the same procedure" (seed: u64) {
+  expect_no_misreading(seed, close_up)
 }
