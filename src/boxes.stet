@@ -27,6 +27,9 @@ pub fn Sheet.is_line(self, row: Int, left: Int, right: Int) -> Bool {
   not overshoots and @grid.is_line(row, left, right)
 }
 
+// Says whether a row is too long or too short, so that anything in it may be out of place.
+pub fn Sheet.is_ragged(self, row: Int) -> Bool { @grid.last_column(row) != @outline.right }
+
 // Cuts a frame at each line that crosses all of it.
 pub fn Sheet.bands(edit self, frame: Frame) -> List<Frame> {
   // The bands fill the frame from top to bottom, and no row with text in it is cut out as a line.
@@ -146,7 +149,7 @@ fn Sheet.is_harmless_gap(self, box: Frame, row: Int, wall: Int, opposite: Int) -
   if text.is_empty() {
     // In a row that's too long or too short, one wall may have been pushed into another's place.
     is_only_box = @is_edge(wall) and @is_edge(opposite)
-    if not is_only_box and @grid.last_column(row) != @outline.right { return false }
+    if not is_only_box and @is_ragged(row) { return false }
 
     // An empty row has nothing to own, and a plain wall opposite shows that no line crossed it.
     return @grid.mark(row, opposite) is :bar
@@ -220,7 +223,7 @@ fn Sheet.refuse_loose_wall(self, box: Frame, row: Int) {
 
 // In a row that doesn't end at the chart's edge, any border may have been pushed into a label.
 fn Sheet.refuse_shifted_border(self, box: Frame, row: Int) {
-  if @grid.last_column(row) == @outline.right { return }
+  if not @is_ragged(row) { return }
   text = @grid.text_between(row, box.left, box.right)
   if marks.looks_drawn(text) and not labels.is_literal(text) {
     column = @grid.find(row, box.left, box.right, mark => mark is :bar | :corner | :dash)

@@ -93,7 +93,7 @@ pub fn read_header(edit sheet: Sheet, band: Frame, below: Frame) -> Header {
     row = band.top + 1 + index
     walled = Frame { ..band, right }
     found.read_row(sheet.grid, walled, row, divider)
-    if right != band.right and has_lone_answer(sheet.grid, walled, row, divider) {
+    if sheet.is_ragged(row) and has_lone_answer(sheet.grid, walled, row, divider) {
       fail Fault.shifted_answer.at(row, right)
     }
   }

@@ -71,7 +71,7 @@ fn shift(edit rng: random.Rng, edit sketch: Sketch) {
 fn close_up(edit rng: random.Rng, edit sketch: Sketch) {
   rows = List.filled_by(sketch.rows.size, at => at)
   at = rng.choice(rows.filter(at => sketch.rows[at].any(cell => cell.role is :text))) else return
-  edit row = sketch.rows[at]
+  var row = copy sketch.rows[at]
   from = rng.below(row.size)
   to = min(from + [2, 4, 10, row.size][rng.below(4)], row.size)
   for column in reverse from..to {
@@ -81,6 +81,15 @@ fn close_up(edit rng: random.Rng, edit sketch: Sketch) {
       and row.get(column + 1)?.role == :text
     if row[column].role is not :text and not parts_words { row.remove(column) }
   }
+
+  // A label's own '+' that takes a corner's place leaves a sound chart, with a ragged edge.
+  for column, cell in row {
+    if cell == Cell { glyph: "+", role: :text } and sketch.rows[at][column].role is :corner {
+      return
+    }
+  }
+
+  sketch.rows[at] = row
 }
 
 // Moves a stretch of one wall sideways, into the space beside it. It takes at most one corner
