@@ -279,7 +279,7 @@ fn pay_then_ship(row: Str) -> Text {
 
 test pay_then_ship {
   "|----------|" => "pay\nship"
-  "|          |" => "pay ship\nblank_row at 3:2"
+  "|          |" => "blank_row at 3:2"
   "|-         |" => "broken_line at 3:3"
   "|-"           => "broken_line at 3:3"
   "|┄┄┄┄┄┄┄┄┄┄|" => "pay\nship"
