@@ -119,9 +119,6 @@ fn expect_no_misreading(seed: u64, damage: fn(edit random.Rng, edit Sketch)) {
     var damaged = copy sketch, warnings = List<Warning>()
     damage(edit rng, edit damaged)
     found = reading.read(damaged.lines(), edit warnings) catch _ { continue }
-
-    // All that's left of an erased line without tees is an empty row, which gets a warning.
-    if not sketch.has_tees and warnings.any(warning => warning.concern is :blank_row) { continue }
     expect samples.without_spots(found) == sketch.procedures
   }
 }

@@ -59,8 +59,7 @@ pub data Cell { glyph: Text = " ", role: Role = :blank }
 
 pub fn Cell.is_border(self) -> Bool { @role is not :blank | :text }
 
-// Without tees, a line that ends at a wall is drawn as "|-----|".
-pub data Sketch { rows: List<List<Cell>>, has_tees: Bool, procedures: List<Procedure> }
+pub data Sketch { rows: List<List<Cell>>, procedures: List<Procedure> }
 
 pub fn Sketch.lines(self) -> List<Text> {
   @rows.map(row => copy row.map(cell => cell.glyph).join("").trim_end())
@@ -109,7 +108,7 @@ pub fn new(edit rng: random.Rng, depth: Int) -> Sketch {
   sides.open_walls.extend([Spot { row: 0, column: left }, Spot { row: 0, column: right }])
   artist.close(sides, left, right)
   procedure = Procedure { name: none, body: meaning(plan) }
-  Sketch { rows: artist.inked(), has_tees: artist.pen is not :no_tees, procedures: [procedure] }
+  Sketch { rows: artist.inked(), procedures: [procedure] }
 }
 
 // A chart as it looks, in which a choice's branches are its left one and then its right one.
