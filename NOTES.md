@@ -5,7 +5,7 @@
 - **Should a broken chart give the pseudocode up to the break?** "Stops the conversion at that spot" is taken to mean that the spot is reported and no pseudocode is written, since half a procedure could pass for a whole one.
 - **Which steps are exits?** They are recognized by their English wording, so `return the book` and `exit when done` count as exits that are always taken, and `stop the motor` isn't one. A wrong guess only adds or omits a warning.
 - **What does a `continue` or `break` that's in no loop mean?** It's taken as an ordinary step, since `continue` in one branch of a choice usually means "carry on". So it strands nothing. If the client uses it to end a procedure, a warning is missed.
-- **Should an empty row inside a label be refused?** It's all that's left of an erased `|-----|`, so reading past it can merge two steps, against rule 4. But a sound chart may have one too, so it only gets a warning.
+- **Should an empty row inside a label be refused?** It's all that's left of an erased `|-----|`, so reading past it could merge two steps, against rule 4. It's refused, even though a sound chart may have one too. Empty rows above or below a label are fine.
 
 ## Rules that must always hold
 1. A procedure that I draw and read again has the same steps and nesting, and every label is the same to the letter, however it was wrapped.

@@ -194,7 +194,7 @@ fn is_bare(text: Str) -> Bool {
 }
 
 // Several rows of text are two steps, and not one, if a line used to run among them.
-fn Sheet.refuse_lost_line(edit self, box: Frame, first: Int, last: Int) {
+fn Sheet.refuse_lost_line(self, box: Frame, first: Int, last: Int) {
   for row in first..=last {
     text = @grid.text_between(row, box.left, box.right)
     joins_corners = @grid.mark(row, box.left) is :corner and @grid.mark(row, box.right) is :corner
@@ -204,8 +204,8 @@ fn Sheet.refuse_lost_line(edit self, box: Frame, first: Int, last: Int) {
       fail Fault.broken_line.at(row, end + 1)
     }
 
-    // A line that's drawn as "|-----|" leaves no trace at all if it's erased.
-    if text.is_empty() { @warn(Spot { row, column: box.left + 1 }, :blank_row) }
+    // A line that's drawn as "|-----|" leaves only an empty row if it's erased.
+    if text.is_empty() { fail Fault.blank_row.at(row, box.left + 1) }
   }
 }
 

@@ -20,7 +20,8 @@ test "what's left of a border isn't taken for a label" {
   expect label_in(["+-----+", "| a   |", "+--x--+", "| b   |", "+-----+"]) == "broken_line at 3:4"
   expect label_in(["+-----+", "| a   |", "+     +", "| b   |", "+-----+"]) == "broken_line at 3:2"
   expect label_in(["+-----+", "| a   |", "| --- |", "| b   |", "+-----+"]) == "broken_line at 3:6"
-  expect label_in(["+-----+", "| a   |", "|     +", "| b   |", "+-----+"]) == "stray_corner at 3:7"
+  expect label_in(["+-----+", "| a   |", "|     +", "| b   |", "+-----+"]) == "blank_row at 3:2"
+  expect label_in(["+-----+", "| a   |", "| b   +", "+-----+"]) == "stray_corner at 3:7"
   expect label_in(["+--+--+", "| a|b |", "+-----+"]) == "stray_wall at 2:4"
 }
 

@@ -40,6 +40,7 @@ pub table Fault       | message: Str {
   missing_branches    | "this choice has no branches below it"
   extra_branch        | "this starts a third branch, but a choice has only two"
   unknown_line        | "it's uncertain whether this is text or a line between two boxes; draw a line with '-'"
+  blank_row           | "a line may be missing from this empty row, so it's uncertain whether this box is one or two; draw the line, or close up the text"
 }
 
 // Something that's worth a look, but doesn't stop a conversion.
@@ -50,7 +51,6 @@ pub table Concern | message: Str {
   assumed_until   | "this test says neither 'while' nor 'until', and is taken as 'until'"
   gap             | "a border has a gap here, but it's clear what each box holds"
   ragged_edge     | "this wall is out of line with the chart's edge, but it's clear what its box holds"
-  blank_row       | "the text on both sides of this empty row is read as one label, but a line may be missing here"
   stranded        | "this is stranded after an exit, and can never run"
 }
 
