@@ -388,3 +388,7 @@ test choice_answered_by {
   "|  y"         => "shifted_answer at 3:9"
   "| n   y   |"  => "if c\n  b\nelse\n  a\nragged_edge at 3:11"
 }
+
+test "a line that has been joined to the row above it doesn't become part of a label" {
+  expect converted("+------+\n| pay  ||------|\n| ship |\n+------+") == "outside_chart at 2:16"
+}
