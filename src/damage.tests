@@ -92,6 +92,13 @@ fn close_up(edit rng: random.Rng, edit sketch: Sketch) {
   sketch.rows[at] = row
 }
 
+// Deletes the line break after a row, and perhaps puts a space in its place.
+fn join_rows(edit rng: random.Rng, edit sketch: Sketch) {
+  at = rng.below(sketch.rows.size - 1)
+  next = sketch.rows.remove(at + 1)
+  sketch.rows[at] += List.filled(rng.below(2), Cell {}) + next
+}
+
 // Moves a stretch of one wall sideways, into the space beside it. It takes at most one corner
 // along, since a wall that's moved with both its ends makes another sound chart.
 fn nudge(edit rng: random.Rng, edit sketch: Sketch) {
@@ -141,4 +148,8 @@ test "a chart with a wall out of line is refused, or gives the same procedure" (
 
 test "a chart with a row closed up is refused, or gives the same procedure" (seed: u64) {
   expect_no_misreading(seed, close_up)
+}
+
+test "a chart with two rows joined is refused, or gives the same procedure" (seed: u64) {
+  expect_no_misreading(seed, join_rows)
 }
