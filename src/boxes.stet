@@ -110,8 +110,9 @@ pub fn Sheet.check_walls(edit self, box: Frame, row: Int) -> Int {
   @check_wall(box, row, box.left, opposite: box.right)
   end = @grid.last_column(row)
   if box.right == @outline.right and end != box.right {
-    // Editing a label often pushes the chart's right edge in or out.
-    if @is_next_wall(row, box.left, end) {
+    // Editing a label often pushes the chart's right edge in or out. But if a bar is still at the
+    // edge, what follows may be the next row, whose wall makes "||" with it.
+    if @grid.mark(row, box.right) is not :bar and @is_next_wall(row, box.left, end) {
       @warn(Spot { row, column: end }, :ragged_edge)
       return end
     }

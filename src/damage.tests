@@ -5,7 +5,7 @@ import ./grid { Frame }
 import ./reading
 import ./samples
 import ./sketches { Cell, Sketch }
-import ./source { Warning }
+import ./source { Problem, Warning }
 
 // Damage runs along a row, runs down a column, or covers a patch that's narrower than any box. A
 // wider one could take away a whole box, which leaves another chart with nothing wrong in it.
@@ -150,6 +150,9 @@ test "a chart with a row closed up is refused, or gives the same procedure" (see
   expect_no_misreading(seed, close_up)
 }
 
-test "a chart with two rows joined is refused, or gives the same procedure" (seed: u64) {
-  expect_no_misreading(seed, join_rows)
+test "a chart with two rows joined is refused" (seed: u64) {
+  var rng = random.new(seed), warnings = List<Warning>()
+  var sketch = sketches.new(edit rng, rng.between(1, 2))
+  join_rows(edit rng, edit sketch)
+  expect reading.read(sketch.lines(), edit warnings) fails Problem { .. }
 }
