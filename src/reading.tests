@@ -392,3 +392,12 @@ test choice_answered_by {
 test "a line that has been joined to the row above it doesn't become part of a label" {
   expect converted("+------+\n| pay  ||------|\n| ship |\n+------+") == "outside_chart at 2:16"
 }
+
+test "a chart that's cut off at an inner line doesn't pass for a whole one" {
+  expect converted("┌─────┐\n│ pay │\n├─────┤") == "cut_off at 3:1"
+  expect converted("+-----+\n| pay |\n|-----|") == "cut_off at 3:1"
+  expect converted("├─────┤\n│ pay │\n└─────┘") == "cut_off at 1:1"
+
+  // Some people draw every line alike.
+  expect converted("|-----|\n| pay |\n|-----|") == "pay"
+}
