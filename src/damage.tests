@@ -156,3 +156,16 @@ test "a chart with two rows joined is refused" (seed: u64) {
   join_rows(edit rng, edit sketch)
   expect reading.read(sketch.lines(), edit warnings) fails Problem { .. }
 }
+
+test "a chart that has lost its first or last rows is refused, unless its cut end has a '+'" (
+  seed: u64,
+) {
+  var rng = random.new(seed), warnings = List<Warning>()
+  lines = sketches.new(edit rng, rng.between(1, 2)).lines()
+  for cut in 1..lines.size - 1 {
+    // A '+' doesn't show whether its wall goes on, so a cut there may leave a sound chart.
+    if lines[cut].trim().starts_with("+") { continue }
+    expect reading.read(lines[..cut + 1], edit warnings) fails Problem { .. }
+    expect reading.read(lines[cut..], edit warnings) fails Problem { .. }
+  }
+}
