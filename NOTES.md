@@ -18,6 +18,7 @@
 ## Other rules
 - A gap in the middle of a line, a gap in the chart's edge or beside empty space, and a ragged right edge get a warning. Any other break stops the conversion of the whole file.
 - In a row that's too long or too short, it's also a break if an empty box with a neighbor lacks a wall, if a label looks like part of the drawing, or if a choice has a single label there below its slants.
+- A chart is refused as cut off if its top or its bottom border, but not both, begins as an inner line does, with `|` or `├`.
 - A row that runs on past a bar at the chart's right edge is refused, since it may be two rows joined.
 - A row inside a label is refused unless it's quoted, if it could be a line: three or more strokes such as `_`, `=` or `—`, or four of one sign. So is a label's dash that touches a `+` in a wall, and `||` never counts as a wall.
 - A sound chart is refused, or warned of, if it looks just like one with a gap in a divider. That happens when a loop's wall lines up with the divider of a choice just above it, with one box between them. Moving the wall by a column mends it.

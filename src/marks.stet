@@ -24,6 +24,11 @@ claim every char: Char {
   if 0x2500 <= Int(char) <= 0x257f and char != '\u{2573}' { mark_of(char) is not :other }
 }
 
+// Says whether a character shows a wall both above and below it, as '├' does and '+' needn't.
+pub fn runs_through(char: Char) -> Bool {
+  mark_of(char) is :bar or char is '├'..='┫' | '┼'..='╋' | '╞'..='╣' | '╪'..='╬'
+}
+
 // Returns the marks that take up a column.
 fn marks_of(text: Str) -> List<Mark> {
   text.chars.filter(char => unicode.char_width(char) > 0).map(char => mark_of(char))

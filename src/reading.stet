@@ -77,11 +77,21 @@ fn outline_from(lines: [Text], grid: Grid, top: Int) -> Frame {
     }
   }
 
+  // Some people draw every line as "|---|", so it's only a cut if the chart's other end is closed.
+  if is_open_end(lines[top]) != is_open_end(lines[bottom]) {
+    cut = if is_open_end(lines[top]) { top } else { bottom }
+    fail Fault.cut_off.at(cut, indent_of(lines[cut]))
+  }
+
   for row in top..=bottom {
     if indent_of(lines[row]) < left { fail Fault.outside_chart.at(row, indent_of(lines[row])) }
   }
 
   Frame { top, bottom, left, right: max(grid.last_column(top), grid.last_column(bottom)) }
+}
+
+fn is_open_end(border: Str) -> Bool {
+  border.trim().chars.first() is some(char) and marks.runs_through(char)
 }
 
 fn read_block(edit sheet: Sheet, frame: Frame) -> List<Statement> {

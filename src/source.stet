@@ -28,6 +28,7 @@ pub table Fault       | message: Str {
   outside_chart       | "this text is outside the chart's border, so no box owns it"
   no_chart            | "there is no chart here"
   missing_border      | "a chart has to begin and end with a border such as +---+, with no blank line between them"
+  cut_off             | "the wall runs on past this border, so steps may be missing; if the chart ends here, draw a corner"
   untitled_chart      | "it's uncertain whether this continues the chart above; join it to that one, or give it a title"
   two_tests           | "this loop's frame runs both above and below its body, so it's uncertain when it's tested"
   missing_test        | "this loop has no test"
