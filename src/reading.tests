@@ -401,3 +401,19 @@ test "a chart that's cut off at an inner line doesn't pass for a whole one" {
   // Some people draw every line alike.
   expect converted("|-----|\n| pay |\n|-----|") == "pay"
 }
+
+fn condition_above(text: Str) -> Text {
+  converted("+---------+\n|\\ paid? /|\n|y\\{text}/n|\n+----+----+\n| a  | b  |\n+----+----+")
+    .lines()[0]
+}
+
+test condition_above {
+  "  |  " => "drawn_condition at 3:4"
+  " _|_ " => "drawn_condition at 3:4"
+  " --- " => "drawn_condition at 3:4"
+  " === " => "drawn_condition at 3:4"
+  "_____" => "if paid?"
+  " `|' " => "if paid? |"
+  " ||  " => "if paid? ||"
+  " a|b " => "if paid? a|b"
+}
