@@ -99,6 +99,21 @@ fn join_rows(edit rng: random.Rng, edit sketch: Sketch) {
   sketch.rows[at] += List.filled(rng.below(2), Cell {}) + next
 }
 
+const doodles: List<Text> = ["|", "│", "_|_", "--", "---", "─┬─", "===", "....", "- -", `\ /`]
+
+// Draws a few strokes between a pair of slants, in a row that has none of the condition.
+fn doodle(edit rng: random.Rng, edit sketch: Sketch) {
+  strokes = doodles[rng.below(doodles.size)].char_list()
+  for edit row in sketch.rows {
+    left =
+      row.find_where(cell => cell.role is :slant and cell.glyph is `\` | "\u{2572}") else continue
+    room = row[left + 1..].find_where(cell => cell.role is not :blank) else panic("slants pair up")
+    if row[left + 1 + room].role is :text or room < strokes.size or rng.chance(0.5) { continue }
+    start = left + 1 + rng.below(room - strokes.size + 1)
+    for at, stroke in strokes { row[start + at].glyph = "{stroke}" }
+  }
+}
+
 // Moves a stretch of one wall sideways, into the space beside it. It takes at most one corner
 // along, since a wall that's moved with both its ends makes another sound chart.
 fn nudge(edit rng: random.Rng, edit sketch: Sketch) {
@@ -148,6 +163,10 @@ test "a chart with a wall out of line is refused, or gives the same procedure" (
 
 test "a chart with a row closed up is refused, or gives the same procedure" (seed: u64) {
   expect_no_misreading(seed, close_up)
+}
+
+test "a chart with strokes between its slants is refused, or gives the same procedure" (seed: u64) {
+  expect_no_misreading(seed, doodle)
 }
 
 test "a chart with two rows joined is refused" (seed: u64) {
