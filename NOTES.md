@@ -21,6 +21,7 @@
 - A chart is refused as cut off if its top or its bottom border, but not both, begins as an inner line does, with `|` or `├`.
 - A row that runs on past a bar at the chart's right edge is refused, since it may be two rows joined.
 - A row inside a label is refused unless it's quoted, if it could be a line: three or more strokes such as `_`, `=` or `—`, or four of one sign. So is a label's dash that touches a `+` in a wall, and `||` never counts as a wall.
+- A row of a condition is also refused unless it's quoted, if it has only the characters of borders and slants, apart from `+`, `-`, `/` or `||` by itself.
 - A sound chart is refused, or warned of, if it looks just like one with a gap in a divider. That happens when a loop's wall lines up with the divider of a choice just above it, with one box between them. Moving the wall by a column mends it.
 - A choice with no labels is refused. Yes is never assumed to be on the left.
 - A loop's test that has no keyword becomes `while …` above its body and `until …` below it, with a warning.

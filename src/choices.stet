@@ -164,7 +164,11 @@ fn Findings.read_row(edit self, grid: Grid, band: Frame, row: Int, divider: Int)
     }
 
     text = condition_in(grid, row, slants)
-    if not text.trim_chars(slant_filling).is_empty() { @condition.push(text) }
+    if not text.trim_chars(slant_filling).is_empty() {
+      if could_be_drawing(text) { fail Fault.drawn_condition.at(row, slants.left + 1) }
+      @condition.push(text)
+    }
+
     @slants = slants
     edges = slants
   } else if @slants is none or not is_below_slants(grid, band, row, divider) {
@@ -173,6 +177,12 @@ fn Findings.read_row(edit self, grid: Grid, band: Frame, row: Int, divider: Int)
 
   read_answer(edit @left, grid, row, band.left, edges.left)
   read_answer(edit @right, grid, row, edges.right, band.right)
+}
+
+// An operator may have a row to itself, and a tilde at the end may only say that a word goes on.
+fn could_be_drawing(text: Str) -> Bool {
+  (marks.is_all_marks(text) and text is not "+" | "-" | "/" | "||")
+    or marks.looks_ruled(text.trim_suffix("~"), fills_box: false)
 }
 
 // Returns the column in which a row's missing slant would continue from the row above.

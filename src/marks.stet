@@ -48,12 +48,13 @@ pub fn has_lone_bar(text: Str) -> Bool {
   false
 }
 
+pub fn is_all_marks(text: Str) -> Bool { marks_of(text).all(mark => mark is not :other) }
+
 // Says whether a row of text could be mistaken for a border, a wall or a pair of slants.
 pub fn looks_drawn(text: Str) -> Bool {
   marks = marks_of(text)
-  is_line = marks.all(mark => mark is not :other)
   has_slants = marks.find(:left_slant) is some(at) and marks[at..].has(:right_slant)
-  is_line or has_slants or has_lone_bar(text)
+  is_all_marks(text) or has_slants or has_lone_bar(text)
 }
 
 // The characters that people draw lines with, whether or not they make a border.

@@ -33,6 +33,7 @@ pub table Fault       | message: Str {
   two_tests           | "this loop's frame runs both above and below its body, so it's uncertain when it's tested"
   missing_test        | "this loop has no test"
   broken_slant        | "a slant is broken in this row, so it's uncertain what's the condition and what's a branch's label"
+  drawn_condition     | "it's uncertain whether this is part of the condition or of the drawing; erase it, or quote it `like this'"
   missing_condition   | "this choice has no condition between its slants"
   unknown_answer      | "expected one label, yes or no, on this side of the slant"
   unlabeled_branches  | "this choice's labels don't say which branch is yes and which is no"
