@@ -51,6 +51,11 @@ test rewritten {
   "procedure a\n b\nc"                => "outside_procedure at 3:1"
 }
 
+test "a step that's indented with a wide space stays in its block" {
+  expect rewritten("if a\n  b\n\u{3000}c") == "if a\n  b\n  c\n"
+  expect rewritten("if a\n  b\n\u{200b}  c") == "if a\n  b\n  c\n"
+}
+
 // No two of these are the same procedures.
 const different: List<Text> = [
   "a",
