@@ -1,4 +1,5 @@
 import random
+import unicode
 import ./pseudocode
 import ./samples
 import ./sketches
@@ -416,4 +417,18 @@ test condition_above {
   " `|' " => "if paid? |"
   " ||  " => "if paid? ||"
   " a|b " => "if paid? a|b"
+}
+
+test "every kind of space indents pseudocode and pads a box as plain ones do" {
+  // These two join or part the letters around them, so they're text.
+  joiners = ['\u{200c}', '\u{200d}']
+  for code in 0..=0xffff {
+    char = Char.of(u32(code)) else continue
+    if not "{char}".is_blank() or char.is_unsafe_to_print() or joiners.has(char) { continue }
+    gap = "{char}" + " ".repeat(2 - unicode.char_width(char))
+
+    procedures = pseudocode.read(source.lines("if a\n  b\n{gap}c{gap}"))
+    expect pseudocode.write(procedures) == "if a\n  b\n  c\n"
+    expect converted("+-----+\n|{gap}a{gap}|\n+-----+\n|{gap} {gap}|\n+-----+\n{gap}") == "a"
+  }
 }
