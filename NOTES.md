@@ -30,4 +30,4 @@
 - A stranded step is kept in the output. A stranded choice or loop gets one warning, and the steps inside it get none.
 - `else if` is a choice inside the no branch, and is read back from a chart in that form.
 - Charts are drawn in ASCII, with yes on the left, and no wider than they need to be.
-- Columns are a terminal's: a wide character takes two, and tabs stop at every eighth. Tabs and no-break spaces become spaces, and other control characters are refused.
+- Columns are a terminal's: a wide character takes two, and tabs stop at every eighth. Tabs and Unicode's other spaces become as many plain ones as they are wide, even inside a label. Other control characters are refused.

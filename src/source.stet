@@ -60,7 +60,7 @@ pub fn Fault.at(self, row: Int, column: Int) -> Problem {
   Problem { spot: Spot { row, column }, fault: self }
 }
 
-// Returns lines that are safe to print, with spaces in place of tabs and none at their ends.
+// Returns lines that are safe to print, with only plain spaces in them and none at their ends.
 pub fn lines(input: [u8]) -> List<Text> {
   var cleaned = List<Text>()
   for bytes in input.split('\n') {
@@ -76,9 +76,11 @@ fn clean(line: Str, row: Int) -> Text {
   for char in line.chars {
     width = if char == '\t' { tab_width - column % tab_width } else { unicode.char_width(char) }
     match char {
-      // Mail and word processors leave no-break spaces and byte order marks behind.
-      '\t' | '\u{a0}' | '\u{feff}' => text.add(" ".repeat(width))
-      _ if char.is_unsafe_to_print() => fail Fault.control_character.at(row, column)
+      _ if char != '\t' and char.is_unsafe_to_print() =>
+        fail Fault.control_character.at(row, column)
+      // Mail, word processors and web pages leave other spaces behind, some of which have no width.
+      _ if char != ' ' and char.is_space() => text.add(" ".repeat(width))
+      '\u{200b}' | '\u{2060}' | '\u{feff}' => {}
       else => text.push_char(char)
     }
 
