@@ -32,6 +32,20 @@ test stranded_lines {
   "repeat\n while a\n  break\n return\nuntil b\nc"  => [6]
 }
 
+test "an exit is taken as it's worded" {
+  // These may not be taken, or aren't exits at all.
+  expect stranded_lines("repeat\n exit when done\n a\nuntil b\nc") == []
+  expect stranded_lines("return if it's empty\na") == []
+  expect stranded_lines("exit code := 1\na") == []
+
+  // These leave only the loop.
+  expect stranded_lines("repeat\n exit do\n a\nuntil b\nc") == [3]
+  expect stranded_lines("repeat\n exit loop.\n a\nuntil b\nc") == [3]
+  expect stranded_lines("repeat\n break out of the loop\n a\nuntil b\nc") == [3]
+
+  expect stranded_lines("Stop.\na") == [2]
+}
+
 // Each statement gets a row of its own, which serves as its name.
 fn random_block(edit rng: random.Rng, edit rows: Int, depth: Int) -> List<Statement> {
   var block = List<Statement>()
