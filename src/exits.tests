@@ -46,23 +46,45 @@ test "an exit is taken as it's worded" {
   expect stranded_lines("Stop.\na") == [2]
 }
 
-// Each statement gets a row of its own, which serves as its name.
-fn random_block(edit rng: random.Rng, edit rows: Int, depth: Int) -> List<Statement> {
+// What a person means by a step, whichever way they word it.
+data Meaning { action: Action, is_certain: Bool }
+
+table Action | wordings: Str {
+  works      | "work,stop the motor,break the seal,leave a note,exit code := 1,return += 1"
+  returns    | `return,Return total,return "ask if late",exit(1),STOP,halt,abort`
+  breaks     | "break,leave,exit loop,Exit Do,exit for,exit the inner loop,break out of the loop"
+  continues  | "continue,continue loop,continue the while loop"
+}
+
+fn worded(edit rng: random.Rng, meaning: Meaning) -> Text {
+  wordings = meaning.action.wordings.split(',').list()
+  condition = [" if it's late", " when done", ", unless paid", " IF(x)"][rng.below(4)]
+  end = ["", ".", ";", " ;", "!"][rng.below(5)]
+  "{wordings[rng.below(wordings.size)]}{if meaning.is_certain { "" } else { condition }}{end}"
+}
+
+// Each statement gets a row of its own, which serves as its name. Row 1 has the first meaning.
+fn random_block(edit rng: random.Rng, edit meanings: List<Meaning>, depth: Int) -> List<Statement> {
   var block = List<Statement>()
   for _ in 0..rng.below(4) {
     shape: Shape = match if depth == 0 { 0 } else { rng.below(4) } {
       0 => :step
-      1 => :test_first(random_block(edit rng, edit rows, depth - 1))
-      2 => :test_last(random_block(edit rng, edit rows, depth - 1))
+      1 => :test_first(random_block(edit rng, edit meanings, depth - 1))
+      2 => :test_last(random_block(edit rng, edit meanings, depth - 1))
       else => {
-        yes = random_block(edit rng, edit rows, depth - 1)
-        :choice(yes, random_block(edit rng, edit rows, depth - 1))
+        yes = random_block(edit rng, edit meanings, depth - 1)
+        :choice(yes, random_block(edit rng, edit meanings, depth - 1))
       }
     }
 
-    rows += 1
-    label = ["work", "work", "return", "break", "continue"][rng.below(5)]
-    block.push(Statement { label, shape, spot: Spot { row: rows, column: 0 } })
+    meaning = Meaning {
+      action: Action.all[rng.below(Action.all.size)],
+      is_certain: rng.chance(0.8),
+    }
+
+    meanings.push(meaning)
+    spot = Spot { row: meanings.size, column: 0 }
+    block.push(Statement { label: worded(edit rng, meaning), shape, spot })
   }
 
   block
@@ -73,6 +95,7 @@ fn random_block(edit rng: random.Rng, edit rows: Int, depth: Int) -> List<Statem
 // continue to.
 fn add_arrows(
   edit arrows: List<(Int, Int)>,
+  meanings: [Meaning],
   block: [Statement],
   after: Int,
   on_break: Int?,
@@ -82,23 +105,24 @@ fn add_arrows(
   for statement in reverse block {
     row = statement.spot.row
     match statement.shape {
-      :step => arrows.push(
-        (
-          row,
-          match statement.label {
-            "return" => 0
-            "break" => on_break else next
-            "continue" => on_continue else next
-            else => next
-          },
-        )
-      )
+      :step => {
+        meaning = meanings[row - 1]
+        target = match meaning.action {
+          :works => next
+          :returns => 0
+          :breaks => on_break else next
+          :continues => on_continue else next
+        }
+
+        arrows.push((row, target))
+        if not meaning.is_certain { arrows.push((row, next)) }
+      }
       :choice(yes, no) => for branch in [yes, no] {
-        start = add_arrows(edit arrows, branch, next, on_break, on_continue)
+        start = add_arrows(edit arrows, meanings, branch, next, on_break, on_continue)
         arrows.push((row, start))
       }
       :test_first(body) | :test_last(body) => {
-        start = add_arrows(edit arrows, body, -row, next, -row)
+        start = add_arrows(edit arrows, meanings, body, -row, next, -row)
         arrows.extend([
           (row, if statement.shape is :test_first(_) { -row } else { start }),
           (-row, start),
@@ -123,9 +147,10 @@ fn outermost_unvisited(block: [Statement], visited: Set<Int>) -> List<Int> {
 }
 
 test "the stranded statements are those that no path through a flowchart visits" (seed: u64) {
-  var rng = random.new(seed), rows = 0, arrows = List<(Int, Int)>()
-  block = random_block(edit rng, edit rows, 4)
-  var waiting: List<Int> = [add_arrows(edit arrows, block, 0, none, none)], visited = Set<Int>()
+  var rng = random.new(seed), meanings = List<Meaning>(), arrows = List<(Int, Int)>()
+  block = random_block(edit rng, edit meanings, 4)
+  var waiting: List<Int> = [add_arrows(edit arrows, meanings, block, 0, none, none)]
+  var visited = Set<Int>()
   while waiting.pop() is some(row) {
     visited.add(row)
     for (from, to) in arrows {
