@@ -3,7 +3,7 @@
 ## Open questions
 - **What do the client's charts look like?** SPEC.md has no sample, so README.md sets out a notation. It should be tried on real charts.
 - **Should a broken chart give the pseudocode up to the break?** "Stops the conversion at that spot" is taken to mean that the spot is reported and no pseudocode is written, since half a procedure could pass for a whole one.
-- **Which steps are exits?** They are recognized by their English wording, so `return the book` and `exit when done` count as exits that are always taken, and `stop the motor` isn't one. A wrong guess only adds or omits a warning.
+- **Which steps are exits?** They are recognized by their English wording, so `return the book` and `exit the building` count as exits, and `stop the motor` and `halt(1)` don't. A wrong guess only adds or omits a warning.
 - **What does a `continue` or `break` that's in no loop mean?** It's taken as an ordinary step, since `continue` in one branch of a choice usually means "carry on". So it strands nothing. If the client uses it to end a procedure, a warning is missed.
 - **Should an empty row inside a label be refused?** It's all that's left of an erased `|-----|`, so reading past it could merge two steps, against rule 4. It's refused, even though a sound chart may have one too. Empty rows above or below a label are fine.
 
@@ -27,6 +27,7 @@
 - A loop's test that has no keyword becomes `while …` above its body and `until …` below it, with a warning.
 - A frame that runs both above and below its body is refused, and so is a choice with three branches.
 - Conditions aren't evaluated, so a step after `forever` or `while true` isn't called stranded.
+- An exit from a loop leaves the innermost one, whichever it names. `exit when …` leaves a loop, as in Ada.
 - A stranded step is kept in the output. A stranded choice or loop gets one warning, and the steps inside it get none.
 - `else if` is a choice inside the no branch, and is read back from a chart in that form.
 - Charts are drawn in ASCII, with yes on the left, and no wider than they need to be.

@@ -1,34 +1,83 @@
 // Finds the statements that are stranded after an exit. Conditions aren't evaluated, so each choice
 // and each loop's test may go either way.
-import ./procedure { Statement, first_word }
+import ./procedure { Statement }
 import ./source { Spot }
 
 // Where control goes when a statement is done.
 pub type Ending = next_statement | next_round | out_of_loop | out_of_procedure
 
-// "return" and "exit" may take a value. The other words are exits only alone or with "loop", since
+// Says where a step goes if its condition, if any, is met.
+//
+// "return" and "exit" may take a value. The other words are exits only alone or with a loop, since
 // "stop the motor" and "break the seal" are ordinary steps.
 pub fn ending_of(step: Str) -> Ending {
-  word = first_word(step)
-  rest = step[word.size..].lower_ascii()
-  object = rest.trim().trim_suffix(";").trim_prefix("the ")
-  if object.starts_with("=")
-      or object.starts_with(":=")
-      or object.starts_with("<-")
-      or object.starts_with("←") {
-    return :next_statement
-  }
+  words = words_in(step)
+  condition = condition_in(words)
+  [word, ..] = words else return :next_statement
+  rest = words[1..condition else words.size]
+  if is_assignment(rest) { return :next_statement }
 
-  ending_for(word, object)
+  // As in Ada, "exit when done" leaves a loop.
+  is_for_loop = names_loop(rest) or (word == "exit" and rest.is_empty() and condition is not none)
+  ending_for(word, if is_for_loop { :a_loop } else if rest.is_empty() { :nothing } else { :other })
 }
 
-table ending_for(word: Str, object: Str) -> Ending {
-  "exit" or "leave" or "break" | "loop" or "while" or "for" => :out_of_loop
-  "leave" or "break"           | ""                         => :out_of_loop
-  "continue"                   | "" or "loop"               => :next_round
-  "return" or "exit"           | _                          => :out_of_procedure
-  "stop" or "halt" or "abort"  | ""                         => :out_of_procedure
-  _                            | _                          => :next_statement
+// What follows an exit's first word.
+type Object = nothing | a_loop | other
+
+table ending_for(word: Str, object: Object) -> Ending {
+  "exit"                      | :a_loop             => :out_of_loop
+  "leave" or "break"          | :nothing or :a_loop => :out_of_loop
+  "continue"                  | :nothing or :a_loop => :next_round
+  "return" or "exit"          | _                   => :out_of_procedure
+  "stop" or "halt" or "abort" | :nothing            => :out_of_procedure
+  _                           | _                   => :next_statement
+}
+
+const word_gaps = ascii_set(" (),;:")
+const sentence_ends = ascii_set(".!")
+
+// Returns a step's words in lowercase, with `""` for whatever is quoted and "←" for ":=".
+fn words_in(step: Str) -> List<Text> {
+  var words = List<Text>()
+  for index, piece in step.lower_ascii().replace(":=", " ← ").split('"').list() {
+    if index % 2 == 1 {
+      words.push(`""`)
+      continue
+    }
+
+    for word in piece.split_in(word_gaps) {
+      bare = word.trim_chars(sentence_ends)
+      if not bare.is_empty() { words.push(bare) }
+    }
+  }
+
+  words
+}
+
+// Returns the place of the word that begins an exit's condition. "return a if b else c" has none,
+// since it returns either way.
+fn condition_in(words: [Text]) -> Int? {
+  if words.any(word => word is "else" | "otherwise") { return none }
+  for at in 1..words.size {
+    if words[at] is "if" | "when" | "unless" or (at == 1 and words[at] == "on") { return at }
+  }
+
+  none
+}
+
+fn has_condition(step: Str) -> Bool { condition_in(words_in(step)) is not none }
+
+// A plain "=" only counts right after the first word, since "return n = 0" may compare.
+fn is_assignment(rest: [Text]) -> Bool {
+  rest.any(word => word.contains("←"))
+    or (rest is [first, ..] and ["=", "+=", "-=", "<-"].any(sign => first.starts_with(sign)))
+}
+
+// Recognizes "loop", "for" and "out of the inner loop", for example.
+fn names_loop(rest: [Text]) -> Bool {
+  start = rest.find_where(word => word is not "out" | "of" | "from" | "the" | "this") else rest.size
+  rest[start..] is ["loop" | "while" | "for" | "do" | "repeat"] | [_, "loop"]
 }
 
 // Whether a statement has a loop around it, at any depth.
@@ -48,6 +97,7 @@ fn ending_at(step: Str, place: Place) -> Ending {
 pub spec fn may_end(statement: Statement, place: Place, ending: Ending) -> Bool {
   match statement.shape {
     :step => ending_at(statement.label, place) == ending
+      or (ending == :next_statement and has_condition(statement.label))
     :choice(yes, no) =>
       block_may_end(yes, place, yes.size, ending) or block_may_end(no, place, no.size, ending)
     :test_first(body) => ending == :next_statement
@@ -109,7 +159,8 @@ fn ways_out(statement: Statement, place: Place) -> (Bool, Bool) {
   match statement.shape {
     :step => {
       ending = ending_at(statement.label, place)
-      (ending is :next_statement, ending is :next_round | :out_of_loop)
+      goes_on = ending is :next_statement or has_condition(statement.label)
+      (goes_on, ending is :next_round | :out_of_loop)
     }
     :choice(yes, no) => {
       (first, second) = (flow_of(yes, place), flow_of(no, place))
@@ -216,10 +267,11 @@ proof fn has_way_on(statement: Statement, place: Place) {
   }
 }
 
-// Whatever follows a "return" in its block is stranded, however far down it is.
+// Whatever follows a "return" that has no condition is stranded, however far down its block it is.
 pub proof fn a_return_strands_the_rest(block: [Statement], place: Place, at: Int, later: Int) {
   require 0 <= at < later < block.size
   require block[at].shape is :step, ending_of(block[at].label) is :out_of_procedure
+  require not has_condition(block[at].label)
   claim not block_may_end(block, place, later, :next_statement)
 
   if later > at + 1 { a_return_strands_the_rest(block, place, at, later - 1) }

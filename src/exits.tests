@@ -36,14 +36,18 @@ test "an exit is taken as it's worded" {
   // These may not be taken, or aren't exits at all.
   expect stranded_lines("repeat\n exit when done\n a\nuntil b\nc") == []
   expect stranded_lines("return if it's empty\na") == []
+  expect stranded_lines("exit on error\na") == []
   expect stranded_lines("exit code := 1\na") == []
 
   // These leave only the loop.
+  expect stranded_lines("repeat\n exit when done\n return\nuntil b\nc") == []
   expect stranded_lines("repeat\n exit do\n a\nuntil b\nc") == [3]
   expect stranded_lines("repeat\n exit loop.\n a\nuntil b\nc") == [3]
   expect stranded_lines("repeat\n break out of the loop\n a\nuntil b\nc") == [3]
 
+  // These are always taken.
   expect stranded_lines("Stop.\na") == [2]
+  expect stranded_lines("return a if b else c\nd") == [2]
 }
 
 // What a person means by a step, whichever way they word it.
