@@ -6,6 +6,10 @@
 - **Which steps are exits?** They are recognized by their English wording, so `return the book` and `exit the building` count as exits, and `stop the motor` and `halt(1)` don't. A wrong guess only adds or omits a warning.
 - **What does a `continue` or `break` that's in no loop mean?** It's taken as an ordinary step, since `continue` in one branch of a choice usually means "carry on". So it strands nothing. If the client uses it to end a procedure, a warning is missed.
 - **Should an empty row inside a label be refused?** It's all that's left of an erased `|-----|`, so reading past it could merge two steps, against rule 4. It's refused, even though a sound chart may have one too. Empty rows above or below a label are fine.
+- **Should a step after `forever` be called stranded, if the loop can only be left by `return`?** It isn't, since a loop's test is never evaluated, and that goes for `while true` too. So that warning is missed.
+- **Is `Pass` a step?** Keywords are matched in any case, so `draw` leaves out the `Pass` of a pass-or-fail choice with no warning, unless it's written `step: Pass`. Matching only `pass` would keep it.
+- **How wide is an emoji that's made of several characters?** Terminals disagree. Each character is counted by itself, so `⚠️` takes one column. Where it's shown in two, its row sticks out, even past the width that was asked.
+- **Should indentation that mixes tabs and spaces be refused?** A tab is taken to stop at every eighth column. If the editor used four, a step can land in another block with no warning.
 
 ## Rules that must always hold
 1. A procedure that I draw and read again has the same steps and nesting, and every label is the same to the letter, however it was wrapped.
@@ -23,12 +27,13 @@
 - A row inside a label is refused unless it's quoted, if it could be a line: three or more strokes such as `_`, `=` or `—`, or four of one sign. So is a label's dash that touches a `+` in a wall, and `||` never counts as a wall.
 - A row of a condition is also refused unless it's quoted, if it has only the characters of borders and slants, apart from `+`, `-`, `/` or `||` by itself.
 - A sound chart is refused, or warned of, if it looks just like one with a gap in a divider. That happens when a loop's wall lines up with the divider of a choice just above it, with one box between them. Moving the wall by a column mends it.
+- A label below the slants belongs to the branch under it, wherever the slants meet.
 - A choice with no labels is refused. Yes is never assumed to be on the left.
 - A loop's test that has no keyword becomes `while …` above its body and `until …` below it, with a warning.
 - A frame that runs both above and below its body is refused, and so is a choice with three branches.
-- Conditions aren't evaluated, so a step after `forever` or `while true` isn't called stranded.
 - An exit from a loop leaves the innermost one, whichever it names. `exit when …` leaves a loop, as in Ada.
 - A stranded step is kept in the output. A stranded choice or loop gets one warning, and the steps inside it get none.
+- In pseudocode, `forever` or `repeat 3 times` with no indented block below it is a step.
 - `else if` is a choice inside the no branch, and is read back from a chart in that form.
 - Charts are drawn in ASCII, with yes on the left, and no wider than they need to be.
 - Columns are a terminal's: a wide character takes two, and tabs stop at every eighth. Tabs and Unicode's other spaces become as many plain ones as they are wide, even inside a label. Other control characters are refused.
