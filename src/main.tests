@@ -98,3 +98,24 @@ test "stranded steps are marked and reported in every procedure, at every depth"
     expect again.stderr.count("stranded") == 3
   })
 }
+
+test "only pass in lowercase is an empty block" with scenarios {
+  marks = """
+    +----------------+
+    |\\  mark >= 50  /|
+    | \\_____   ____/ |
+    | yes   \\ /   no |
+    +--------+-------+
+    | Pass   | Fail  |
+    +--------+-------+
+
+    """
+  passes = "+------+\n| Pass |\n+------+\n| PASS |\n+------+\n| pass |\n+------+\n"
+  with_tool(() => {
+    step = each("Pass", "step: Pass")
+    expect run_command("draw", input: "if mark >= 50\n  {step}\nelse\n  Fail\n")
+      == CommandResult { stdout: marks }
+    expect run_command("read", input: passes)
+      == CommandResult { stdout: "Pass\nPASS\nstep: pass\n" }
+  })
+}
