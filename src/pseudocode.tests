@@ -56,6 +56,40 @@ test "a step that's indented with a wide space stays in its block" {
   expect rewritten("if a\n  b\n\u{200b}  c") == "if a\n  b\n  c\n"
 }
 
+// A line that begins with one of these may be refused, since it could be meant as more than a step.
+const keywords: List<Text> = [
+  "procedure", "if", "else", "while", "until", "for", "foreach", "repeat", "do", "end", "step:",
+]
+
+// Returns what a line becomes in a branch of its own, or the fault that it's refused for.
+fn fate_of(line: Str) -> Text {
+  procedures = read(source.lines("if a\n  {line}\nb")) catch e { return "refused: {e.fault.name}" }
+  :choice([step], []) = procedures[0].body[0].shape else return "left out"
+  "drawn: {step.label}"
+}
+
+test "a line in any case is kept in its block or refused, unless it's pass or a comment" {
+  word = each(keywords + ["pass", "fail", "skip", "nothing", "forever", "loop", "return", "#"])
+  ending = each("", ":", ".", ";", "()", "ed", " it on", " pass")
+  lower = word + ending
+  for capitals in 0..=lower.size {
+    line = lower[..capitals].upper_ascii() + lower[capitals..]
+    fate = fate_of(line)
+    if line == "pass" {
+      expect fate == "left out"
+    } else if word == "#" {
+      expect fate == "refused: missing_body"
+    } else if word == "step:" and ending is not "" | ":" {
+      expect fate == "drawn: {line[word.size..].trim()}"
+    } else if keywords.has(word) and fate_of(lower).starts_with("refused") {
+      expect fate == fate_of(lower)
+    } else {
+      expect fate == "drawn: {line}"
+      expect rewritten(line) == "{line}\n"
+    }
+  }
+}
+
 // No two of these are the same procedures.
 const different: List<Text> = [
   "a",
