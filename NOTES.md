@@ -7,7 +7,6 @@
 - **What does a `continue` or `break` that's in no loop mean?** It's taken as an ordinary step, since `continue` in one branch of a choice usually means "carry on". So it strands nothing. If the client uses it to end a procedure, a warning is missed.
 - **Should an empty row inside a label be refused?** It's all that's left of an erased `|-----|`, so reading past it could merge two steps, against rule 4. It's refused, even though a sound chart may have one too. Empty rows above or below a label are fine.
 - **Should a step after `forever` be called stranded, if the loop can only be left by `return`?** It isn't, since a loop's test is never evaluated, and that goes for `while true` too. So that warning is missed.
-- **Is `Pass` a step?** Keywords are matched in any case, so `draw` leaves out the `Pass` of a pass-or-fail choice with no warning, unless it's written `step: Pass`. Matching only `pass` would keep it.
 - **How wide is an emoji that's made of several characters?** Terminals disagree. Each character is counted by itself, so `⚠️` takes one column. Where it's shown in two, its row sticks out, even past the width that was asked.
 - **Should indentation that mixes tabs and spaces be refused?** A tab is taken to stop at every eighth column. If the editor used four, a step can land in another block with no warning.
 
@@ -18,6 +17,7 @@
 4. A broken border never moves, merges or loses a step. If a step's owner is uncertain, I get the spot and no pseudocode.
 5. Every step that is stranded after an exit is pointed out, and no step that can run is.
 6. A chart is never wider than I asked for.
+7. Every step that I write is drawn, in the block where I put it, or I'm told why it can't be. Only `pass` and comments are left out.
 
 ## Other rules
 - A gap in the middle of a line, a gap in the chart's edge or beside empty space, and a ragged right edge get a warning. Any other break stops the conversion of the whole file.

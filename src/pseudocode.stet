@@ -24,7 +24,9 @@ fn kind_of(text: Str) -> Kind {
   lower = text.lower_ascii()
   if lower.starts_with("#") { return :comment }
   if lower.starts_with(step_prefix) { return :marked_step }
-  if lower == "pass" { return :pass }
+
+  // Unlike the other keywords, this one leaves nothing in the chart, and "Pass" may be a verdict.
+  if text == "pass" { return :pass }
   if lower.strip_prefix("end") is some(rest)
       and rest.trim() is "" | "if" | "while" | "for" | "loop" | "procedure" {
     return :block_end
