@@ -119,3 +119,48 @@ test "only pass in lowercase is an empty block" with scenarios {
       == CommandResult { stdout: "Pass\nPASS\nstep: pass\n" }
   })
 }
+
+test "pseudocode that's indented with both tabs and spaces is refused" with scenarios {
+  error = "error: tabs and spaces are both used for indentation by this line, so the nesting is uncertain; use only one of them"
+  with_tool(() => {
+    expect run_command(
+      "draw",
+      input: "if paid\n    if in stock\n        ship\n\tsend the invoice\n",
+    )
+      == CommandResult {
+        exit_code: 1,
+        stderr: "<stdin>:4:9: {error}\n          send the invoice\n          ^\n",
+      }
+
+    expect run_command("draw", input: "while open\n \tserve\n") == CommandResult {
+      exit_code: 1,
+      stderr: "<stdin>:2:9: {error}\n          serve\n          ^\n",
+    }
+  })
+}
+
+test "tabs alone may indent pseudocode, whatever its comments and blank lines have" with scenarios {
+  drawn = """
+    +------------+
+    | while open |
+    |   +--------+
+    |   | serve  |
+    |   +--------+
+    |   | PASS   |
+    +---+--------+
+
+    """
+  with_tool(() => {
+    expect run_command(
+      "draw",
+      input: "while open\n    # one at a time\n\tserve\n  \n\tpass\n\tPASS\n",
+    ) == CommandResult { stdout: drawn }
+  })
+}
+
+test "a chart may have both tabs and spaces" with scenarios {
+  with_tool(() => {
+    expect run_command("read", input: "\t+-------+\n        | pay\t|\n  \t+-------+\n")
+      == CommandResult { stdout: "pay\n" }
+  })
+}
