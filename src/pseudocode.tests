@@ -1,3 +1,5 @@
+import random
+import ./samples
 import ./source
 
 fn rewritten(text: Str) -> Text {
@@ -54,6 +56,47 @@ test rewritten {
 test "a step that's indented with a wide space stays in its block" {
   expect rewritten("if a\n  b\n\u{3000}c") == "if a\n  b\n  c\n"
   expect rewritten("if a\n  b\n\u{200b}  c") == "if a\n  b\n  c\n"
+}
+
+// Each of these takes two columns.
+const space_pairs: List<Text> = ["  ", "\u{a0} ", "\u{2003}\u{202f}", "\u{3000}"]
+
+// None of this says anything about the nesting.
+const no_width: List<Text> = ["", "", "\u{feff}", "\u{200b}", "\u{2060}"]
+const asides: List<Text> = ["", " \t", "\t\u{3000}", "\t# why", "  # why", "\u{a0}\t#\twhy"]
+
+fn pick(edit rng: random.Rng, choices: [Text]) -> Text { choices[rng.below(choices.size)] }
+
+test "steps are nested as any editor shows them, or refused where tabs and spaces meet" (
+  seed: u64,
+) {
+  var rng = random.new(seed)
+  code = write([Procedure { name: "p", body: samples.block(edit rng, 3) }])
+  tab_width = each(2, 4, 8)
+  share_of_tabs = each(0.0, 0.05, 0.5, 0.95, 1.0)
+  margin = rng.below(2)
+
+  var typed = List<Text>(), used = Set<Text>(), refusal: Text? = none
+  for line in code.lines() {
+    if rng.chance(0.3) { typed.push(pick(edit rng, asides)) }
+    text = line.trim_start()
+    var indent = pick(edit rng, no_width)
+    for _ in 0..margin + (line.size - text.size) / 2 {
+      is_tab = rng.chance(share_of_tabs)
+      indent.add(if is_tab { "\t" } else { pick(edit rng, space_pairs).repeat(tab_width / 2) })
+      if not text.starts_with("#") {
+        used.add(if is_tab { "tabs" } else { "spaces" })
+      }
+    }
+
+    // Nor does a tab after the indentation.
+    spaced = if text.strip_prefix("if ") is some(rest) { "if\t{rest}" } else { "{text} \t\r" }
+    typed.push(indent + spaced)
+    if used.size == 2 and refusal is none { refusal = "mixed_indent at {typed.size}" }
+  }
+
+  found = rewritten(typed.join("\n"))
+  if refusal is some(fault) { expect found.cut(':').0 == fault } else { expect found == code }
 }
 
 // A line that begins with one of these may be refused, since it could be meant as more than a step.
