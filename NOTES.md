@@ -8,7 +8,6 @@
 - **Should an empty row inside a label be refused?** It's all that's left of an erased `|-----|`, so reading past it could merge two steps, against rule 4. It's refused, even though a sound chart may have one too. Empty rows above or below a label are fine.
 - **Should a step after `forever` be called stranded, if the loop can only be left by `return`?** It isn't, since a loop's test is never evaluated, and that goes for `while true` too. So that warning is missed.
 - **How wide is an emoji that's made of several characters?** Terminals disagree. Each character is counted by itself, so `⚠️` takes one column. Where it's shown in two, its row sticks out, even past the width that was asked.
-- **Should indentation that mixes tabs and spaces be refused?** A tab is taken to stop at every eighth column. If the editor used four, a step can land in another block with no warning.
 
 ## Rules that must always hold
 1. A procedure that I draw and read again has the same steps and nesting, and every label is the same to the letter, however it was wrapped.
@@ -34,6 +33,7 @@
 - An exit from a loop leaves the innermost one, whichever it names. `exit when …` leaves a loop, as in Ada.
 - A stranded step is kept in the output. A stranded choice or loop gets one warning, and the steps inside it get none.
 - In pseudocode, `forever` or `repeat 3 times` with no indented block below it is a step.
+- A space with no width, such as a byte-order mark, is no indentation, so it may stand beside tabs. A mix of tabs and spaces is reported before any other fault in the nesting, even an earlier one.
 - `else if` is a choice inside the no branch, and is read back from a chart in that form.
 - Charts are drawn in ASCII, with yes on the left, and no wider than they need to be.
 - Columns are a terminal's: a wide character takes two, and tabs stop at every eighth. Tabs and Unicode's other spaces become as many plain ones as they are wide, even inside a label. Other control characters are refused.

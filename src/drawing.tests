@@ -6,7 +6,7 @@ import ./samples
 const ship_code: [u8] = embed "../examples/ship.pseudo"
 const ship_chart: [u8] = embed "../examples/ship.txt"
 
-fn parsed(text: [u8]) -> List<Procedure> { pseudocode.read(source.lines(text)) }
+fn parsed(text: [u8]) -> List<Procedure> { pseudocode.read(text) }
 
 test "the example is drawn as it's shown" {
   expect draw(parsed(ship_code), 50).join("\n") + "\n" == ship_chart.utf8_lossy()

@@ -15,7 +15,7 @@ test ending_of {
 }
 
 fn stranded_lines(code: Str) -> List<Int> {
-  stranded(pseudocode.read(source.lines(code))[0].body, :in_no_loop).map(spot => spot.row + 1)
+  stranded(pseudocode.read(code)[0].body, :in_no_loop).map(spot => spot.row + 1)
 }
 
 test stranded_lines {

@@ -1,7 +1,6 @@
 import ./pseudocode
-import ./source
 
-fn block_of(text: Str) -> List<Statement> { pseudocode.read(source.lines(text))[0].body }
+fn block_of(text: Str) -> List<Statement> { pseudocode.read(text)[0].body }
 
 fn wall_for(text: Str, fit: Fit) -> Int { right_wall(block_of(text), 0, fit) }
 

@@ -48,6 +48,9 @@ fn main() -> u8 {
   // A chart that's refused gives no pseudocode at all.
   claim if reading.read failed _ { result == 1 and io.printed() == "".bytes }
 
+  // Pseudocode that's refused gives no chart at all.
+  claim if pseudocode.read failed _ { result == 1 and io.printed() == "".bytes }
+
   // A chart is drawn from the procedures that were found, for the width that was asked.
   claim before drawing.draw(procedures, width) {
     (last pseudocode.read returned found and found == procedures)
@@ -64,18 +67,18 @@ fn main() -> u8 {
   match command {
     :read(options) => run(options.file, to_pseudocode)
     :draw(options) =>
-      run(options.file, (lines, edit warnings) => to_chart(lines, options.width, edit warnings))
+      run(options.file, (input, edit warnings) => to_chart(input, options.width, edit warnings))
   }
 }
 
-fn to_pseudocode(lines: [Text], edit warnings: List<Warning>) -> Text {
-  procedures = reading.read(lines, edit warnings)
+fn to_pseudocode(chart: [u8], edit warnings: List<Warning>) -> Text {
+  procedures = reading.read(source.lines(chart), edit warnings)
   warnings += stranded_warnings(procedures)
   pseudocode.write(procedures)
 }
 
-fn to_chart(lines: [Text], width: Width, edit warnings: List<Warning>) -> Text {
-  procedures = pseudocode.read(lines)
+fn to_chart(code: [u8], width: Width, edit warnings: List<Warning>) -> Text {
+  procedures = pseudocode.read(code)
   warnings += stranded_warnings(procedures)
   chart_text(drawing.draw(procedures, width))
 }
@@ -93,18 +96,17 @@ fn stranded_warnings(procedures: [Procedure]) -> List<Warning> {
 
 fn run(
   file: cli.FileOrDash?,
-  convert: fn([Text], edit List<Warning>) -> Text fails Problem | TooNarrow,
+  convert: fn([u8], edit List<Warning>) -> Text fails Problem | TooNarrow,
 ) -> u8 {
   input = io.reader_or_stdin(file?.path()).read_all() catch e {
     return io.report(2, "structogram: {e}")
   }
 
   name = if file is some(named) and named.text() != "-" { named.text() } else { "<stdin>" }
-  lines = source.lines(input) catch problem { return report(name, problem, []) }
   var warnings = List<Warning>()
-  output = convert(lines, edit warnings) catch e {
+  output = convert(input, edit warnings) catch e {
     return match e {
-      Problem(problem) => report(name, problem, lines)
+      Problem(problem) => report(name, problem, input)
       TooNarrow(narrow) =>
         io.report(1, "structogram: this needs a width of at least {narrow.least_width}")
     }
@@ -122,9 +124,10 @@ fn run(
   0
 }
 
-// Prints the problem, with a caret under its spot if its line is among those that are safe to show.
-fn report(name: Str, problem: Problem, lines: [Text]) -> u8 {
+// Prints the problem, with a caret under its spot if the input is safe to show.
+fn report(name: Str, problem: Problem, input: [u8]) -> u8 {
   print_at(name, problem.spot, "error: {problem.fault.message}")
+  lines = source.lines(input) catch _ { return 1 }
   if lines.get(problem.spot.row) is some(line) and not line.is_empty() {
     io.print_error("  {line}\n  {" ".repeat(problem.spot.column)}^")
   }

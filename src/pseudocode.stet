@@ -62,7 +62,7 @@ pub fn write(procedures: [Procedure]) -> Text {
 }
 
 pub fn reads_as(code: Str, procedures: [Procedure]) -> Bool {
-  found = read(source.lines(code)) catch _ { return false }
+  found = read(code) catch _ { return false }
   procedure.are_same(found, procedures)
 }
 
@@ -157,8 +157,8 @@ fn Line.after(self, keyword: Str) -> Text {
 
 type Parser { unread: Deque<Line> }
 
-pub fn read(lines: [Text]) -> List<Procedure> {
-  var parser = Parser.new(lines), procedures = List<Procedure>()
+pub fn read(code: [u8]) -> List<Procedure> {
+  var parser = Parser.new(code), procedures = List<Procedure>()
   first = parser.unread.first() else fail Fault.no_procedure.at(0, 0)
   margin = first.spot.column
   if first.kind is not :heading {
@@ -174,13 +174,19 @@ pub fn read(lines: [Text]) -> List<Procedure> {
   procedures
 }
 
-fn Parser.new(lines: [Text]) -> Parser {
-  var unread = Deque<Line>()
-  for row, line in lines {
-    text = line.trim_start()
+fn Parser.new(code: [u8]) -> Parser {
+  var unread = Deque<Line>(), has_tabs = false, has_spaces = false
+  for row, line in source.clean_lines(code) {
+    text = line.text.trim_start()
     kind = kind_of(text)
     if text.is_empty() or kind is :comment { continue }
-    unread.push_back(Line { text, kind, spot: Spot { row, column: line.size - text.size } })
+    column = line.text.size - text.size
+
+    // The file can't say how wide its tabs were, so they can't be compared with spaces.
+    has_tabs = has_tabs or line.indents_by_tab
+    has_spaces = has_spaces or line.indents_by_space
+    if has_tabs and has_spaces { fail Fault.mixed_indent.at(row, column) }
+    unread.push_back(Line { text, kind, spot: Spot { row, column } })
   }
 
   Parser { unread }

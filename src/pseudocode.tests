@@ -1,11 +1,8 @@
 import random
 import ./samples
-import ./source
 
 fn rewritten(text: Str) -> Text {
-  write(read(source.lines(text))) catch e {
-    "{e.fault.name} at {e.spot.row + 1}:{e.spot.column + 1}"
-  }
+  write(read(text)) catch e { "{e.fault.name} at {e.spot.row + 1}:{e.spot.column + 1}" }
 }
 
 test "every construct is written as it was read" {
@@ -28,7 +25,9 @@ test "every construct is written as it was read" {
 }
 
 test rewritten {
-  "IF a\n\tb\n\n# why\nElse:\n     c" => "if a\n  b\nelse\n  c\n"
+  "IF a\n b\n\n# why\nElse:\n     c"  => "if a\n  b\nelse\n  c\n"
+  "IF a\n\tb\n\n# why\nElse:\n\t\tc"  => "if a\n  b\nelse\n  c\n"
+  "IF a\n\tb\n\n# why\nElse:\n     c" => "mixed_indent at 6:6"
   "if a\n b\nelse if c\n d\nelse\n e" => "if a\n  b\nelse\n  if c\n    d\n  else\n    e\n"
   "if a\n if b\n  c\nelse\n d"        => "if a\n  if b\n    c\nelse\n  d\n"
   "do\n a\nwhile b"                   => "repeat\n  a\nwhile b\n"
@@ -106,7 +105,7 @@ const keywords: List<Text> = [
 
 // Returns what a line becomes in a branch of its own, or the fault that it's refused for.
 fn fate_of(line: Str) -> Text {
-  procedures = read(source.lines("if a\n  {line}\nb")) catch e { return "refused: {e.fault.name}" }
+  procedures = read("if a\n  {line}\nb") catch e { return "refused: {e.fault.name}" }
   :choice([step], []) = procedures[0].body[0].shape else return "left out"
   "drawn: {step.label}"
 }
@@ -161,10 +160,8 @@ const different: List<Text> = [
 
 test "the check on what's written notices another name, label, branch, nesting or kind of loop" {
   for code in different {
-    for other in different {
-      expect reads_as("\n{code}", read(source.lines(other))) == (code == other)
-    }
+    for other in different { expect reads_as("\n{code}", read(other)) == (code == other) }
   }
 
-  expect not reads_as("if a", read(["a"]))
+  expect not reads_as("if a", read("a"))
 }

@@ -427,7 +427,7 @@ test "every kind of space indents pseudocode and pads a box as plain ones do" {
     if not "{char}".is_blank() or char.is_unsafe_to_print() or joiners.has(char) { continue }
     gap = "{char}" + " ".repeat(2 - unicode.char_width(char))
 
-    procedures = pseudocode.read(source.lines("if a\n  b\n{gap}c{gap}"))
+    procedures = pseudocode.read("if a\n  b\n{gap}c{gap}")
     expect pseudocode.write(procedures) == "if a\n  b\n  c\n"
     expect converted("+-----+\n|{gap}a{gap}|\n+-----+\n|{gap} {gap}|\n+-----+\n{gap}") == "a"
   }

@@ -14,6 +14,7 @@ pub table Fault       | message: Str {
   control_character   | "this line has a control character"
   no_procedure        | "there is no procedure here"
   bad_indent          | "this line's indentation matches no block above it"
+  mixed_indent        | "tabs and spaces are both used for indentation by this line, so the nesting is uncertain; use only one of them"
   missing_body        | "expected an indented body below this line; if it's a plain step, put 'step:' before it"
   missing_label       | "expected more text after this keyword"
   stray_else          | "this isn't the 'else' or 'else if' of any 'if'"
@@ -60,9 +61,14 @@ pub fn Fault.at(self, row: Int, column: Int) -> Problem {
   Problem { spot: Spot { row, column }, fault: self }
 }
 
-// Returns lines that are safe to print, with only plain spaces in them and none at their ends.
-pub fn lines(input: [u8]) -> List<Text> {
-  var cleaned = List<Text>()
+// The text is safe to print, with only plain spaces in it and none at its end. The flags say what
+// its indentation was typed with.
+pub data CleanLine { text: Text, indents_by_tab: Bool, indents_by_space: Bool }
+
+pub fn lines(input: [u8]) -> List<Text> { clean_lines(input).map(line => line.text) }
+
+pub fn clean_lines(input: [u8]) -> List<CleanLine> {
+  var cleaned = List<CleanLine>()
   for bytes in input.split('\n') {
     line = bytes.utf8() else fail Fault.not_utf8.at(cleaned.size, 0)
     cleaned.push(clean(line.trim_end(), cleaned.size))
@@ -71,7 +77,7 @@ pub fn lines(input: [u8]) -> List<Text> {
   cleaned
 }
 
-fn clean(line: Str, row: Int) -> Text {
+fn clean(line: Str, row: Int) -> CleanLine {
   var text = "", column = 0
   for char in line.chars {
     width = if char == '\t' { tab_width - column % tab_width } else { unicode.char_width(char) }
@@ -80,15 +86,23 @@ fn clean(line: Str, row: Int) -> Text {
         fail Fault.control_character.at(row, column)
       // Mail, word processors and web pages leave other spaces behind, some of which have no width.
       _ if char != ' ' and char.is_space() => text.add(" ".repeat(width))
-      '\u{200b}' | '\u{2060}' | '\u{feff}' => {}
+      _ if is_zero_width_space(char) => {}
       else => text.push_char(char)
     }
 
     column += width
   }
 
-  text.trim_end()
+  (indent, _) =
+    unicode.split_prefix_where(line, char => char.is_space() or is_zero_width_space(char))
+  CleanLine {
+    text: text.trim_end(),
+    indents_by_tab: indent.has('\t'),
+    indents_by_space: indent.chars.any(char => char != '\t' and char.is_space()),
+  }
 }
+
+fn is_zero_width_space(char: Char) -> Bool { char is '\u{200b}' | '\u{2060}' | '\u{feff}' }
 
 test "line endings, tabs and invisible spaces are evened out" {
   expect lines("\u{feff}a\u{a0}b \r\n漢\tc") == ["a b", "漢      c"]
