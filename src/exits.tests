@@ -50,6 +50,11 @@ test "an exit is taken as it's worded" {
   expect stranded_lines("return a if b else c\nd") == [2]
 }
 
+test "an inch mark doesn't quote the rest of its step" {
+  expect stranded_lines("Return the 12\" pipe to the supplier\na") == []
+  expect stranded_lines("return the 12\" pipe if it's bent\na") == []
+}
+
 // What a person means by a step, whichever way they word it.
 data Meaning { action: Action, is_certain: Bool }
 

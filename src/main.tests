@@ -164,3 +164,74 @@ test "a chart may have both tabs and spaces" with scenarios {
       == CommandResult { stdout: "pay\n" }
   })
 }
+
+const stranded_mark = "# stranded after an exit: the rest of this block never runs"
+
+test "a step after goods are returned isn't stranded" with scenarios {
+  refund = """
+    +---------------------------------+
+    | Return goods to supplier        |
+    +---------------------------------+
+    | issue a credit note             |
+    +---------------------------------+
+    | Return the total to the caller. |
+    +---------------------------------+
+    | close the case                  |
+    +---------------------------------+
+
+    """
+  code = """
+    Return goods to supplier
+    issue a credit note
+    Return the total to the caller.
+    {stranded_mark}
+    close the case
+
+    """
+  warning = "warning: this is stranded after an exit, and can never run\n"
+  with_tool(() => {
+    expect run_command("read", input: refund)
+      == CommandResult { stdout: code, stderr: "<stdin>:8:2: {warning}" }
+    expect run_command("draw", input: code)
+      == CommandResult { stdout: refund, stderr: "<stdin>:5:1: {warning}" }
+  })
+}
+
+test "a branch that returns goods goes on after its choice" with scenarios {
+  damaged = """
+    +--------------------------------------+
+    |\\              damaged?              /|
+    | no  \\                          / yes |
+    +---------------------+----------------+
+    | return it TO stock. | return "scrap" |
+    +---------------------+----------------+
+    | refund the customer                  |
+    +--------------------------------------+
+
+    """
+  code = "if damaged?\n  return \"scrap\"\nelse\n  return it TO stock.\nrefund the customer\n"
+  with_tool(() => {
+    expect run_command("read", input: damaged) == CommandResult { stdout: code }
+    expect run_command("draw", input: code).stderr == ""
+  })
+}
+
+test "a return whose 'to' is second, quoted or part of a name is still an exit" with scenarios {
+  var charts = List<Text>(), codes = List<Text>()
+  for (name, step) in [
+    ("A", "return to the menu"),
+    ("B", `return "sent to the bank"`),
+    ("C", "return total_to_pay"),
+  ] {
+    line = "+-{"-".repeat(step.size)}-+"
+    charts.push("{name}\n{line}\n| {step} |\n{line}\n| {"log it".pad_end(step.size)} |\n{line}\n")
+    codes.push("procedure {name}\n  {step}\n  {stranded_mark}\n  log it\n")
+  }
+
+  with_tool(() => {
+    found = run_command("read", input: charts.join("\n"))
+    expect found.exit_code == 0 and found.stdout == codes.join("\n")
+    expect found.stderr.count("stranded") == 3
+    expect run_command("draw", input: found.stdout).stderr.count("stranded") == 3
+  })
+}
