@@ -55,12 +55,38 @@ test "an inch mark doesn't quote the rest of its step" {
   expect stranded_lines("return the 12\" pipe if it's bent\na") == []
 }
 
+// The words that may follow "return", each with several ways to write it.
+table Word | spellings: Str {
+  to       | "to,TO,To,to:"
+  caller   | "caller,Caller,CALLER,(caller)"
+  quoted   | `"to","sent to the bank",“sent to the caller”,""`
+  other    | "goods,total_to_pay,into,today,up-to-date,caller's,callers,漢"
+}
+
+test "a return strands the next step unless it sends something to anyone but the caller" (
+  words: List<Word>,
+  seed: u64,
+) {
+  var rng = random.new(seed)
+  var step: Text = each("return", "Return", "RETURN:")
+  for word in words {
+    spellings = word.spellings.split(',').list()
+    step.add(" {spellings[rng.below(spellings.size)]}")
+  }
+
+  end = if words.is_empty() { "." } else { each("", ".", ";", "!", "?", " ?!", "...", "…", "。") }
+  is_ordinary = words.has(:to) and words[0] != :to and words.last() != :caller
+  expect stranded_lines("{step}{end}\na").is_empty() == is_ordinary
+}
+
 // What a person means by a step, whichever way they word it.
 data Meaning { action: Action, is_certain: Bool }
 
 table Action | wordings: Str {
   works      | "work,stop the motor,break the seal,leave a note,exit code := 1,return += 1"
+  sends_back | `Return goods to supplier,return "scrap" TO stock,return the 12" pipe to the yard`
   returns    | `return,Return total,return "ask if late",exit(1),STOP,halt,abort`
+  goes_back  | `return to the menu,Return it to the caller,return "sent to the bank",exit 1 to DOS`
   breaks     | "break,leave,exit loop,Exit Do,exit for,exit the inner loop,break out of the loop"
   continues  | "continue,continue loop,continue the while loop"
 }
@@ -117,8 +143,8 @@ fn add_arrows(
       :step => {
         meaning = meanings[row - 1]
         target = match meaning.action {
-          :works => next
-          :returns => 0
+          :works | :sends_back => next
+          :returns | :goes_back => 0
           :breaks => on_break else next
           :continues => on_continue else next
         }
