@@ -3,7 +3,6 @@
 ## Open questions
 - **What do the client's charts look like?** SPEC.md has no sample, so README.md sets out a notation. It should be tried on real charts.
 - **Should a broken chart give the pseudocode up to the break?** "Stops the conversion at that spot" is taken to mean that the spot is reported and no pseudocode is written, since half a procedure could pass for a whole one.
-- **Which steps are exits?** They are recognized by their English wording, so `return the book` and `exit the building` count as exits, and `stop the motor` and `halt(1)` don't. A wrong guess only adds or omits a warning.
 - **What does a `continue` or `break` that's in no loop mean?** It's taken as an ordinary step, since `continue` in one branch of a choice usually means "carry on". So it strands nothing. If the client uses it to end a procedure, a warning is missed.
 - **Should an empty row inside a label be refused?** It's all that's left of an erased `|-----|`, so reading past it could merge two steps, against rule 4. It's refused, even though a sound chart may have one too. Empty rows above or below a label are fine.
 - **Should a step after `forever` be called stranded, if the loop can only be left by `return`?** It isn't, since a loop's test is never evaluated, and that goes for `while true` too. So that warning is missed.
@@ -14,7 +13,7 @@
 2. The branch that is labeled yes is the one that runs on yes, whichever side it's drawn on.
 3. A loop's test comes before or after its body as its frame shows, whatever its wording.
 4. A broken border never moves, merges or loses a step. If a step's owner is uncertain, I get the spot and no pseudocode.
-5. Every step that is stranded after an exit is pointed out, and no step that can run is.
+5. `read` and `draw` point out the same stranded steps: all of them, and none that can run.
 6. A chart is never wider than I asked for.
 7. Every step that I write is drawn, in the block where I put it, or I'm told why it can't be. Only `pass` and comments are left out.
 
@@ -30,6 +29,9 @@
 - A choice with no labels is refused. Yes is never assumed to be on the left.
 - A loop's test that has no keyword becomes `while …` above its body and `until …` below it, with a warning.
 - A frame that runs both above and below its body is refused, and so is a choice with three branches.
+- Exits are recognized by their English wording, so `exit the building` counts as one, and `stop the motor` and `halt(1)` don't. A wrong guess only adds or omits a warning.
+- In the rule for `return … to …`, words are parted by spaces, quotes and `(),;:`, so `up-to-date` has no `to`. Whatever is in double quotes is one word, and for this rule the quotes may be curly.
+- A double quote that's never closed, as in `12" pipe`, quotes nothing, so a `to` or an `if` after it counts.
 - An exit from a loop leaves the innermost one, whichever it names. `exit when …` leaves a loop, as in Ada.
 - A stranded step is kept in the output. A stranded choice or loop gets one warning, and the steps inside it get none.
 - In pseudocode, `forever` or `repeat 3 times` with no indented block below it is a step.

@@ -1,5 +1,6 @@
 // Finds the statements that are stranded after an exit. Conditions aren't evaluated, so each choice
 // and each loop's test may go either way.
+import unicode
 import ./procedure { Statement }
 import ./source { Spot }
 
@@ -15,7 +16,7 @@ pub fn ending_of(step: Str) -> Ending {
   condition = condition_in(words)
   [word, ..] = words else return :next_statement
   rest = words[1..condition else words.size]
-  if is_assignment(rest) { return :next_statement }
+  if is_assignment(rest) or (word == "return" and sends_back(step)) { return :next_statement }
 
   // As in Ada, "exit when done" leaves a loop.
   is_for_loop = names_loop(rest) or (word == "exit" and rest.is_empty() and condition is not none)
@@ -39,11 +40,15 @@ const sentence_ends = ascii_set(".!")
 
 // Returns a step's words in lowercase, with `""` for whatever is quoted and "←" for ":=".
 fn words_in(step: Str) -> List<Text> {
+  text = step.lower_ascii().replace(":=", " ← ")
+  pieces = text.split('"').list()
   var words = List<Text>()
-  for index, piece in step.lower_ascii().replace(":=", " ← ").split('"').list() {
+  for index, piece in pieces {
     if index % 2 == 1 {
       words.push(`""`)
-      continue
+
+      // A mark that's never closed, as in `12" pipe`, hides nothing.
+      if index < pieces.size - 1 { continue }
     }
 
     for word in piece.split_in(word_gaps) {
@@ -72,6 +77,22 @@ fn has_condition(step: Str) -> Bool { condition_in(words_in(step)) is not none }
 fn is_assignment(rest: [Text]) -> Bool {
   rest.any(word => word.contains("←"))
     or (rest is [first, ..] and ["=", "+=", "-=", "<-"].any(sign => first.starts_with(sign)))
+}
+
+// Tells "return goods to supplier" from the exits "return to the menu" and "return it to the
+// caller".
+fn sends_back(step: Str) -> Bool {
+  straight = step.replace("“", `"`).replace("”", `"`)
+  (sentence, _) = unicode.split_suffix_where(straight, may_close_sentence)
+  words = words_in(sentence)
+  words.has("to") and words is not [_, "to", ..] | [.., "caller"]
+}
+
+// A double quote has to stay, or what it closes would no longer be quoted.
+fn may_close_sentence(char: Char) -> Bool {
+  char != '"'
+    and unicode.category(char) is :other_punctuation | :close_punctuation | :final_punctuation
+      | :space_separator
 }
 
 // Recognizes "loop", "for" and "out of the inner loop", for example.
