@@ -1,12 +1,7 @@
 # Notes
 
 ## Open questions
-- **What do the client's charts look like?** SPEC.md has no sample, so README.md sets out a notation. It should be tried on real charts.
-- **Should a broken chart give the pseudocode up to the break?** "Stops the conversion at that spot" is taken to mean that the spot is reported and no pseudocode is written, since half a procedure could pass for a whole one.
-- **What does a `continue` or `break` that's in no loop mean?** It's taken as an ordinary step, since `continue` in one branch of a choice usually means "carry on". So it strands nothing. If the client uses it to end a procedure, a warning is missed.
-- **Should an empty row inside a label be refused?** It's all that's left of an erased `|-----|`, so reading past it could merge two steps, against rule 4. It's refused, even though a sound chart may have one too. Empty rows above or below a label are fine.
-- **Should a step after `forever` be called stranded, if the loop can only be left by `return`?** It isn't, since a loop's test is never evaluated, and that goes for `while true` too. So that warning is missed.
-- **How wide is an emoji that's made of several characters?** Terminals disagree. Each character is counted by itself, so `⚠️` takes one column. Where it's shown in two, its row sticks out, even past the width that was asked.
+None.
 
 ## Rules that must always hold
 1. A procedure that I draw and read again has the same steps and nesting, and every label is the same to the letter, however it was wrapped.
@@ -18,13 +13,13 @@
 7. Every step that I write is drawn, in the block where I put it, or I'm told why it can't be. Only `pass` and comments are left out.
 
 ## Other rules
-- A gap in the middle of a line, a gap in the chart's edge or beside empty space, and a ragged right edge get a warning. Any other break stops the conversion of the whole file.
+- A gap in the middle of a line, a gap in the chart's edge or beside empty space, and a ragged right edge get a warning. Any other break stops the conversion of the whole file, with no pseudocode, since half a procedure could pass for a whole one.
 - In a row that's too long or too short, it's also a break if an empty box with a neighbor lacks a wall, if a label looks like part of the drawing, or if a choice has a single label there below its slants.
 - A chart is refused as cut off if its top or its bottom border, but not both, begins as an inner line does, with `|` or `├`.
 - A row that runs on past a bar at the chart's right edge is refused, since it may be two rows joined.
 - A row inside a label is refused unless it's quoted, if it could be a line: three or more strokes such as `_`, `=` or `—`, or four of one sign. So is a label's dash that touches a `+` in a wall, and `||` never counts as a wall.
+- An empty row inside a label is refused, even in a sound chart, since it's all that's left of an erased `|-----|`. Empty rows above or below a label are fine.
 - A row of a condition is also refused unless it's quoted, if it has only the characters of borders and slants, apart from `+`, `-`, `/` or `||` by itself.
-- A sound chart is refused, or warned of, if it looks just like one with a gap in a divider. That happens when a loop's wall lines up with the divider of a choice just above it, with one box between them. Moving the wall by a column mends it.
 - A label below the slants belongs to the branch under it, wherever the slants meet.
 - A choice with no labels is refused. Yes is never assumed to be on the left.
 - A loop's test that has no keyword becomes `while …` above its body and `until …` below it, with a warning.
@@ -33,9 +28,11 @@
 - In the rule for `return … to …`, words are parted by spaces, quotes and `(),;:`, so `up-to-date` has no `to`. Whatever is in double quotes is one word, and for this rule the quotes may be curly.
 - A double quote that's never closed, as in `12" pipe`, quotes nothing, so a `to` or an `if` after it counts.
 - An exit from a loop leaves the innermost one, whichever it names. `exit when …` leaves a loop, as in Ada.
+- Every loop may end, even `forever` or `while true` with only a `return` inside. A missed warning is better than a live step called dead.
 - A stranded step is kept in the output. A stranded choice or loop gets one warning, and the steps inside it get none.
 - In pseudocode, `forever` or `repeat 3 times` with no indented block below it is a step.
 - A space with no width, such as a byte-order mark, is no indentation, so it may stand beside tabs. A mix of tabs and spaces is reported before any other fault in the nesting, even an earlier one.
 - `else if` is a choice inside the no branch, and is read back from a chart in that form.
 - Charts are drawn in ASCII, with yes on the left, and no wider than they need to be.
 - Columns are a terminal's: a wide character takes two, and tabs stop at every eighth. Tabs and Unicode's other spaces become as many plain ones as they are wide, even inside a label. Other control characters are refused.
+- An emoji's characters are counted one by one, so `⚠️` takes one column. Where a terminal shows it in two, its row sticks out, even past the width that was asked.

@@ -150,6 +150,13 @@ test "a choice has a condition and exactly two branches" {
   expect converted("+-----+\n|y\\c/n|\n+-+-+-+\n|a|b|c|\n+-+-+-+") == "extra_branch at 3:5"
 }
 
+test "a loop's wall that lines up with the divider above is refused, until it's moved" {
+  above = "+---------+\n|y\\  a  /n|\n+----+----+\n| b  | c  |\n+----+----+\n| while d |\n"
+  expect converted(above + "|    +----+\n|    | e  |\n+----+----+") == "broken_wall at 6:6"
+  expect converted(above + "|   +-----+\n|   | e   |\n+---+-----+")
+    == "if a\n  b\nelse\n  c\nwhile d\n  e"
+}
+
 test "a loop's wall below a header isn't taken for the divider" {
   chart = """
     +-------------------+
