@@ -79,8 +79,8 @@ fn is_assignment(rest: [Text]) -> Bool {
     or (rest is [first, ..] and ["=", "+=", "-=", "<-"].any(sign => first.starts_with(sign)))
 }
 
-// Tells "return goods to supplier" from the exits "return to the menu" and "return it to the
-// caller".
+// Tells the step "return goods to supplier" from "return to the menu" and "return it to the
+// caller", which are exits. A word processor may have curled the quotes.
 fn sends_back(step: Str) -> Bool {
   straight = step.replace("“", `"`).replace("”", `"`)
   (sentence, _) = unicode.split_suffix_where(straight, may_close_sentence)
@@ -288,7 +288,8 @@ proof fn has_way_on(statement: Statement, place: Place) {
   }
 }
 
-// Whatever follows a "return" that has no condition is stranded, however far down its block it is.
+// Whatever follows an exit from the procedure that has no condition is stranded, however far down
+// its block it is.
 pub proof fn a_return_strands_the_rest(block: [Statement], place: Place, at: Int, later: Int) {
   require 0 <= at < later < block.size
   require block[at].shape is :step, ending_of(block[at].label) is :out_of_procedure

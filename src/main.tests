@@ -2,6 +2,7 @@
 import server/scenarios { CommandResult, run_command }
 
 const chart = "+-----+\n| pay |\n+-----+\n"
+const stranded_mark = "# stranded after an exit: the rest of this block never runs"
 
 fn with_tool(scene: fn()) {
   scenarios.run(main, autostart: false, files: [("in", chart)], scene)
@@ -58,7 +59,7 @@ test "pseudocode is drawn within the width, or the width that it needs is given"
 
 test "a stranded step is pointed out by both commands, and kept" with scenarios {
   drawn = "+-------+\n| exit  |\n+-------+\n| pay   |\n+-------+\n"
-  code = "exit\n# stranded after an exit: the rest of this block never runs\npay\n"
+  code = "exit\n{stranded_mark}\npay\n"
   warning = "warning: this is stranded after an exit, and can never run\n"
   with_tool(() => {
     expect run_command("read", input: drawn)
@@ -69,20 +70,19 @@ test "a stranded step is pointed out by both commands, and kept" with scenarios 
 }
 
 test "stranded steps are marked and reported in every procedure, at every depth" with scenarios {
-  mark = "# stranded after an exit: the rest of this block never runs"
   code = """
     if a
       continue
     else
       return
-      {mark}
+      {stranded_mark}
       b
     c
 
     procedure d
       while e
         break
-        {mark}
+        {stranded_mark}
         f
         g
       h
@@ -164,8 +164,6 @@ test "a chart may have both tabs and spaces" with scenarios {
       == CommandResult { stdout: "pay\n" }
   })
 }
-
-const stranded_mark = "# stranded after an exit: the rest of this block never runs"
 
 test "a step after goods are returned isn't stranded" with scenarios {
   refund = """
