@@ -4,13 +4,14 @@
 None.
 
 ## Rules that must always hold
-1. A procedure that I draw and read again has the same steps and nesting, and every label is the same to the letter, however it was wrapped.
+1. A procedure that I draw and read again has the same steps and nesting, and every label is the same to the letter, however it was wrapped. A case stays a case, and a choice stays a choice.
 2. The branch that is labeled yes is the one that runs on yes, whichever side it's drawn on.
 3. A loop's test comes before or after its body as its frame shows, whatever its wording.
 4. A broken border never moves, merges or loses a step. If a step's owner is uncertain, I get the spot and no pseudocode.
 5. `read` and `draw` point out the same stranded steps: all of them, and none that can run.
 6. A chart is never wider than I asked for.
 7. Every step that I write is drawn, in the block where I put it, or I'm told why it can't be. Only `pass` and comments are left out.
+8. In a case, every step stays under its own label, and the branches stay in order, apart from `otherwise`. A broken border never merges two branches, or turns a step into a label.
 
 ## Other rules
 - A gap in the middle of a line, a gap in the chart's edge or beside empty space, and a ragged right edge get a warning. Any other break stops the conversion of the whole file, with no pseudocode, since half a procedure could pass for a whole one.
@@ -23,13 +24,18 @@ None.
 - A label below the slants belongs to the branch under it, wherever the slants meet.
 - A choice with no labels is refused. Yes is never assumed to be on the left.
 - A loop's test that has no keyword becomes `while …` above its body and `until …` below it, with a warning.
-- A frame that runs both above and below its body is refused, and so is a choice with three branches.
+- A frame that runs both above and below its body is refused, and so is a choice with three branches whose head isn't a case's.
+- A head with two branches is a case only if both have labels, and one at least isn't a word for yes or no. A quoted label never means yes, no or `otherwise`.
+- A branch labeled `otherwise`, `else` or `default`, in capitals or not, is the `otherwise` branch in any column, and is written last.
+- A case is refused if it has one branch, a branch with no label, two labels that are the same to the letter, or two `otherwise` branches.
+- In pseudocode, `case …` is a step unless a block is indented below it. That block holds only `when …` lines and a last `otherwise`, each with its own block.
+- A case strands what follows it only if it has an `otherwise`, and no branch can reach its end. `break` in a branch leaves the loop around the case.
 - Exits are recognized by their English wording, so `exit the building` counts as one, and `stop the motor` and `halt(1)` don't. A wrong guess only adds or omits a warning.
 - In the rule for `return … to …`, words are parted by spaces, quotes and `(),;:`, so `up-to-date` has no `to`. Whatever is in double quotes is one word, and for this rule the quotes may be curly.
 - A double quote that's never closed, as in `12" pipe`, quotes nothing, so a `to` or an `if` after it counts.
 - An exit from a loop leaves the innermost one, whichever it names. `exit when …` leaves a loop, as in Ada.
 - Every loop may end, even `forever` or `while true` with only a `return` inside. A missed warning is better than a live step called dead.
-- A stranded step is kept in the output. A stranded choice or loop gets one warning, and the steps inside it get none.
+- A stranded step is kept in the output. A stranded choice, case or loop gets one warning, and the steps inside it get none.
 - In pseudocode, `forever` or `repeat 3 times` with no indented block below it is a step.
 - A space with no width, such as a byte-order mark, is no indentation, so it may stand beside tabs. A mix of tabs and spaces is reported before any other fault in the nesting, even an earlier one.
 - `else if` is a choice inside the no branch, and is read back from a chart in that form.
