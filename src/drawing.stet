@@ -64,6 +64,7 @@ fn draw_block(edit canvas: Canvas, block: [Statement], slot: Slot) -> Int {
 fn draw_statement(edit canvas: Canvas, statement: Statement, slot: Slot) -> Int {
   match statement.shape {
     :step => draw_label(edit canvas, statement.label, slot)
+    :case(_) => panic("a case isn't drawn yet")
     :test_first(body) => {
       top = draw_label(edit canvas, statement.label, slot)
       left = layout.loop_wall(slot.left)

@@ -1,7 +1,7 @@
 // Finds the statements that are stranded after an exit. Conditions aren't evaluated, so each choice
-// and each loop's test may go either way.
+// and each loop's test may go either way, and any of a case's labels may match, or none.
 import unicode
-import ./procedure { Statement }
+import ./procedure { Branch, Statement }
 import ./source { Spot }
 
 // Where control goes when a statement is done.
@@ -121,6 +121,8 @@ pub spec fn may_end(statement: Statement, place: Place, ending: Ending) -> Bool 
       or (ending == :next_statement and has_condition(statement.label))
     :choice(yes, no) =>
       block_may_end(yes, place, yes.size, ending) or block_may_end(no, place, no.size, ending)
+    :case(branches) => any_branch_may_end(branches, place, branches.size, ending)
+      or (ending == :next_statement and every branch in branches { branch.label is not none })
     :test_first(body) => ending == :next_statement
       or (ending == :out_of_procedure
         and block_may_end(body, :in_loop, body.size, :out_of_procedure))
@@ -140,6 +142,14 @@ pub spec fn block_may_end(block: [Statement], place: Place, count: Int, ending: 
   (ending != :next_statement and block_may_end(block, place, count - 1, ending))
     or (block_may_end(block, place, count - 1, :next_statement)
       and may_end(block[count - 1], place, ending))
+}
+
+// The same, for a run of one of the first `count` branches of a case.
+spec fn any_branch_may_end(branches: [Branch], place: Place, count: Int, ending: Ending) -> Bool {
+  if count <= 0 or count > branches.size { return false }
+  body = branches[count - 1].body
+  any_branch_may_end(branches, place, count - 1, ending)
+    or block_may_end(body, place, body.size, ending)
 }
 
 // `reached` counts the statements that can run, and `leaves_round` says that one of them can break
@@ -187,6 +197,17 @@ fn ways_out(statement: Statement, place: Place) -> (Bool, Bool) {
       (first, second) = (flow_of(yes, place), flow_of(no, place))
       (first.goes_on or second.goes_on, first.leaves_round or second.leaves_round)
     }
+    :case(branches) => {
+      var goes_on = false, leaves_round = false
+      for branch in branches {
+        flow = flow_of(branch.body, place)
+        goes_on = goes_on or flow.goes_on
+        leaves_round = leaves_round or flow.leaves_round
+      }
+
+      // With no `otherwise`, it may be that no branch runs.
+      (goes_on or branches.all(branch => branch.label is not none), leaves_round)
+    }
     // Its body may never run, while the body of a loop that's tested last always does.
     :test_first(_) => (true, false)
     :test_last(body) => {
@@ -217,6 +238,7 @@ pub fn stranded(block: [Statement], place: Place) -> List<Spot> {
       _ if at >= reached => spots.push(statement.spot)
       :step => {}
       :choice(yes, no) => spots += stranded(yes, place) + stranded(no, place)
+      :case(branches) => for branch in branches { spots += stranded(branch.body, place) }
       :test_first(body) | :test_last(body) => spots += stranded(body, :in_loop)
     }
   }
@@ -237,16 +259,30 @@ spec fn stranded_inside(statement: Statement, place: Place) -> [Spot] {
   match statement.shape {
     :step => []
     :choice(yes, no) => stranded_among(yes, place, yes.size) + stranded_among(no, place, no.size)
+    :case(branches) => stranded_in_branches(branches, place, branches.size)
     :test_first(body) | :test_last(body) => stranded_among(body, :in_loop, body.size)
   }
+}
+
+spec fn stranded_in_branches(branches: [Branch], place: Place, count: Int) -> [Spot] {
+  if count <= 0 or count > branches.size { return [] }
+  body = branches[count - 1].body
+  stranded_in_branches(branches, place, count - 1) + stranded_among(body, place, body.size)
 }
 
 spec fn has_return(statement: Statement) -> Bool {
   match statement.shape {
     :step => ending_of(statement.label) is :out_of_procedure
     :choice(yes, no) => has_return_among(yes, yes.size) or has_return_among(no, no.size)
+    :case(branches) => has_return_in_branches(branches, branches.size)
     :test_first(body) | :test_last(body) => has_return_among(body, body.size)
   }
+}
+
+spec fn has_return_in_branches(branches: [Branch], count: Int) -> Bool {
+  if count <= 0 or count > branches.size { return false }
+  body = branches[count - 1].body
+  has_return_in_branches(branches, count - 1) or has_return_among(body, body.size)
 }
 
 spec fn has_return_among(block: [Statement], count: Int) -> Bool {
@@ -254,7 +290,7 @@ spec fn has_return_among(block: [Statement], count: Int) -> Bool {
 }
 
 // Outside a loop, only an exit from the procedure can strand a step. No mix of loops, choices,
-// "break" and "continue" before it does.
+// cases, "break" and "continue" before it does.
 pub proof fn only_a_return_strands(block: [Statement], count: Int) {
   require 0 <= count <= block.size, not has_return_among(block, count)
   claim block_may_end(block, :in_no_loop, count, :next_statement)
@@ -284,6 +320,9 @@ proof fn has_way_on(statement: Statement, place: Place) {
   match statement.shape {
     :step | :test_first(_) => {}
     :choice(yes, _) => block_has_way_on(yes, place, yes.size)
+    :case(branches) => if branches.last() is some(last) {
+      block_has_way_on(last.body, place, last.body.size)
+    }
     :test_last(body) => block_has_way_on(body, :in_loop, body.size)
   }
 }

@@ -32,6 +32,18 @@ test stranded_lines {
   "repeat\n while a\n  break\n return\nuntil b\nc"  => [6]
 }
 
+test "a case strands what follows only if it has an otherwise, and no branch reaches its end" {
+  expect stranded_lines("case a\n when b\n  return\n otherwise\n  stop\nc") == [6]
+  expect stranded_lines("case a\n when b\n  return\n when default\n  stop\nc") == []
+  expect stranded_lines("case a\n when b\n  return\n  c\n otherwise\n  pass\nd") == [4]
+}
+
+test "break in a branch leaves the loop around the case, and never just the case" {
+  expect stranded_lines("while a\n case b\n  when c\n   break\n  else\n   break\n d\ne") == [7]
+  expect stranded_lines("repeat\n case a\n  when b\n   break\n  else\n   stop\nuntil c\nd") == []
+  expect stranded_lines("case a\n when b\n  break\n  c\n else\n  break\nd") == []
+}
+
 test "an exit is taken as it's worded" {
   // These may not be taken, or aren't exits at all.
   expect stranded_lines("repeat\n exit when done\n a\nuntil b\nc") == []
@@ -102,10 +114,19 @@ fn worded(edit rng: random.Rng, meaning: Meaning) -> Text {
 fn random_block(edit rng: random.Rng, edit meanings: List<Meaning>, depth: Int) -> List<Statement> {
   var block = List<Statement>()
   for _ in 0..rng.below(4) {
-    shape: Shape = match if depth == 0 { 0 } else { rng.below(4) } {
+    shape: Shape = match if depth == 0 { 0 } else { rng.below(5) } {
       0 => :step
       1 => :test_first(random_block(edit rng, edit meanings, depth - 1))
       2 => :test_last(random_block(edit rng, edit meanings, depth - 1))
+      3 => {
+        var branches = List<Branch>()
+        for label in ["a", "b", "c"][rng.below(2)..] {
+          branches.push(Branch { label, body: random_block(edit rng, edit meanings, depth - 1) })
+        }
+
+        if rng.chance(0.7) { branches[branches.size - 1].label = none }
+        :case(branches)
+      }
       else => {
         yes = random_block(edit rng, edit meanings, depth - 1)
         :choice(yes, random_block(edit rng, edit meanings, depth - 1))
@@ -156,6 +177,14 @@ fn add_arrows(
         start = add_arrows(edit arrows, meanings, branch, next, on_break, on_continue)
         arrows.push((row, start))
       }
+      :case(branches) => {
+        for branch in branches {
+          start = add_arrows(edit arrows, meanings, branch.body, next, on_break, on_continue)
+          arrows.push((row, start))
+        }
+
+        if branches[branches.size - 1].label is not none { arrows.push((row, next)) }
+      }
       :test_first(body) | :test_last(body) => {
         start = add_arrows(edit arrows, meanings, body, -row, next, -row)
         arrows.extend([
@@ -177,6 +206,7 @@ fn outermost_unvisited(block: [Statement], visited: Set<Int>) -> List<Int> {
     _ if not visited.has(statement.spot.row) => List.filled(1, statement.spot.row)
     :step => List<Int>()
     :choice(yes, no) => outermost_unvisited(yes, visited) + outermost_unvisited(no, visited)
+    :case(branches) => branches.flat_map(branch => outermost_unvisited(branch.body, visited))
     :test_first(body) | :test_last(body) => outermost_unvisited(body, visited)
   })
 }

@@ -56,6 +56,7 @@ pub fn right_wall(block: [Statement], left: Int, fit: Fit) -> Int {
     for_label = left + box_margin + room_for(statement.label, fit)
     right = max(right, match statement.shape {
       :step => for_label
+      :case(_) => panic("a case isn't drawn yet")
       :test_first(body) | :test_last(body) => max(for_label, right_wall(body, loop_wall(left), fit))
       :choice(yes, no) => max(
         left + header_span(statement.label, fit),

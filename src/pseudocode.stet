@@ -1,6 +1,6 @@
 // Reads and writes pseudocode, in which indentation alone shows the nesting.
 import ./exits { Place }
-import ./procedure { Procedure, Shape, Statement, first_word, is_loop_test, is_one_word }
+import ./procedure { Branch, Procedure, Shape, Statement, first_word, is_loop_test, is_one_word }
 import ./source { Fault, Problem, Spot }
 
 const indent_unit = "  "
@@ -38,7 +38,7 @@ fn kind_of(text: Str) -> Kind {
     "else" => :otherwise
     "while" | "until" | "for" | "foreach" => :loop_test
     "repeat" | "do" if is_one_word(text) => :repeat
-    // "repeat the offer" and "repeat 3 times" are both plain, unless they have a body below.
+    // "repeat 3 times" and "case closed" are both plain, unless they have a body below.
     else => :plain
   }
 }
@@ -91,11 +91,28 @@ fn write_block(edit out: Text, block: [Statement], place: Place, indent: Str) {
         write_under(edit out, "if {label}", yes, place, indent)
         if not no.is_empty() { write_under(edit out, "else", no, place, indent) }
       }
+      :case(branches) => {
+        out.add("{indent}case {label}\n")
+        write_branches(edit out, branches, place, indent + indent_unit)
+      }
       :test_first(body) => write_under(edit out, label, body, :in_loop, indent)
       :test_last(body) => {
         write_under(edit out, "repeat", body, :in_loop, indent)
         out.add("{indent}{label}\n")
       }
+    }
+  }
+}
+
+fn write_branches(edit out: Text, branches: [Branch], place: Place, indent: Str) {
+  claim out == (old out).bytes + branches_text(branches, place, indent, branches.size)
+
+  for index, branch in branches {
+    invariant out == (old out).bytes + branches_text(branches, place, indent, index)
+
+    match branch.label {
+      some(label) => write_under(edit out, "when {label}", branch.body, place, indent)
+      none => write_under(edit out, "otherwise", branch.body, place, indent)
     }
   }
 }
@@ -133,9 +150,22 @@ spec fn statement_text(statement: Statement, place: Place, indent: [u8]) -> [u8]
     :choice(yes, no) if no.size == 0 => text_under("if ".bytes + label, yes, place, indent)
     :choice(yes, no) =>
       text_under("if ".bytes + label, yes, place, indent) + text_under("else", no, place, indent)
+    :case(branches) => line_text(indent, "case ".bytes + label)
+      + branches_text(branches, place, indent + "  ".bytes, branches.size)
     :test_first(body) => text_under(label, body, :in_loop, indent)
     :test_last(body) => text_under("repeat", body, :in_loop, indent) + line_text(indent, label)
   }
+}
+
+spec fn branches_text(branches: [Branch], place: Place, indent: [u8], count: Int) -> [u8] {
+  if count <= 0 or count > branches.size { return [] }
+  last = branches[count - 1]
+  text = match last.label {
+    some(label) => text_under("when ".bytes + label.bytes, last.body, place, indent)
+    none => text_under("otherwise", last.body, place, indent)
+  }
+
+  branches_text(branches, place, indent, count - 1) + text
 }
 
 spec fn text_under(header: [u8], body: [Statement], place: Place, indent: [u8]) -> [u8] {
@@ -238,6 +268,7 @@ fn Parser.statement(edit self, line: Line) -> Statement {
     :loop_test | :plain if is_loop_test(line.text) and @has_body(line) => {
       Statement { label: line.text, shape: :test_first(@body_of(line)), spot }
     }
+    :plain if @has_body(line) and first_word(line.text) == "case" => @case(line)
     :plain => Statement { label: line.text, shape: :step, spot }
     :marked_step => Statement { label: line.after(step_prefix), shape: :step, spot }
     :loop_test => fail line.problem(if @has_body(line) { :missing_label } else { :missing_body })
@@ -261,4 +292,34 @@ fn Parser.else_branch(edit self, indent: Int) -> List<Statement> {
   text = line.after("else")
   if kind_of(text) is not :choice { fail line.problem(:stray_else) }
   [@choice(Line { text, kind: :choice, spot: line.spot })]
+}
+
+fn Parser.case(edit self, header: Line) -> Statement {
+  subject = header.after("case")
+  indent = @unread[0].spot.column
+  var branches = List<Branch>(), labels = Set<Text?>()
+  while @next_at(indent) is some(line) {
+    label = line.branch_label()
+    if labels.has(none) {
+      fail line.problem(if label is none { :second_otherwise } else { :late_when })
+    }
+
+    if not labels.add(label) { fail line.problem(:repeated_label) }
+    if not @has_body(line) { fail line.problem(:missing_branch_body) }
+    branches.push(Branch { label, body: @body_of(line) })
+  }
+
+  if branches.size < 2 { fail header.problem(:one_branch) }
+  Statement { label: subject, shape: :case(branches), spot: header.spot }
+}
+
+// Returns none for `otherwise`.
+fn Line.branch_label(self) -> Text? {
+  keyword = first_word(@text)
+  if keyword == "when" { return @after("when") }
+  if not is_one_word(@text) or not procedure.means_otherwise(keyword) {
+    fail @problem(:stray_case_line)
+  }
+
+  none
 }

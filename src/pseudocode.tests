@@ -19,6 +19,14 @@ test "every construct is written as it was read" {
           repeat 3 times
             pass
         while nobody answers
+      case carrier
+        when default
+          case closed
+        when `rail'
+          when ready, go
+          otherwise
+        otherwise
+          pass
 
     """
   expect rewritten(text) == text
@@ -50,6 +58,40 @@ test rewritten {
   "repeat\n a\nwhile b\n c"           => "repeat_without_test at 1:1"
   "procedure a\n procedure b\n  c"    => "nested_procedure at 2:2"
   "procedure a\n b\nc"                => "outside_procedure at 3:1"
+}
+
+test "a case's keywords match in capitals too, and may have a colon" {
+  otherwise = each("otherwise", "Else", "DEFAULT", "default:")
+  expect rewritten("CASE: a\n When b\n  c\n when: B\n      d\n # why\n {otherwise}\n  e")
+    == "case a\n  when b\n    c\n  when B\n    d\n  otherwise\n    e\n"
+}
+
+test "an else belongs to the if or the case that it's in line with" {
+  code = "if a\n  case b\n    when c\n      if d\n        e\n    else\n      f\nelse\n  g\n"
+  expect rewritten(code) == code.replace("    else", "    otherwise")
+}
+
+fn case_with(lines: Str) -> Text { rewritten("case a\n when b\n  c\n{lines}") }
+
+test case_with {
+  "d"                         => "one_branch at 1:1"
+  " when\n  d"                => "missing_label at 4:2"
+  " when d\ne"                => "missing_branch_body at 4:2"
+  " when d\n  e\n when b\n f" => "repeated_label at 6:2"
+  " else\n  d\n default\n  e" => "second_otherwise at 6:2"
+  " else\n  d\n when e\n  f"  => "late_when at 6:2"
+  " d"                        => "stray_case_line at 4:2"
+  " pass"                     => "stray_case_line at 4:2"
+  " else if d\n  e"           => "stray_case_line at 4:2"
+  " otherwise ask\n  d"       => "stray_case_line at 4:2"
+  " procedure d\n  e"         => "stray_case_line at 4:2"
+}
+
+test "only a case with a subject has branches" {
+  expect rewritten("case\n when a\n  b\n when c\n  d") == "missing_label at 1:1"
+  expect rewritten("case a\n otherwise\n  b") == "one_branch at 1:1"
+  expect rewritten("case a\nwhen b\n c") == "bad_indent at 3:2"
+  expect rewritten("step: case a\n when b\n  c") == "bad_indent at 2:2"
 }
 
 test "a step that's indented with a wide space stays in its block" {
@@ -111,7 +153,8 @@ fn fate_of(line: Str) -> Text {
 }
 
 test "a line in any case is kept in its block or refused, unless it's pass or a comment" {
-  word = each(keywords + ["pass", "fail", "skip", "nothing", "forever", "loop", "return", "#"])
+  others: List<Text> = ["pass", "fail", "skip", "nothing", "forever", "loop", "return", "#"]
+  word = each(keywords + others + ["case", "when", "otherwise", "default"])
   ending = each("", ":", ".", ";", "()", "ed", " it on", " pass")
   lower = word + ending
   for capitals in 0..=lower.size {
@@ -148,6 +191,13 @@ const different: List<Text> = [
   "if a\n b\nelse\n c",
   "if a\n b\nelse\n d",
   "if a\n b\nc",
+  "case a\n when b\n  c\n when d\n  e",
+  "case a\n when d\n  e\n when b\n  c",
+  "case a\n when b\n  e\n when d\n  c",
+  "case a\n when b\n  c\n when otherwise\n  e",
+  "case a\n when b\n  c\n otherwise\n  e",
+  "case a\n when b\n  c\n when d\n  e\n otherwise\n  pass",
+  "case a\n when yes\n  b\n when no\n  c",
   "step: while a",
   "while a\n b",
   "while a\n c",

@@ -1,7 +1,7 @@
 // Generated procedures, with labels made of the pieces that are most easily mistaken for notation.
 import random
 import ./drawing
-import ./procedure { Procedure, Shape, Statement }
+import ./procedure { Branch, Procedure, Shape, Statement }
 import ./source { Spot }
 
 pub table Piece | text: Str {
@@ -96,6 +96,8 @@ fn block_without_spots(block: [Statement]) -> List<Statement> {
     shape: Shape = match statement.shape {
       :step => :step
       :choice(yes, no) => :choice(block_without_spots(yes), block_without_spots(no))
+      :case(branches) =>
+        :case(branches.map(branch => Branch { ..branch, body: block_without_spots(branch.body) }))
       :test_first(body) => :test_first(block_without_spots(body))
       :test_last(body) => :test_last(block_without_spots(body))
     }

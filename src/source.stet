@@ -22,6 +22,12 @@ pub table Fault       | message: Str {
   repeat_without_test | "expected a line such as 'until done' after the body of this 'repeat'"
   nested_procedure    | "a procedure can't be inside another; if this is a plain step, put 'step:' before it"
   outside_procedure   | "this line isn't indented under the procedure above it"
+  stray_case_line     | "only 'when …' lines and a last 'otherwise' can be directly under 'case'"
+  late_when           | "a 'when' can't come after 'otherwise'"
+  missing_branch_body | "expected an indented block below this line; for an empty branch, write 'pass'"
+  one_branch          | "a case needs two branches or more"
+  repeated_label      | "an earlier branch of this case has the same label"
+  second_otherwise    | "this case already has an 'otherwise' branch"
   broken_wall         | "a wall is broken here, so it's uncertain which box the text beside it belongs to"
   broken_line         | "a line is broken here, so it's uncertain where one box ends and the next begins"
   stray_wall          | "this wall belongs to no choice or loop, so it's uncertain what owns the steps beside it"
