@@ -30,6 +30,12 @@ pub fn Sheet.is_line(self, row: Int, left: Int, right: Int) -> Bool {
 // Says whether a row is too long or too short, so that anything in it may be out of place.
 pub fn Sheet.is_ragged(self, row: Int) -> Bool { @grid.last_column(row) != @outline.right }
 
+// Returns the column in which a frame's right wall seems to be, in a row that may be ragged.
+pub fn Sheet.row_end(self, frame: Frame, row: Int) -> Int {
+  end = @grid.last_column(row)
+  if frame.right == @outline.right and @grid.is_lone_bar(row, end) { end } else { frame.right }
+}
+
 // Cuts a frame at each line that crosses all of it.
 pub fn Sheet.bands(edit self, frame: Frame) -> List<Frame> {
   // The bands fill the frame from top to bottom, and no row with text in it is cut out as a line.
@@ -79,6 +85,11 @@ fn Sheet.warn_of_gaps(edit self, frame: Frame, row: Int) {
 // Returns the label of a box that holds no others. It's empty if the box is.
 pub fn Sheet.label(edit self, box: Frame) -> Text {
   @note_corners(box)
+  labels.unwrap(@label_rows(box)).trim()
+}
+
+// Returns the rows of a label as they're written. The box needn't have a line above it.
+pub fn Sheet.label_rows(edit self, box: Frame) -> List<Text> {
   var texts = List<Text>(), row_ends = List<Spot>()
   for row in box.top + 1..box.bottom {
     @refuse_partial_line(box, row)
@@ -102,7 +113,7 @@ pub fn Sheet.label(edit self, box: Frame) -> Text {
     @refuse_lost_wall(box, box.bottom - 1, box.bottom)
   }
 
-  labels.unwrap(texts).trim()
+  texts
 }
 
 // Checks both of a box's walls in one row, and returns the column of the right one.

@@ -1,4 +1,5 @@
-// Recognizes a choice's slanted header, and finds how far its branches run.
+// Recognizes a choice's slanted header, and finds how far its branches run. A case has the same
+// slants, and its branches end in the same way.
 //
 //     +-------------------+
 //     |\    condition    /|
@@ -16,9 +17,9 @@ import ./source { Fault, Problem }
 pub data Header { condition: Text, divider: Int, yes_side: Side }
 
 // The columns of a row's outermost \ and /, so that a condition may have slashes of its own.
-type Slants { left: Int, right: Int }
+pub data Slants { left: Int, right: Int }
 
-fn slants_in(grid: Grid, band: Frame, row: Int) -> Slants? {
+pub fn slants_in(grid: Grid, band: Frame, row: Int) -> Slants? {
   left = try grid.find(row, band.left, band.right, mark => mark is :left_slant)
   Slants { left, right: try grid.find_last(row, left, band.right, mark => mark is :right_slant) }
 }
@@ -30,6 +31,17 @@ fn side_text(grid: Grid, row: Int, left: Int, right: Int) -> Str {
 }
 
 fn is_side_label(text: Str) -> Bool { text.is_empty() or answers.answer_in(text) is not none }
+
+pub fn could_label_side(text: Str) -> Bool { is_side_label(text.trim_chars(slant_filling)) }
+
+// Says whether there's no more than space and the flat part of a slant.
+pub fn is_filling(text: Str) -> Bool { text.trim_chars(slant_filling).is_empty() }
+
+pub fn is_all_between_slants(grid: Grid, band: Frame, row: Int) -> Bool {
+  slants_in(grid, band, row) is some(slants)
+    and side_text(grid, row, band.left, slants.left).is_empty()
+    and side_text(grid, row, slants.right, band.right).is_empty()
+}
 
 // A step such as "copy a\b to c/d" has slants too, but it has other words outside them.
 pub fn is_header(grid: Grid, band: Frame) -> Bool {
@@ -109,6 +121,25 @@ pub fn read_header(edit sheet: Sheet, band: Frame, below: Frame) -> Header {
   Header { condition, divider, yes_side }
 }
 
+// Reads the rows above a case's labels, which have nothing outside their slants.
+pub fn read_subject(edit sheet: Sheet, rows: Frame) -> Text {
+  var found = Findings {}, empty_row: Int? = none
+  for row in rows.top + 1..rows.bottom {
+    sheet.refuse_partial_line(rows, row)
+    walled = Frame { ..rows, right: sheet.check_walls(rows, row) }
+    if slants_in(sheet.grid, walled, row) is some(slants) {
+      if empty_row is some(above) { fail Fault.broken_slant.at(above, slants.left) }
+      found.read_between(sheet.grid, row, slants)
+    } else {
+      empty_row = empty_row else row
+    }
+  }
+
+  subject: Text = labels.unwrap(found.condition).trim()
+  if subject.is_empty() { fail Problem { spot: rows.spot(), fault: :missing_subject } }
+  subject
+}
+
 // Below the slants, only its column says which branch a single label belongs to.
 fn has_lone_answer(grid: Grid, band: Frame, row: Int, divider: Int) -> Bool {
   left = side_text(grid, row, band.left, min(divider, band.right))
@@ -136,12 +167,16 @@ fn divider_of(grid: Grid, below: Frame) -> Int {
   if grid.mark(below.top, divider) is :blank { fail Fault.missing_divider.at(below.top, divider) }
 
   for column in walls {
-    if column != divider and missing_cells(grid, below, column) == 0 {
+    if column != divider and is_whole_wall(grid, below, column) {
       fail Fault.extra_branch.at(below.top, column)
     }
   }
 
   divider
+}
+
+pub fn is_whole_wall(grid: Grid, band: Frame, column: Int) -> Bool {
+  missing_cells(grid, band, column) == 0
 }
 
 fn missing_cells(grid: Grid, band: Frame, column: Int) -> Int {
@@ -157,19 +192,7 @@ fn Findings.read_row(edit self, grid: Grid, band: Frame, row: Int, divider: Int)
   // Below the point where the slants meet, the labels are on either side of the divider.
   var edges = Slants { left: divider, right: divider }
   if slants_in(grid, band, row) is some(slants) {
-    // Slants that spread apart mean that a slash of the condition was taken for a missing one.
-    if @slants is some(above) {
-      if slants.left < above.left { fail Fault.broken_slant.at(row, slants.left) }
-      if slants.right > above.right { fail Fault.broken_slant.at(row, slants.right) }
-    }
-
-    text = condition_in(grid, row, slants)
-    if not text.trim_chars(slant_filling).is_empty() {
-      if could_be_drawing(text) { fail Fault.drawn_condition.at(row, slants.left + 1) }
-      @condition.push(text)
-    }
-
-    @slants = slants
+    @read_between(grid, row, slants)
     edges = slants
   } else if @slants is none or not is_below_slants(grid, band, row, divider) {
     fail Fault.broken_slant.at(row, @lost_slant(grid, band, row))
@@ -177,6 +200,22 @@ fn Findings.read_row(edit self, grid: Grid, band: Frame, row: Int, divider: Int)
 
   read_answer(edit @left, grid, row, band.left, edges.left)
   read_answer(edit @right, grid, row, edges.right, band.right)
+}
+
+fn Findings.read_between(edit self, grid: Grid, row: Int, slants: Slants) {
+  // Slants that spread apart mean that a slash of the condition was taken for a missing one.
+  if @slants is some(above) {
+    if slants.left < above.left { fail Fault.broken_slant.at(row, slants.left) }
+    if slants.right > above.right { fail Fault.broken_slant.at(row, slants.right) }
+  }
+
+  text = condition_in(grid, row, slants)
+  if not is_filling(text) {
+    if could_be_drawing(text) { fail Fault.drawn_condition.at(row, slants.left + 1) }
+    @condition.push(text)
+  }
+
+  @slants = slants
 }
 
 // An operator may have a row to itself, and a tilde at the end may only say that a word goes on.
@@ -228,7 +267,7 @@ fn condition_in(grid: Grid, row: Int, slants: Slants) -> Str {
   touches_slant = (left == slants.left and grid.mark(row, left + 1) is not :blank)
     or (right == slants.right and grid.mark(row, right - 1) is not :blank)
   if touches_slant
-      and not text.trim_chars(slant_filling).is_empty()
+      and not is_filling(text)
       and marks.looks_ruled(grid.text_between(row, slants.left, slants.right), fills_box: true) {
     fail Fault.broken_slant.at(row, left + 1)
   }
@@ -244,24 +283,27 @@ fn read_answer(edit answer: Answer?, grid: Grid, row: Int, left: Int, right: Int
   answer = found
 }
 
-// Counts the bands below a header that its divider runs through. There are several when both
-// branches have a line in the same row.
-pub fn divided_bands(sheet: Sheet, below: [Frame], divider: Int) -> Int {
+// Counts the bands below a header that any of its dividers runs through. There are several when all
+// the branches have a line in the same row.
+pub fn divided_bands(sheet: Sheet, below: [Frame], dividers: [Int]) -> Int {
   require not below.is_empty()
 
-  1 + (below[1..].find_where(band => not is_divided(sheet, band, divider)) else below.size - 1)
+  1 + (below[1..].find_where(band => not is_divided(sheet, band, dividers)) else below.size - 1)
 }
 
-fn is_divided(sheet: Sheet, band: Frame, divider: Int) -> Bool {
+fn is_divided(sheet: Sheet, band: Frame, dividers: [Int]) -> Bool {
   grid = sheet.grid
-  if missing_cells(grid, band, divider) == 0 { return true }
-
-  // The next choice, or one inside a loop, may have its own divider in the same column.
-  if is_header(grid, band) or loops.has_inner_wall(sheet, band, before: divider) { return false }
+  if dividers.any(divider => is_whole_wall(grid, band, divider)) { return true }
 
   // Otherwise the foot of a wall is enough, so that a broken divider is reported, and its two steps
   // aren't read as one that follows the choice.
   row = band.bottom - 1
   is_text = labels.is_literal(grid.text_between(row, band.left, band.right))
-  grid.mark(band.bottom, divider) is not :dash or (grid.is_lone_bar(row, divider) and not is_text)
+  foot = dividers.first_where(
+    divider => grid.mark(band.bottom, divider) is not :dash
+      or (grid.is_lone_bar(row, divider) and not is_text)
+  ) else return false
+
+  // But the next choice, or one inside a loop, may have its own divider in the same column.
+  not is_header(grid, band) and not loops.has_inner_wall(sheet, band, before: foot)
 }

@@ -9,6 +9,24 @@ pub data Frame { top: Int, bottom: Int, left: Int, right: Int }
 // Returns the first cell inside the frame.
 pub fn Frame.spot(self) -> Spot { Spot { row: @top + 1, column: @left + 1 } }
 
+// Returns the frames that stand side by side in this one, with a wall in each of the columns.
+pub fn Frame.split_at(self, columns: [Int]) -> List<Frame> {
+  // They fill the frame from left to right.
+  claim result.size == columns.size + 1
+  claim result[0].left == @left and result[columns.size].right == @right
+  claim every at, column in columns { result[at].right == column and result[at + 1].left == column }
+  claim every part in result { part.top == @top and part.bottom == @bottom }
+
+  var parts = List<Frame>(), left = @left
+  for right in columns {
+    parts.push(Frame { ..self, left, right })
+    left = right
+  }
+
+  parts.push(Frame { ..self, left })
+  parts
+}
+
 // `start` and `end` are the character's bytes in its line. A wide character fills two cells, and
 // an accent none.
 type Cell { mark: Mark, start: Size, end: Size }

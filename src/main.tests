@@ -233,3 +233,187 @@ test "a return whose 'to' is second, quoted or part of a name is still an exit" 
     expect run_command("draw", input: found.stdout).stderr.count("stranded") == 3
   })
 }
+
+test "a case is read with wrapped text, an empty branch and its otherwise last" with scenarios {
+  claim_chart = """
+    +---------------------------------------------------+
+    | open the claim                                    |
+    +---------------------------------------------------+
+    |\\             the state of the parcel             /|
+    |  \\                 on arrival                   / |
+    | Default   | lost or   |       |                   |
+    |           | stolen    |  n/a  |      damaged      |
+    +-----------+-----------+-------+-------------------+
+    | ask Sales | refund it |       | for each item     |
+    |           +-----------+       |   +---------------+
+    |           | tell the  |       |   | photograph it |
+    |           | insurer   |       |   |               |
+    +-----------+-----------+-------+---+---------------+
+    | case closed                                       |
+    +---------------------------------------------------+
+
+    """
+  code = """
+    open the claim
+    case the state of the parcel on arrival
+      when lost or stolen
+        refund it
+        tell the insurer
+      when n/a
+        pass
+      when damaged
+        for each item
+          photograph it
+      otherwise
+        ask Sales
+    case closed
+
+    """
+  with_tool(() => {
+    expect run_command("read", input: claim_chart) == CommandResult { stdout: code }
+  })
+}
+
+test "steps are stranded after a case, and in its branches" with scenarios {
+  charts = """
+    A
+    +-------------------------------+
+    | for each order                |
+    |   +---------------------------+
+    |   |\\         status          /|
+    |   | void     | held  | else   |
+    |   +----------+-------+--------+
+    |   | continue | break | return |
+    |   +----------+-------+--------+
+    |   | count it                  |
+    +---+---------------------------+
+    | report                        |
+    +-------------------------------+
+
+    B
+    +--------------------------+
+    |\\         status         /|
+    | void   | held   | paid   |
+    +--------+--------+--------+
+    | stop   | return | return |
+    +--------+        |        |
+    | log it |        |        |
+    +--------+--------+--------+
+    | report                   |
+    +--------------------------+
+
+    """
+  code = """
+    procedure A
+      for each order
+        case status
+          when void
+            continue
+          when held
+            break
+          otherwise
+            return
+        {stranded_mark}
+        count it
+      report
+
+    procedure B
+      case status
+        when void
+          stop
+          {stranded_mark}
+          log it
+        when held
+          return
+        when paid
+          return
+      report
+
+    """
+  warning = "warning: this is stranded after an exit, and can never run\n"
+  with_tool(() => {
+    expect run_command("read", input: charts)
+      == CommandResult { stdout: code, stderr: "<stdin>:10:6: {warning}<stdin>:22:2: {warning}" }
+  })
+}
+
+test "its labels say whether a head with two branches is a case" with scenarios {
+  heads = """
+    ┌─────────────────────────┐
+    │\u{2572}          sex          \u{2571}│
+    │ M          │ F          │
+    ├────────────┼────────────┤
+    │ write Mr   │ write Ms   │
+    ├────────────┴────────────┤
+    │\u{2572}         paid?         \u{2571}│
+    │ F          │ T          │
+    ├────────────┼────────────┤
+    │ wait       │ ship       │
+    ├────────────┴────────────┤
+    │\u{2572}         loan          \u{2571}│
+    │ `default'  │ otherwise  │
+    ├────────────┼────────────┤
+    │ collect    │ renew      │
+    ├────────────┴────────────┤
+    │\u{2572}         flag          \u{2571}│
+    │ `true'     │ `false'    │
+    ├────────────┼────────────┤
+    │ when ready │ otherwise  │
+    └────────────┴────────────┘
+
+    """
+  code = """
+    case sex
+      when M
+        write Mr
+      when F
+        write Ms
+    if paid?
+      ship
+    else
+      wait
+    case loan
+      when default
+        collect
+      otherwise
+        renew
+    case flag
+      when true
+        when ready
+      when false
+        otherwise
+
+    """
+  with_tool(() => {
+    expect run_command("read", input: heads) == CommandResult { stdout: code }
+  })
+}
+
+test "a case that has lost a wall or its labels gives no pseudocode" with scenarios {
+  no_wall = """
+    +--------------------------------+
+    |\\            region            /|
+    | north    | south      west     |
+    +----------+----------+----------+
+    | by rail  | by road  | by sea   |
+    +----------+----------+----------+
+
+    """
+  no_labels = """
+    +--------------------------------+
+    |\\            region            /|
+    +----------+----------+----------+
+    | by rail  | by road  | by sea   |
+    +----------+----------+----------+
+    | weigh it | pack it  | seal it  |
+    +----------+----------+----------+
+
+    """
+  with_tool(() => {
+    for input in [no_wall, no_labels] {
+      found = run_command("read", input: input)
+      expect found.exit_code == 1 and found.stdout == ""
+      expect found.stderr.starts_with("<stdin>:3:23: error:")
+    }
+  })
+}

@@ -2,12 +2,13 @@
 //
 // A frame is cut into bands at the lines that cross all of it, and a band's shape says what it is.
 import ./boxes { Sheet }
+import ./cases
 import ./choices
 import ./grid { Frame, Grid }
 import ./labels
 import ./loops
 import ./marks
-import ./procedure { Procedure, Shape, Statement }
+import ./procedure { Branch, Procedure, Shape, Statement }
 import ./source { Fault, Spot, Warning }
 
 pub fn read(lines: [Text], edit warnings: List<Warning>) -> List<Procedure> {
@@ -103,10 +104,16 @@ fn read_block(edit sheet: Sheet, frame: Frame) -> List<Statement> {
       block.push(read_loop(edit sheet, found, band.spot()))
     } else if choices.is_header(sheet.grid, band) {
       below = bands.get(next) else fail Fault.missing_branches.at(band.bottom, band.left)
-      header = choices.read_header(edit sheet, band, below)
-      next += choices.divided_bands(sheet, bands[next..], header.divider)
-      branches = Frame { ..band, top: band.bottom, bottom: bands[next - 1].bottom }
-      block.push(read_choice(edit sheet, header, branches, band.spot()))
+      if cases.read_head(edit sheet, band, below) is some(head) {
+        next += choices.divided_bands(sheet, bands[next..], head.dividers)
+        branches = Frame { ..below, bottom: bands[next - 1].bottom }
+        block.push(read_case(edit sheet, head, branches, band.spot()))
+      } else {
+        header = choices.read_header(edit sheet, band, below)
+        next += choices.divided_bands(sheet, bands[next..], [header.divider])
+        branches = Frame { ..below, bottom: bands[next - 1].bottom }
+        block.push(read_choice(edit sheet, header, branches, band.spot()))
+      }
     } else if read_step(edit sheet, band) is some(step) {
       block.push(step)
     }
@@ -164,9 +171,7 @@ fn read_choice(
 ) -> Statement {
   left = read_block(edit sheet, Frame { ..branches, right: header.divider })
   right = read_block(edit sheet, Frame { ..branches, left: header.divider })
-  if not sheet.grid.is_wall(branches.bottom, header.divider) {
-    fail Fault.missing_divider.at(branches.bottom, header.divider)
-  }
+  check_foot(sheet.grid, branches, header.divider)
 
   shape: Shape = match header.yes_side {
     :left => :choice(left, right)
@@ -174,4 +179,29 @@ fn read_choice(
   }
 
   Statement { label: header.condition, shape, spot }
+}
+
+fn read_case(edit sheet: Sheet, head: cases.Head, frame: Frame, spot: Spot) -> Statement {
+  var branches = List<Branch>()
+  for at, column in frame.split_at(head.dividers) {
+    branches.push(Branch { label: head.labels[at], body: read_block(edit sheet, column) })
+  }
+
+  for divider in head.dividers { check_foot(sheet.grid, frame, divider) }
+  Statement { label: head.subject, shape: :case(with_otherwise_last(branches)), spot }
+}
+
+fn with_otherwise_last(take branches: List<Branch>) -> List<Branch> {
+  if branches.find_where(branch => branch.label is none) is some(at) {
+    otherwise = branches.remove(at)
+    branches.push(otherwise)
+  }
+
+  branches
+}
+
+fn check_foot(grid: Grid, branches: Frame, divider: Int) {
+  if not grid.is_wall(branches.bottom, divider) {
+    fail Fault.missing_divider.at(branches.bottom, divider)
+  }
 }

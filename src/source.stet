@@ -9,47 +9,49 @@ pub data Spot { row: Int, column: Int }
 // Something that stops a conversion.
 pub data Problem { spot: Spot, fault: Fault }
 
-pub table Fault       | message: Str {
-  not_utf8            | "this line isn't UTF-8"
-  control_character   | "this line has a control character"
-  no_procedure        | "there is no procedure here"
-  bad_indent          | "this line's indentation matches no block above it"
-  mixed_indent        | "tabs and spaces are both used for indentation by this line, so the nesting is uncertain; use only one of them"
-  missing_body        | "expected an indented body below this line; if it's a plain step, put 'step:' before it"
-  missing_label       | "expected more text after this keyword"
-  stray_else          | "this isn't the 'else' or 'else if' of any 'if'"
-  stray_end           | "a block ends where its indentation does; if this is a plain step, put 'step:' before it"
-  repeat_without_test | "expected a line such as 'until done' after the body of this 'repeat'"
-  nested_procedure    | "a procedure can't be inside another; if this is a plain step, put 'step:' before it"
-  outside_procedure   | "this line isn't indented under the procedure above it"
-  stray_case_line     | "only 'when …' lines and a last 'otherwise' can be directly under 'case'"
-  late_when           | "a 'when' can't come after 'otherwise'"
-  missing_branch_body | "expected an indented block below this line; for an empty branch, write 'pass'"
-  one_branch          | "a case needs two branches or more"
-  repeated_label      | "an earlier branch of this case has the same label"
-  second_otherwise    | "this case already has an 'otherwise' branch"
-  broken_wall         | "a wall is broken here, so it's uncertain which box the text beside it belongs to"
-  broken_line         | "a line is broken here, so it's uncertain where one box ends and the next begins"
-  stray_wall          | "this wall belongs to no choice or loop, so it's uncertain what owns the steps beside it"
-  stray_corner        | "a line is missing from this corner, so it's uncertain which box the text near it belongs to"
-  outside_chart       | "this text is outside the chart's border, so no box owns it"
-  no_chart            | "there is no chart here"
-  missing_border      | "a chart has to begin and end with a border such as +---+, with no blank line between them"
-  cut_off             | "the wall runs on past this border, so steps may be missing; if the chart ends here, draw a corner"
-  untitled_chart      | "it's uncertain whether this continues the chart above; join it to that one, or give it a title"
-  two_tests           | "this loop's frame runs both above and below its body, so it's uncertain when it's tested"
-  missing_test        | "this loop has no test"
-  broken_slant        | "a slant is broken in this row, so it's uncertain what's the condition and what's a branch's label"
-  drawn_condition     | "it's uncertain whether this is part of the condition or of the drawing; erase it, or quote it `like this'"
-  missing_condition   | "this choice has no condition between its slants"
-  unknown_answer      | "expected one label, yes or no, on this side of the slant"
-  unlabeled_branches  | "this choice's labels don't say which branch is yes and which is no"
-  shifted_answer      | "this row is out of line, so it's uncertain which branch its label belongs to"
-  missing_divider     | "expected a '+' where the wall between a choice's branches meets this line"
-  missing_branches    | "this choice has no branches below it"
-  extra_branch        | "this starts a third branch, but a choice has only two"
-  unknown_line        | "it's uncertain whether this is text or a line between two boxes; draw a line with '-'"
-  blank_row           | "a line may be missing from this empty row, so it's uncertain whether this box is one or two; draw the line, or close up the text"
+pub table Fault        | message: Str {
+  not_utf8             | "this line isn't UTF-8"
+  control_character    | "this line has a control character"
+  no_procedure         | "there is no procedure here"
+  bad_indent           | "this line's indentation matches no block above it"
+  mixed_indent         | "tabs and spaces are both used for indentation by this line, so the nesting is uncertain; use only one of them"
+  missing_body         | "expected an indented body below this line; if it's a plain step, put 'step:' before it"
+  missing_label        | "expected more text after this keyword"
+  stray_else           | "this isn't the 'else' or 'else if' of any 'if'"
+  stray_end            | "a block ends where its indentation does; if this is a plain step, put 'step:' before it"
+  repeat_without_test  | "expected a line such as 'until done' after the body of this 'repeat'"
+  nested_procedure     | "a procedure can't be inside another; if this is a plain step, put 'step:' before it"
+  outside_procedure    | "this line isn't indented under the procedure above it"
+  stray_case_line      | "only 'when …' lines and a last 'otherwise' can be directly under 'case'"
+  late_when            | "a 'when' can't come after 'otherwise'"
+  missing_branch_body  | "expected an indented block below this line; for an empty branch, write 'pass'"
+  one_branch           | "a case needs two branches or more"
+  repeated_label       | "an earlier branch of this case has the same label"
+  second_otherwise     | "this case already has an 'otherwise' branch"
+  broken_wall          | "a wall is broken here, so it's uncertain which box the text beside it belongs to"
+  broken_line          | "a line is broken here, so it's uncertain where one box ends and the next begins"
+  stray_wall           | "this wall belongs to no choice or loop, so it's uncertain what owns the steps beside it"
+  stray_corner         | "a line is missing from this corner, so it's uncertain which box the text near it belongs to"
+  outside_chart        | "this text is outside the chart's border, so no box owns it"
+  no_chart             | "there is no chart here"
+  missing_border       | "a chart has to begin and end with a border such as +---+, with no blank line between them"
+  cut_off              | "the wall runs on past this border, so steps may be missing; if the chart ends here, draw a corner"
+  untitled_chart       | "it's uncertain whether this continues the chart above; join it to that one, or give it a title"
+  two_tests            | "this loop's frame runs both above and below its body, so it's uncertain when it's tested"
+  missing_test         | "this loop has no test"
+  broken_slant         | "a slant is broken in this row, so it's uncertain what's the condition and what's a branch's label"
+  drawn_condition      | "it's uncertain whether this is part of the condition or of the drawing; erase it, or quote it `like this'"
+  missing_condition    | "this choice has no condition between its slants"
+  unknown_answer       | "expected one label, yes or no, on this side of the slant"
+  unlabeled_branches   | "this choice's labels don't say which branch is yes and which is no"
+  shifted_answer       | "this row is out of line, so it's uncertain which branch its label belongs to"
+  missing_subject      | "this case has no subject between its slants"
+  missing_branch_label | "this branch of a case has no label"
+  missing_divider      | "expected a '+' where the wall between two branches meets this line"
+  missing_branches     | "this choice has no branches below it"
+  extra_branch         | "this starts a third branch, but a choice has only two; a case has a label for each branch below its slants"
+  unknown_line         | "it's uncertain whether this is text or a line between two boxes; draw a line with '-'"
+  blank_row            | "a line may be missing from this empty row, so it's uncertain whether this box is one or two; draw the line, or close up the text"
 }
 
 // Something that's worth a look, but doesn't stop a conversion.
