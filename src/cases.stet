@@ -1,4 +1,4 @@
-// Recognizes a case's head, and reads its subject and its labels.
+// Recognizes a case's head, reads its subject and its labels, and says which labels need quotes.
 //
 //     +-------------------+
 //     |\     subject     /|
@@ -11,7 +11,7 @@ import ./choices
 import ./grid { Frame, Grid }
 import ./labels
 import ./marks
-import ./procedure
+import ./procedure { Branch }
 import ./source { Fault, Problem }
 
 // The labels run from left to right, and `otherwise` has none. The dividers are the columns of the
@@ -96,10 +96,26 @@ fn is_quoted(rows: [Text]) -> Bool { rows.any(row => labels.is_literal(row)) }
 
 // Says whether a pair of labels is a choice's, unless they're quoted. What's left of its slants may
 // be between them, as in "yes | / no".
-pub fn could_be_answers(left: Str, right: Str) -> Bool {
+fn could_be_answers(left: Str, right: Str) -> Bool {
   (first, _) = unicode.split_prefix_where(left, char => marks.mark_of(char) is not :left_slant)
   (_, second) = unicode.split_suffix_where(right, char => marks.mark_of(char) is not :right_slant)
   choices.could_label_side(first) and choices.could_label_side(second)
+}
+
+// What's written above a branch.
+pub data Caption { text: Text, in_quotes: Bool }
+
+// Quotes the labels that could be taken for `otherwise`, for a choice's, or for a row of slants.
+pub fn captions(branches: [Branch]) -> List<Caption> {
+  is_like_choice = branches is [left, right]
+    and left.label is some(first)
+    and right.label is some(second)
+    and could_be_answers(first, second)
+  branches.map(branch => {
+    text = branch.label else return Caption { text: "otherwise", in_quotes: false }
+    has_slant = text.chars.any(char => marks.mark_of(char) is :left_slant)
+    Caption { text, in_quotes: is_like_choice or has_slant or procedure.means_otherwise(text) }
+  })
 }
 
 // `slanted` is the part of the head that's above the labels.

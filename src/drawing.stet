@@ -1,8 +1,10 @@
 // Draws procedures as charts.
 import ./canvas { Canvas }
+import ./cases
 import ./labels
 import ./layout
-import ./procedure { Procedure, Statement }
+import ./marks
+import ./procedure { Branch, Procedure, Statement }
 import ./reading
 import ./source { Warning }
 
@@ -64,7 +66,6 @@ fn draw_block(edit canvas: Canvas, block: [Statement], slot: Slot) -> Int {
 fn draw_statement(edit canvas: Canvas, statement: Statement, slot: Slot) -> Int {
   match statement.shape {
     :step => draw_label(edit canvas, statement.label, slot)
-    :case(_) => panic("a case isn't drawn yet")
     :test_first(body) => {
       top = draw_label(edit canvas, statement.label, slot)
       left = layout.loop_wall(slot.left)
@@ -86,6 +87,7 @@ fn draw_statement(edit canvas: Canvas, statement: Statement, slot: Slot) -> Int 
       no_bottom = draw_block(edit canvas, no, Slot { ..slot, top, left: divider })
       max(yes_bottom, no_bottom)
     }
+    :case(branches) => draw_case(edit canvas, statement.label, branches, slot)
   }
 }
 
@@ -99,7 +101,18 @@ fn draw_label(edit canvas: Canvas, label: Str, slot: Slot) -> Int {
 // | \________   ________/ |
 // | yes      \ /       no |
 fn draw_header(edit canvas: Canvas, condition: Str, slot: Slot, divider: Int) -> Int {
-  rows = labels.wrap(condition, index => layout.condition_room(slot.left, slot.right, index))
+  last = draw_slants(edit canvas, condition, slot) + 1
+  for column in divider - 1..=divider + 1 { canvas.stroke(last - 1, column, ' ') }
+  canvas.write(last, slot.left + 2, "yes")
+  canvas.stroke(last, divider - 1, '\\')
+  canvas.stroke(last, divider + 1, '/')
+  canvas.write(last, slot.right - 3, "no")
+  last + 1
+}
+
+// Returns the flat row, which is the last that it draws.
+fn draw_slants(edit canvas: Canvas, label: Str, slot: Slot) -> Int {
+  rows = labels.wrap(label, index => layout.condition_room(slot.left, slot.right, index))
   for index in 0..=rows.size {
     row = slot.top + 1 + index
     inset = 1 + min(index, layout.most_inset)
@@ -108,16 +121,43 @@ fn draw_header(edit canvas: Canvas, condition: Str, slot: Slot, divider: Int) ->
     if rows.get(index) is some(text) {
       canvas.write(row, (slot.left + slot.right + 1 - labels.width(text)) / 2, text)
     } else {
-      for column in slot.left + inset + 1..slot.right - inset {
-        if (column - divider).abs() > 1 { canvas.stroke(row, column, '_') }
-      }
+      for column in slot.left + inset + 1..slot.right - inset { canvas.stroke(row, column, '_') }
     }
   }
 
-  last = slot.top + rows.size + 2
-  canvas.write(last, slot.left + 2, "yes")
-  canvas.stroke(last, divider - 1, '\\')
-  canvas.stroke(last, divider + 1, '/')
-  canvas.write(last, slot.right - 3, "no")
-  last + 1
+  slot.top + rows.size + 1
+}
+
+// |\     subject     /|
+// | \_______________/ |
+// | one | two | three |
+fn draw_case(edit canvas: Canvas, subject: Str, branches: [Branch], slot: Slot) -> Int {
+  dividers = layout.dividers(branches, slot.left, slot.right)
+  walls = List.filled(1, slot.left) + dividers + [slot.right]
+  flat_row = draw_slants(edit canvas, subject, slot)
+
+  var top = flat_row
+  for at, caption in cases.captions(branches) {
+    room = layout.label_room(walls[at], walls[at + 1])
+    rows = labels.wrap(caption.text, _ => room, caption.in_quotes)
+    for index, text in rows { canvas.write(flat_row + 1 + index, walls[at] + 2, text) }
+
+    // An empty row keeps a label's bar from meeting the wall of a loop below it.
+    may_meet = branches[at].body.first()?.shape is some(:test_last(_))
+      and marks.has_lone_bar(rows[rows.size - 1])
+    top = max(top, flat_row + rows.size + if may_meet { 2 } else { 1 })
+  }
+
+  var bottom = top
+  for at, branch in branches {
+    column = Slot { top, left: walls[at], right: walls[at + 1] }
+    bottom = max(bottom, draw_block(edit canvas, branch.body, column))
+  }
+
+  for divider in dividers {
+    for row in flat_row + 1..top { canvas.stroke(row, divider, '|') }
+    canvas.open_wall(top, divider)
+  }
+
+  bottom
 }

@@ -51,6 +51,42 @@ test "a later choice's divider doesn't continue an earlier one in the same colum
   expect reads_as(draw(parsed(code), 80), parsed(code))
 }
 
+fn labels_row(first: Str, second: Str) -> Text {
+  draw(parsed("case x\n {first}\n  a\n {second}\n  b"), 80)[3]
+}
+
+test labels_row {
+  "when true", "when false"   => "| `true' | `false' |"
+  "when default", "otherwise" => "| `default'  | otherwise |"
+  "when yes", "else"          => "| yes    | otherwise |"
+  "when yes", "when n/a"      => "| yes    | n/a   |"
+  `when \n`, "when a/"        => "| `\\n'   | `a/'  |"
+}
+
+test "a case reads back the same, whatever pair of labels it has" (
+  first: List<samples.Piece>,
+  second: List<samples.Piece>,
+) {
+  (left, right) = (samples.label_of(first), samples.label_of(second))
+  if left == right { return }
+  body = "\n  repeat\n   repeat\n    a\n   until b\n  until c"
+  procedures = parsed("case {left}\n when {left}{body}\n when {right}{body}")
+  width = each(samples.least_width(procedures), 200)
+  expect reads_as(draw(procedures, width), procedures)
+}
+
+test "a label's bar doesn't continue the wall of a loop below it" {
+  label = each("a|b", "'|b", "a' | b")
+  procedures = parsed("case x\n when {label}\n  repeat\n   a\n  until b\n else\n  c")
+  expect reads_as(draw(procedures, 80), procedures)
+}
+
+test "a case's walls don't continue those of the case above it, whatever its subject" {
+  subject = each("x", `a / \ b`, "a      b", "a | b")
+  procedures = parsed("case {subject}\n when a\n  b\n when c\n  d\n".repeat(2))
+  expect reads_as(draw(procedures, 80), procedures)
+}
+
 test "walls may meet a line in neighboring columns" {
   chart = draw(parsed("if a\n b\nrepeat\n repeat\n  c\n until d\nuntil e"), 18)
   expect chart.has("+---+---++-------+")

@@ -57,28 +57,28 @@ fn blends_in(text: Str) -> Bool {
     or marks.looks_ruled(text, fills_box: false)
 }
 
-// Returns the text as a row of its own.
-pub fn spelled(text: Str) -> Text {
+// Returns the text as a row of its own. It's quoted if it has to be, or if `in_quotes` asks for it.
+pub fn spelled(text: Str, in_quotes: Bool = false) -> Text {
   claim as_last_row(result) == text
   claim as_earlier_row(result) == text.bytes + [' ']
   claim as_earlier_row(result.bytes + ['~']) == text
 
   has_signs = is_quoted(text) or ends_word_with(text, '~') or is_hyphenated(text)
   has_blank_end = text.is_empty() or text.ends_with(" ")
-  if has_signs or has_blank_end or blends_in(text) { "`{text}'" } else { text }
+  if in_quotes or has_signs or has_blank_end or blends_in(text) { "`{text}'" } else { text }
 }
 
 // Returns the row that holds the first `cut` bytes of the text, and the text that's left.
-fn break_at(text: Str, cut: Int) -> (Text, Str) {
+fn break_at(text: Str, cut: Int, in_quotes: Bool) -> (Text, Str) {
   require 0 <= cut < text.size
   claim as_earlier_row(result.0) + result.1.bytes == text
 
-  row = spelled(text[..cut])
+  row = spelled(text[..cut], in_quotes)
   if text[cut] == ' ' { (row, text[cut + 1..]) } else { (row + "~", text[cut..]) }
 }
 
 // Chooses the last space that fits, or else splits a word. Returns none if all of the text fits.
-fn best_cut(text: Str, room: Int) -> Int? {
+fn best_cut(text: Str, room: Int, in_quotes: Bool) -> Int? {
   require room >= least_room
 
   var cuts = List<Int>(), used = 0
@@ -89,30 +89,32 @@ fn best_cut(text: Str, room: Int) -> Int? {
     if used > room { break }
   }
 
-  if used <= room and width(spelled(text)) <= room { return none }
-  cut = cuts.last_where(at => text[at] == ' ' and fits(text, at, room))
-    else cuts.last_where(at => fits(text, at, room))
+  if used <= room and width(spelled(text, in_quotes)) <= room { return none }
+  cut = cuts.last_where(at => text[at] == ' ' and fits(text, at, room, in_quotes))
+    else cuts.last_where(at => fits(text, at, room, in_quotes))
     else panic("one character always fits")
   cut
 }
 
-fn fits(text: Str, cut: Int, room: Int) -> Bool { width(break_at(text, cut).0) <= room }
+fn fits(text: Str, cut: Int, room: Int, in_quotes: Bool) -> Bool {
+  width(break_at(text, cut, in_quotes).0) <= room
+}
 
 // `room` gives the width of each row, since a choice's rows narrow between its slants.
-pub fn wrap(label: Str, room: fn(Int) -> Int) -> List<Text> {
+pub fn wrap(label: Str, room: fn(Int) -> Int, in_quotes: Bool = false) -> List<Text> {
   // Unwrapping gives the label back, to the byte.
   claim unwrap(result) == label
 
   var rows = List<Text>(), rest = label
-  while best_cut(rest, room(rows.size)) is some(cut) {
+  while best_cut(rest, room(rows.size), in_quotes) is some(cut) {
     invariant rows.flat_map(each => as_earlier_row(each)) + rest.bytes == label
 
-    (row, after) = break_at(rest, cut)
+    (row, after) = break_at(rest, cut, in_quotes)
     rows.push(row)
     rest = after
   }
 
-  rows.push(spelled(rest))
+  rows.push(spelled(rest, in_quotes))
   rows
 }
 

@@ -32,7 +32,9 @@ type Room = Int where 5 <= it <= 30
 
 test "wrapped rows fit, and give the label back" (pieces: List<Piece>, room: Room) {
   label = label_of(pieces)
-  rows = wrap(label, _ => room)
+  in_quotes = each(false, true)
+  rows = wrap(label, _ => room, in_quotes)
+  expect not in_quotes or rows.all(row => is_literal(row))
   expect rows.all(row => 1 <= width(row) <= room and row == row.trim())
   expect unwrap(rows) == label
 }

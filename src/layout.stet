@@ -1,9 +1,10 @@
 // Decides which columns a chart's walls go in.
 //
-// Loops' inner walls go in even columns and choices' dividers in odd ones. So one never seems to
-// continue the other, and a gap in either can't leave a chart that looks whole.
+// Loops' inner walls go in even columns and the dividers between branches in odd ones. So one never
+// seems to continue the other, and a gap in either can't leave a chart that looks whole.
+import ./cases
 import ./labels
-import ./procedure { Statement }
+import ./procedure { Branch, Statement }
 
 // How much a label may be squeezed.
 pub type Fit = split_words | whole_words | one_row
@@ -29,14 +30,14 @@ pub fn loop_wall(left: Int) -> Int { left + 4 - left % 2 }
 
 fn odd_from(column: Int) -> Int { column + 1 - column % 2 }
 
-fn room_for(label: Str, fit: Fit) -> Int {
+fn room_for(label: Str, fit: Fit, in_quotes: Bool = false) -> Int {
   var room = labels.least_room
   match fit {
     :split_words => {}
     :whole_words => for word in label.words() {
-      room = max(room, labels.width(labels.spelled(word)))
+      room = max(room, labels.width(labels.spelled(word, in_quotes)))
     }
-    :one_row => room = max(room, labels.width(labels.spelled(label)))
+    :one_row => room = max(room, labels.width(labels.spelled(label, in_quotes)))
   }
 
   room
@@ -56,7 +57,8 @@ pub fn right_wall(block: [Statement], left: Int, fit: Fit) -> Int {
     for_label = left + box_margin + room_for(statement.label, fit)
     right = max(right, match statement.shape {
       :step => for_label
-      :case(_) => panic("a case isn't drawn yet")
+      :case(branches) =>
+        left + max(header_span(statement.label, fit), branch_spans(branches, left, fit).sum())
       :test_first(body) | :test_last(body) => max(for_label, right_wall(body, loop_wall(left), fit))
       :choice(yes, no) => max(
         left + header_span(statement.label, fit),
@@ -93,6 +95,46 @@ pub fn divider(yes: [Statement], no: [Statement], left: Int, right: Int) -> Int 
     }
 
     return first + share - share % 2
+  }
+
+  panic("the chart's width was checked")
+}
+
+// Returns the least distance from each branch's left wall to its right one.
+fn branch_spans(branches: [Branch], left: Int, fit: Fit) -> List<Int> {
+  var spans = List<Int>(), wall = left
+  for at, caption in cases.captions(branches) {
+    for_label = wall + box_margin + room_for(caption.text, fit, caption.in_quotes)
+    least = max(for_label, right_wall(branches[at].body, wall, fit))
+    right = if at < branches.size - 1 { odd_from(least) } else { least }
+    spans.push(right - wall)
+    wall = right
+  }
+
+  spans
+}
+
+// Does for a case what `divider` does for a choice.
+pub fn dividers(branches: [Branch], left: Int, right: Int) -> List<Int> {
+  for fit in reverse Fit.all {
+    spans = branch_spans(branches, left, fit)
+    spare = right - left - spans.sum()
+    if spare < 0 { continue }
+
+    roomy = branch_spans(branches, left, roomier(fit))
+    var wants = List.filled_by(spans.size, at => max(roomy[at] - spans[at], 0))
+    if wants.sum() == 0 { wants = List.filled(spans.size, 1) }
+    all_wants = wants.sum()
+
+    var columns = List<Int>(), nearest = left, wanted = 0
+    for at in 0..spans.size - 1 {
+      nearest += spans[at]
+      wanted += wants[at]
+      share = spare * wanted / all_wants
+      columns.push(nearest + share - share % 2)
+    }
+
+    return columns
   }
 
   panic("the chart's width was checked")

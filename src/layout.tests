@@ -19,3 +19,16 @@ test "spare columns go to the branch that can use them" {
   expect divider(short, long, 0, 31) == 9
   expect divider(long, long, 0, 31) == 15
 }
+
+fn dividers_within(right: Int) -> List<Int> {
+  code = "case a\n when b\n  wait\n when c\n  send it to the desk at the back\n otherwise\n  pass"
+  :case(branches) = block_of(code)[0].shape else panic("it's a case")
+  dividers(branches, 0, right)
+}
+
+test dividers_within {
+  25 => [9, 17]
+  45 => [9, 33]
+  55 => [9, 43]
+  67 => [13, 51]
+}

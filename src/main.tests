@@ -417,3 +417,54 @@ test "a case that has lost a wall or its labels gives no pseudocode" with scenar
     }
   })
 }
+
+test "a case is drawn as a case box, and read back" with scenarios {
+  code = """
+    case payment method
+      when card
+        take the money
+      when invoice
+        send a bill
+      otherwise
+        reject it
+
+    """
+  drawn = """
+    +------------------------------------------+
+    |\\             payment method             /|
+    | \\______________________________________/ |
+    | card           | invoice     | otherwise |
+    +----------------+-------------+-----------+
+    | take the money | send a bill | reject it |
+    +----------------+-------------+-----------+
+
+    """
+  with_tool(() => {
+    expect run_command("draw", input: code) == CommandResult { stdout: drawn }
+    expect run_command("read", input: drawn) == CommandResult { stdout: code }
+  })
+}
+
+test "a case with a label twice, or too little room, gives no chart" with scenarios {
+  twice = """
+    case region
+      when north
+        by rail
+      when south
+        by road
+      when north
+        by sea
+
+    """
+  regions = "CASE region\n  When north\n    by rail\n  When south\n    pass\n  Else\n    by sea\n"
+  with_tool(() => {
+    expect run_command("draw", input: twice) == CommandResult {
+      exit_code: 1,
+      stderr: "<stdin>:6:3: error: an earlier branch of this case has the same label\n    when north\n    ^\n",
+    }
+
+    expect run_command("draw --width 12", input: regions)
+      == CommandResult { exit_code: 1, stderr: "structogram: this needs a width of at least 26\n" }
+    expect run_command("draw --width 26", input: regions).exit_code == 0
+  })
+}

@@ -29,6 +29,10 @@ pub table Piece | text: Str {
   wide          | "漢"
   accent        | "\u{301}"
   yes           | "yes"
+  no            | "N"
+  default_word  | "Default"
+  case_word     | "case "
+  when_word     | "when "
   hash          | "#"
   if_word       | "if "
   else_word     | "else"
@@ -56,10 +60,11 @@ pub fn block(edit rng: random.Rng, depth: Int) -> List<Statement> {
   for _ in 0..rng.below(4) {
     text = label(edit rng)
     keyword = loop_keywords[rng.below(loop_keywords.size)]
-    statements.push(match if depth == 0 { 0 } else { rng.below(6) } {
+    statements.push(match if depth == 0 { 0 } else { rng.below(7) } {
       0 | 1 => statement(text, :step)
       2 => statement("{keyword} {text}", :test_first(block(edit rng, depth - 1)))
       3 => statement("{keyword} {text}", :test_last(block(edit rng, depth - 1)))
+      4 => statement(text, :case(branches(edit rng, depth - 1)))
       else => {
         yes = block(edit rng, depth - 1)
         statement(text, :choice(yes, block(edit rng, depth - 1)))
@@ -68,6 +73,27 @@ pub fn block(edit rng: random.Rng, depth: Int) -> List<Statement> {
   }
 
   statements
+}
+
+const keyword_labels: List<Text> = [
+  "yes", "No", "[T]", "_f_", "else", "otherwise", "DEFAULT", "y/n",
+]
+
+fn branches(edit rng: random.Rng, depth: Int) -> List<Branch> {
+  var texts = Set<Text>()
+  count = [2, 2, 3, 4][rng.below(4)]
+  while texts.size < count {
+    keyword = keyword_labels[rng.below(keyword_labels.size)]
+    texts.add(if rng.chance(0.4) { keyword } else { label(edit rng) })
+  }
+
+  var found = List<Branch>()
+  for text in texts {
+    found.push(Branch { label: text, body: block(edit rng, depth) })
+  }
+
+  if rng.chance(0.4) { found[count - 1].label = none }
+  found
 }
 
 pub fn label(edit rng: random.Rng) -> Text {
