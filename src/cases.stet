@@ -27,7 +27,13 @@ pub fn read_head(edit sheet: Sheet, band: Frame, below: Frame) -> Head? {
   sheet.note_corners(band)
   slanted = Frame { ..band, bottom: strip.top + 1 }
   subject = choices.read_subject(edit sheet, slanted)
-  for divider in dividers { refuse_wall_among_slants(sheet.grid, slanted, divider) }
+  for divider in dividers {
+    refuse_wall_among_slants(sheet.grid, slanted, divider)
+
+    // Two branches are too few for a case and its neighbor.
+    if dividers.size > 1 { refuse_joined_heads(sheet.grid, slanted, divider) }
+  }
+
   for row in strip.top + 1..strip.bottom { check_label_row(sheet.grid, strip, row, dividers) }
 
   var found = List<Text?>(), seen = Set<Text?>()
@@ -118,25 +124,34 @@ pub fn captions(branches: [Branch]) -> List<Caption> {
   })
 }
 
-// `slanted` is the part of the head that's above the labels.
+// `slanted` is the part of the head that's above the labels. A later row of it that a wall runs
+// through may be a row of labels, as in "\a | b/".
 fn refuse_wall_among_slants(grid: Grid, slanted: Frame, divider: Int) {
-  var is_crossed = false
-  for row in slanted.top + 1..slanted.bottom {
-    slants = choices.slants_in(grid, slanted, row) else continue
-    text = grid.text_between(row, slants.left, slants.right)
-    if row > slanted.top + 1 and grid.is_lone_bar(row, divider) and not labels.is_literal(text) {
+  for row in slanted.top + 2..slanted.bottom {
+    if grid.is_lone_bar(row, divider)
+        and not labels.is_literal(between_slants(grid, slanted, row)) {
       fail Fault.drawn_condition.at(row, divider)
     }
+  }
+}
 
-    is_flat = grid.mark(row, divider) is :underscore and choices.is_filling(text)
-    is_crossed = is_crossed or is_flat
+fn between_slants(grid: Grid, slanted: Frame, row: Int) -> Str {
+  slants = choices.slants_in(grid, slanted, row) else return ""
+  grid.text_between(row, slants.left, slants.right)
+}
+
+// A wall that comes down from above may have run on, between this head and a neighbor's boxes. A
+// flat row across its column shows that it didn't.
+fn refuse_joined_heads(grid: Grid, slanted: Frame, divider: Int) {
+  if grid.mark(slanted.top, divider) is :dash { return }
+  for row in slanted.top + 1..slanted.bottom {
+    if grid.mark(row, divider) is :underscore
+        and choices.is_filling(between_slants(grid, slanted, row)) {
+      return
+    }
   }
 
-  // A wall that comes down from above may have run on, between this head and a neighbor's boxes.
-  comes_down = grid.mark(slanted.top, divider) is not :dash
-  if comes_down and not is_crossed and may_end_head(grid, slanted, divider) {
-    fail Fault.broken_wall.at(slanted.top + 1, divider)
-  }
+  if may_end_head(grid, slanted, divider) { fail Fault.broken_wall.at(slanted.top + 1, divider) }
 }
 
 // Says whether a head's first row looks as if one head ended at the column, or another began there.

@@ -103,7 +103,24 @@ test "a wall that's broken further down doesn't end the case" {
   above =
     "+-----------+\n|\\    x    /|\n| a | b | c |\n+---+---+---+\n| 1 | 2 | 3 |\n+---+---+---+\n"
   expect outline_of(above + "| 4 | 5   6 |\n+---+-------+") == "broken_wall at 7:9"
-  expect outline_of(above + "| 4   5   6 |\n+-------+---+") == "broken_wall at 7:5"
+  expect outline_of(above + "| 4   5   6 |\n+---+---+---+") == "broken_wall at 7:5"
+  expect outline_of(above + "| 4   5 | 6 |\n+-----------+") == "broken_wall at 7:5"
+  expect outline_of(above + "| 4   5   6 |\n+------- ---+") == "broken_wall at 7:5"
+  expect outline_of(above + "| 4   5   6 |\n+-------+---+") == "stray_corner at 8:9"
+}
+
+test "a loop may follow a case with its wall in line with one of several dividers" {
+  above =
+    "+-----------+\n|\\    x    /|\n| a | b | c |\n+---+---+---+\n| 1 | 2 | 3 |\n+---+---+---+\n"
+  loop_rows = each(
+    "| while d   |\n|   +-------+\n|   | 4     |\n+---+-------+",
+    "| while d   |\n|       +---+\n|       | 4 |\n+-------+---+",
+  )
+  expect outline_of(above + loop_rows) == "case x; when a; 1; when b; 2; when c; 3; while d; 4"
+
+  step_then_loop =
+    "| 4         |\n+-------+---+\n|       | 5 |\n|       +---+\n| until d   |\n+-----------+"
+  expect outline_of(above + step_then_loop).ends_with("when c; 3; 4; repeat; 5; until d")
 }
 
 test "a loop's wall below the head parts no labels, even under a quoted bar" {

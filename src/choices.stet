@@ -295,15 +295,22 @@ fn is_divided(sheet: Sheet, band: Frame, dividers: [Int]) -> Bool {
   grid = sheet.grid
   if dividers.any(divider => is_whole_wall(grid, band, divider)) { return true }
 
-  // Otherwise the foot of a wall is enough, so that a broken divider is reported, and its two steps
-  // aren't read as one that follows the choice.
+  // Otherwise the foot of each wall is enough, so that a broken divider is reported, and its two
+  // steps aren't read as one that follows the choice.
   row = band.bottom - 1
   is_text = labels.is_literal(grid.text_between(row, band.left, band.right))
-  foot = dividers.first_where(
+  feet = dividers.filter(
     divider => grid.mark(band.bottom, divider) is not :dash
       or (grid.is_lone_bar(row, divider) and not is_text)
-  ) else return false
+  )
 
-  // But the next choice, or one inside a loop, may have its own divider in the same column.
-  not is_header(grid, band) and not loops.has_inner_wall(sheet, band, before: foot)
+  // The next choice, or one inside a loop, may have its own divider in the same column.
+  if feet.is_empty() or is_header(grid, band) { return false }
+  if feet.size == dividers.size {
+    return not loops.has_inner_wall(sheet, band, before: feet[0])
+  }
+
+  // If some of a case's walls have left no trace, a loop here or just below explains the others.
+  not loops.has_inner_wall(sheet, band, before: band.right)
+    and feet.any(foot => grid.mark(band.bottom, foot) is not :corner or grid.is_lone_bar(row, foot))
 }

@@ -83,7 +83,7 @@ test "a label's bar doesn't continue the wall of a loop below it" {
 
 test "a case's walls don't continue those of the case above it, whatever its subject" {
   subject = each("x", `a / \ b`, "a      b", "a | b")
-  procedures = parsed("case {subject}\n when a\n  b\n when c\n  d\n".repeat(2))
+  procedures = parsed("case {subject}\n when a\n  b\n when c\n  d\n else\n  e\n".repeat(2))
   expect reads_as(draw(procedures, 80), procedures)
 }
 

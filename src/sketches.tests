@@ -2,7 +2,7 @@
 // follow README.md's notation, and share no code with the program's own drawing or reading.
 import random
 import unicode
-import ./procedure { Procedure, Shape, Statement }
+import ./procedure { Branch, Procedure, Shape, Statement }
 import ./source { Spot }
 
 // The corners run from top left to bottom right, with the tees and the cross between them.
@@ -52,6 +52,8 @@ const answer_pairs: List<(Text, Text)> = [
 
 const widest_answer = 5
 
+const otherwise_words: List<Text> = ["else", "Else", "default", "OTHERWISE"]
+
 pub type Role = blank | text | line | wall | corner | slant
 
 // The second column of a wide character has no glyph.
@@ -67,7 +69,21 @@ pub fn Sketch.lines(self) -> List<Text> {
 
 // Says whether a sound chart looks just like a broken one here.
 pub fn Sketch.looks_broken_at(self, spot: Spot) -> Bool {
-  @is_between_walls(spot) or @has_dash_at_corner(spot) or @repeats_one_sign(spot)
+  @is_between_walls(spot)
+    or @has_dash_at_corner(spot)
+    or @repeats_one_sign(spot)
+    or @has_slash_between_walls(spot)
+}
+
+// Where a subject parts a case's wall from one above it, a slash looks like the end of a head.
+fn Sketch.has_slash_between_walls(self, spot: Spot) -> Bool {
+  row = @rows[spot.row]
+  before = row[..spot.column].last_where(cell => cell.glyph != " ")
+  after = row[spot.column + 1..].first_where(cell => cell.glyph != " ")
+  below = @rows[spot.row..].map(each => each[spot.column]).first_where(cell => cell.is_border())
+  @rows[spot.row - 1][spot.column].role is :corner
+    and below?.role == :wall
+    and (before == Cell { glyph: "/", role: :text } or after == Cell { glyph: `\`, role: :text })
 }
 
 // Two walls that end opposite each other look like one with a gap.
@@ -115,22 +131,32 @@ pub fn new(edit rng: random.Rng, depth: Int) -> Sketch {
 type Plan =
   | step(Label)
   | split(Label, yes_is_left: Bool, List<Plan>, List<Plan>)
+  | fan(Label, List<Column>)
   | frame(Label, test_is_above: Bool, List<Plan>)
 
 type Label = List<Text>
 
+// One branch of a case.
+type Column { label: Label, body: List<Plan> }
+
+fn random_label(edit rng: random.Rng) -> Label {
+  var label = List<Text>()
+  for _ in 0..=rng.below(3) { label.push(phrases[rng.below(phrases.size)]) }
+  label
+}
+
 fn random_block(edit rng: random.Rng, depth: Int) -> List<Plan> {
   var block = List<Plan>()
   for _ in 0..rng.below(4) {
-    var label = List<Text>()
-    for _ in 0..=rng.below(3) { label.push(phrases[rng.below(phrases.size)]) }
+    var label = random_label(edit rng)
     is_heads = rng.chance(0.5)
-    block.push(match if depth == 0 { 0 } else { rng.below(3) } {
+    block.push(match if depth == 0 { 0 } else { rng.below(4) } {
       0 => :step(label)
       1 => {
         label.insert(0, ["while", "until", "for", "repeat"][rng.below(4)])
         :frame(label, is_heads, random_block(edit rng, depth - 1))
       }
+      2 => :fan(label, random_columns(edit rng, depth - 1))
       else => {
         left = random_block(edit rng, depth - 1)
         :split(label, is_heads, left, random_block(edit rng, depth - 1))
@@ -141,12 +167,49 @@ fn random_block(edit rng: random.Rng, depth: Int) -> List<Plan> {
   block
 }
 
+fn random_columns(edit rng: random.Rng, depth: Int) -> List<Column> {
+  var columns = List<Column>()
+  count = [2, 2, 3, 4][rng.below(4)]
+  otherwise_at = rng.below(2 * count)
+  while columns.size < count {
+    var label = random_label(edit rng)
+    if columns.size == otherwise_at { label = [otherwise_words[rng.below(otherwise_words.size)]] }
+    if columns.any(column => column.label == label) { continue }
+
+    // With only words for yes and no, two branches would be a choice.
+    if count == 2 and columns is [first] and is_answer(first.label) and is_answer(label) {
+      continue
+    }
+
+    columns.push(Column { label, body: random_block(edit rng, depth) })
+  }
+
+  columns
+}
+
+fn is_answer(label: Label) -> Bool { label is ["n" | "no" | "else" | "Else"] }
+
+fn branches_meant(columns: [Column]) -> List<Branch> {
+  var labeled = List<Branch>(), last = List<Branch>()
+  for column in columns {
+    body = meaning(column.body)
+    if otherwise_words.has(column.label[0]) {
+      last.push(Branch { label: none, body })
+    } else {
+      labeled.push(Branch { label: column.label.join(" "), body })
+    }
+  }
+
+  labeled + last
+}
+
 fn meaning(block: [Plan]) -> List<Statement> {
   block.map(plan => {
     (label, shape) = match plan {
       :step(label) => (label, Shape.step)
       :split(label, true, left, right) => (label, Shape.choice(meaning(left), meaning(right)))
       :split(label, false, left, right) => (label, Shape.choice(meaning(right), meaning(left)))
+      :fan(label, columns) => (label, Shape.case(branches_meant(columns)))
       :frame(label, true, body) => (label, Shape.test_first(meaning(body)))
       :frame(label, false, body) => (label, Shape.test_last(meaning(body)))
     }
@@ -161,11 +224,14 @@ fn least_span(block: [Plan]) -> Int {
     :step(_) => widest_phrase + 1
     :split(_, _, left, right) =>
       max(least_span(left) + least_span(right), 2 * (widest_answer + 1) + widest_phrase + 1)
+    :fan(_, columns) => max(columns.sum(column => column.least_span()), widest_phrase + 1 + 2 * 4)
     :frame(_, _, body) => 2 + least_span(body)
   })
 
   spans.max() else widest_phrase + 1
 }
+
+fn Column.least_span(self) -> Int { max(least_span(@body), unicode.display_width(@label[0]) + 1) }
 
 // The directions in which a border leaves a cell.
 data Arms { up: Bool = false, down: Bool = false, left: Bool = false, right: Bool = false }
@@ -230,7 +296,67 @@ fn Artist.statement(edit self, plan: Plan, top: Int, left: Int, right: Int) -> F
         open_walls: first.open_walls + second.open_walls + [Spot { row, column }],
       }
     }
+    :fan(subject, columns) => @fan(subject, columns, top, left, right)
   }
+}
+
+fn Artist.fan(
+  edit self,
+  subject: Label,
+  columns: [Column],
+  top: Int,
+  left: Int,
+  right: Int,
+) -> Foot {
+  var walls: List<Int> = [left]
+  for at in 1..columns.size {
+    rest = columns[at..].sum(column => column.least_span())
+    walls.push(@wall_between(walls[at - 1] + columns[at - 1].least_span(), right - rest))
+  }
+
+  walls.push(right)
+  last_slant = @subject(subject, top, left, right)
+  var line = last_slant
+  for at, column in columns {
+    line = max(line, @box(column.label, last_slant, walls[at], walls[at + 1]).row)
+  }
+
+  // The walls run up into the head, and end there without a corner.
+  for wall in walls[1..columns.size] {
+    for row in last_slant + 1..line { @put("{@pen.bar}", :wall, row, wall) }
+    @borders.get_or_insert(Spot { row: line, column: wall }, Arms {}).up = true
+  }
+
+  var foot = Foot { row: line }
+  for at, column in columns {
+    branch = @block(column.body, line, walls[at], walls[at + 1])
+    foot.row = max(foot.row, branch.row)
+    foot.open_walls += branch.open_walls
+    if at > 0 { foot.open_walls.push(Spot { row: line, column: walls[at] }) }
+  }
+
+  foot
+}
+
+// Draws a case's slants, which may end in a flat row or an empty one, and returns their last row.
+fn Artist.subject(edit self, subject: Label, top: Int, left: Int, right: Int) -> Int {
+  var row = top
+  for text in @wrapped(subject, right - left - 1 - 2 * subject.size) {
+    row += 1
+    @slants(row, left + row - top, right - (row - top))
+    @place(text, row, left + row - top, right - (row - top))
+  }
+
+  style = HeaderStyle.all[@rng.below(HeaderStyle.all.size)]
+  if style is :compact { return row }
+  row += 1
+  inset = row - top
+  @slants(row, left + inset, right - inset)
+  if style is :flat {
+    for column in left + inset + 1..right - inset { @put("_", :slant, row, column) }
+  }
+
+  row
 }
 
 // People line their walls up, so this often picks a column that has had one already.
