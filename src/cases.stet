@@ -34,7 +34,7 @@ pub fn read_head(edit sheet: Sheet, band: Frame, below: Frame) -> Head? {
     if dividers.size > 1 { refuse_joined_heads(sheet.grid, slanted, divider) }
   }
 
-  for row in strip.top + 1..strip.bottom { check_label_row(sheet.grid, strip, row, dividers) }
+  for row in strip.top + 1..strip.bottom { check_label_row(sheet, strip, row, dividers) }
 
   var found = List<Text?>(), seen = Set<Text?>()
   for box in strip.split_at(dividers) {
@@ -168,7 +168,9 @@ fn may_end_head(grid: Grid, head: Frame, column: Int) -> Bool {
 }
 
 // Refuses what's left of a line above the branches, or of slants that run down among the labels.
-fn check_label_row(grid: Grid, strip: Frame, row: Int, dividers: [Int]) {
+fn check_label_row(sheet: Sheet, strip: Frame, row: Int, dividers: [Int]) {
+  grid = sheet.grid
+  sheet.refuse_partial_line(strip, row)
   if grid.text_between(row, strip.left, strip.right).is_empty() {
     fail Fault.broken_wall.at(row, dividers[0])
   }
@@ -196,7 +198,7 @@ fn is_in_quoted_label(grid: Grid, strip: Frame, row: Int, dividers: [Int], colum
 
 // Returns none for `otherwise`.
 fn read_label(edit sheet: Sheet, box: Frame, head_top: Int) -> Text? {
-  for column in box.left + 1..box.right { refuse_lost_divider(sheet.grid, box, column, head_top) }
+  for column in box.left + 1..box.right { refuse_lost_divider(sheet, box, column, head_top) }
   rows = sheet.label_rows(box)
   label: Text = labels.unwrap(rows).trim()
   if label.is_empty() {
@@ -207,16 +209,18 @@ fn read_label(edit sheet: Sheet, box: Frame, head_top: Int) -> Text? {
 }
 
 // Refuses a label that may be two, with their wall in the column.
-fn refuse_lost_divider(grid: Grid, box: Frame, column: Int, head_top: Int) {
+fn refuse_lost_divider(sheet: Sheet, box: Frame, column: Int, head_top: Int) {
+  grid = sheet.grid
   if grid.mark(box.bottom, column) is :blank and may_hide_wall(grid, box, column, head_top) {
     fail Fault.missing_divider.at(box.bottom, column)
   }
 
   for row in box.top + 1..box.bottom {
-    if not grid.is_lone_bar(row, column) { continue }
+    end = sheet.row_end(box, row)
+    if column == end or not grid.is_lone_bar(row, column) { continue }
     is_padded = grid.mark(row, column - 1) is :blank or grid.mark(row, column + 1) is :blank
     if (is_padded or grid.is_lone_bar(box.bottom + 1, column))
-        and not labels.is_literal(grid.text_between(row, box.left, box.right)) {
+        and not labels.is_literal(grid.text_between(row, box.left, end)) {
       fail Fault.missing_divider.at(box.bottom, column)
     }
   }

@@ -64,6 +64,8 @@ test head_with {
   "| \\ a + b / |\n| a |   |c~ |\n|   | b |d  |" => "case x a + b; when a; 1; when b; 2; when cd; 3"
   "| a | b | cde |"                              => "case x; when a; 1; when b; 2; when cde; 3; ragged_edge"
   "| a | b | c |\n|       | d |"                 => "case x; when a; 1; when b; 2; when c d; 3; gap"
+  "| a | b | c|"                                 => "case x; when a; 1; when b; 2; when c; 3; ragged_edge"
+  "| a | b | c | d |"                            => "outside_chart at 3:17"
   "| a |   | c |"                                => "missing_branch_label at 3:6"
   "| a | b | a |"                                => "repeated_label at 3:10"
   "| a | b   c |"                                => "broken_wall at 3:9"
@@ -75,9 +77,15 @@ test head_with {
   "|a \\| b |/ c|"                               => "broken_slant at 3:4"
 }
 
+test "a break in the line below a choice's labels is reported there, though it looks like a case" {
+  expect outline_of(
+    "+-------+\n|\\  x  /|\n| y   n |\n+---+-  +\n| a | b |\n+---+---+\n| c | d |\n+---+---+"
+  ) == "broken_line at 4:5"
+}
+
 test "a step doesn't become a label when the line above it is broken" {
   expect head_with("| a | b | c |\n|   |   |   |\n| d |   |   |") == "blank_row at 4:2"
-  expect head_with("| a | b | c |\n+---+   +---+\n| d |   | f |") == "stray_corner at 4:5"
+  expect head_with("| a | b | c |\n+---+   +---+\n| d |   | f |") == "broken_line at 4:5"
   expect head_with("| a | b | c |\n|===|===|===|\n| d | e | f |") == "unknown_line at 4:2"
 
   // These were choices with one label.
