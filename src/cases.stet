@@ -20,6 +20,15 @@ pub data Head { subject: Text, labels: List<Text?>, dividers: List<Int> }
 
 // Returns none if the head is a choice's, sound or not. `below` is the next band.
 pub fn read_head(edit sheet: Sheet, band: Frame, below: Frame) -> Head? {
+  // There are two branches or more, each with a label of its own, and at most one is `otherwise`.
+  claim if succeeds and result is some(head) {
+    head.labels.size == head.dividers.size + 1
+      and head.labels.size >= 2
+      and every later in 0..head.labels.size {
+        every at in 0..later { head.labels[at] != head.labels[later] }
+      }
+  }
+
   strip = try label_strip(sheet, band)
   dividers = dividers_of(sheet, strip, below)
   if dividers.is_empty() or (dividers is [only] and is_choice(sheet, strip, only)) { return none }

@@ -199,7 +199,12 @@ fn ways_out(statement: Statement, place: Place) -> (Bool, Bool) {
     }
     :case(branches) => {
       var goes_on = false, leaves_round = false
-      for branch in branches {
+      for at, branch in branches {
+        invariant goes_on == any_branch_may_end(branches, place, at, :next_statement)
+        invariant leaves_round
+          == (any_branch_may_end(branches, place, at, :next_round)
+            or any_branch_may_end(branches, place, at, :out_of_loop))
+
         flow = flow_of(branch.body, place)
         goes_on = goes_on or flow.goes_on
         leaves_round = leaves_round or flow.leaves_round
@@ -336,4 +341,14 @@ pub proof fn a_return_strands_the_rest(block: [Statement], place: Place, at: Int
   claim not block_may_end(block, place, later, :next_statement)
 
   if later > at + 1 { a_return_strands_the_rest(block, place, at, later - 1) }
+}
+
+// A case strands what follows it exactly if it has an `otherwise`, and no branch can reach its end.
+pub proof fn when_a_case_strands(statement: Statement, place: Place) {
+  claim if statement.shape is :case(branches) {
+    may_end(statement, place, :next_statement)
+      == ((every branch in branches { branch.label is not none }) or any branch in branches {
+        block_may_end(branch.body, place, branch.body.size, :next_statement)
+      })
+  }
 }

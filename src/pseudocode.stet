@@ -295,10 +295,17 @@ fn Parser.else_branch(edit self, indent: Int) -> List<Statement> {
 }
 
 fn Parser.case(edit self, header: Line) -> Statement {
+  claim if succeeds {
+    result.shape is :case(found) and found.size >= 2 and is_well_labeled(found)
+  }
+
   subject = header.after("case")
   indent = @unread[0].spot.column
   var branches = List<Branch>(), labels = Set<Text?>()
   while @next_at(indent) is some(line) {
+    invariant every branch in branches { labels.has(branch.label) }
+    invariant is_well_labeled(branches)
+
     label = line.branch_label()
     if labels.has(none) {
       fail line.problem(if label is none { :second_otherwise } else { :late_when })
@@ -311,6 +318,15 @@ fn Parser.case(edit self, header: Line) -> Statement {
 
   if branches.size < 2 { fail header.problem(:one_branch) }
   Statement { label: subject, shape: :case(branches), spot: header.spot }
+}
+
+// Each branch has a label of its own, and only the last may be `otherwise`.
+spec fn is_well_labeled(branches: [Branch]) -> Bool {
+  every later in 0..branches.size {
+    every at in 0..later {
+      branches[at].label is not none and branches[at].label != branches[later].label
+    }
+  }
 }
 
 // Returns none for `otherwise`.

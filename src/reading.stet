@@ -192,6 +192,15 @@ fn read_case(edit sheet: Sheet, head: cases.Head, frame: Frame, spot: Spot) -> S
 }
 
 fn with_otherwise_last(take branches: List<Branch>) -> List<Branch> {
+  // Each branch keeps its label and its steps, and only `otherwise` changes its place.
+  claim if every branch in old branches { branch.label is not none } { result == old branches }
+  claim every at, branch in old branches {
+    if branch.label is none
+        and every earlier in (old branches)[..at] { earlier.label is not none } {
+      result == (old branches)[..at] + (old branches)[at + 1..] + [branch]
+    }
+  }
+
   if branches.find_where(branch => branch.label is none) is some(at) {
     otherwise = branches.remove(at)
     branches.push(otherwise)
