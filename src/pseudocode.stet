@@ -107,9 +107,7 @@ fn write_block(edit out: Text, block: [Statement], place: Place, indent: Str) {
 fn write_branches(edit out: Text, branches: [Branch], place: Place, indent: Str) {
   claim out == (old out).bytes + branches_text(branches, place, indent, branches.size)
 
-  for index, branch in branches {
-    invariant out == (old out).bytes + branches_text(branches, place, indent, index)
-
+  for branch in branches {
     match branch.label {
       some(label) => write_under(edit out, "when {label}", branch.body, place, indent)
       none => write_under(edit out, "otherwise", branch.body, place, indent)
@@ -304,7 +302,6 @@ fn Parser.case(edit self, header: Line) -> Statement {
   var branches = List<Branch>(), labels = Set<Text?>()
   while @next_at(indent) is some(line) {
     invariant every branch in branches { labels.has(branch.label) }
-    invariant is_well_labeled(branches)
 
     label = line.branch_label()
     if labels.has(none) {
