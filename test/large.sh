@@ -27,3 +27,19 @@ round_trip deep 2000
 
 awk 'BEGIN { for (i = 0; i < 200000; i++) printf "word%d%s", i, i % 9 ? "_" : " "; print "end" }' > wordy
 round_trip wordy 30
+
+awk 'BEGIN {
+  print "case code"
+  for (i = 0; i < 20000; i++) print "  when " i "\n    if a\n      b\n    log it"
+  print "done"
+}' > many_branches
+round_trip many_branches 1000000
+
+awk 'BEGIN {
+  for (i = 0; i < 300; i++) {
+    print indent "case a\n" indent "  when b\n" indent "    c\n" indent "  otherwise"
+    indent = indent "    "
+  }
+  print indent "work"
+}' > deep_cases
+round_trip deep_cases 3000
