@@ -28,7 +28,11 @@ None.
 - A head with two branches is a case only if both have labels, and one at least isn't a word for yes or no. A quoted label never means yes, no or `otherwise`.
 - A branch labeled `otherwise`, `else` or `default`, in capitals or not, is the `otherwise` branch in any column, and is written last.
 - A case is refused if it has one branch, a branch with no label, two labels that are the same to the letter, or two `otherwise` branches.
-- In pseudocode, `case …` is a step unless a block is indented below it. That block holds only `when …` lines and a last `otherwise`, each with its own block.
+- A case's labels are compared without their quotes, and `a` isn't the same as `A`. A label is quoted if any of its rows is.
+- Two labels are a choice's, and are refused, if they're words for yes or no with what may be left of a slant between them, as in `yes | / no` or `yes | y/n`. Quoting either makes them a case's.
+- `draw` quotes both labels of a pair that would be a choice's, and any label with a backslash. It leaves an empty row below a label with a bar if a loop's wall begins under it.
+- A gap in the line below a case's labels stops the conversion if a wall could have stood there. So does a row among the labels with no inner wall at all, or with an unquoted `\` and `/` that each stand alone.
+- In pseudocode, `case …` is a step unless a block is indented below it. That block holds only `when …` lines and a last `otherwise`, each with its own block. A colon may follow each keyword.
 - A case strands what follows it only if it has an `otherwise`, and no branch can reach its end. `break` in a branch leaves the loop around the case.
 - Exits are recognized by their English wording, so `exit the building` counts as one, and `stop the motor` and `halt(1)` don't. A wrong guess only adds or omits a warning.
 - In the rule for `return … to …`, words are parted by spaces, quotes and `(),;:`, so `up-to-date` has no `to`. Whatever is in double quotes is one word, and for this rule the quotes may be curly.
