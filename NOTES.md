@@ -1,7 +1,7 @@
 # Notes
 
 ## Open questions
-None.
+- Should a head whose first row of labels is `yes | no` be refused if more rows follow? It's read as a case with wrapped labels, such as `yes please` and `no thanks`. But it's also what's left of a choice when the whole row of the line below its labels is deleted, and that used to be refused.
 
 ## Rules that must always hold
 1. A procedure that I draw and read again has the same steps and nesting, and every label is the same to the letter, however it was wrapped. A case stays a case, and a choice stays a choice.
