@@ -1,7 +1,7 @@
 # Notes
 
 ## Open questions
-- Should a head whose first row of labels is `yes | no` be refused if more rows follow? It's read as a case with wrapped labels, such as `yes please` and `no thanks`. But it's also what's left of a choice when the whole row of the line below its labels is deleted, and that used to be refused.
+None.
 
 ## Rules that must always hold
 1. A procedure that I draw and read again has the same steps and nesting, and every label is the same to the letter, however it was wrapped. A case stays a case, and a choice stays a choice.
@@ -12,6 +12,8 @@
 6. A chart is never wider than I asked for.
 7. Every step that I write is drawn, in the block where I put it, or I'm told why it can't be. Only `pass` and comments are left out.
 8. In a case, every step stays under its own label, and the branches stay in order, apart from `otherwise`. A broken border never merges two branches, or turns a step into a label.
+9. The steps of one box stay together in that box's block, in order, with none of their text lost.
+10. A `;` never splits a condition, a loop's test, or a case's subject or label.
 
 ## Other rules
 - A gap in the middle of a line, a gap in the chart's edge or beside empty space, and a ragged right edge get a warning. Any other break stops the conversion of the whole file, with no pseudocode, since half a procedure could pass for a whole one.
@@ -20,6 +22,8 @@
 - A row that runs on past a bar at the chart's right edge is refused, since it may be two rows joined.
 - A row inside a label is refused unless it's quoted, if it could be a line: three or more strokes such as `_`, `=` or `—`, or four of one sign. So is a label's dash that touches a `+` in a wall, and `||` never counts as a wall.
 - An empty row inside a label is refused, even in a sound chart, since it's all that's left of an erased `|-----|`. Empty rows above or below a label are fine.
+- In a step's box, a row ends a step if `;` is its last character as it's written. So a quoted row, or one that ends in `;~`, is joined to the next.
+- Where `draw` wraps a step just after a `;`, it quotes that row. The quotes move no wall, so in a tight box the row breaks earlier, even inside a word.
 - A row of a condition is also refused unless it's quoted, if it has only the characters of borders and slants, apart from `+`, `-`, `/` or `||` by itself.
 - A label below the slants belongs to the branch under it, wherever the slants meet.
 - A choice with no labels is refused. Yes is never assumed to be on the left.
@@ -30,6 +34,8 @@
 - A case is refused if it has one branch, a branch with no label, two labels that are the same to the letter, or two `otherwise` branches.
 - A case's labels are compared without their quotes, and `a` isn't the same as `A`. A label is quoted if any of its rows is.
 - Two labels are a choice's, and are refused, if they're words for yes or no with what may be left of a slant between them, as in `yes | / no` or `yes | y/n`. Quoting either makes them a case's.
+- A case with two branches is refused if its first row of labels holds nothing but one or two unquoted words for yes or no. Quotes in a later row don't help. As in a choice, underscores around a word don't count, and nor does a row with only those and the wall.
+- Where wrapping would leave such a first row, `draw` quotes that row of both labels.
 - `draw` quotes both labels of a pair that would be a choice's, and any label with a backslash. It leaves an empty row below a label with a bar if a loop's wall begins under it.
 - A gap in the line below a case's labels stops the conversion if a wall could have stood there. So does a row among the labels with no inner wall at all, or with an unquoted `\` and `/` that each stand alone.
 - In pseudocode, `case …` is a step unless a block is indented below it. That block holds only `when …` lines and a last `otherwise`, each with its own block. A colon may follow each keyword.
@@ -40,6 +46,7 @@
 - An exit from a loop leaves the innermost one, whichever it names. `exit when …` leaves a loop, as in Ada.
 - Every loop may end, even `forever` or `while true` with only a `return` inside. A missed warning is better than a live step called dead.
 - A stranded step is kept in the output. A stranded choice, case or loop gets one warning, and the steps inside it get none.
+- A stranded step that shares its box is reported at its own first row of text. One that has a box to itself is reported at the box's first row, even if that's empty.
 - In pseudocode, `forever` or `repeat 3 times` with no indented block below it is a step.
 - A space with no width, such as a byte-order mark, is no indentation, so it may stand beside tabs. A mix of tabs and spaces is reported before any other fault in the nesting, even an earlier one.
 - `else if` is a choice inside the no branch, and is read back from a chart in that form.
