@@ -1,7 +1,7 @@
 // Draws procedures as charts.
 import ./canvas { Canvas }
 import ./cases
-import ./labels
+import ./labels { Quoting }
 import ./layout
 import ./marks
 import ./procedure { Branch, Procedure, Statement }
@@ -65,7 +65,7 @@ fn draw_block(edit canvas: Canvas, block: [Statement], slot: Slot) -> Int {
 
 fn draw_statement(edit canvas: Canvas, statement: Statement, slot: Slot) -> Int {
   match statement.shape {
-    :step => draw_label(edit canvas, statement.label, slot)
+    :step => draw_label(edit canvas, statement.label, slot, :step_ends)
     :test_first(body) => {
       top = draw_label(edit canvas, statement.label, slot)
       left = layout.loop_wall(slot.left)
@@ -91,8 +91,8 @@ fn draw_statement(edit canvas: Canvas, statement: Statement, slot: Slot) -> Int 
   }
 }
 
-fn draw_label(edit canvas: Canvas, label: Str, slot: Slot) -> Int {
-  rows = labels.wrap(label, _ => layout.label_room(slot.left, slot.right))
+fn draw_label(edit canvas: Canvas, label: Str, slot: Slot, quoting: Quoting = :no_more) -> Int {
+  rows = labels.wrap(label, _ => layout.label_room(slot.left, slot.right), quoting)
   for index, text in rows { canvas.write(slot.top + 1 + index, slot.left + 2, text) }
   slot.top + rows.size + 1
 }
@@ -139,7 +139,8 @@ fn draw_case(edit canvas: Canvas, subject: Str, branches: [Branch], slot: Slot) 
   var top = flat_row
   for at, caption in cases.captions(branches) {
     room = layout.label_room(walls[at], walls[at + 1])
-    rows = labels.wrap(caption.text, _ => room, caption.in_quotes)
+    rows =
+      labels.wrap(caption.text, _ => room, if caption.in_quotes { :every_row } else { :no_more })
     for index, text in rows { canvas.write(flat_row + 1 + index, walls[at] + 2, text) }
 
     // An empty row keeps a label's bar from meeting the wall of a loop below it.

@@ -51,6 +51,18 @@ test "a later choice's divider doesn't continue an earlier one in the same colum
   expect reads_as(draw(parsed(code), 80), parsed(code))
 }
 
+fn rows_of(code: Str, width: Int) -> List<Text> {
+  draw(parsed(code), width).filter(line => line.contains(";"))
+}
+
+test "only in a step is a row quoted for ending in a semicolon" {
+  expect rows_of("read one; write it;", 15) == ["| `read one;' |", "| write it;   |"]
+  expect rows_of("while a; waiting\n b", 15) == ["| while a;    |"]
+  expect rows_of("repeat\n b\nuntil a; waiting", 15) == ["| until a;    |"]
+  expect rows_of("if read one; waiting\n b", 18) == ["|\\  read one;   /|"]
+  expect rows_of("case x\n when one; two\n  b\n when c\n  d", 18) == ["| one;   | c     |"]
+}
+
 fn labels_row(first: Str, second: Str) -> Text {
   draw(parsed("case x\n {first}\n  a\n {second}\n  b"), 80)[3]
 }

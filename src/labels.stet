@@ -29,6 +29,9 @@ fn ends_word_with(row: Str, sign: u8) -> Bool {
   row.size >= 2 and row[row.size - 1] == sign and row[row.size - 2] != ' '
 }
 
+// In a step's box, the row after this one begins another step. A quote or a tilde hides a ';'.
+fn ends_step(row: Str) -> Bool { row.ends_with(";") }
+
 fn is_hyphenated(row: Str) -> Bool { ends_word_with(row, '-') and not row.ends_with("--") }
 
 // Returns what a row adds to its label when another row follows it.
@@ -68,17 +71,22 @@ pub fn spelled(text: Str, in_quotes: Bool = false) -> Text {
   if in_quotes or has_signs or has_blank_end or blends_in(text) { "`{text}'" } else { text }
 }
 
+// Which rows to quote, besides those that would be misread in any label.
+pub type Quoting = no_more | step_ends | every_row
+
 // Returns the row that holds the first `cut` bytes of the text, and the text that's left.
-fn break_at(text: Str, cut: Int, in_quotes: Bool) -> (Text, Str) {
+fn break_at(text: Str, cut: Int, quoting: Quoting) -> (Text, Str) {
   require 0 <= cut < text.size
   claim as_earlier_row(result.0) + result.1.bytes == text
 
-  row = spelled(text[..cut], in_quotes)
-  if text[cut] == ' ' { (row, text[cut + 1..]) } else { (row + "~", text[cut..]) }
+  is_at_space = text[cut] == ' '
+  would_end_step = quoting is :step_ends and is_at_space and ends_step(text[..cut])
+  row = spelled(text[..cut], quoting is :every_row or would_end_step)
+  if is_at_space { (row, text[cut + 1..]) } else { (row + "~", text[cut..]) }
 }
 
 // Chooses the last space that fits, or else splits a word. Returns none if all of the text fits.
-fn best_cut(text: Str, room: Int, in_quotes: Bool) -> Int? {
+fn best_cut(text: Str, room: Int, quoting: Quoting) -> Int? {
   require room >= least_room
 
   var cuts = List<Int>(), used = 0
@@ -89,32 +97,32 @@ fn best_cut(text: Str, room: Int, in_quotes: Bool) -> Int? {
     if used > room { break }
   }
 
-  if used <= room and width(spelled(text, in_quotes)) <= room { return none }
-  cut = cuts.last_where(at => text[at] == ' ' and fits(text, at, room, in_quotes))
-    else cuts.last_where(at => fits(text, at, room, in_quotes))
+  if used <= room and width(spelled(text, quoting is :every_row)) <= room { return none }
+  cut = cuts.last_where(at => text[at] == ' ' and fits(text, at, room, quoting))
+    else cuts.last_where(at => fits(text, at, room, quoting))
     else panic("one character always fits")
   cut
 }
 
-fn fits(text: Str, cut: Int, room: Int, in_quotes: Bool) -> Bool {
-  width(break_at(text, cut, in_quotes).0) <= room
+fn fits(text: Str, cut: Int, room: Int, quoting: Quoting) -> Bool {
+  width(break_at(text, cut, quoting).0) <= room
 }
 
 // `room` gives the width of each row, since a choice's rows narrow between its slants.
-pub fn wrap(label: Str, room: fn(Int) -> Int, in_quotes: Bool = false) -> List<Text> {
+pub fn wrap(label: Str, room: fn(Int) -> Int, quoting: Quoting = :no_more) -> List<Text> {
   // Unwrapping gives the label back, to the byte.
   claim unwrap(result) == label
 
   var rows = List<Text>(), rest = label
-  while best_cut(rest, room(rows.size), in_quotes) is some(cut) {
+  while best_cut(rest, room(rows.size), quoting) is some(cut) {
     invariant rows.flat_map(each => as_earlier_row(each)) + rest.bytes == label
 
-    (row, after) = break_at(rest, cut, in_quotes)
+    (row, after) = break_at(rest, cut, quoting)
     rows.push(row)
     rest = after
   }
 
-  rows.push(spelled(rest, in_quotes))
+  rows.push(spelled(rest, quoting is :every_row))
   rows
 }
 

@@ -11,6 +11,16 @@ test wrapped {
   "ls | wc", 9             => "`ls | wc'"
 }
 
+fn wrapped_step(label: Str, room: Int) -> Text { wrap(label, _ => room, :step_ends).join("\n") }
+
+test wrapped_step {
+  "a := 1; b := 2;", 15  => "a := 1; b := 2;"
+  "a := 1; sum := 2;", 9 => "`a := 1;'\nsum := 2;"
+  "a := 1; b := 2;", 7   => "a :=\n1; b :=\n2;"
+  "next;item", 6         => "next;~\nitem"
+  "next; item", 5        => "next~\n`;'\nitem"
+}
+
 // The check on a chart's width counts columns this way too.
 test width {
   ""         => 0
@@ -32,9 +42,10 @@ type Room = Int where 5 <= it <= 30
 
 test "wrapped rows fit, and give the label back" (pieces: List<Piece>, room: Room) {
   label = label_of(pieces)
-  in_quotes = each(false, true)
-  rows = wrap(label, _ => room, in_quotes)
-  expect not in_quotes or rows.all(row => is_literal(row))
+  quoting = each(Quoting.all)
+  rows = wrap(label, _ => room, quoting)
+  expect quoting is not :every_row or rows.all(row => is_literal(row))
+  expect quoting is not :step_ends or not rows.join("\n").contains(";\n")
   expect rows.all(row => 1 <= width(row) <= room and row == row.trim())
   expect unwrap(rows) == label
 }

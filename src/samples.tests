@@ -43,6 +43,8 @@ pub table Piece | text: Str {
   heading       | "procedure "
   return_word   | "return "
   colon         | ":"
+  semicolon     | ";"
+  clause_end    | "; "
 }
 
 pub fn label_of(pieces: [Piece]) -> Text {
