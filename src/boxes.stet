@@ -85,11 +85,14 @@ fn Sheet.warn_of_gaps(edit self, frame: Frame, row: Int) {
 // Returns the label of a box that holds no others. It's empty if the box is.
 pub fn Sheet.label(edit self, box: Frame) -> Text {
   @note_corners(box)
-  labels.unwrap(@label_rows(box)).trim()
+  labels.unwrap(@label_rows(box).texts).trim()
 }
 
-// Returns the rows of a label as they're written. The box needn't have a line above it.
-pub fn Sheet.label_rows(edit self, box: Frame) -> List<Text> {
+// The rows of a box that have text, as they're written, and the spot of the wall after each.
+pub data LabelRows { texts: List<Text>, ends: List<Spot> }
+
+// The box needn't have a line above it.
+pub fn Sheet.label_rows(edit self, box: Frame) -> LabelRows {
   var texts = List<Text>(), row_ends = List<Spot>()
   for row in box.top + 1..box.bottom {
     @refuse_partial_line(box, row)
@@ -113,7 +116,7 @@ pub fn Sheet.label_rows(edit self, box: Frame) -> List<Text> {
     @refuse_lost_wall(box, box.bottom - 1, box.bottom)
   }
 
-  texts
+  LabelRows { texts, ends: row_ends }
 }
 
 // Checks both of a box's walls in one row, and returns the column of the right one.

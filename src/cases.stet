@@ -208,7 +208,7 @@ fn is_in_quoted_label(grid: Grid, strip: Frame, row: Int, dividers: [Int], colum
 // Returns none for `otherwise`.
 fn read_label(edit sheet: Sheet, box: Frame, head_top: Int) -> Text? {
   for column in box.left + 1..box.right { refuse_lost_divider(sheet, box, column, head_top) }
-  rows = sheet.label_rows(box)
+  rows = sheet.label_rows(box).texts
   label: Text = labels.unwrap(rows).trim()
   if label.is_empty() {
     fail Problem { spot: box.spot(), fault: :missing_branch_label }

@@ -1,7 +1,8 @@
 // Wraps a label into the rows of a box, and recovers it from them.
 //
 // Rows are joined by a space, unless the earlier one ends in the middle of a word, with a hyphen
-// that is kept or a tilde that isn't. A row that would be misread is quoted `like this'.
+// that is kept or a tilde that isn't. A row that would be misread is quoted `like this'. Only in a
+// step's box, a row that ends in ';' isn't joined to the next.
 import unicode
 import ./marks
 
@@ -49,6 +50,21 @@ pub fn unwrap(rows: [Text]) -> Text {
   var label = ""
   for row in rows[..rows.size - 1] { label.add(continued(row)) }
   label + unquoted(last)
+}
+
+// A step, and the place of its first row among those of its box.
+pub data Step { label: Text, start: Int }
+
+pub fn steps_in(rows: [Text]) -> List<Step> {
+  var steps = List<Step>(), start = 0
+  for at, row in rows {
+    if ends_step(row) or at == rows.size - 1 {
+      steps.push(Step { label: unwrap(rows[start..at + 1]), start })
+      start = at + 1
+    }
+  }
+
+  steps
 }
 
 // Says whether the text would blur into the padding or the lines around it.

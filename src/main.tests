@@ -468,3 +468,130 @@ test "a case with a label twice, or too little room, gives no chart" with scenar
     expect run_command("draw --width 26", input: regions).exit_code == 0
   })
 }
+
+test "a row that ends in a semicolon ends its step" with scenarios {
+  boxes = """
+    +------------------+
+    | i := 0;          |
+    | sum := price +   |
+    | postage;         |
+    | print sum        |
+    +------------------+
+    | a := 1; b := 2   |
+    | + c;             |
+    | if in doubt, ask |
+    +------------------+
+
+    """
+  code = """
+    i := 0;
+    sum := price + postage;
+    print sum
+    a := 1; b := 2 + c;
+    step: if in doubt, ask
+
+    """
+  with_tool(() => {
+    expect run_command("read", input: boxes) == CommandResult { stdout: code }
+  })
+}
+
+test "an exit strands the rest of its box" with scenarios {
+  boxes = """
+    +-----------------+
+    | close the file; |
+    | return total;   |
+    | print the       |
+    | total;          |
+    +-----------------+
+
+    """
+  code = """
+    close the file;
+    return total;
+    {stranded_mark}
+    print the total;
+
+    """
+  stderr = "<stdin>:4:2: warning: this is stranded after an exit, and can never run\n"
+  with_tool(() => {
+    expect run_command("read", input: boxes) == CommandResult { stdout: code, stderr }
+  })
+}
+
+test "a semicolon splits the steps in a branch, but no condition or loop's test" with scenarios {
+  boxes = """
+    +------------------------------+
+    | for i := 0; i < n;           |
+    | i := i + 1                   |
+    |   +--------------------------+
+    |   |\\     x := next();       /|
+    |   | \\       x > 0          / |
+    |   | no \\               / yes |
+    |   +------------+-------------+
+    |   | log x;     | add x;      |
+    |   | break;     | count it;   |
+    |   | log again; |             |
+    +---+------------+-------------+
+    | print sum;                   |
+    +------------------------------+
+
+    """
+  code = """
+    for i := 0; i < n; i := i + 1
+      if x := next(); x > 0
+        add x;
+        count it;
+      else
+        log x;
+        break;
+        {stranded_mark}
+        log again;
+    print sum;
+
+    """
+  stderr = "<stdin>:11:6: warning: this is stranded after an exit, and can never run\n"
+  with_tool(() => {
+    expect run_command("read", input: boxes) == CommandResult { stdout: code, stderr }
+  })
+}
+
+test "a semicolon splits no subject or label of a case" with scenarios {
+  boxes = """
+    +-------------------------------+
+    |\\         read a key;         /|
+    | \\          the key          / |
+    | q;             | otherwise    |
+    | x              |              |
+    +----------------+---+----------+
+    | save;          |   | beep;    |
+    | return;        |   | wait;    |
+    |                |   +----------+
+    |                | until poll;  |
+    |                | key is up    |
+    +----------------+--------------+
+
+    """
+  code = """
+    case read a key; the key
+      when q; x
+        save;
+        return;
+      otherwise
+        repeat
+          beep;
+          wait;
+        until poll; key is up
+
+    """
+  with_tool(() => {
+    expect run_command("read", input: boxes) == CommandResult { stdout: code }
+  })
+}
+
+test "steps that end in semicolons are drawn in boxes of their own" with scenarios {
+  drawn = "+-----------+\n| i := 0;   |\n+-----------+\n| sum := 0; |\n+-----------+\n"
+  with_tool(() => {
+    expect run_command("draw", input: "i := 0;\nsum := 0;\n") == CommandResult { stdout: drawn }
+  })
+}

@@ -114,24 +114,35 @@ fn read_block(edit sheet: Sheet, frame: Frame) -> List<Statement> {
         branches = Frame { ..below, bottom: bands[next - 1].bottom }
         block.push(read_choice(edit sheet, header, branches, band.spot()))
       }
-    } else if read_step(edit sheet, band) is some(step) {
-      block.push(step)
+    } else {
+      block.append(read_steps(edit sheet, band))
     }
   }
 
   block
 }
 
-// Returns none for an empty box.
-fn read_step(edit sheet: Sheet, box: Frame) -> Statement? {
+// An empty box has no steps.
+fn read_steps(edit sheet: Sheet, box: Frame) -> List<Statement> {
   // A choice looks like two steps if one tear takes both a slant and the divider.
   if sheet.grid.find(box.bottom, box.left, box.right, mark => mark is :blank) is some(gap)
       and choices.has_one_slant(sheet.grid, box) {
     fail Fault.missing_divider.at(box.bottom, gap)
   }
 
-  label = sheet.label(box)
-  if label.is_empty() { none } else { Statement { label, shape: :step, spot: box.spot() } }
+  sheet.note_corners(box)
+  rows = sheet.label_rows(box)
+  steps = labels.steps_in(rows.texts)
+  var statements = List<Statement>()
+  for step in steps {
+    label = step.label.trim()
+    row = if steps.size == 1 { box.spot().row } else { rows.ends[step.start].row }
+    if not label.is_empty() {
+      statements.push(Statement { label, shape: :step, spot: Spot { ..box.spot(), row } })
+    }
+  }
+
+  statements
 }
 
 fn read_loop(edit sheet: Sheet, frame: loops.LoopFrame, spot: Spot) -> Statement {

@@ -36,6 +36,8 @@ const phrases: List<Text> = [
   "...",
   "re-run",
   "my_id",
+  "i; j",
+  "go;",
   "漢字",
   "cafe\u{301}",
 ]
@@ -129,7 +131,7 @@ pub fn new(edit rng: random.Rng, depth: Int) -> Sketch {
 
 // A chart as it looks, in which a choice's branches are its left one and then its right one.
 type Plan =
-  | step(Label)
+  | steps(List<Label>)
   | split(Label, yes_is_left: Bool, List<Plan>, List<Plan>)
   | fan(Label, List<Column>)
   | frame(Label, test_is_above: Bool, List<Plan>)
@@ -145,13 +147,23 @@ fn random_label(edit rng: random.Rng) -> Label {
   label
 }
 
+fn cut_after_semicolons(label: Label) -> List<Label> {
+  var parts = List<Label>()
+  for at, phrase in label {
+    if at == 0 or label[at - 1] == "go;" { parts.push([]) }
+    parts[parts.size - 1].push(phrase)
+  }
+
+  parts
+}
+
 fn random_block(edit rng: random.Rng, depth: Int) -> List<Plan> {
   var block = List<Plan>()
   for _ in 0..rng.below(4) {
     var label = random_label(edit rng)
     is_heads = rng.chance(0.5)
     block.push(match if depth == 0 { 0 } else { rng.below(4) } {
-      0 => :step(label)
+      0 => :steps(cut_after_semicolons(label))
       1 => {
         label.insert(0, ["while", "until", "for", "repeat"][rng.below(4)])
         :frame(label, is_heads, random_block(edit rng, depth - 1))
@@ -204,24 +216,24 @@ fn branches_meant(columns: [Column]) -> List<Branch> {
 }
 
 fn meaning(block: [Plan]) -> List<Statement> {
-  block.map(plan => {
-    (label, shape) = match plan {
-      :step(label) => (label, Shape.step)
-      :split(label, true, left, right) => (label, Shape.choice(meaning(left), meaning(right)))
-      :split(label, false, left, right) => (label, Shape.choice(meaning(right), meaning(left)))
-      :fan(label, columns) => (label, Shape.case(branches_meant(columns)))
-      :frame(label, true, body) => (label, Shape.test_first(meaning(body)))
-      :frame(label, false, body) => (label, Shape.test_last(meaning(body)))
-    }
-
-    Statement { label: label.join(" "), shape, spot: Spot { row: 0, column: 0 } }
+  block.flat_map(plan => match plan {
+    :steps(labels) => labels.map(label => meant(label, :step))
+    :split(label, true, left, right) => [meant(label, :choice(meaning(left), meaning(right)))]
+    :split(label, false, left, right) => [meant(label, :choice(meaning(right), meaning(left)))]
+    :fan(label, columns) => [meant(label, :case(branches_meant(columns)))]
+    :frame(label, true, body) => [meant(label, :test_first(meaning(body)))]
+    :frame(label, false, body) => [meant(label, :test_last(meaning(body)))]
   })
+}
+
+fn meant(label: Label, take shape: Shape) -> Statement {
+  Statement { label: label.join(" "), shape, spot: Spot { row: 0, column: 0 } }
 }
 
 // Returns the fewest columns from a block's left wall to its right one.
 fn least_span(block: [Plan]) -> Int {
   spans = block.map(plan => match plan {
-    :step(_) => widest_phrase + 1
+    :steps(_) => widest_phrase + 1
     :split(_, _, left, right) =>
       max(least_span(left) + least_span(right), 2 * (widest_answer + 1) + widest_phrase + 1)
     :fan(_, columns) => max(columns.sum(column => column.least_span()), widest_phrase + 1 + 2 * 4)
@@ -276,15 +288,15 @@ fn Artist.block(edit self, block: [Plan], top: Int, left: Int, right: Int) -> Fo
 
 fn Artist.statement(edit self, plan: Plan, top: Int, left: Int, right: Int) -> Foot {
   match plan {
-    :step(label) => @box(label, top, left, right)
+    :steps(labels) => @box(labels, top, left, right)
     :frame(label, test_is_above, body) => {
       column = @wall_between(left + 2, right - least_span(body))
-      body_top = if test_is_above { @box(label, top, left, right).row } else { top }
+      body_top = if test_is_above { @box([label], top, left, right).row } else { top }
       var foot = @block(body, body_top, column, right)
       foot.open_walls.push(Spot { row: body_top, column })
       if test_is_above { return foot }
       @close(foot, column, right)
-      @box(label, foot.row, left, right)
+      @box([label], foot.row, left, right)
     }
     :split(label, yes_is_left, left_branch, right_branch) => {
       column = @wall_between(left + least_span(left_branch), right - least_span(right_branch))
@@ -318,7 +330,7 @@ fn Artist.fan(
   last_slant = @subject(subject, top, left, right)
   var line = last_slant
   for at, column in columns {
-    line = max(line, @box(column.label, last_slant, walls[at], walls[at + 1]).row)
+    line = max(line, @box([column.label], last_slant, walls[at], walls[at + 1]).row)
   }
 
   // The walls run up into the head, and end there without a corner.
@@ -368,11 +380,14 @@ fn Artist.wall_between(edit self, low: Int, high: Int) -> Int {
   column
 }
 
-fn Artist.box(edit self, label: Label, top: Int, left: Int, right: Int) -> Foot {
+// Each label begins on a new row.
+fn Artist.box(edit self, labels: [Label], top: Int, left: Int, right: Int) -> Foot {
   var row = top + if @rng.chance(0.1) { 1 } else { 0 }
-  for text in @wrapped(label, right - left - 1) {
-    row += 1
-    @place(text, row, left, right)
+  for label in labels {
+    for text in @wrapped(label, right - left - 1) {
+      row += 1
+      @place(text, row, left, right)
+    }
   }
 
   Foot { row: row + if @rng.chance(0.1) { 2 } else { 1 } }
