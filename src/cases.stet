@@ -9,7 +9,7 @@ import unicode
 import ./boxes { Sheet }
 import ./choices
 import ./grid { Frame, Grid }
-import ./labels
+import ./labels { Quoting }
 import ./marks
 import ./procedure { Branch }
 import ./source { Fault, Problem }
@@ -117,6 +117,12 @@ fn could_be_answers(left: Str, right: Str) -> Bool {
   choices.could_label_side(first) and choices.could_label_side(second)
 }
 
+// Says whether a row holds nothing but one or two unquoted words for yes or no.
+fn is_row_of_answers(left: Str, right: Str) -> Bool {
+  words = "{left} {right}".words().list().filter(word => not choices.is_filling(word))
+  1 <= words.size <= 2 and words.all(choices.could_label_side)
+}
+
 // What's written above a branch.
 pub data Caption { text: Text, in_quotes: Bool }
 
@@ -131,6 +137,26 @@ pub fn captions(branches: [Branch]) -> List<Caption> {
     has_slant = text.chars.any(char => marks.mark_of(char) is :left_slant)
     Caption { text, in_quotes: is_like_choice or has_slant or procedure.means_otherwise(text) }
   })
+}
+
+// Wraps each branch's caption to its room, so that the first row isn't taken for a choice's labels.
+pub fn caption_rows(branches: [Branch], rooms: [Int]) -> List<List<Text>> {
+  rows = wrap_captions(branches, rooms, :no_more)
+  if rows is [left, right] and is_row_of_answers(left[0], right[0]) {
+    wrap_captions(branches, rooms, :first_row)
+  } else {
+    rows
+  }
+}
+
+fn wrap_captions(branches: [Branch], rooms: [Int], least: Quoting) -> List<List<Text>> {
+  var wrapped = List<List<Text>>()
+  for at, caption in captions(branches) {
+    quoting: Quoting = if caption.in_quotes { :every_row } else { least }
+    wrapped.push(labels.wrap(caption.text, _ => rooms[at], quoting))
+  }
+
+  wrapped
 }
 
 // `slanted` is the part of the head that's above the labels. A later row of it that a wall runs

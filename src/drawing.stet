@@ -137,10 +137,8 @@ fn draw_case(edit canvas: Canvas, subject: Str, branches: [Branch], slot: Slot) 
   flat_row = draw_slants(edit canvas, subject, slot)
 
   var top = flat_row
-  for at, caption in cases.captions(branches) {
-    room = layout.label_room(walls[at], walls[at + 1])
-    rows =
-      labels.wrap(caption.text, _ => room, if caption.in_quotes { :every_row } else { :no_more })
+  rooms = List.filled_by(branches.size, at => layout.label_room(walls[at], walls[at + 1]))
+  for at, rows in cases.caption_rows(branches, rooms) {
     for index, text in rows { canvas.write(flat_row + 1 + index, walls[at] + 2, text) }
 
     // An empty row keeps a label's bar from meeting the wall of a loop below it.

@@ -75,6 +75,20 @@ test labels_row {
   `when \n`, "when a/"        => "| `\\n'   | `a/'  |"
 }
 
+// Returns the rows of two labels that have 6 and 5 columns.
+fn tight_labels(first: Str, second: Str) -> Text {
+  lines = draw(parsed("case x\n when {first}\n  a\n when {second}\n  b"), 18)
+  lines[3..lines.size - 3].join("\n")
+}
+
+test tight_labels {
+  "yes please", "no way" => "| `yes'  | `no'  |\n| please | way   |"
+  "no", "yes sir"        => "| `no'   | `yes' |\n|        | sir   |"
+  "false hope", "[T] xy" => "| `fal'~ | `[T]' |\n| se     | xy    |\n| hope   |       |"
+  "yes please", "later"  => "| yes    | later |\n| please |       |"
+  "yes ok", "no ok"      => "| yes ok | no ok |"
+}
+
 test "a case reads back the same, whatever pair of labels it has" (
   first: List<samples.Piece>,
   second: List<samples.Piece>,

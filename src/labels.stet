@@ -88,7 +88,11 @@ pub fn spelled(text: Str, in_quotes: Bool = false) -> Text {
 }
 
 // Which rows to quote, besides those that would be misread in any label.
-pub type Quoting = no_more | step_ends | every_row
+pub type Quoting = no_more | step_ends | first_row | every_row
+
+fn Quoting.in_row(self, index: Int) -> Quoting {
+  if self is not :first_row { self } else if index == 0 { :every_row } else { :no_more }
+}
 
 // Returns the row that holds the first `cut` bytes of the text, and the text that's left.
 fn break_at(text: Str, cut: Int, quoting: Quoting) -> (Text, Str) {
@@ -130,15 +134,15 @@ pub fn wrap(label: Str, room: fn(Int) -> Int, quoting: Quoting = :no_more) -> Li
   claim unwrap(result) == label
 
   var rows = List<Text>(), rest = label
-  while best_cut(rest, room(rows.size), quoting) is some(cut) {
+  while best_cut(rest, room(rows.size), quoting.in_row(rows.size)) is some(cut) {
     invariant rows.flat_map(each => as_earlier_row(each)) + rest.bytes == label
 
-    (row, after) = break_at(rest, cut, quoting)
+    (row, after) = break_at(rest, cut, quoting.in_row(rows.size))
     rows.push(row)
     rest = after
   }
 
-  rows.push(spelled(rest, quoting is :every_row))
+  rows.push(spelled(rest, quoting.in_row(rows.size) is :every_row))
   rows
 }
 

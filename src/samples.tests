@@ -78,7 +78,7 @@ pub fn block(edit rng: random.Rng, depth: Int) -> List<Statement> {
 }
 
 const keyword_labels: List<Text> = [
-  "yes", "No", "[T]", "_f_", "else", "otherwise", "DEFAULT", "y/n",
+  "yes", "No", "[T]", "_f_", "else", "otherwise", "DEFAULT", "y/n", "yes please", "false alarm",
 ]
 
 fn branches(edit rng: random.Rng, depth: Int) -> List<Branch> {
