@@ -56,6 +56,7 @@ pub fn read_head(edit sheet: Sheet, band: Frame, below: Frame) -> Head? {
     found.push(label)
   }
 
+  if dividers is [only] { refuse_answers_on_top(sheet, strip, only) }
   Head { subject, labels: found, dividers }
 }
 
@@ -115,6 +116,17 @@ fn could_be_answers(left: Str, right: Str) -> Bool {
   (first, _) = unicode.split_prefix_where(left, char => marks.mark_of(char) is not :left_slant)
   (_, second) = unicode.split_suffix_where(right, char => marks.mark_of(char) is not :right_slant)
   choices.could_label_side(first) and choices.could_label_side(second)
+}
+
+// A choice that has lost the line below its labels looks like a case, with its first steps as more
+// rows of those labels.
+fn refuse_answers_on_top(sheet: Sheet, strip: Frame, divider: Int) {
+  for row in strip.top + 1..strip.bottom {
+    left = sheet.grid.text_between(row, strip.left, divider)
+    right = sheet.grid.text_between(row, divider, sheet.row_end(strip, row))
+    if is_row_of_answers(left, right) { fail Fault.answers_as_labels.at(row, strip.left + 1) }
+    if not choices.is_filling(left) or not choices.is_filling(right) { return }
+  }
 }
 
 // Says whether a row holds nothing but one or two unquoted words for yes or no.

@@ -50,6 +50,49 @@ test "any other head with two branches is a choice, read or refused" {
   expect labeled("yes", "/ no") == "broken_slant at 3:3"
 }
 
+// The rows go between a subject and the line above two branches.
+fn pair_with(rows: Str) -> Text {
+  line = "+-------+-------+"
+  outline_of("+---------------+\n|\\      x      /|\n{rows}\n{line}\n| 1     | 2     |\n{line}")
+}
+
+test "two labels can't begin with a row that has only words for yes or no" {
+  first = each(
+    "| yes   | no    |",
+    "| [F]   |  Then |",
+    "| true  |       |",
+    "|       | else  |",
+    "| y     | y     |",
+    "| no no |       |",
+    "|__yes__|_ no _ |",
+    "| yes   | no |",
+    "| yes   | no       |",
+    "| yes   | no",
+  )
+  second = each("| pay   | wait  |", "| `a|b' | wait  |")
+  expect pair_with("{first}\n{second}") == "answers_as_labels at 3:2"
+
+  above = each("|       |       |", "| \\___________/ |")
+  expect pair_with("{above}\n{first}\n{second}") == "answers_as_labels at 4:2"
+}
+
+test "underscores above such a row don't hide it" {
+  above = "|  ___  |  ___  |"
+  below = "| pay   | wait  |"
+  expect pair_with("{above}\n| yes   | no    |\n{below}") == "answers_as_labels at 4:2"
+  expect pair_with("{above}\n| yes   |       |\n{below}") == "blank_row at 4:10"
+}
+
+test pair_with {
+  "| y sir | n sir |"                    => "case x; when y sir; 1; when n sir; 2"
+  "| `yes' | no    |\n| sir   | way   |" => "case x; when yes sir; 1; when no way; 2"
+  "| yes   | maybe |\n| sir   |       |" => "case x; when yes sir; 1; when maybe; 2"
+  "| no no | no    |\n|       | way   |" => "case x; when no no; 1; when no way; 2"
+  "| no~   | no-   |\n| ne    | go    |" => "case x; when none; 1; when no-go; 2"
+  "| say   |       |\n| yes   | no    |" => "case x; when say yes; 1; when no; 2"
+  "| yes   |       |\n|       | no    |" => "if x; 1; else; 2"
+}
+
 // The rows go between a subject and the line above three branches.
 fn head_with(rows: Str) -> Text {
   outline_of("+-----------+\n|\\    x    /|\n{rows}\n+---+---+---+\n| 1 | 2 | 3 |\n+---+---+---+")
@@ -58,6 +101,10 @@ fn head_with(rows: Str) -> Text {
 test "a head's slants and padding may vary" {
   above = each("", "| \\_______/ |\n", "|  \\     /  |\n", "|           |\n", "|   |   |   |\n")
   expect head_with(above + "| y | n | + |") == "case x; when y; 1; when n; 2; when +; 3"
+}
+
+test "three labels may begin with words for yes and no" {
+  expect head_with("| y | n |   |\n| a | b | c |") == "case x; when y a; 1; when n b; 2; when c; 3"
 }
 
 test head_with {

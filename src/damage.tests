@@ -169,6 +169,16 @@ test "a chart with strokes between its slants is refused, or gives the same proc
   expect_no_misreading(seed, doodle)
 }
 
+test "a choice that has lost the line below its labels is refused" (seed: u64) {
+  var rng = random.new(seed), warnings = List<Warning>()
+  sketch = sketches.new(edit rng, rng.between(1, 2))
+  for row in sketch.choice_lines {
+    var lines = sketch.lines()
+    lines.remove(row)
+    expect reading.read(lines, edit warnings) fails Problem { .. }
+  }
+}
+
 test "a chart with two rows joined is refused" (seed: u64) {
   var rng = random.new(seed), warnings = List<Warning>()
   var sketch = sketches.new(edit rng, rng.between(1, 2))

@@ -595,3 +595,64 @@ test "steps that end in semicolons are drawn in boxes of their own" with scenari
     expect run_command("draw", input: "i := 0;\nsum := 0;\n") == CommandResult { stdout: drawn }
   })
 }
+
+test "a choice that has lost the line below its labels gives no pseudocode" with scenarios {
+  two_labels = """
+    +-----------------------------+
+    |\\           paid?           /|
+    | \\_________________________/ |
+    | yes          | no           |
+    | ship it      | remind them  |
+    +--------------+--------------+
+    | file it      | wait         |
+    +--------------+--------------+
+
+    """
+  one_label = """
+    +-----------------------------+
+    |\\           paid?           /|
+    |              | N            |
+    | ship it      | remind them  |
+    +--------------+--------------+
+    | file it      | wait         |
+    +--------------+--------------+
+
+    """
+  error = "error: a line may be missing below this row, so it's uncertain whether this is a choice or a case; draw the line, or quote a word `like this'"
+  with_tool(() => {
+    expect run_command("read", input: two_labels) == CommandResult {
+      exit_code: 1,
+      stderr: "<stdin>:4:2: {error}\n  | yes          | no           |\n   ^\n",
+    }
+
+    expect run_command("read", input: one_label) == CommandResult {
+      exit_code: 1,
+      stderr: "<stdin>:3:2: {error}\n  |              | N            |\n   ^\n",
+    }
+  })
+}
+
+test "labels that only begin with yes and no are a case's" with scenarios {
+  boxes = """
+    +-----------------------------+
+    |\\           reply           /|
+    | yes please   | no thanks    |
+    +--------------+--------------+
+    | sign them up | note it;     |
+    |              | say goodbye  |
+    +--------------+--------------+
+
+    """
+  code = """
+    case reply
+      when yes please
+        sign them up
+      when no thanks
+        note it;
+        say goodbye
+
+    """
+  with_tool(() => {
+    expect run_command("read", input: boxes) == CommandResult { stdout: code }
+  })
+}

@@ -273,10 +273,16 @@ test "in any style, branches follow their labels and loops follow their frames" 
   var rng = random.new(seed), warnings = List<Warning>()
   sketch = sketches.new(edit rng, 3)
   found = read(sketch.lines(), edit warnings) catch e {
-    expect sketch.looks_broken_at(e.spot)
+    if e.fault is :answers_as_labels {
+      expect sketch.answer_rows.has(e.spot)
+    } else {
+      expect sketch.looks_broken_at(e.spot)
+    }
+
     return
   }
 
+  expect sketch.answer_rows.is_empty()
   expect samples.without_spots(found) == sketch.procedures
   expect warnings.all(warning => sketch.looks_broken_at(warning.spot))
 }

@@ -63,7 +63,14 @@ pub data Cell { glyph: Text = " ", role: Role = :blank }
 
 pub fn Cell.is_border(self) -> Bool { @role is not :blank | :text }
 
-pub data Sketch { rows: List<List<Cell>>, procedures: List<Procedure> }
+pub data Sketch {
+  rows: List<List<Cell>>,
+  procedures: List<Procedure>,
+  // The first rows of labels that make a case with two branches look like a damaged choice.
+  answer_rows: List<Spot>,
+  // The rows of the lines below the heads of choices that are as wide as the chart.
+  choice_lines: List<Int>,
+}
 
 pub fn Sketch.lines(self) -> List<Text> {
   @rows.map(row => copy row.map(cell => cell.glyph).join("").trim_end())
@@ -126,7 +133,14 @@ pub fn new(edit rng: random.Rng, depth: Int) -> Sketch {
   sides.open_walls.extend([Spot { row: 0, column: left }, Spot { row: 0, column: right }])
   artist.close(sides, left, right)
   procedure = Procedure { name: none, body: meaning(plan) }
-  Sketch { rows: artist.inked(), procedures: [procedure] }
+  Sketch {
+    rows: artist.inked(),
+    procedures: [procedure],
+    answer_rows: artist.answer_rows,
+    choice_lines: artist.choice_lines
+      .filter(line => line.left == left and line.right == right)
+      .map(line => line.row),
+  }
 }
 
 // A chart as it looks, in which a choice's branches are its left one and then its right one.
@@ -254,7 +268,11 @@ type Artist {
   cells: Map<Spot, Cell> = Map(),
   borders: Map<Spot, Arms> = Map(),
   wall_columns: List<Int> = [],
+  answer_rows: List<Spot> = [],
+  choice_lines: List<Line> = [],
 }
+
+data Line { row: Int, left: Int, right: Int }
 
 // The row for the line under what was just drawn, and the tops of the walls that end at that line.
 data Foot { row: Int, open_walls: List<Spot> = [] }
@@ -301,6 +319,7 @@ fn Artist.statement(edit self, plan: Plan, top: Int, left: Int, right: Int) -> F
     :split(label, yes_is_left, left_branch, right_branch) => {
       column = @wall_between(left + least_span(left_branch), right - least_span(right_branch))
       row = @header(label, yes_is_left, top, left, column, right)
+      @choice_lines.push(Line { row, left, right })
       first = @block(left_branch, row, left, column)
       second = @block(right_branch, row, column, right)
       Foot {
@@ -333,6 +352,14 @@ fn Artist.fan(
     line = max(line, @box([column.label], last_slant, walls[at], walls[at + 1]).row)
   }
 
+  if columns.size == 2 {
+    row = last_slant + if @words_in(last_slant + 1, left, right).is_empty() { 2 } else { 1 }
+    words = @words_in(row, left, right)
+    if words.size <= 2 and words.all(word => is_answer([word])) {
+      @answer_rows.push(Spot { row, column: left + 1 })
+    }
+  }
+
   // The walls run up into the head, and end there without a corner.
   for wall in walls[1..columns.size] {
     for row in last_slant + 1..line { @put("{@pen.bar}", :wall, row, wall) }
@@ -348,6 +375,13 @@ fn Artist.fan(
   }
 
   foot
+}
+
+// Returns the words on both sides of a wall that isn't drawn yet.
+fn Artist.words_in(self, row: Int, left: Int, right: Int) -> List<Text> {
+  var text = ""
+  for column in left + 1..right { text.add(@cells.get(Spot { row, column })?.glyph else " ") }
+  text.words().map(word => copy word)
 }
 
 // Draws a case's slants, which may end in a flat row or an empty one, and returns their last row.

@@ -47,6 +47,7 @@ pub table Fault        | message: Str {
   shifted_answer       | "this row is out of line, so it's uncertain which branch its label belongs to"
   missing_subject      | "this case has no subject between its slants"
   missing_branch_label | "this branch of a case has no label"
+  answers_as_labels    | "a line may be missing below this row, so it's uncertain whether this is a choice or a case; draw the line, or quote a word `like this'"
   missing_divider      | "expected a '+' where the wall between two branches meets this line"
   missing_branches     | "this choice has no branches below it"
   extra_branch         | "this starts a third branch, but a choice has only two; a case has a label for each branch below its slants"
