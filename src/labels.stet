@@ -52,14 +52,41 @@ pub fn unwrap(rows: [Text]) -> Text {
   label + unquoted(last)
 }
 
-// A step, and the place of its first row among those of its box.
-pub data Step { label: Text, start: Int }
+// A step has its box's rows from `start`, up to but not including `end`.
+pub data Step { label: Text, start: Int, end: Int }
 
 pub fn steps_in(rows: [Text]) -> List<Step> {
+  // The steps take up all the rows, in order.
+  claim (result.last()?.end else 0) == rows.size
+  claim every at, step in result {
+    step.start == if at == 0 { 0 } else { result[at - 1].end }
+  }
+
+  // Each runs to the next row that ends in ';', or to the last, and is those rows joined.
+  claim every step in result {
+    0 <= step.start < step.end <= rows.size
+      and (every at in step.start..step.end - 1 { not ends_in_semicolon(rows[at]) })
+      and (step.end == rows.size or ends_in_semicolon(rows[step.end - 1]))
+      and step.label == label_in(rows[step.start..step.end])
+  }
+
+  // No text is lost, added or moved: with a space after each, they're the label of the whole box.
+  claim if rows.size > 0 { spaced(result) == label_in(rows) + [' '] }
+
   var steps = List<Step>(), start = 0
   for at, row in rows {
+    invariant 0 <= start <= at and (start < rows.size or start == at)
+    invariant at < rows.size or start == at
+    invariant start == (steps.last()?.end else 0)
+    invariant every earlier in start..at { not ends_in_semicolon(rows[earlier]) }
+    invariant if start < rows.size {
+      spaced(steps) == rows[..start].flat_map(each => as_earlier_row(each))
+    }
+
+    invariant if 0 < start == rows.size { spaced(steps) == label_in(rows) + [' '] }
+
     if ends_step(row) or at == rows.size - 1 {
-      steps.push(Step { label: unwrap(rows[start..at + 1]), start })
+      steps.push(Step { label: unwrap(rows[start..at + 1]), start, end: at + 1 })
       start = at + 1
     }
   }
@@ -133,6 +160,11 @@ pub fn wrap(label: Str, room: fn(Int) -> Int, quoting: Quoting = :no_more) -> Li
   // Unwrapping gives the label back, to the byte.
   claim unwrap(result) == label
 
+  // A step that's wrapped is still one step.
+  claim if quoting is :step_ends {
+    every row in result[..result.size - 1] { not ends_in_semicolon(row) }
+  }
+
   var rows = List<Text>(), rest = label
   while best_cut(rest, room(rows.size), quoting.in_row(rows.size)) is some(cut) {
     invariant rows.flat_map(each => as_earlier_row(each)) + rest.bytes == label
@@ -168,3 +200,7 @@ pub spec fn as_earlier_row(row: [u8]) -> [u8] {
 
   as_last_row(row) + [' ']
 }
+
+pub spec fn ends_in_semicolon(row: [u8]) -> Bool { row is [.., ';'] }
+
+pub spec fn spaced(steps: [Step]) -> [u8] { steps.flat_map(step => step.label.bytes + [' ']) }
