@@ -43,3 +43,11 @@ awk 'BEGIN {
   print indent "work"
 }' > deep_cases
 round_trip deep_cases 3000
+
+awk 'BEGIN { for (i = 0; i < 200000; i++) printf "item%d; ", i; print "end;" }' > one_step
+round_trip one_step 30
+
+awk 'BEGIN { for (i = 0; i < 200000; i++) print "x := " i ";" }' > one_box
+awk 'BEGIN { line = "+--------------+"; print line } { printf "| %-12s |\n", $0 } END { print line }' one_box > chart
+"$PROGRAM" read chart > again
+cmp one_box again
