@@ -656,3 +656,65 @@ test "labels that only begin with yes and no are a case's" with scenarios {
     expect run_command("read", input: boxes) == CommandResult { stdout: code }
   })
 }
+
+test "a head whose bar lines up with the dividers around it gives no pseudocode" with scenarios {
+  choice = """
+    +-------------------------------+
+    | yes \\       paid?       / no  |
+    +---------------+---------------+
+    | ship          | remind        |
+    +---------------+---------------+
+    | no  \\   `late | lost'   / yes |
+    +---------------+---------------+
+    | close         | refund        |
+    +---------------+---------------+
+
+    """
+  case = """
+    +-------------------------------+
+    | yes \\       paid?       / no  |
+    +---------------+---------------+
+    | ship          | remind        |
+    +---------------+---------------+
+    |\\         kind | mask         /|
+    | gold          | otherwise     |
+    +---------------+---------------+
+    | close         | refund        |
+    +---------------+---------------+
+
+    """
+  with_tool(() => {
+    found = run_command("read", input: each(choice, case))
+    expect found.exit_code == 1 and found.stdout == ""
+    expect found.stderr.starts_with("<stdin>:6:17: error:")
+  })
+}
+
+test "steps side by side may have slashes that make no head" with scenarios {
+  boxes = """
+    +-------------------------------+
+    | yes \\     windows?      / no  |
+    +---------------+---------------+
+    | say hello     | say hi        |
+    +---------------+---------------+
+    | cd \\          | cd /          |
+    +---------------+---------------+
+    | dir           | ls            |
+    +---------------+---------------+
+
+    """
+  code = """
+    if windows?
+      say hello
+      cd \\
+      dir
+    else
+      say hi
+      cd /
+      ls
+
+    """
+  with_tool(() => {
+    expect run_command("read", input: boxes) == CommandResult { stdout: code }
+  })
+}
