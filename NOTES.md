@@ -14,6 +14,7 @@ None.
 8. In a case, every step stays under its own label, and the branches stay in order, apart from `otherwise`. A broken border never merges two branches, or turns a step into a label.
 9. The steps of one box stay together in that box's block, in order, with none of their text lost.
 10. A `;` never splits a condition, a loop's test, or a case's subject or label.
+11. A choice or a case never becomes steps of the branches above it.
 
 ## Other rules
 - A gap in the middle of a line, a gap in the chart's edge or beside empty space, and a ragged right edge get a warning. Any other break stops the conversion of the whole file, with no pseudocode, since half a procedure could pass for a whole one.
@@ -25,6 +26,9 @@ None.
 - In a step's box, a row ends a step if `;` is its last character as it's written. So a quoted row, or one that ends in `;~`, is joined to the next.
 - Where `draw` wraps a step just after a `;`, it quotes that row. The quotes move no wall, so in a tight box the row breaks earlier, even inside a word.
 - A row of a condition is also refused unless it's quoted, if it has only the characters of borders and slants, apart from `+`, `-`, `/` or `||` by itself.
+- Boxes side by side could be one head if they share their top and bottom lines, have boxes of their branches above them and branches below, and their first row has nothing but words for yes or no outside its outermost `\` and `/`. It needn't have those words.
+- If one of those slants belongs to a narrower head, the row is refused only if the whole could be a case with a label for each branch, and that head has no flat row. If both do, the subject also has to be quoted.
+- `draw` quotes a step's first row if it ends as a head's row does, and some text to its left begins as one does.
 - A label below the slants belongs to the branch under it, wherever the slants meet.
 - A choice with no labels is refused. Yes is never assumed to be on the left.
 - A loop's test that has no keyword becomes `while …` above its body and `until …` below it, with a warning.

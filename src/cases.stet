@@ -60,6 +60,22 @@ pub fn read_head(edit sheet: Sheet, band: Frame, below: Frame) -> Head? {
   Head { subject, labels: found, dividers }
 }
 
+// Says whether each wall below a band runs up to its slants, with a label on both sides.
+pub fn has_every_label(sheet: Sheet, band: Frame, below: Frame) -> Bool {
+  strip = label_strip(sheet, band) else return false
+  dividers = dividers_of(sheet, strip, below)
+  dividers.all(column => sheet.grid.is_lone_bar(strip.top + 1, column))
+    and strip.split_at(dividers).all(box => has_text(sheet.grid, box))
+}
+
+fn has_text(grid: Grid, box: Frame) -> Bool {
+  for row in box.top + 1..box.bottom {
+    if not grid.text_between(row, box.left, box.right).is_empty() { return true }
+  }
+
+  false
+}
+
 // Returns the part of a head that's below its slants, if nothing is written beside them.
 fn label_strip(sheet: Sheet, band: Frame) -> Frame? {
   for row in band.top + 1..band.bottom {
@@ -176,15 +192,10 @@ fn wrap_captions(branches: [Branch], rooms: [Int], least: Quoting) -> List<List<
 fn refuse_wall_among_slants(grid: Grid, slanted: Frame, divider: Int) {
   for row in slanted.top + 2..slanted.bottom {
     if grid.is_lone_bar(row, divider)
-        and not labels.is_literal(between_slants(grid, slanted, row)) {
+        and not labels.is_literal(choices.between_slants(grid, slanted, row)) {
       fail Fault.drawn_condition.at(row, divider)
     }
   }
-}
-
-fn between_slants(grid: Grid, slanted: Frame, row: Int) -> Str {
-  slants = choices.slants_in(grid, slanted, row) else return ""
-  grid.text_between(row, slants.left, slants.right)
 }
 
 // A wall that comes down from above may have run on, between this head and a neighbor's boxes. A
@@ -193,7 +204,7 @@ fn refuse_joined_heads(grid: Grid, slanted: Frame, divider: Int) {
   if grid.mark(slanted.top, divider) is :dash { return }
   for row in slanted.top + 1..slanted.bottom {
     if grid.mark(row, divider) is :underscore
-        and choices.is_filling(between_slants(grid, slanted, row)) {
+        and choices.is_filling(choices.between_slants(grid, slanted, row)) {
       return
     }
   }

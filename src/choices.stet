@@ -5,6 +5,7 @@
 //     |\    condition    /|
 //     | yes \       / no  |
 //     +---------+---------+
+import unicode
 import ./answers { Answer, Side }
 import ./boxes { Sheet }
 import ./grid { Frame, Grid }
@@ -22,6 +23,11 @@ pub data Slants { left: Int, right: Int }
 pub fn slants_in(grid: Grid, band: Frame, row: Int) -> Slants? {
   left = try grid.find(row, band.left, band.right, mark => mark is :left_slant)
   Slants { left, right: try grid.find_last(row, left, band.right, mark => mark is :right_slant) }
+}
+
+pub fn between_slants(grid: Grid, band: Frame, row: Int) -> Str {
+  slants = slants_in(grid, band, row) else return ""
+  grid.text_between(row, slants.left, slants.right)
 }
 
 const slant_filling = ascii_set("_ ")
@@ -44,17 +50,28 @@ pub fn is_all_between_slants(grid: Grid, band: Frame, row: Int) -> Bool {
 }
 
 // A step such as "copy a\b to c/d" has slants too, but it has other words outside them.
+pub fn is_header_row(grid: Grid, band: Frame, row: Int) -> Bool {
+  slants_in(grid, band, row) is some(slants)
+    and is_side_label(side_text(grid, row, band.left, slants.left))
+    and is_side_label(side_text(grid, row, slants.right, band.right))
+}
+
 pub fn is_header(grid: Grid, band: Frame) -> Bool {
   for row in band.top + 1..band.bottom {
-    slants = slants_in(grid, band, row) else continue
-    sides = [
-      side_text(grid, row, band.left, slants.left),
-      side_text(grid, row, slants.right, band.right),
-    ]
-    if sides.all(is_side_label) { return true }
+    if is_header_row(grid, band, row) { return true }
   }
 
   false
+}
+
+pub fn begins_like_header(row: Str) -> Bool {
+  (side, rest) = unicode.split_prefix_where(row, char => marks.mark_of(char) is not :left_slant)
+  not rest.is_empty() and could_label_side(side)
+}
+
+pub fn ends_like_header(row: Str) -> Bool {
+  (rest, side) = unicode.split_suffix_where(row, char => marks.mark_of(char) is not :right_slant)
+  not rest.is_empty() and could_label_side(side)
 }
 
 // Says whether a box is a header, or what's left of one.
@@ -291,7 +308,7 @@ pub fn divided_bands(sheet: Sheet, below: [Frame], dividers: [Int]) -> Int {
   1 + (below[1..].find_where(band => not is_divided(sheet, band, dividers)) else below.size - 1)
 }
 
-fn is_divided(sheet: Sheet, band: Frame, dividers: [Int]) -> Bool {
+pub fn is_divided(sheet: Sheet, band: Frame, dividers: [Int]) -> Bool {
   grid = sheet.grid
   if dividers.any(divider => is_whole_wall(grid, band, divider)) { return true }
 

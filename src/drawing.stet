@@ -1,7 +1,8 @@
 // Draws procedures as charts.
 import ./canvas { Canvas }
 import ./cases
-import ./labels { Quoting }
+import ./choices
+import ./labels
 import ./layout
 import ./marks
 import ./procedure { Branch, Procedure, Statement }
@@ -65,9 +66,9 @@ fn draw_block(edit canvas: Canvas, block: [Statement], slot: Slot) -> Int {
 
 fn draw_statement(edit canvas: Canvas, statement: Statement, slot: Slot) -> Int {
   match statement.shape {
-    :step => draw_label(edit canvas, statement.label, slot, :step_ends)
+    :step => draw_step(edit canvas, statement.label, slot)
     :test_first(body) => {
-      top = draw_label(edit canvas, statement.label, slot)
+      top = draw_test(edit canvas, statement.label, slot)
       left = layout.loop_wall(slot.left)
       canvas.open_wall(top, left)
       draw_block(edit canvas, body, Slot { ..slot, top, left })
@@ -77,7 +78,7 @@ fn draw_statement(edit canvas: Canvas, statement: Statement, slot: Slot) -> Int 
       top = draw_block(edit canvas, body, Slot { ..slot, left })
       canvas.wall(left, slot.top, top)
       canvas.line(top, left, slot.right)
-      draw_label(edit canvas, statement.label, Slot { ..slot, top })
+      draw_test(edit canvas, statement.label, Slot { ..slot, top })
     }
     :choice(yes, no) => {
       divider = layout.divider(yes, no, slot.left, slot.right)
@@ -91,8 +92,24 @@ fn draw_statement(edit canvas: Canvas, statement: Statement, slot: Slot) -> Int 
   }
 }
 
-fn draw_label(edit canvas: Canvas, label: Str, slot: Slot, quoting: Quoting = :no_more) -> Int {
-  rows = labels.wrap(label, _ => layout.label_room(slot.left, slot.right), quoting)
+// Branches are drawn from left to right, so it's the step that would complete a head that's quoted.
+fn draw_step(edit canvas: Canvas, label: Str, slot: Slot) -> Int {
+  room = layout.label_room(slot.left, slot.right)
+  var rows = labels.wrap(label, _ => room, :step_ends)
+  if choices.ends_like_header(rows[0])
+      and canvas.rows.get(slot.top + 1) is some(beside)
+      and beside.texts.any(((_, text)) => choices.begins_like_header(text)) {
+    rows = labels.wrap(label, _ => room, :first_row_and_step_ends)
+  }
+
+  draw_rows(edit canvas, rows, slot)
+}
+
+fn draw_test(edit canvas: Canvas, label: Str, slot: Slot) -> Int {
+  draw_rows(edit canvas, labels.wrap(label, _ => layout.label_room(slot.left, slot.right)), slot)
+}
+
+fn draw_rows(edit canvas: Canvas, rows: [Text], slot: Slot) -> Int {
   for index, text in rows { canvas.write(slot.top + 1 + index, slot.left + 2, text) }
   slot.top + rows.size + 1
 }

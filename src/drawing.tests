@@ -113,6 +113,25 @@ test "a case's walls don't continue those of the case above it, whatever its sub
   expect reads_as(draw(procedures, 80), procedures)
 }
 
+test "steps side by side are never drawn as one head" {
+  left = each(`\ a`, `yes \ a`, `_\\host`, "\u{2572} a \\ bbb c")
+  right = each("b /", "logs/; go/ on", "b / no", "b \u{2571} [T]")
+  code = each(
+    "if c\n x\n {left}\n x\nelse\n x\n {right}\n x",
+    "case c\n when 1\n  x\n  {left}\n  x\n when 2\n  x\n  x\n  x\n else\n  x\n  {right}\n  x",
+    "if c\n x\n {left}\n x\nelse\n x\n case d\n  when 1\n   x\n  when 2\n   x",
+    "if c\n x\n repeat\n  {left}\n  x\n until d\nelse\n x\n {right}\n x\n x",
+  )
+  procedures = parsed(code)
+  width = samples.least_width(procedures) + each(0, 4, 80)
+  expect reads_as(draw(procedures, width), procedures)
+}
+
+test "a step that ends in a slash is quoted only beside one that begins as a head does" {
+  expect draw(parsed("if c\n \\ a\nelse\n b /"), 80)[5] == `| \ a    | ` + "`b /' |"
+  expect draw(parsed("if c\n cd \\\nelse\n b /"), 80)[5] == `| cd \   | b /   |`
+}
+
 test "walls may meet a line in neighboring columns" {
   chart = draw(parsed("if a\n b\nrepeat\n repeat\n  c\n until d\nuntil e"), 18)
   expect chart.has("+---+---++-------+")

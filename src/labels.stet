@@ -115,10 +115,15 @@ pub fn spelled(text: Str, in_quotes: Bool = false) -> Text {
 }
 
 // Which rows to quote, besides those that would be misread in any label.
-pub type Quoting = no_more | step_ends | first_row | every_row
+pub type Quoting = no_more | step_ends | first_row | first_row_and_step_ends | every_row
 
 fn Quoting.in_row(self, index: Int) -> Quoting {
-  if self is not :first_row { self } else if index == 0 { :every_row } else { :no_more }
+  match self {
+    :first_row | :first_row_and_step_ends if index == 0 => :every_row
+    :first_row => :no_more
+    :first_row_and_step_ends => :step_ends
+    else => self
+  }
 }
 
 // Returns the row that holds the first `cut` bytes of the text, and the text that's left.
@@ -161,7 +166,7 @@ pub fn wrap(label: Str, room: fn(Int) -> Int, quoting: Quoting = :no_more) -> Li
   claim unwrap(result) == label
 
   // A step that's wrapped is still one step.
-  claim if quoting is :step_ends {
+  claim if quoting is :step_ends | :first_row_and_step_ends {
     every row in result[..result.size - 1] { not ends_in_semicolon(row) }
   }
 

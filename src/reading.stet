@@ -10,6 +10,7 @@ import ./loops
 import ./marks
 import ./procedure { Branch, Procedure, Shape, Statement }
 import ./source { Fault, Spot, Warning }
+import ./splits
 
 pub fn read(lines: [Text], edit warnings: List<Warning>) -> List<Procedure> {
   grid = Grid.new(lines)
@@ -105,12 +106,12 @@ fn read_block(edit sheet: Sheet, frame: Frame) -> List<Statement> {
     } else if choices.is_header(sheet.grid, band) {
       below = bands.get(next) else fail Fault.missing_branches.at(band.bottom, band.left)
       if cases.read_head(edit sheet, band, below) is some(head) {
-        next += choices.divided_bands(sheet, bands[next..], head.dividers)
+        next += branch_bands(edit sheet, bands[next..], head.dividers)
         branches = Frame { ..below, bottom: bands[next - 1].bottom }
         block.push(read_case(edit sheet, head, branches, band.spot()))
       } else {
         header = choices.read_header(edit sheet, band, below)
-        next += choices.divided_bands(sheet, bands[next..], [header.divider])
+        next += branch_bands(edit sheet, bands[next..], [header.divider])
         branches = Frame { ..below, bottom: bands[next - 1].bottom }
         block.push(read_choice(edit sheet, header, branches, band.spot()))
       }
@@ -120,6 +121,13 @@ fn read_block(edit sheet: Sheet, frame: Frame) -> List<Statement> {
   }
 
   block
+}
+
+// Counts the bands below a head that hold its branches. The first can't be anything else.
+fn branch_bands(edit sheet: Sheet, below: [Frame], dividers: [Int]) -> Int {
+  count = choices.divided_bands(sheet, below, dividers)
+  splits.refuse_split_heads(edit sheet, below[1..count], below.get(count))
+  count
 }
 
 // An empty box has no steps.

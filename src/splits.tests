@@ -1,8 +1,110 @@
 import random
 import ./procedure { Statement }
+import ./pseudocode
 import ./reading
 import ./sketches { Sketch }
 import ./source { Warning }
+
+const line = "+-----------+-----------+"
+const steps = "| 3         | 4         |"
+
+// Returns the pseudocode of a choice that has the rows below its first steps, or what stopped it.
+fn below_choice(rows: List<Text>) -> Text {
+  above: List<Text> = [
+    "+-----------------------+",
+    `| y \       c       / n |`,
+    line,
+    "| 1         | 2         |",
+    line,
+  ]
+  var warnings = List<Warning>()
+  found = reading.read(above + rows, edit warnings) catch e {
+    return "{e.fault.name} at {e.spot.row + 1}:{e.spot.column + 1}"
+  }
+
+  pseudocode.write(found).lines().map(each => copy each.trim()).join("; ")
+}
+
+test "a row that could be one head is refused at its bar" {
+  head = each(
+    `| no \    a | b   / yes |`,
+    `|\         a|b        /T|`,
+    `|\        a | b        /|`,
+    `| y \ a / n | b     / n |`,
+    `| y \ a / n | y \ b / n |`,
+    `| no \    a | b      / yes |`,
+    `| no \    a | b / yes |`,
+    `  no \    a | b   / yes |`,
+  )
+  expect below_choice([head, line, steps, line]) == "split_head at 6:13"
+}
+
+test "so is one whose bar stands on a loop's wall, or is inside a loop" {
+  expect below_choice([
+    `| no \    a | b   / yes |`,
+    "+-----------+-----+-----+",
+    "|           | 3   | 4   |",
+    "|           +-----+     |",
+    "| until d         |     |",
+    "+-----------------+-----+",
+  ]) == "split_head at 6:13"
+
+  expect below_choice([
+    `| | no \  a | b   / yes |`,
+    "| +---------+-----------+",
+    "| | 3       | 4         |",
+    "| +---------+-----------+",
+    "| until   d | e         |",
+    line,
+  ]) == "split_head at 6:13"
+}
+
+test "steps that can't be a head stay steps" {
+  slashes = `| \tmp      | logs/     |`
+  expect below_choice([slashes, line]) == `if c; 1; \tmp; else; 2; logs/`
+  expect below_choice([
+    slashes,
+    "+-----------+           |",
+    "| 5         |           |",
+    line,
+    steps,
+    line,
+  ]) == `if c; 1; \tmp; 5; 3; else; 2; logs/; 4`
+  expect below_choice(["| list      | list      |", slashes, line, steps, line])
+    == `if c; 1; list \tmp; 3; else; 2; list logs/; 4`
+}
+
+test "a head is read if another of its rows shows that the bar is no wall" {
+  expect below_choice([`|\        a | b        /|`, `| no \            / yes |`, line, steps, line])
+    == "if c; 1; else; 2; if a | b; 4; else; 3"
+}
+
+// The left branch is parted in two below the rows.
+fn above_three(rows: List<Text>) -> Text {
+  parted = "+-----+-----+-----------+"
+  below_choice(rows + [parted, "| 3   | 4   | 5         |", parted])
+}
+
+test "a head is read beside a step, unless the two could be one case" {
+  expect above_three([`| y \ a / n | cd /      |`]) == "if c; 1; if a; 3; else; 4; else; 2; cd /; 5"
+
+  top = `|\    a    /| cd /      |`
+  expect above_three([top, "| y       n | up        |"])
+    == "if c; 1; if a; 3; else; 4; else; 2; cd / up; 5"
+  expect above_three([top, "| p   | q   |           |"])
+    == "if c; 1; case a; when p; 3; when q; 4; else; 2; cd /; 5"
+  expect above_three([top, `| \_______/ | ls /      |`, "| p   | q   | r         |"])
+    == "if c; 1; case a; when p; 3; when q; 4; else; 2; cd / ls / r; 5"
+  expect above_three([top, "| p   | q   | r         |"]) == "split_head at 6:13"
+}
+
+test "two heads are read side by side, unless they could be one quoted subject" {
+  parted = "+-----+-----+-----+-----+"
+  rest: List<Text> = ["| p   | q   | r   | s   |", parted, "| 3   | 4   | 5   | 6   |", parted]
+  expect below_choice([`|\    a    /|\    b    /|`] + rest)
+    == "if c; 1; case a; when p; 3; when q; 4; else; 2; case b; when r; 5; when s; 6"
+  expect below_choice(["|\\     `a / | \\ b'     /|"] + rest) == "split_head at 6:13"
+}
 
 // Leaves out the text of heads, which the bars below are typed into.
 fn nesting(block: [Statement]) -> Text {
