@@ -718,3 +718,27 @@ test "steps side by side may have slashes that make no head" with scenarios {
     expect run_command("read", input: boxes) == CommandResult { stdout: code }
   })
 }
+
+test "a chart with a side cut off gives no pseudocode" with scenarios {
+  no_right = """
+    +-------------------------
+    | yes \\          paid?
+    +-------------------------
+    | pack and ship it
+    +-------------------------
+
+    """
+  no_left = """
+    ---------+
+     ship it |
+    ---------+
+
+    """
+  with_tool(() => {
+    for (input, spot) in [(no_right, "2:26"), (no_left, "2:1")] {
+      found = run_command("read", input: input)
+      expect found.exit_code == 1 and found.stdout == ""
+      expect found.stderr.starts_with("<stdin>:{spot}: error: the chart is cut off")
+    }
+  })
+}
