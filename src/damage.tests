@@ -198,3 +198,22 @@ test "a chart that has lost its first or last rows is refused, unless its cut en
     expect reading.read(lines[cut..], edit warnings) fails Problem { .. }
   }
 }
+
+// What's left of a cut chart may lack corners, but it's sound if each row ends in a border.
+fn has_border_in(sketch: Sketch, column: Int) -> Bool {
+  sketch.rows.all(row => row[column].role is :wall | :corner | :line or row[column].glyph == "|")
+}
+
+test "a chart that's cut at a side is refused, unless it's the same or still sound" (seed: u64) {
+  var rng = random.new(seed), warnings = List<Warning>()
+  sketch = sketches.new(edit rng, rng.below(3))
+  last = sketch.rows[0].size - 1
+  for column in 0..=last {
+    if has_border_in(sketch, column) { continue }
+    for (left, right) in [(0, column), (column, last)] {
+      cut = Sketch { ..sketch, rows: sketch.rows.map(row => copy row[left..right + 1]) }
+      found = reading.read(cut.lines(), edit warnings) catch _ { continue }
+      expect samples.without_spots(found) == sketch.procedures
+    }
+  }
+}
