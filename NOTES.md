@@ -17,9 +17,10 @@ None.
 11. A choice or a case never becomes steps of the branches above it.
 
 ## Other rules
-- A gap in the middle of a line, a gap in the chart's edge or beside empty space, and a ragged right edge get a warning. Any other break stops the conversion of the whole file, with no pseudocode, since half a procedure could pass for a whole one.
+- A gap in the middle of a line, a gap in the chart's edge or beside empty space, and a ragged right edge get a warning, unless the chart is cut off. Any other break stops the conversion of the whole file, with no pseudocode, since half a procedure could pass for a whole one.
 - In a row that's too long or too short, it's also a break if an empty box with a neighbor lacks a wall, if a label looks like part of the drawing, or if a choice has a single label there below its slants.
 - A chart is refused as cut off if its top or its bottom border, but not both, begins as an inner line does, with `|` or `├`.
+- In the rule for a side that's cut off, a ragged right wall is a wall. But one that's short of the side counts only if the top border has its corner there, since a cut may leave a divider or a label's bar at the end of a row.
 - A row that runs on past a bar at the chart's right edge is refused, since it may be two rows joined.
 - A row inside a label is refused unless it's quoted, if it could be a line: three or more strokes such as `_`, `=` or `—`, or four of one sign. So is a label's dash that touches a `+` in a wall, and `||` never counts as a wall.
 - An empty row inside a label is refused, even in a sound chart, since it's all that's left of an erased `|-----|`. Empty rows above or below a label are fine.

@@ -246,9 +246,31 @@ test "a bar in a label doesn't stand in for a lost divider" {
 }
 
 test "a chart whose side is torn off doesn't lose the end of a label" {
-  expect converted("-----+\n|| a |\n-----+") == "broken_wall at 2:1"
-  expect converted("+-----\n| a ||\n+-----") == "broken_wall at 2:6"
-  expect converted("+---\n| a \u{301}\n+---") == "broken_wall at 2:4"
+  expect converted("-----+\n|| a |\n-----+") == "side_cut_off at 2:1"
+  expect converted("+-----\n| a ||\n+-----") == "side_cut_off at 2:6"
+  expect converted("+---\n| a \u{301}\n+---") == "side_cut_off at 2:4"
+}
+
+test "a row with no wall is cut off if any line next to it has no corner" {
+  expect converted("+----\n| a\n+---+") == "side_cut_off at 2:5"
+  expect converted("+---+\n| a\n+--") == "side_cut_off at 2:5"
+  expect converted("+---+\n  a |\n ---+") == "side_cut_off at 2:1"
+  expect converted("+---+\n| a |\n-----\n| b\n+---+") == "side_cut_off at 4:5"
+  expect converted("+-------+\n| for a\n|  +-----\n|  | b  |\n+--+----+") == "side_cut_off at 2:9"
+
+  // The cut has left a label's bar at the end of its row.
+  expect converted("+------\n| ls |\n+------") == "side_cut_off at 2:7"
+}
+
+test "a chart that lacks only walls, or only corners, is read" {
+  expect converted("+---+\n| a\n+---+") == "a\ngap at 2:5"
+  expect converted("|---|\n  a |\n|---|") == "a\ngap at 2:1"
+  expect converted("+---+\n|i--\n|a -\n| b\n+---+").starts_with("i-- a - b\ngap")
+  expect converted("+---+\n - a|\n -b |\n+---+").starts_with("- a -b\ngap")
+
+  expect converted("-----\n| a |\n-----\n| b |\n-----") == "a\nb"
+  expect converted("+---\n| a |\n+---") == "a\nragged_edge at 2:5"
+  expect converted("+-----+\n| a |\n+------") == "a\nragged_edge at 2:5"
 }
 
 test "a condition doesn't lose a row along with its slants" {
