@@ -742,3 +742,29 @@ test "a chart with a side cut off gives no pseudocode" with scenarios {
     }
   })
 }
+
+test "a row keeps its backticks and apostrophes if each has a partner" with scenarios {
+  boxes = """
+    +-------------------------------------+
+    | UPDATE orders SET                   |
+    | `status` = 'paid'                   |
+    | WHERE id = 7;                       |
+    +-------------------------------------+
+    | yes \\    `kind` = 'gift'      / no  |
+    +------------------+------------------+
+    | `ls | wc'        | `don't | stop'   |
+    +------------------+------------------+
+
+    """
+  code = """
+    UPDATE orders SET `status` = 'paid' WHERE id = 7;
+    if `kind` = 'gift'
+      ls | wc
+    else
+      don't | stop
+
+    """
+  with_tool(() => {
+    expect run_command("read", input: boxes) == CommandResult { stdout: code }
+  })
+}
