@@ -23,6 +23,9 @@ fn is_quoted(row: Str) -> Bool {
 pub fn is_literal(row: Str) -> Bool { is_quoted(row.trim_suffix("~")) }
 
 fn unquoted(row: Str) -> Str {
+  // A row loses nothing if each of its backticks and apostrophes has a partner.
+  claim if marks_pair_up(row) { result == row }
+
   if is_quoted(row) { row[1..row.size - 1] } else { row }
 }
 
@@ -190,11 +193,15 @@ pub spec fn label_in(rows: [Text]) -> [u8] {
 }
 
 pub spec fn as_last_row(row: [u8]) -> [u8] {
-  if row.size >= 2 and row[0] == '`' and row[row.size - 1] == '\'' {
+  if row.size >= 2 and row[0] == '`' and row[row.size - 1] == '\'' and not marks_pair_up(row) {
     row[1..row.size - 1]
   } else {
     row
   }
+}
+
+pub spec fn marks_pair_up(row: [u8]) -> Bool {
+  row.count(byte => byte == '`') % 2 == 0 and row.count(byte => byte == '\'') % 2 == 0
 }
 
 pub spec fn as_earlier_row(row: [u8]) -> [u8] {
