@@ -99,7 +99,7 @@ fn dividers_of(sheet: Sheet, strip: Frame, below: Frame) -> List<Int> {
   for column in strip.left + 1..strip.right {
     if grid.mark(strip.bottom, column) is not :corner { continue }
     before = grid.text_between(row, dividers.last() else strip.left, column)
-    is_in_quotes = before.starts_with("`") and not labels.is_literal(before)
+    is_in_quotes = labels.opens_quote(before) and not labels.is_literal(before)
     runs_up = grid.is_lone_bar(row, column) and column < sheet.row_end(strip, row)
     if (runs_up and not is_in_quotes) or choices.is_whole_wall(grid, below, column) {
       dividers.push(column)
@@ -240,7 +240,7 @@ fn check_label_row(sheet: Sheet, strip: Frame, row: Int, dividers: [Int]) {
   if choices.slants_in(grid, strip, row) is some(slants)
       and stands_alone(grid, row, slants.left)
       and stands_alone(grid, row, slants.right)
-      and not is_in_quoted_label(grid, strip, row, dividers, slants.left) {
+      and not is_in_quoted_label(sheet, strip, row, dividers, slants.left) {
     fail Fault.broken_slant.at(row, slants.left)
   }
 }
@@ -249,9 +249,10 @@ fn stands_alone(grid: Grid, row: Int, column: Int) -> Bool {
   [column - 1, column + 1].all(beside => grid.mark(row, beside) is :blank | :bar)
 }
 
-fn is_in_quoted_label(grid: Grid, strip: Frame, row: Int, dividers: [Int], column: Int) -> Bool {
+fn is_in_quoted_label(sheet: Sheet, strip: Frame, row: Int, dividers: [Int], column: Int) -> Bool {
   left = dividers.last_where(divider => divider < column) else strip.left
-  grid.text_between(row, left, column).starts_with("`")
+  right = dividers.first_where(divider => divider > column) else sheet.row_end(strip, row)
+  labels.opens_quote(sheet.grid.text_between(row, left, right))
 }
 
 // Returns none for `otherwise`.

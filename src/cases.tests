@@ -30,6 +30,9 @@ test labeled {
   "ELSE", "n/a"       => "case x; when n/a; 2; otherwise; 1"
   "`true'", "false"   => "case x; when true; 1; when false; 2"
   "`else'", "Default" => "case x; when else; 1; otherwise; 2"
+  "`a`='b'", "a`='b"  => "case x; when `a`='b'; 1; when a`='b; 2"
+  "`a` | 'b'", "c"    => "missing_divider at 4:6"
+  "`` \\ / ''", "c"   => "broken_slant at 3:5"
   "a", "A"            => "case x; when a; 1; when A; 2"
   `c:\tmp`, "n/a"     => `case x; when c:\tmp; 1; when n/a; 2`
   "a|b", "c || d"     => "case x; when a|b; 1; when c || d; 2"

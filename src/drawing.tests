@@ -132,6 +132,28 @@ test "a step that ends in a slash is quoted only beside one that begins as a hea
   expect draw(parsed("if c\n cd \\\nelse\n b /"), 80)[5] == `| cd \   | b /   |`
 }
 
+const signs: List<Text> = ["`", "`", "'", "'", "|", `\`, "/", "~", " ", "n"]
+
+test "every kind of label reads back, whatever bars, slashes and quotes it has" (seed: u64) {
+  var rng = random.new(seed)
+  for _ in 0..10 {
+    var text = ""
+    for _ in 0..=rng.below(8) { text.add(signs[rng.below(signs.size)]) }
+    if text.is_blank() { continue }
+    for code in [
+      "procedure @\n @",
+      "if @\n @\n @\n @\nelse\n @\n @\n @",
+      "case @\n when @\n  a\n when \\@\n  b",
+      "while @\n repeat\n  a\n until @",
+    ] {
+      procedures = parsed(code.replace("@", text.trim()))
+      for width in [samples.least_width(procedures), 80] {
+        expect reads_as(draw(procedures, width), procedures)
+      }
+    }
+  }
+}
+
 test "walls may meet a line in neighboring columns" {
   chart = draw(parsed("if a\n b\nrepeat\n repeat\n  c\n until d\nuntil e"), 18)
   expect chart.has("+---+---++-------+")

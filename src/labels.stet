@@ -15,8 +15,20 @@ pub fn width(text: Str) -> Int {
   total
 }
 
-fn is_quoted(row: Str) -> Bool {
+fn looks_quoted(row: Str) -> Bool {
   row.size >= 2 and row[0] == '`' and row[row.size - 1] == '\''
+}
+
+// In `status` = 'paid', each mark has its own partner.
+fn is_quoted(row: Str) -> Bool {
+  looks_quoted(row) and (has_odd_count(row, '`') or has_odd_count(row, '\''))
+}
+
+fn has_odd_count(row: Str, mark: u8) -> Bool { row.bytes.count(byte => byte == mark) % 2 == 1 }
+
+// Says whether a row begins with a quote, closed or not.
+pub fn opens_quote(row: Str) -> Bool {
+  if looks_quoted(row.trim_suffix("~")) { is_literal(row) } else { row.starts_with("`") }
 }
 
 // Says whether a row is marked as text, whatever it looks like.
@@ -106,15 +118,27 @@ fn blends_in(text: Str) -> Bool {
     or marks.looks_ruled(text, fills_box: false)
 }
 
-// Returns the text as a row of its own. It's quoted if it has to be, or if `in_quotes` asks for it.
-pub fn spelled(text: Str, in_quotes: Bool = false) -> Text {
-  claim as_last_row(result) == text
-  claim as_earlier_row(result) == text.bytes + [' ']
-  claim as_earlier_row(result.bytes + ['~']) == text
-
+fn needs_quotes(text: Str) -> Bool {
   has_signs = is_quoted(text) or ends_word_with(text, '~') or is_hyphenated(text)
   has_blank_end = text.is_empty() or text.ends_with(" ")
-  if in_quotes or has_signs or has_blank_end or blends_in(text) { "`{text}'" } else { text }
+  has_signs or has_blank_end or blends_in(text)
+}
+
+// Returns the text as a row of its own. It's quoted if it has to be, or if `in_quotes` asks for it.
+// Returns none if the quotes would pair up with its own marks, so that it takes more than one row.
+pub fn spelled(text: Str, in_quotes: Bool = false) -> Text? {
+  claim if result is some(row) { as_last_row(row) == text }
+  claim if result is some(row) { as_earlier_row(row) == text.bytes + [' '] }
+  claim if result is some(row) { as_earlier_row(row.bytes + ['~']) == text }
+
+  if not in_quotes and not needs_quotes(text) { return text }
+  quoted = "`{text}'"
+  if is_quoted(quoted) { quoted } else { none }
+}
+
+// Returns the width of the text and any quotes around it.
+pub fn spelled_width(text: Str, in_quotes: Bool) -> Int {
+  width(text) + if in_quotes or needs_quotes(text) { "`'".size } else { 0 }
 }
 
 // Which rows to quote, besides those that would be misread in any label.
@@ -130,13 +154,13 @@ fn Quoting.in_row(self, index: Int) -> Quoting {
 }
 
 // Returns the row that holds the first `cut` bytes of the text, and the text that's left.
-fn break_at(text: Str, cut: Int, quoting: Quoting) -> (Text, Str) {
+fn break_at(text: Str, cut: Int, quoting: Quoting) -> (Text, Str)? {
   require 0 <= cut < text.size
-  claim as_earlier_row(result.0) + result.1.bytes == text
+  claim if result is some((first, rest)) { as_earlier_row(first) + rest.bytes == text }
 
   is_at_space = text[cut] == ' '
   would_end_step = quoting is :step_ends and is_at_space and ends_step(text[..cut])
-  row = spelled(text[..cut], quoting is :every_row or would_end_step)
+  row = try spelled(text[..cut], quoting is :every_row or would_end_step)
   if is_at_space { (row, text[cut + 1..]) } else { (row + "~", text[cut..]) }
 }
 
@@ -152,7 +176,10 @@ fn best_cut(text: Str, room: Int, quoting: Quoting) -> Int? {
     if used > room { break }
   }
 
-  if used <= room and width(spelled(text, quoting is :every_row)) <= room { return none }
+  if used <= room and spelled(text, quoting is :every_row) is some(row) and width(row) <= room {
+    return none
+  }
+
   cut = cuts.last_where(at => text[at] == ' ' and fits(text, at, room, quoting))
     else cuts.last_where(at => fits(text, at, room, quoting))
     else panic("one character always fits")
@@ -160,7 +187,7 @@ fn best_cut(text: Str, room: Int, quoting: Quoting) -> Int? {
 }
 
 fn fits(text: Str, cut: Int, room: Int, quoting: Quoting) -> Bool {
-  width(break_at(text, cut, quoting).0) <= room
+  break_at(text, cut, quoting) is some((row, _)) and width(row) <= room
 }
 
 // `room` gives the width of each row, since a choice's rows narrow between its slants.
@@ -177,12 +204,12 @@ pub fn wrap(label: Str, room: fn(Int) -> Int, quoting: Quoting = :no_more) -> Li
   while best_cut(rest, room(rows.size), quoting.in_row(rows.size)) is some(cut) {
     invariant rows.flat_map(each => as_earlier_row(each)) + rest.bytes == label
 
-    (row, after) = break_at(rest, cut, quoting.in_row(rows.size))
+    (row, after) = break_at(rest, cut, quoting.in_row(rows.size)) else panic("the cut fits")
     rows.push(row)
     rest = after
   }
 
-  rows.push(spelled(rest, quoting.in_row(rows.size) is :every_row))
+  rows.push(spelled(rest, quoting.in_row(rows.size) is :every_row) else panic("the rest fits"))
   rows
 }
 

@@ -8,6 +8,10 @@ test wrapped {
   "注文を読む", 5          => "注文~\nを読~\nむ"
   "pre- and post", 6       => "`pre-'\nand\npost"
   "ab ===== cd", 7         => "ab\n`====='\ncd"
+  "`a` = 'b'", 20          => "`a` = 'b'"
+  "`a` | 'b'", 20          => "``a` | 'b''"
+  "`ls | wc'", 20          => "``ls |'\nwc'"
+  "`a'", 20                => "`a~\n'"
   "ls | wc", 9             => "`ls | wc'"
 }
 

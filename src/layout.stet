@@ -35,19 +35,18 @@ fn room_for(label: Str, fit: Fit, in_quotes: Bool = false) -> Int {
   match fit {
     :split_words => {}
     :whole_words => for word in label.words() {
-      room = max(room, labels.width(labels.spelled(word, in_quotes)))
+      room = max(room, labels.spelled_width(word, in_quotes))
     }
-    :one_row => room = max(room, labels.width(labels.spelled(label, in_quotes)))
+    :one_row => room = max(room, labels.spelled_width(label, in_quotes))
   }
 
   room
 }
 
 fn header_span(condition: Str, fit: Fit) -> Int {
-  min(
-    room_for(condition, :one_row) + header_margin(0),
-    room_for(condition, fit) + header_margin(most_inset),
-  )
+  wrapped = room_for(condition, fit) + header_margin(most_inset)
+  if labels.spelled(condition) is none { return wrapped }
+  min(room_for(condition, :one_row) + header_margin(0), wrapped)
 }
 
 // Returns the nearest column that a block's right wall can be in.
