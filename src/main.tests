@@ -768,3 +768,45 @@ test "a row keeps its backticks and apostrophes if each has a partner" with scen
     expect run_command("read", input: boxes) == CommandResult { stdout: code }
   })
 }
+
+test "an exit's condition may have the word else or otherwise" with scenarios {
+  boxes = """
+    +---+--------------------------------------+
+    |   | take an order                        |
+    |   +--------------------------------------+
+    |   | exit loop if nothing else is waiting |
+    |   +--------------------------------------+
+    |   | pack it                              |
+    |   +--------------------------------------+
+    | until closing time                       |
+    +------------------------------------------+
+    | exit unless told otherwise               |
+    +------------------------------------------+
+    | return a if b else c                     |
+    +------------------------------------------+
+    | return something else                    |
+    +------------------------------------------+
+    | lock up                                  |
+    +------------------------------------------+
+
+    """
+  code = """
+    repeat
+      take an order
+      exit loop if nothing else is waiting
+      pack it
+    until closing time
+    exit unless told otherwise
+    return a if b else c
+    return something else
+    {stranded_mark}
+    lock up
+
+    """
+  warning = "warning: this is stranded after an exit, and can never run\n"
+  with_tool(() => {
+    expect run_command("read", input: boxes)
+      == CommandResult { stdout: code, stderr: "<stdin>:16:2: {warning}" }
+    expect run_command("draw", input: code).stderr == "<stdin>:10:1: {warning}"
+  })
+}
