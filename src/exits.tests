@@ -106,6 +106,7 @@ table Action | wordings: Str {
 fn worded(edit rng: random.Rng, meaning: Meaning) -> Text {
   wordings = meaning.action.wordings.split(',').list()
   condition = [" if it's late", " when done", ", unless paid", " IF(x)"][rng.below(4)]
+    + ["", "", " or nothing else is left", ", Otherwise go on"][rng.below(4)]
   end = ["", ".", ";", " ;", "!"][rng.below(5)]
   "{wordings[rng.below(wordings.size)]}{if meaning.is_certain { "" } else { condition }}{end}"
 }
