@@ -60,15 +60,14 @@ fn words_in(step: Str) -> List<Text> {
   words
 }
 
-// Returns the place of the word that begins an exit's condition. "return a if b else c" has none,
-// since it returns either way.
+// Returns the place of the word that begins an exit's condition. Even "return a if b else c" has
+// one, since its wording is too like "return if nothing else is left".
 fn condition_in(words: [Text]) -> Int? {
   // No other word cancels a condition, or a live step would be called dead.
   claim every at in 1..words.size {
     if words[at] is "if" | "when" | "unless" { result is some(start) and start <= at }
   }
 
-  if words.any(word => word is "else" | "otherwise") { return none }
   for at in 1..words.size {
     if words[at] is "if" | "when" | "unless" or (at == 1 and words[at] == "on") { return at }
   }

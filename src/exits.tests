@@ -59,7 +59,10 @@ test "an exit is taken as it's worded" {
 
   // These are always taken.
   expect stranded_lines("Stop.\na") == [2]
-  expect stranded_lines("return a if b else c\nd") == [2]
+  expect stranded_lines("return something else\na") == [2]
+
+  // So is this, but it's worded like one that may not be.
+  expect stranded_lines("return a if b else c\nd") == []
 }
 
 test "an inch mark doesn't quote the rest of its step" {
