@@ -810,3 +810,37 @@ test "an exit's condition may have the word else or otherwise" with scenarios {
     expect run_command("draw", input: code).stderr == "<stdin>:10:1: {warning}"
   })
 }
+
+test "a loop's test may end in a slash, or in a slash and a letter" with scenarios {
+  boxes = """
+    +---+------------------+
+    |   | ask              |
+    |   +------------------+
+    | another? (y/n)       |
+    +----------------------+
+    | i < total / n        |
+    |   +------------------+
+    |   | add one to i     |
+    +---+------------------+
+    |for each file in logs/|
+    |     +----------------+
+    |     |delete it       |
+    +-----+----------------+
+
+    """
+  code = """
+    repeat
+      ask
+    until another? (y/n)
+    while i < total / n
+      add one to i
+    for each file in logs/
+      delete it
+
+    """
+  warning = "warning: this test says neither 'while' nor 'until', and is taken as"
+  stderr = "<stdin>:4:2: {warning} 'until'\n<stdin>:6:2: {warning} 'while'\n"
+  with_tool(() => {
+    expect run_command("read", input: boxes) == CommandResult { stdout: code, stderr }
+  })
+}
