@@ -1,0 +1,58 @@
+import random
+import ./pseudocode
+import ./reading
+import ./source { Warning }
+
+// Returns the pseudocode and then the warnings of an L whose test has these rows, or what stopped
+// the conversion.
+fn converted(rows: [Text], is_above: Bool) -> Text {
+  width = rows[0].size
+  test = rows.map(row => "|{row}|")
+  dashes = "-".repeat(width - 2)
+  (end, bend, foot) = ("+--{dashes}+", "| +{dashes}+", "+-+{dashes}+")
+  body = "| |{"b".pad_end(width - 2)}|"
+  lines: List<Text> = if is_above {
+    List.filled(1, end) + test + [bend, body, foot]
+  } else {
+    List.filled(1, foot) + [body, bend] + test + [end]
+  }
+
+  var warnings = List<Warning>()
+  found = reading.read(lines, edit warnings) catch e { return e.fault.name }
+  pseudocode.write(found) + warnings.map(warning => copy warning.concern.name).join(" ")
+}
+
+const beginnings: List<Text> = ["while", "for each file in", "another?", "i <", "n >", "no more in"]
+
+const endings: List<Text> = [
+  "(y/n)", "[Y/N]", "y / n", "(yes/no)", "yes / no", "true/false", "total / n", "x/y",
+  "(a + b) / t", "(sum / n)", "a / b / n", "logs/", "/tmp/", "/", "a/ or b/", "http://", "my_/",
+]
+
+test "a loop is read whatever slashes its test ends in, however it's wrapped and padded" (
+  seed: u64,
+) {
+  var rng = random.new(seed)
+  for _ in 0..20 {
+    beginning = rng.below(beginnings.size)
+    label = "{beginnings[beginning]} {endings[rng.below(endings.size)]}"
+    var rows = List<Text>()
+    for word in label.words() {
+      if edit rows.last() is some(row) and rng.chance(0.7) {
+        row.add(" {word}")
+      } else {
+        rows.push(word)
+      }
+    }
+
+    width = (rows.map(row => row.size).max() else 0) + rng.below(4)
+    rows = rows.map(row => row.pad_start(rng.below(width + 1)).pad_end(max(width, 3)))
+
+    is_above = rng.chance(0.5)
+    keyword = if is_above { "while" } else { "until" }
+    has_keyword = beginning < 2
+    test = if has_keyword { label } else { "{keyword} {label}" }
+    code = if is_above { "{test}\n  b\n" } else { "repeat\n  b\n{test}\n" }
+    expect converted(rows, is_above) == code + if has_keyword { "" } else { "assumed_{keyword}" }
+  }
+}
