@@ -33,6 +33,8 @@ None.
 - A label below the slants belongs to the branch under it, wherever the slants meet.
 - A choice with no labels is refused. Yes is never assumed to be on the left.
 - A loop's test that has no keyword becomes `while …` above its body and `until …` below it, with a warning.
+- A test above its body is refused as a broken choice if it's laid out as a head, and either has a slant against the wall in its first row, or has one slant and no keyword. A test below its body is refused only if a row has both slants.
+- A test is laid out as a head if a row begins with `\`, perhaps after a word for yes or no, or has such a word set apart by two spaces, or ends in a `/` that isn't text, with or without such a word. A `/` is text if it touches the word before it or has one space on each side, unless a label of several letters follows it alone: `yes / no` is text, and `paid? / no` isn't.
 - A frame that runs both above and below its body is refused, and so is a choice with three branches whose head isn't a case's.
 - A head with two branches is a case only if both have labels, and one at least isn't a word for yes or no. A quoted label never means yes, no or `otherwise`.
 - A branch labeled `otherwise`, `else` or `default`, in capitals or not, is the `otherwise` branch in any column, and is written last.

@@ -36,7 +36,9 @@ fn side_text(grid: Grid, row: Int, left: Int, right: Int) -> Str {
   grid.text_between(row, left, right).trim_chars(slant_filling)
 }
 
-fn is_side_label(text: Str) -> Bool { text.is_empty() or answers.answer_in(text) is not none }
+fn is_answer(text: Str) -> Bool { answers.answer_in(text) is not none }
+
+fn is_side_label(text: Str) -> Bool { text.is_empty() or is_answer(text) }
 
 pub fn could_label_side(text: Str) -> Bool { is_side_label(text.trim_chars(slant_filling)) }
 
@@ -74,10 +76,8 @@ pub fn ends_like_header(row: Str) -> Bool {
   not rest.is_empty() and could_label_side(side)
 }
 
-// Says whether a box is a header, or what's left of one.
-pub fn has_traces_of_header(grid: Grid, box: Frame) -> Bool {
-  is_header(grid, box)
-    or grid.mark(box.top + 1, box.left + 1) is :left_slant
+pub fn has_slant_in_corner(grid: Grid, box: Frame) -> Bool {
+  grid.mark(box.top + 1, box.left + 1) is :left_slant
     or grid.mark(box.top + 1, box.right - 1) is :right_slant
 }
 
@@ -97,6 +97,45 @@ pub fn has_one_slant(grid: Grid, box: Frame) -> Bool {
   }
 
   false
+}
+
+// Tells what's left of a header from running text, such as "total / n", "(yes/no)" or "logs/".
+pub fn is_laid_out_as_header(grid: Grid, box: Frame) -> Bool {
+  var rows = List<Text>()
+  for row in box.top + 1..box.bottom { rows.push(grid.text_between(row, box.left, box.right)) }
+  for at, row in rows {
+    if begins_like_header(row) or has_answer_apart(row) { return true }
+    if not ends_like_header(row) { continue }
+
+    // Text may be wrapped on either side of its slash.
+    plain = row.replace("\u{2571}", "/")
+    (left, some(right)) = plain.cut_last('/') else panic("the row has a slash")
+    before: Text = if left.is_empty() { "{rows.get(at - 1) else ""} " } else { left }
+    after: Text = if right.is_empty() { " {rows.get(at + 1) else ""}" } else { right }
+    if is_slant_between(before, after) { return true }
+  }
+
+  false
+}
+
+const wide_space = "  "
+
+fn has_answer_apart(row: Str) -> Bool {
+  row.contains(wide_space) and row.split_text(wide_space).any(part => is_answer(part.trim()))
+}
+
+// A slash in text follows a word directly, or has one space on each side.
+fn is_slant_between(before: Str, after: Str) -> Bool {
+  word = before.words().list().last() else return true
+  is_spaced_as_text = not before.ends_with(" ")
+    or (after.starts_with(" ") and not before.ends_with(wide_space) and not word.ends_with("/"))
+
+  // A single letter may be a variable, but "no" is a label unless it's paired, as in "yes/no".
+  (_, letters) = unicode.split_suffix_where(word, unicode.is_letter)
+  has_label = is_answer(after.trim())
+    and after.bytes.count(byte => byte.is_letter()) > 1
+    and not is_answer(letters)
+  is_filling(word) or not is_spaced_as_text or has_label
 }
 
 // What a header's rows have said so far.

@@ -6,7 +6,7 @@ import ./source { Warning }
 // Returns the pseudocode and then the warnings of an L whose test has these rows, or what stopped
 // the conversion.
 fn converted(rows: [Text], is_above: Bool) -> Text {
-  width = rows[0].size
+  width = rows[0].char_count()
   test = rows.map(row => "|{row}|")
   dashes = "-".repeat(width - 2)
   (end, bend, foot) = ("+--{dashes}+", "| +{dashes}+", "+-+{dashes}+")
@@ -20,6 +20,29 @@ fn converted(rows: [Text], is_above: Bool) -> Text {
   var warnings = List<Warning>()
   found = reading.read(lines, edit warnings) catch e { return e.fault.name }
   pseudocode.write(found) + warnings.map(warning => copy warning.concern.name).join(" ")
+}
+
+test "a choice that has lost a slant, and the line above an empty branch, isn't a loop" {
+  head = each(
+    " yes  paid? / no ",
+    " y  paid? / n ",
+    "   paid? / no ",
+    "   paid?  / n ",
+    "   paid? /  n ",
+    "   paid? \u{2571}n ",
+    ` yes \ paid?   `,
+    `\ paid?  , yes     `,
+    "  for sale? /, yes      no ",
+    "  for sale? /, yes         ",
+    "   for sale?/,         / N ",
+    "   for sale?/,  _________/ ,           N ",
+  )
+  expect converted(head.split(',').map(row => copy row), is_above: true) == "broken_line"
+}
+
+test "a test below its body isn't taken for a head with one slant" {
+  test = each(`\n is read`, "done?   /n", "a  /")
+  expect converted([test], is_above: false) == "repeat\n  b\nuntil {test}\nassumed_until"
 }
 
 const beginnings: List<Text> = ["while", "for each file in", "another?", "i <", "n >", "no more in"]

@@ -167,11 +167,15 @@ fn read_loop(edit sheet: Sheet, frame: loops.LoopFrame, spot: Spot) -> Statement
 
   // A choice looks like a loop if it loses the line above an empty left branch.
   lost_line = Fault.broken_line.at(frame.bend(), frame.test.left + 1)
-  if choices.has_traces_of_header(sheet.grid, frame.test) { fail lost_line }
+  if choices.is_header(sheet.grid, frame.test) { fail lost_line }
+
+  // It may have lost a slant too.
+  may_be_choice = frame.tests_first() and choices.is_laid_out_as_header(sheet.grid, frame.test)
+  if may_be_choice and choices.has_slant_in_corner(sheet.grid, frame.test) { fail lost_line }
 
   var label = frame.read_test(edit sheet)
   if not procedure.is_loop_test(label) {
-    if choices.has_one_slant(sheet.grid, frame.test) { fail lost_line }
+    if may_be_choice and choices.has_one_slant(sheet.grid, frame.test) { fail lost_line }
     sheet.warn(frame.test.spot(), if frame.tests_first() { :assumed_while } else { :assumed_until })
     label = if frame.tests_first() { "while {label}" } else { "until {label}" }
   }
