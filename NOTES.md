@@ -7,17 +7,17 @@ None.
 1. A procedure that I draw and read again has the same steps and nesting, and every label is the same to the letter, however it was wrapped. A case stays a case, and a choice stays a choice.
 2. The branch that is labeled yes is the one that runs on yes, whichever side it's drawn on.
 3. A loop's test comes before or after its body as its frame shows, whatever its wording.
-4. A broken border never moves, merges or loses a step. If a step's owner is uncertain, I get the spot and no pseudocode.
-5. `read` and `draw` point out the same stranded steps: all of them, and none that can run.
+4. A broken border never moves, merges or loses a step. If a step's owner is uncertain, I get the spot and no pseudocode. README.md has the exceptions: the stray bar under "Two limits", and "Damage that can't be noticed".
+5. `read` and `draw` point out the same stranded steps: all of them, and none that can run. That goes by the wordings of exits, whose limits are under "Pseudocode" in README.md.
 6. A chart is never wider than I asked for.
-7. Every step that I write is drawn, in the block where I put it, or I'm told why it can't be. Only `pass` and comments are left out.
-8. In a case, every step stays under its own label, and the branches stay in order, apart from `otherwise`. A broken border never merges two branches, or turns a step into a label.
+7. Every step that I write is drawn, in the block where I put it, or I'm told why it can't be. Only `pass` and comments are left out. The exception is the line after a `repeat`'s block, under "Two limits" in README.md.
+8. In a case, every step stays under its own label, and the branches stay in order, apart from `otherwise`. A broken border never merges two branches, or turns a step into a label, apart from what README.md has under "Damage that can't be noticed" and "Two limits".
 9. The steps of one box stay together in that box's block, in order, with none of their text lost.
 10. A `;` never splits a condition, a loop's test, or a case's subject or label.
 11. A choice or a case never becomes steps of the branches above it.
 
 ## Other rules
-- A gap in the middle of a line, a gap in the chart's edge or beside empty space, and a ragged right edge get a warning, unless the chart is cut off. Any other break stops the conversion of the whole file, with no pseudocode, since half a procedure could pass for a whole one.
+- A gap in the middle of a line, a gap in the chart's edge or beside empty space, and a ragged right edge get a warning, unless the chart is cut off. Any other break stops the conversion of the whole file, with no pseudocode, since half a procedure could pass for a whole one. The exceptions are rule 4's.
 - In a row that's too long or too short, it's also a break if an empty box with a neighbor lacks a wall, if a label looks like part of the drawing, or if a choice has a single label there below its slants.
 - A chart is refused as cut off if its top or its bottom border, but not both, begins as an inner line does, with `|` or `├`.
 - In the rule for a side that's cut off, a ragged right wall is a wall. But one that's short of the side counts only if the top border has its corner there, since a cut may leave a divider or a label's bar at the end of a row.
@@ -54,7 +54,7 @@ None.
 - Every loop may end, even `forever` or `while true` with only a `return` inside. A missed warning is better than a live step called dead.
 - A stranded step is kept in the output. A stranded choice, case or loop gets one warning, and the steps inside it get none.
 - A stranded step that shares its box is reported at its own first row of text. One that has a box to itself is reported at the box's first row, even if that's empty.
-- In pseudocode, `forever` or `repeat 3 times` with no indented block below it is a step.
+- In pseudocode, `forever` or `repeat 3 times` with no indented block below it is a step, unless it follows a `repeat`'s block ("Two limits" in README.md).
 - A space with no width, such as a byte-order mark, is no indentation, so it may stand beside tabs. A mix of tabs and spaces is reported before any other fault in the nesting, even an earlier one.
 - `else if` is a choice inside the no branch, and is read back from a chart in that form.
 - Charts are drawn in ASCII, with yes on the left, and no wider than they need to be.
