@@ -10,7 +10,10 @@ import ./source { Fault }
 pub fn refuse_cut(grid: Grid, chart: Frame) {
   for row in chart.top + 1..chart.bottom {
     for side in [chart.left, chart.right] {
-      if has_wall(grid, chart, row, side) or runs_out(grid, chart, row, side) { continue }
+      if has_wall(grid, chart, row, side) { continue }
+
+      // A line needs no wall, even if it's drawn twice.
+      if grid.mark(row, side) is :dash and runs_out(grid, chart, row, side) { continue }
       if runs_out(grid, chart, row - 1, side) or runs_out(grid, chart, row + 1, side) {
         fail Fault.side_cut_off.at(row, side)
       }
@@ -35,7 +38,9 @@ fn runs_out(grid: Grid, chart: Frame, row: Int, side: Int) -> Bool {
   // Unlike a label's dashes, an inner line leaves a wall, or has the whole row to itself.
   if (end - side).abs() > 1 { return false }
   start = nearest(grid, chart, row, side, mark => mark is not :blank | :dash) else return true
-  grid.is_wall(row, start) and grid.mark(row, start + (side - start).sign()) is :dash
+  grid.is_wall(row, start)
+    and (grid.is_wall(row - 1, start) or grid.is_wall(row + 1, start))
+    and grid.mark(row, start + (side - start).sign()) is :dash
 }
 
 // Searches a row inward, from the side's own column.
