@@ -29,7 +29,7 @@ None.
 - A row of a condition is also refused unless it's quoted, if it has only the characters of borders and slants, apart from `+`, `-`, `/` or `||` by itself.
 - Boxes side by side could be one head if they share their top and bottom lines, have boxes of their branches above them and branches below, and their first row has nothing but words for yes or no outside its outermost `\` and `/`. It needn't have those words.
 - If one of those slants belongs to a narrower head, the row is refused only if the whole could be a case with a label for each branch, and that head has no flat row. If both do, the subject also has to be quoted.
-- `draw` quotes a step's first row if it ends as a head's row does, and some text to its left begins as one does.
+- `draw` quotes a step's first row if it ends as a head's row does, and a step that starts in that row, to its left, begins as one does.
 - A label below the slants belongs to the branch under it, wherever the slants meet.
 - A choice with no labels is refused. Yes is never assumed to be on the left.
 - A loop's test that has no keyword becomes `while …` above its body and `until …` below it, with a warning.

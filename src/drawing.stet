@@ -96,12 +96,11 @@ fn draw_statement(edit canvas: Canvas, statement: Statement, slot: Slot) -> Int 
 fn draw_step(edit canvas: Canvas, label: Str, slot: Slot) -> Int {
   room = layout.label_room(slot.left, slot.right)
   var rows = labels.wrap(label, _ => room, :step_ends)
-  if choices.ends_like_header(rows[0])
-      and canvas.rows.get(slot.top + 1) is some(beside)
-      and beside.texts.any(((_, text)) => choices.begins_like_header(text)) {
+  if canvas.slanted_rows.has(slot.top + 1) and choices.ends_like_header(rows[0]) {
     rows = labels.wrap(label, _ => room, :first_row_and_step_ends)
   }
 
+  if choices.begins_like_header(rows[0]) { canvas.slanted_rows.add(slot.top + 1) }
   draw_rows(edit canvas, rows, slot)
 }
 

@@ -51,3 +51,9 @@ awk 'BEGIN { for (i = 0; i < 200000; i++) print "x := " i ";" }' > one_box
 awk 'BEGIN { line = "+--------------+"; print line } { printf "| %-12s |\n", $0 } END { print line }' one_box > chart
 "$PROGRAM" read chart > again
 cmp one_box again
+
+awk 'BEGIN {
+  print "case code"
+  for (i = 0; i < 20000; i++) print "  when " i "\n    cd /\n    " (i ? "ls /" : "\\ a") "\n    log it"
+}' > many_slashes
+round_trip many_slashes 1000000
