@@ -14,7 +14,7 @@ None.
 8. In a case, every step stays under its own label, and the branches stay in order, apart from `otherwise`. A broken border never merges two branches, or turns a step into a label, apart from what README.md has under "Damage that can't be noticed" and "Two limits".
 9. The steps of one box stay together in that box's block, in order, with none of their text lost.
 10. A `;` never splits a condition, a loop's test, or a case's subject or label.
-11. A choice or a case never becomes steps of the branches above it.
+11. A choice or a case never becomes steps of the branches above it. An unquoted row with a sound head at each end is those heads, as README.md says under "Charts".
 
 ## Other rules
 - A gap in the middle of a line, a gap in the chart's edge or beside empty space, and a ragged right edge get a warning, unless the chart is cut off. Any other break stops the conversion of the whole file, with no pseudocode, since half a procedure could pass for a whole one. The exceptions are rule 4's.
