@@ -40,8 +40,11 @@ test "a control character never reaches the terminal" with scenarios {
 
 test "a missing file or a wrong command exits with 2" with scenarios {
   with_tool(() => {
-    expect run_command("read x")
-      == CommandResult { exit_code: 2, stderr: "structogram: \"x\": no such file or folder\n" }
+    expect run_command("read missing.txt") == CommandResult {
+      exit_code: 2,
+      stderr: "structogram: \"missing.txt\": no such file or folder\n",
+    }
+
     expect run_command("paint").exit_code == 2
     expect run_command("--help").stdout.contains("usage")
   })
@@ -842,5 +845,160 @@ test "a loop's test may end in a slash, or in a slash and a letter" with scenari
   stderr = "<stdin>:4:2: {warning} 'until'\n<stdin>:6:2: {warning} 'while'\n"
   with_tool(() => {
     expect run_command("read", input: boxes) == CommandResult { stdout: code, stderr }
+  })
+}
+
+test "a step is quoted where its rows would be misread, and a long word is split" with scenarios {
+  code = "read one; write it;\nrecalculate_shipping\nls | wc\n"
+  drawn = """
+    +-------------+
+    | `read one;' |
+    | write it;   |
+    +-------------+
+    | recalculat~ |
+    | e_shipping  |
+    +-------------+
+    | `ls | wc'   |
+    +-------------+
+
+    """
+  with_tool(() => {
+    expect run_command("draw --width 15", input: code) == CommandResult { stdout: drawn }
+  })
+}
+
+test "a step that would complete a head is quoted" with scenarios {
+  drawn = """
+    +----------------+
+    |\\   windows?   /|
+    | \\_____   ____/ |
+    | yes   \\ /   no |
+    +--------+-------+
+    | \\ a    | `b /' |
+    +--------+-------+
+
+    """
+  with_tool(() => {
+    expect run_command("draw", input: "if windows?\n  \\ a\nelse\n  b /\n")
+      == CommandResult { stdout: drawn }
+  })
+}
+
+test "a case's labels are quoted if they would make it a choice" with scenarios {
+  code = "procedure Route\n  case flag\n    when true\n      ship\n    when false\n      wait\n"
+  drawn = """
+    procedure Route
+    +------------------+
+    |\\      flag      /|
+    | \\______________/ |
+    | `true' | `false' |
+    +--------+---------+
+    | ship   | wait    |
+    +--------+---------+
+
+    """
+  with_tool(() => {
+    scenarios.write_file("flag.pseudo", code)
+    expect run_command("draw flag.pseudo") == CommandResult { stdout: drawn }
+  })
+}
+
+test "a hyphen at the end of a row is kept, and a tilde isn't" with scenarios {
+  audit = """
+    Procedure: Audit
+    +-----------------------+
+    |\\   is the list non-  /|
+    | \\       empty?      / |
+    |  \\_________________/  |
+    |           V       yes |
+    +-----------+-----------+
+    | close it  | recalcu~  |
+    |           | late it   |
+    +-----------+-----------+
+
+    """
+  code = """
+    procedure Audit
+      if is the list non-empty?
+        recalculate it
+      else
+        close it
+
+    """
+  with_tool(() => {
+    scenarios.write_file("audit.txt", audit)
+    expect run_command("read audit.txt") == CommandResult { stdout: code }
+  })
+}
+
+test "gaps and a ragged edge are reported in order, and the pseudocode is written" with scenarios {
+  boxes = """
+    +------ -------+
+    | weigh it     |
+    +--------------+
+    | print a long label |
+    +--------------+
+    | post it
+    +--------------+
+
+    """
+  stderr = """
+    <stdin>:1:8: warning: a border has a gap here, but it's clear what each box holds
+    <stdin>:4:22: warning: this wall is out of line with the chart's edge, but it's clear what its box holds
+    <stdin>:6:16: warning: a border has a gap here, but it's clear what each box holds
+
+    """
+  with_tool(() => {
+    expect run_command("read", input: boxes)
+      == CommandResult { stdout: "weigh it\nprint a long label\npost it\n", stderr }
+  })
+}
+
+test "a torn choice that looks like a loop gives no pseudocode" with scenarios {
+  torn = """
+    +------------------+
+    |      paid? / no  |
+    |      +-----------+
+    |      | remind    |
+    +------+-----------+
+
+    """
+  with_tool(() => {
+    found = run_command("read", input: torn)
+    expect found.exit_code == 1 and found.stdout == ""
+    expect found.stderr.starts_with("<stdin>:3:2: error: a line is broken here")
+  })
+}
+
+test "two choices side by side each follow their own labels" with scenarios {
+  boxes = """
+    +-------------------------------------+
+    | no \\            paid?         / yes |
+    +------------------+------------------+
+    | note it          | pack it          |
+    +------------------+------------------+
+    | y \\  late?   / n | n \\  heavy?  / y |
+    +--------+---------+--------+---------+
+    | cancel | remind  | post   | freight |
+    +--------+---------+--------+---------+
+
+    """
+  code = """
+    if paid?
+      pack it
+      if heavy?
+        freight
+      else
+        post
+    else
+      note it
+      if late?
+        cancel
+      else
+        remind
+
+    """
+  with_tool(() => {
+    expect run_command("read", input: boxes) == CommandResult { stdout: code }
   })
 }
