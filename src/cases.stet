@@ -83,7 +83,7 @@ fn label_strip(sheet: Sheet, band: Frame) -> Frame? {
     if choices.is_all_between_slants(sheet.grid, walled, row) { continue }
     if sheet.grid.text_between(row, walled.left, walled.right).is_empty() { continue }
     strip = Frame { ..band, top: row - 1 }
-    return if choices.is_header(sheet.grid, strip) { none } else { strip }
+    return if choices.is_head(sheet.grid, strip) { none } else { strip }
   }
 
   none

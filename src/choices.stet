@@ -1,4 +1,4 @@
-// Recognizes a choice's slanted header, and finds how far its branches run. A case has the same
+// Recognizes a choice's slanted head, and finds how far its branches run. A case has the same
 // slants, and its branches end in the same way.
 //
 //     +-------------------+
@@ -15,7 +15,7 @@ import ./marks
 import ./source { Fault, Problem }
 
 // The divider is the column of the wall between the branches.
-pub data Header { condition: Text, divider: Int, yes_side: Side }
+pub data Head { condition: Text, divider: Int, yes_side: Side }
 
 // The columns of a row's outermost \ and /, so that a condition may have slashes of its own.
 pub data Slants { left: Int, right: Int }
@@ -52,26 +52,26 @@ pub fn is_all_between_slants(grid: Grid, band: Frame, row: Int) -> Bool {
 }
 
 // A step such as "copy a\b to c/d" has slants too, but it has other words outside them.
-pub fn is_header_row(grid: Grid, band: Frame, row: Int) -> Bool {
+pub fn is_head_row(grid: Grid, band: Frame, row: Int) -> Bool {
   slants_in(grid, band, row) is some(slants)
     and is_side_label(side_text(grid, row, band.left, slants.left))
     and is_side_label(side_text(grid, row, slants.right, band.right))
 }
 
-pub fn is_header(grid: Grid, band: Frame) -> Bool {
+pub fn is_head(grid: Grid, band: Frame) -> Bool {
   for row in band.top + 1..band.bottom {
-    if is_header_row(grid, band, row) { return true }
+    if is_head_row(grid, band, row) { return true }
   }
 
   false
 }
 
-pub fn begins_like_header(row: Str) -> Bool {
+pub fn begins_like_head(row: Str) -> Bool {
   (side, rest) = unicode.split_prefix_where(row, char => marks.mark_of(char) is not :left_slant)
   not rest.is_empty() and could_label_side(side)
 }
 
-pub fn ends_like_header(row: Str) -> Bool {
+pub fn ends_like_head(row: Str) -> Bool {
   (rest, side) = unicode.split_suffix_where(row, char => marks.mark_of(char) is not :right_slant)
   not rest.is_empty() and could_label_side(side)
 }
@@ -81,7 +81,7 @@ pub fn has_slant_in_corner(grid: Grid, box: Frame) -> Bool {
     or grid.mark(box.top + 1, box.right - 1) is :right_slant
 }
 
-// Says whether a box has one slant of a header. A label such as "total / n" has one too, so this is
+// Says whether a box has one slant of a head. A label such as "total / n" has one too, so this is
 // no reason to refuse a box unless something else is wrong with it.
 pub fn has_one_slant(grid: Grid, box: Frame) -> Bool {
   for row in box.top + 1..box.bottom {
@@ -99,13 +99,13 @@ pub fn has_one_slant(grid: Grid, box: Frame) -> Bool {
   false
 }
 
-// Tells what's left of a header from running text, such as "total / n", "(yes/no)" or "logs/".
-pub fn is_laid_out_as_header(grid: Grid, box: Frame) -> Bool {
+// Tells what's left of a head from running text, such as "total / n", "(yes/no)" or "logs/".
+pub fn is_laid_out_as_head(grid: Grid, box: Frame) -> Bool {
   var rows = List<Text>()
   for row in box.top + 1..box.bottom { rows.push(grid.text_between(row, box.left, box.right)) }
   for at, row in rows {
-    if begins_like_header(row) or has_answer_apart(row) { return true }
-    if not ends_like_header(row) { continue }
+    if begins_like_head(row) or has_answer_apart(row) { return true }
+    if not ends_like_head(row) { continue }
 
     // Text may be wrapped on either side of its slash.
     plain = row.replace("\u{2571}", "/")
@@ -138,7 +138,7 @@ fn is_slant_between(before: Str, after: Str) -> Bool {
   is_filling(word) or not is_spaced_as_text or has_label
 }
 
-// What a header's rows have said so far.
+// What a head's rows have said so far.
 type Findings {
   condition: List<Text> = [],
   slants: Slants? = none,
@@ -147,7 +147,7 @@ type Findings {
 }
 
 // `below` is the next band, in which the branches begin.
-pub fn read_header(edit sheet: Sheet, band: Frame, below: Frame) -> Header {
+pub fn read_head(edit sheet: Sheet, band: Frame, below: Frame) -> Head {
   sheet.note_corners(band)
   var walls = List<Int>()
   for row in band.top + 1..band.bottom {
@@ -174,7 +174,7 @@ pub fn read_header(edit sheet: Sheet, band: Frame, below: Frame) -> Header {
   yes_side = answers.yes_side(found.left, found.right)
     else fail Problem { spot: band.spot(), fault: :unlabeled_branches }
 
-  Header { condition, divider, yes_side }
+  Head { condition, divider, yes_side }
 }
 
 // Reads the rows above a case's labels, which have nothing outside their slants.
@@ -203,7 +203,7 @@ fn has_lone_answer(grid: Grid, band: Frame, row: Int, divider: Int) -> Bool {
   slants_in(grid, band, row) is none and left.is_empty() != right.is_empty()
 }
 
-// A branch that begins with a loop that's tested last has a wall below the header too, but that
+// A branch that begins with a loop that's tested last has a wall below the head too, but that
 // one stops at the loop's test. So the divider is the wall that's most nearly whole.
 fn divider_of(grid: Grid, below: Frame) -> Int {
   var walls = List<Int>()
@@ -339,7 +339,7 @@ fn read_answer(edit answer: Answer?, grid: Grid, row: Int, left: Int, right: Int
   answer = found
 }
 
-// Counts the bands below a header that any of its dividers runs through. There are several when all
+// Counts the bands below a head that any of its dividers runs through. There are several when all
 // the branches have a line in the same row.
 pub fn divided_bands(sheet: Sheet, below: [Frame], dividers: [Int]) -> Int {
   require not below.is_empty()
@@ -361,7 +361,7 @@ pub fn is_divided(sheet: Sheet, band: Frame, dividers: [Int]) -> Bool {
   )
 
   // The next choice, or one inside a loop, may have its own divider in the same column.
-  if feet.is_empty() or is_header(grid, band) { return false }
+  if feet.is_empty() or is_head(grid, band) { return false }
   if feet.size == dividers.size {
     return not loops.has_inner_wall(sheet, band, before: feet[0])
   }

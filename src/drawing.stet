@@ -82,7 +82,7 @@ fn draw_statement(edit canvas: Canvas, statement: Statement, slot: Slot) -> Int 
     }
     :choice(yes, no) => {
       divider = layout.divider(yes, no, slot.left, slot.right)
-      top = draw_header(edit canvas, statement.label, slot, divider)
+      top = draw_choice_head(edit canvas, statement.label, slot, divider)
       canvas.open_wall(top, divider)
       yes_bottom = draw_block(edit canvas, yes, Slot { ..slot, top, right: divider })
       no_bottom = draw_block(edit canvas, no, Slot { ..slot, top, left: divider })
@@ -96,11 +96,11 @@ fn draw_statement(edit canvas: Canvas, statement: Statement, slot: Slot) -> Int 
 fn draw_step(edit canvas: Canvas, label: Str, slot: Slot) -> Int {
   room = layout.label_room(slot.left, slot.right)
   var rows = labels.wrap(label, _ => room, :step_ends)
-  if canvas.slanted_rows.has(slot.top + 1) and choices.ends_like_header(rows[0]) {
+  if canvas.slanted_rows.has(slot.top + 1) and choices.ends_like_head(rows[0]) {
     rows = labels.wrap(label, _ => room, :first_row_and_step_ends)
   }
 
-  if choices.begins_like_header(rows[0]) { canvas.slanted_rows.add(slot.top + 1) }
+  if choices.begins_like_head(rows[0]) { canvas.slanted_rows.add(slot.top + 1) }
   draw_rows(edit canvas, rows, slot)
 }
 
@@ -116,7 +116,7 @@ fn draw_rows(edit canvas: Canvas, rows: [Text], slot: Slot) -> Int {
 // |\      condition      /|
 // | \________   ________/ |
 // | yes      \ /       no |
-fn draw_header(edit canvas: Canvas, condition: Str, slot: Slot, divider: Int) -> Int {
+fn draw_choice_head(edit canvas: Canvas, condition: Str, slot: Slot, divider: Int) -> Int {
   last = draw_slants(edit canvas, condition, slot) + 1
   for column in divider - 1..=divider + 1 { canvas.stroke(last - 1, column, ' ') }
   canvas.write(last, slot.left + 2, "yes")

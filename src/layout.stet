@@ -22,9 +22,9 @@ pub const most_inset = 3
 
 pub fn label_room(left: Int, right: Int) -> Int { right - left - box_margin }
 
-pub fn condition_room(left: Int, right: Int, row: Int) -> Int { right - left - header_margin(row) }
+pub fn condition_room(left: Int, right: Int, row: Int) -> Int { right - left - head_margin(row) }
 
-fn header_margin(row: Int) -> Int { box_margin + 2 * (1 + min(row, most_inset)) }
+fn head_margin(row: Int) -> Int { box_margin + 2 * (1 + min(row, most_inset)) }
 
 pub fn loop_wall(left: Int) -> Int { left + 4 - left % 2 }
 
@@ -43,10 +43,10 @@ fn room_for(label: Str, fit: Fit, in_quotes: Bool = false) -> Int {
   room
 }
 
-fn header_span(condition: Str, fit: Fit) -> Int {
-  wrapped = room_for(condition, fit) + header_margin(most_inset)
+fn head_span(condition: Str, fit: Fit) -> Int {
+  wrapped = room_for(condition, fit) + head_margin(most_inset)
   if labels.spelled(condition) is none { return wrapped }
-  min(room_for(condition, :one_row) + header_margin(0), wrapped)
+  min(room_for(condition, :one_row) + head_margin(0), wrapped)
 }
 
 // Returns the nearest column that a block's right wall can be in.
@@ -57,10 +57,10 @@ pub fn right_wall(block: [Statement], left: Int, fit: Fit) -> Int {
     right = max(right, match statement.shape {
       :step => for_label
       :case(branches) =>
-        left + max(header_span(statement.label, fit), branch_spans(branches, left, fit).sum())
+        left + max(head_span(statement.label, fit), branch_spans(branches, left, fit).sum())
       :test_first(body) | :test_last(body) => max(for_label, right_wall(body, loop_wall(left), fit))
       :choice(yes, no) => max(
-        left + header_span(statement.label, fit),
+        left + head_span(statement.label, fit),
         first_divider(yes, left, fit) + span_after_divider(no, fit),
       )
     })

@@ -105,17 +105,17 @@ fn read_block(edit sheet: Sheet, frame: Frame) -> List<Statement> {
     next += 1
     if loops.find(sheet, band) is some(found) {
       block.push(read_loop(edit sheet, found, band.spot()))
-    } else if choices.is_header(sheet.grid, band) {
+    } else if choices.is_head(sheet.grid, band) {
       below = bands.get(next) else fail Fault.missing_branches.at(band.bottom, band.left)
       if cases.read_head(edit sheet, band, below) is some(head) {
         next += branch_bands(edit sheet, bands[next..], head.dividers)
         branches = Frame { ..below, bottom: bands[next - 1].bottom }
         block.push(read_case(edit sheet, head, branches, band.spot()))
       } else {
-        header = choices.read_header(edit sheet, band, below)
-        next += branch_bands(edit sheet, bands[next..], [header.divider])
+        head = choices.read_head(edit sheet, band, below)
+        next += branch_bands(edit sheet, bands[next..], [head.divider])
         branches = Frame { ..below, bottom: bands[next - 1].bottom }
-        block.push(read_choice(edit sheet, header, branches, band.spot()))
+        block.push(read_choice(edit sheet, head, branches, band.spot()))
       }
     } else {
       block.append(read_steps(edit sheet, band))
@@ -167,10 +167,10 @@ fn read_loop(edit sheet: Sheet, frame: loops.LoopFrame, spot: Spot) -> Statement
 
   // A choice looks like a loop if it loses the line above an empty left branch.
   lost_line = Fault.broken_line.at(frame.bend(), frame.test.left + 1)
-  if choices.is_header(sheet.grid, frame.test) { fail lost_line }
+  if choices.is_head(sheet.grid, frame.test) { fail lost_line }
 
   // It may have lost a slant too.
-  may_be_choice = frame.tests_first() and choices.is_laid_out_as_header(sheet.grid, frame.test)
+  may_be_choice = frame.tests_first() and choices.is_laid_out_as_head(sheet.grid, frame.test)
   if may_be_choice and choices.has_slant_in_corner(sheet.grid, frame.test) { fail lost_line }
 
   var label = frame.read_test(edit sheet)
@@ -188,22 +188,17 @@ fn read_loop(edit sheet: Sheet, frame: loops.LoopFrame, spot: Spot) -> Statement
   }
 }
 
-fn read_choice(
-  edit sheet: Sheet,
-  header: choices.Header,
-  branches: Frame,
-  spot: Spot,
-) -> Statement {
-  left = read_block(edit sheet, Frame { ..branches, right: header.divider })
-  right = read_block(edit sheet, Frame { ..branches, left: header.divider })
-  check_foot(sheet.grid, branches, header.divider)
+fn read_choice(edit sheet: Sheet, head: choices.Head, branches: Frame, spot: Spot) -> Statement {
+  left = read_block(edit sheet, Frame { ..branches, right: head.divider })
+  right = read_block(edit sheet, Frame { ..branches, left: head.divider })
+  check_foot(sheet.grid, branches, head.divider)
 
-  shape: Shape = match header.yes_side {
+  shape: Shape = match head.yes_side {
     :left => :choice(left, right)
     :right => :choice(right, left)
   }
 
-  Statement { label: header.condition, shape, spot }
+  Statement { label: head.condition, shape, spot }
 }
 
 fn read_case(edit sheet: Sheet, head: cases.Head, frame: Frame, spot: Spot) -> Statement {

@@ -157,7 +157,7 @@ test "a loop's wall that lines up with the divider above is refused, until it's 
     == "if a\n  b\nelse\n  c\nwhile d\n  e"
 }
 
-test "a loop's wall below a header isn't taken for the divider" {
+test "a loop's wall below a head isn't taken for the divider" {
   chart = """
     +-------------------+
     | no \\    c    / yes|
@@ -362,7 +362,7 @@ test "a choice that has lost a slant isn't taken for steps, or for a loop" {
   expect converted("+-------+\n|  c /y |\n|  +----+\n|  | b  |\n+--+----+") == "broken_line at 3:2"
 }
 
-test "a label may end as a header's row does" {
+test "a label may end as a head's row does" {
   expect converted("+-----------+\n|while a / n|\n|  +--------+\n|  | b / n  |\n+--+--------+")
     == "while a / n\n  b / n"
 }

@@ -318,7 +318,7 @@ fn Artist.statement(edit self, plan: Plan, top: Int, left: Int, right: Int) -> F
     }
     :split(label, yes_is_left, left_branch, right_branch) => {
       column = @wall_between(left + least_span(left_branch), right - least_span(right_branch))
-      row = @header(label, yes_is_left, top, left, column, right)
+      row = @head(label, yes_is_left, top, left, column, right)
       @choice_lines.push(Line { row, left, right })
       first = @block(left_branch, row, left, column)
       second = @block(right_branch, row, column, right)
@@ -393,7 +393,7 @@ fn Artist.subject(edit self, subject: Label, top: Int, left: Int, right: Int) ->
     @place(text, row, left + row - top, right - (row - top))
   }
 
-  style = HeaderStyle.all[@rng.below(HeaderStyle.all.size)]
+  style = HeadStyle.all[@rng.below(HeadStyle.all.size)]
   if style is :compact { return row }
   row += 1
   inset = row - top
@@ -427,10 +427,10 @@ fn Artist.box(edit self, labels: [Label], top: Int, left: Int, right: Int) -> Fo
   Foot { row: row + if @rng.chance(0.1) { 2 } else { 1 } }
 }
 
-type HeaderStyle = compact | pointed | flat
+type HeadStyle = compact | pointed | flat
 
-// Draws a header in one of the styles of examples/slants.txt, and returns the row below it.
-fn Artist.header(
+// Draws a head in one of the styles of examples/slants.txt, and returns the row below it.
+fn Artist.head(
   edit self,
   condition: Label,
   yes_is_left: Bool,
@@ -441,7 +441,7 @@ fn Artist.header(
 ) -> Int {
   // If a last row such as "\ no /" lost both its slants, it would be a sound row of answers.
   ends_in_answer = condition[condition.size - 1] is "n" | "no"
-  style = if ends_in_answer { :pointed } else { HeaderStyle.all[@rng.below(HeaderStyle.all.size)] }
+  style = if ends_in_answer { :pointed } else { HeadStyle.all[@rng.below(HeadStyle.all.size)] }
   beside_answers = widest_answer + 1
   var row = top, inset = 0
   for text in @wrapped(condition, right - left - 2 * beside_answers - 1) {

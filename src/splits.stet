@@ -33,7 +33,7 @@ fn bar_in_head(sheet: Sheet, band: Frame, below: Frame) -> Int? {
   grid = sheet.grid
   row = band.top + 1
   walled = Frame { ..band, right: sheet.row_end(band, row) }
-  if not choices.is_header_row(grid, walled, row) { return none }
+  if not choices.is_head_row(grid, walled, row) { return none }
 
   walls = whole_walls(grid, band)
   bar = try walls.first_where(column => grid.is_lone_bar(row, column))
@@ -74,7 +74,7 @@ fn has_line(sheet: Sheet, frame: Frame) -> Bool {
 
 // A head has a divider below it.
 fn is_head(grid: Grid, box: Frame) -> Bool {
-  choices.is_header(grid, box)
+  choices.is_head(grid, box)
     and grid.find(box.bottom, box.left, box.right, mark => mark is not :dash) is not none
 }
 
