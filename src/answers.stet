@@ -10,6 +10,8 @@ pub fn answer_in(text: Str) -> Answer? {
   }
 }
 
+pub fn is_answer(text: Str) -> Bool { answer_in(text) is not none }
+
 const brackets = ascii_set("()[]")
 
 pub type Side = left | right

@@ -5,10 +5,10 @@
 //     | \_______________/ |
 //     | one | two | three |
 //     +-----+-----+-------+
-import unicode
 import ./boxes { Sheet }
 import ./choices
 import ./grid { Frame, Grid }
+import ./heads
 import ./labels { Quoting }
 import ./marks
 import ./procedure { Branch }
@@ -35,7 +35,7 @@ pub fn read_head(edit sheet: Sheet, band: Frame, below: Frame) -> Head? {
 
   sheet.note_corners(band)
   slanted = Frame { ..band, bottom: strip.top + 1 }
-  subject = choices.read_subject(edit sheet, slanted)
+  subject = read_subject(edit sheet, slanted)
   for divider in dividers {
     refuse_wall_among_slants(sheet.grid, slanted, divider)
 
@@ -60,6 +60,25 @@ pub fn read_head(edit sheet: Sheet, band: Frame, below: Frame) -> Head? {
   Head { subject, labels: found, dividers }
 }
 
+// Reads the rows above a case's labels, which have nothing outside their slants.
+fn read_subject(edit sheet: Sheet, rows: Frame) -> Text {
+  var found = heads.Question.new(), empty_row: Int? = none
+  for row in rows.top + 1..rows.bottom {
+    sheet.refuse_partial_line(rows, row)
+    walled = Frame { ..rows, right: sheet.check_walls(rows, row) }
+    if heads.slants_in(sheet.grid, walled, row) is some(slants) {
+      if empty_row is some(above) { fail Fault.broken_slant.at(above, slants.left) }
+      found.read_row(sheet.grid, row, slants)
+    } else {
+      empty_row = empty_row else row
+    }
+  }
+
+  subject = found.text()
+  if subject.is_empty() { fail Problem { spot: rows.spot(), fault: :missing_subject } }
+  subject
+}
+
 // Says whether each wall below a band runs up to its slants, with a label on both sides.
 pub fn has_every_label(sheet: Sheet, band: Frame, below: Frame) -> Bool {
   strip = label_strip(sheet, band) else return false
@@ -80,10 +99,10 @@ fn has_text(grid: Grid, box: Frame) -> Bool {
 fn label_strip(sheet: Sheet, band: Frame) -> Frame? {
   for row in band.top + 1..band.bottom {
     walled = Frame { ..band, right: sheet.row_end(band, row) }
-    if choices.is_all_between_slants(sheet.grid, walled, row) { continue }
+    if heads.is_all_between_slants(sheet.grid, walled, row) { continue }
     if sheet.grid.text_between(row, walled.left, walled.right).is_empty() { continue }
     strip = Frame { ..band, top: row - 1 }
-    return if choices.is_head(sheet.grid, strip) { none } else { strip }
+    return if heads.is_head(sheet.grid, strip) { none } else { strip }
   }
 
   none
@@ -129,9 +148,8 @@ fn is_quoted(rows: [Text]) -> Bool { rows.any(row => labels.is_literal(row)) }
 // Says whether a pair of labels is a choice's, unless they're quoted. What's left of its slants may
 // be between them, as in "yes | / no".
 fn could_be_answers(left: Str, right: Str) -> Bool {
-  (first, _) = unicode.split_prefix_where(left, char => marks.mark_of(char) is not :left_slant)
-  (_, second) = unicode.split_suffix_where(right, char => marks.mark_of(char) is not :right_slant)
-  choices.could_label_side(first) and choices.could_label_side(second)
+  heads.is_answer_or_filling(heads.before_left_slant(left))
+    and heads.is_answer_or_filling(heads.after_right_slant(right))
 }
 
 // A choice that has lost the line below its labels looks like a case, with its first steps as more
@@ -141,14 +159,14 @@ fn refuse_answers_on_top(sheet: Sheet, strip: Frame, divider: Int) {
     left = sheet.grid.text_between(row, strip.left, divider)
     right = sheet.grid.text_between(row, divider, sheet.row_end(strip, row))
     if is_row_of_answers(left, right) { fail Fault.answers_as_labels.at(row, strip.left + 1) }
-    if not choices.is_filling(left) or not choices.is_filling(right) { return }
+    if not heads.is_filling(left) or not heads.is_filling(right) { return }
   }
 }
 
 // Says whether a row holds nothing but one or two unquoted words for yes or no.
 fn is_row_of_answers(left: Str, right: Str) -> Bool {
-  words = "{left} {right}".words().list().filter(word => not choices.is_filling(word))
-  1 <= words.size <= 2 and words.all(choices.could_label_side)
+  words = "{left} {right}".words().list().filter(word => not heads.is_filling(word))
+  1 <= words.size <= 2 and words.all(heads.is_answer_or_filling)
 }
 
 // What's written above a branch.
@@ -192,7 +210,7 @@ fn wrap_captions(branches: [Branch], rooms: [Int], least: Quoting) -> List<List<
 fn refuse_wall_among_slants(grid: Grid, slanted: Frame, divider: Int) {
   for row in slanted.top + 2..slanted.bottom {
     if grid.is_lone_bar(row, divider)
-        and not labels.is_literal(choices.between_slants(grid, slanted, row)) {
+        and not labels.is_literal(heads.between_slants(grid, slanted, row)) {
       fail Fault.drawn_condition.at(row, divider)
     }
   }
@@ -204,7 +222,7 @@ fn refuse_joined_heads(grid: Grid, slanted: Frame, divider: Int) {
   if grid.mark(slanted.top, divider) is :dash { return }
   for row in slanted.top + 1..slanted.bottom {
     if grid.mark(row, divider) is :underscore
-        and choices.is_filling(choices.between_slants(grid, slanted, row)) {
+        and heads.is_filling(heads.between_slants(grid, slanted, row)) {
       return
     }
   }
@@ -237,7 +255,7 @@ fn check_label_row(sheet: Sheet, strip: Frame, row: Int, dividers: [Int]) {
     fail Fault.stray_corner.at(row, column)
   }
 
-  if choices.slants_in(grid, strip, row) is some(slants)
+  if heads.slants_in(grid, strip, row) is some(slants)
       and stands_alone(grid, row, slants.left)
       and stands_alone(grid, row, slants.right)
       and not is_in_quoted_label(sheet, strip, row, dividers, slants.left) {

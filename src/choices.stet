@@ -9,6 +9,7 @@ import unicode
 import ./answers { Answer, Side }
 import ./boxes { Sheet }
 import ./grid { Frame, Grid }
+import ./heads { Slants }
 import ./labels
 import ./loops
 import ./marks
@@ -16,65 +17,6 @@ import ./source { Fault, Problem }
 
 // The divider is the column of the wall between the branches.
 pub data Head { condition: Text, divider: Int, yes_side: Side }
-
-// The columns of a row's outermost \ and /, so that a condition may have slashes of its own.
-pub data Slants { left: Int, right: Int }
-
-pub fn slants_in(grid: Grid, band: Frame, row: Int) -> Slants? {
-  left = try grid.find(row, band.left, band.right, mark => mark is :left_slant)
-  Slants { left, right: try grid.find_last(row, left, band.right, mark => mark is :right_slant) }
-}
-
-pub fn between_slants(grid: Grid, band: Frame, row: Int) -> Str {
-  slants = slants_in(grid, band, row) else return ""
-  grid.text_between(row, slants.left, slants.right)
-}
-
-const slant_filling = ascii_set("_ ")
-
-fn side_text(grid: Grid, row: Int, left: Int, right: Int) -> Str {
-  grid.text_between(row, left, right).trim_chars(slant_filling)
-}
-
-fn is_answer(text: Str) -> Bool { answers.answer_in(text) is not none }
-
-fn is_side_label(text: Str) -> Bool { text.is_empty() or is_answer(text) }
-
-pub fn could_label_side(text: Str) -> Bool { is_side_label(text.trim_chars(slant_filling)) }
-
-// Says whether there's no more than space and the flat part of a slant.
-pub fn is_filling(text: Str) -> Bool { text.trim_chars(slant_filling).is_empty() }
-
-pub fn is_all_between_slants(grid: Grid, band: Frame, row: Int) -> Bool {
-  slants_in(grid, band, row) is some(slants)
-    and side_text(grid, row, band.left, slants.left).is_empty()
-    and side_text(grid, row, slants.right, band.right).is_empty()
-}
-
-// A step such as "copy a\b to c/d" has slants too, but it has other words outside them.
-pub fn is_head_row(grid: Grid, band: Frame, row: Int) -> Bool {
-  slants_in(grid, band, row) is some(slants)
-    and is_side_label(side_text(grid, row, band.left, slants.left))
-    and is_side_label(side_text(grid, row, slants.right, band.right))
-}
-
-pub fn is_head(grid: Grid, band: Frame) -> Bool {
-  for row in band.top + 1..band.bottom {
-    if is_head_row(grid, band, row) { return true }
-  }
-
-  false
-}
-
-pub fn begins_like_head(row: Str) -> Bool {
-  (side, rest) = unicode.split_prefix_where(row, char => marks.mark_of(char) is not :left_slant)
-  not rest.is_empty() and could_label_side(side)
-}
-
-pub fn ends_like_head(row: Str) -> Bool {
-  (rest, side) = unicode.split_suffix_where(row, char => marks.mark_of(char) is not :right_slant)
-  not rest.is_empty() and could_label_side(side)
-}
 
 pub fn has_slant_in_corner(grid: Grid, box: Frame) -> Bool {
   grid.mark(box.top + 1, box.left + 1) is :left_slant
@@ -85,15 +27,8 @@ pub fn has_slant_in_corner(grid: Grid, box: Frame) -> Bool {
 // no reason to refuse a box unless something else is wrong with it.
 pub fn has_one_slant(grid: Grid, box: Frame) -> Bool {
   for row in box.top + 1..box.bottom {
-    if grid.find(row, box.left, box.right, mark => mark is :left_slant) is some(slant)
-        and is_side_label(side_text(grid, row, box.left, slant)) {
-      return true
-    }
-
-    if grid.find_last(row, box.left, box.right, mark => mark is :right_slant) is some(slant)
-        and is_side_label(side_text(grid, row, slant, box.right)) {
-      return true
-    }
+    text = grid.text_between(row, box.left, box.right)
+    if heads.begins_like_head(text) or heads.ends_like_head(text) { return true }
   }
 
   false
@@ -104,8 +39,8 @@ pub fn is_laid_out_as_head(grid: Grid, box: Frame) -> Bool {
   var rows = List<Text>()
   for row in box.top + 1..box.bottom { rows.push(grid.text_between(row, box.left, box.right)) }
   for at, row in rows {
-    if begins_like_head(row) or has_answer_apart(row) { return true }
-    if not ends_like_head(row) { continue }
+    if heads.begins_like_head(row) or has_answer_apart(row) { return true }
+    if not heads.ends_like_head(row) { continue }
 
     // Text may be wrapped on either side of its slash.
     plain = row.replace("\u{2571}", "/")
@@ -121,7 +56,8 @@ pub fn is_laid_out_as_head(grid: Grid, box: Frame) -> Bool {
 const wide_space = "  "
 
 fn has_answer_apart(row: Str) -> Bool {
-  row.contains(wide_space) and row.split_text(wide_space).any(part => is_answer(part.trim()))
+  row.contains(wide_space)
+    and row.split_text(wide_space).any(part => answers.is_answer(part.trim()))
 }
 
 // A slash in text follows a word directly, or has one space on each side.
@@ -132,16 +68,15 @@ fn is_slant_between(before: Str, after: Str) -> Bool {
 
   // A single letter may be a variable, but "no" is a label unless it's paired, as in "yes/no".
   (_, letters) = unicode.split_suffix_where(word, unicode.is_letter)
-  has_label = is_answer(after.trim())
+  has_label = answers.is_answer(after.trim())
     and after.bytes.count(byte => byte.is_letter()) > 1
-    and not is_answer(letters)
-  is_filling(word) or not is_spaced_as_text or has_label
+    and not answers.is_answer(letters)
+  heads.is_filling(word) or not is_spaced_as_text or has_label
 }
 
 // What a head's rows have said so far.
 type Findings {
-  condition: List<Text> = [],
-  slants: Slants? = none,
+  condition: heads.Question = heads.Question.new(),
   left: Answer? = none,
   right: Answer? = none,
 }
@@ -166,7 +101,7 @@ pub fn read_head(edit sheet: Sheet, band: Frame, below: Frame) -> Head {
     }
   }
 
-  condition: Text = labels.unwrap(found.condition).trim()
+  condition = found.condition.text()
   if condition.is_empty() {
     fail Problem { spot: band.spot(), fault: :missing_condition }
   }
@@ -177,30 +112,15 @@ pub fn read_head(edit sheet: Sheet, band: Frame, below: Frame) -> Head {
   Head { condition, divider, yes_side }
 }
 
-// Reads the rows above a case's labels, which have nothing outside their slants.
-pub fn read_subject(edit sheet: Sheet, rows: Frame) -> Text {
-  var found = Findings {}, empty_row: Int? = none
-  for row in rows.top + 1..rows.bottom {
-    sheet.refuse_partial_line(rows, row)
-    walled = Frame { ..rows, right: sheet.check_walls(rows, row) }
-    if slants_in(sheet.grid, walled, row) is some(slants) {
-      if empty_row is some(above) { fail Fault.broken_slant.at(above, slants.left) }
-      found.read_between(sheet.grid, row, slants)
-    } else {
-      empty_row = empty_row else row
-    }
-  }
-
-  subject: Text = labels.unwrap(found.condition).trim()
-  if subject.is_empty() { fail Problem { spot: rows.spot(), fault: :missing_subject } }
-  subject
+fn side_text(grid: Grid, row: Int, left: Int, right: Int) -> Str {
+  heads.without_filling(grid.text_between(row, left, right))
 }
 
 // Below the slants, only its column says which branch a single label belongs to.
 fn has_lone_answer(grid: Grid, band: Frame, row: Int, divider: Int) -> Bool {
   left = side_text(grid, row, band.left, min(divider, band.right))
   right = side_text(grid, row, divider, band.right)
-  slants_in(grid, band, row) is none and left.is_empty() != right.is_empty()
+  heads.slants_in(grid, band, row) is none and left.is_empty() != right.is_empty()
 }
 
 // A branch that begins with a loop that's tested last has a wall below the head too, but that
@@ -247,10 +167,10 @@ fn missing_cells(grid: Grid, band: Frame, column: Int) -> Int {
 fn Findings.read_row(edit self, grid: Grid, band: Frame, row: Int, divider: Int) {
   // Below the point where the slants meet, the labels are on either side of the divider.
   var edges = Slants { left: divider, right: divider }
-  if slants_in(grid, band, row) is some(slants) {
-    @read_between(grid, row, slants)
+  if heads.slants_in(grid, band, row) is some(slants) {
+    @condition.read_row(grid, row, slants)
     edges = slants
-  } else if @slants is none or not is_below_slants(grid, band, row, divider) {
+  } else if @condition.last_slants is none or not is_below_slants(grid, band, row, divider) {
     fail Fault.broken_slant.at(row, @lost_slant(grid, band, row))
   }
 
@@ -258,31 +178,9 @@ fn Findings.read_row(edit self, grid: Grid, band: Frame, row: Int, divider: Int)
   read_answer(edit @right, grid, row, edges.right, band.right)
 }
 
-fn Findings.read_between(edit self, grid: Grid, row: Int, slants: Slants) {
-  // Slants that spread apart mean that a slash of the condition was taken for a missing one.
-  if @slants is some(above) {
-    if slants.left < above.left { fail Fault.broken_slant.at(row, slants.left) }
-    if slants.right > above.right { fail Fault.broken_slant.at(row, slants.right) }
-  }
-
-  text = condition_in(grid, row, slants)
-  if not is_filling(text) {
-    if could_be_drawing(text) { fail Fault.drawn_condition.at(row, slants.left + 1) }
-    @condition.push(text)
-  }
-
-  @slants = slants
-}
-
-// An operator may have a row to itself, and a tilde at the end may only say that a word goes on.
-fn could_be_drawing(text: Str) -> Bool {
-  (marks.is_all_marks(text) and text is not "+" | "-" | "/" | "||")
-    or marks.looks_ruled(text.trim_suffix("~"), fills_box: false)
-}
-
 // Returns the column in which a row's missing slant would continue from the row above.
 fn Findings.lost_slant(self, grid: Grid, band: Frame, row: Int) -> Int {
-  above = @slants else Slants { left: band.left, right: band.right }
+  above = @condition.last_slants else Slants { left: band.left, right: band.right }
   has_left = grid.find(row, band.left, band.right, mark => mark is :left_slant) is not none
   past_flat_part = if has_left {
     grid.find_last(row - 1, above.left, above.right, mark => mark is not :underscore)
@@ -303,32 +201,6 @@ fn is_below_slants(grid: Grid, band: Frame, row: Int, divider: Int) -> Bool {
 
   grid.mark(row, divider) is :blank | :bar
     or grid.text_between(row, divider - 1, divider + 1) is "V" | "v"
-}
-
-// Leaves out the flat parts of the slants, as in "\__ paid? __/".
-fn condition_in(grid: Grid, row: Int, slants: Slants) -> Str {
-  var left = slants.left, right = slants.right
-  if grid.find(row, left, right, mark => mark is not :underscore) is some(at)
-      and grid.mark(row, at) is :blank {
-    left = at
-  }
-
-  if grid.find_last(row, left, right, mark => mark is not :underscore) is some(at)
-      and grid.mark(row, at) is :blank {
-    right = at
-  }
-
-  // What's typed over a flat part isn't more of the condition, as in "\___x___/".
-  text = grid.text_between(row, left, right)
-  touches_slant = (left == slants.left and grid.mark(row, left + 1) is not :blank)
-    or (right == slants.right and grid.mark(row, right - 1) is not :blank)
-  if touches_slant
-      and not is_filling(text)
-      and marks.looks_ruled(grid.text_between(row, slants.left, slants.right), fills_box: true) {
-    fail Fault.broken_slant.at(row, left + 1)
-  }
-
-  text
 }
 
 fn read_answer(edit answer: Answer?, grid: Grid, row: Int, left: Int, right: Int) {
@@ -361,7 +233,7 @@ pub fn is_divided(sheet: Sheet, band: Frame, dividers: [Int]) -> Bool {
   )
 
   // The next choice, or one inside a loop, may have its own divider in the same column.
-  if feet.is_empty() or is_head(grid, band) { return false }
+  if feet.is_empty() or heads.is_head(grid, band) { return false }
   if feet.size == dividers.size {
     return not loops.has_inner_wall(sheet, band, before: feet[0])
   }

@@ -1,7 +1,7 @@
 // Draws procedures as charts.
 import ./canvas { Canvas }
 import ./cases
-import ./choices
+import ./heads
 import ./labels
 import ./layout
 import ./marks
@@ -96,11 +96,11 @@ fn draw_statement(edit canvas: Canvas, statement: Statement, slot: Slot) -> Int 
 fn draw_step(edit canvas: Canvas, label: Str, slot: Slot) -> Int {
   room = layout.label_room(slot.left, slot.right)
   var rows = labels.wrap(label, _ => room, :step_ends)
-  if canvas.slanted_rows.has(slot.top + 1) and choices.ends_like_head(rows[0]) {
+  if canvas.slanted_rows.has(slot.top + 1) and heads.ends_like_head(rows[0]) {
     rows = labels.wrap(label, _ => room, :first_row_and_step_ends)
   }
 
-  if choices.begins_like_head(rows[0]) { canvas.slanted_rows.add(slot.top + 1) }
+  if heads.begins_like_head(rows[0]) { canvas.slanted_rows.add(slot.top + 1) }
   draw_rows(edit canvas, rows, slot)
 }
 

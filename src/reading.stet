@@ -5,6 +5,7 @@ import ./boxes { Sheet }
 import ./cases
 import ./choices
 import ./grid { Frame, Grid }
+import ./heads
 import ./labels
 import ./loops
 import ./marks
@@ -105,7 +106,7 @@ fn read_block(edit sheet: Sheet, frame: Frame) -> List<Statement> {
     next += 1
     if loops.find(sheet, band) is some(found) {
       block.push(read_loop(edit sheet, found, band.spot()))
-    } else if choices.is_head(sheet.grid, band) {
+    } else if heads.is_head(sheet.grid, band) {
       below = bands.get(next) else fail Fault.missing_branches.at(band.bottom, band.left)
       if cases.read_head(edit sheet, band, below) is some(head) {
         next += branch_bands(edit sheet, bands[next..], head.dividers)
@@ -167,7 +168,7 @@ fn read_loop(edit sheet: Sheet, frame: loops.LoopFrame, spot: Spot) -> Statement
 
   // A choice looks like a loop if it loses the line above an empty left branch.
   lost_line = Fault.broken_line.at(frame.bend(), frame.test.left + 1)
-  if choices.is_head(sheet.grid, frame.test) { fail lost_line }
+  if heads.is_head(sheet.grid, frame.test) { fail lost_line }
 
   // It may have lost a slant too.
   may_be_choice = frame.tests_first() and choices.is_laid_out_as_head(sheet.grid, frame.test)

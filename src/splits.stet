@@ -9,6 +9,7 @@ import ./boxes { Sheet }
 import ./cases
 import ./choices
 import ./grid { Frame, Grid }
+import ./heads
 import ./labels
 import ./loops
 import ./source { Fault }
@@ -33,7 +34,7 @@ fn bar_in_head(sheet: Sheet, band: Frame, below: Frame) -> Int? {
   grid = sheet.grid
   row = band.top + 1
   walled = Frame { ..band, right: sheet.row_end(band, row) }
-  if not choices.is_head_row(grid, walled, row) { return none }
+  if not heads.is_head_row(grid, walled, row) { return none }
 
   walls = whole_walls(grid, band)
   bar = try walls.first_where(column => grid.is_lone_bar(row, column))
@@ -42,10 +43,10 @@ fn bar_in_head(sheet: Sheet, band: Frame, below: Frame) -> Int? {
   if not has_branches or parts.any(part => has_line(sheet, part)) { return none }
 
   // The row's outer slants may belong to narrower heads.
-  heads = [parts[0], parts[walls.size]].filter(part => is_head(grid, part))
-  if heads.is_empty() { return bar }
-  is_quoted = labels.is_literal(choices.between_slants(grid, walled, row))
-  if (heads.size == 2 and not is_quoted) or heads.any(head => has_flat_row(grid, head)) {
+  narrower = [parts[0], parts[walls.size]].filter(part => is_head(grid, part))
+  if narrower.is_empty() { return bar }
+  is_quoted = labels.is_literal(heads.between_slants(grid, walled, row))
+  if (narrower.size == 2 and not is_quoted) or narrower.any(head => has_flat_row(grid, head)) {
     return none
   }
 
@@ -74,14 +75,14 @@ fn has_line(sheet: Sheet, frame: Frame) -> Bool {
 
 // A head has a divider below it.
 fn is_head(grid: Grid, box: Frame) -> Bool {
-  choices.is_head(grid, box)
+  heads.is_head(grid, box)
     and grid.find(box.bottom, box.left, box.right, mark => mark is not :dash) is not none
 }
 
 fn has_flat_row(grid: Grid, head: Frame) -> Bool {
   for row in head.top + 2..head.bottom {
-    if choices.is_all_between_slants(grid, head, row)
-        and choices.is_filling(choices.between_slants(grid, head, row)) {
+    if heads.is_all_between_slants(grid, head, row)
+        and heads.is_filling(heads.between_slants(grid, head, row)) {
       return true
     }
   }
