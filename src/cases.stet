@@ -120,9 +120,7 @@ fn dividers_of(sheet: Sheet, strip: Frame, below: Frame) -> List<Int> {
     before = grid.text_between(row, dividers.last() else strip.left, column)
     is_in_quotes = labels.opens_quote(before) and not labels.is_literal(before)
     runs_up = grid.is_lone_bar(row, column) and column < sheet.row_end(strip, row)
-    if (runs_up and not is_in_quotes) or choices.is_whole_wall(grid, below, column) {
-      dividers.push(column)
-    }
+    if (runs_up and not is_in_quotes) or grid.is_whole_wall(below, column) { dividers.push(column) }
   }
 
   dividers

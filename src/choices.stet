@@ -134,7 +134,7 @@ fn divider_of(grid: Grid, below: Frame) -> Int {
     }
   }
 
-  divider = walls.min_by(column => missing_cells(grid, below, column)) else {
+  divider = walls.min_by(column => grid.missing_from_wall(below, column)) else {
     gap = grid.find(below.top, below.left, below.right, mark => mark is :blank)
     fail Fault.missing_divider.at(below.top, gap else (below.left + below.right) / 2)
   }
@@ -143,25 +143,12 @@ fn divider_of(grid: Grid, below: Frame) -> Int {
   if grid.mark(below.top, divider) is :blank { fail Fault.missing_divider.at(below.top, divider) }
 
   for column in walls {
-    if column != divider and is_whole_wall(grid, below, column) {
+    if column != divider and grid.is_whole_wall(below, column) {
       fail Fault.extra_branch.at(below.top, column)
     }
   }
 
   divider
-}
-
-pub fn is_whole_wall(grid: Grid, band: Frame, column: Int) -> Bool {
-  missing_cells(grid, band, column) == 0
-}
-
-fn missing_cells(grid: Grid, band: Frame, column: Int) -> Int {
-  var missing = 0
-  for row in band.top..=band.bottom {
-    if not grid.is_wall(row, column) or grid.is_plus_sign(row, column) { missing += 1 }
-  }
-
-  missing
 }
 
 fn Findings.read_row(edit self, grid: Grid, band: Frame, row: Int, divider: Int) {
@@ -209,36 +196,4 @@ fn read_answer(edit answer: Answer?, grid: Grid, row: Int, left: Int, right: Int
   found = answers.answer_in(text)
   if found is none or answer is not none { fail Fault.unknown_answer.at(row, left + 1) }
   answer = found
-}
-
-// Counts the bands below a head that any of its dividers runs through. There are several when all
-// the branches have a line in the same row.
-pub fn divided_bands(sheet: Sheet, below: [Frame], dividers: [Int]) -> Int {
-  require not below.is_empty()
-
-  1 + (below[1..].find_where(band => not is_divided(sheet, band, dividers)) else below.size - 1)
-}
-
-pub fn is_divided(sheet: Sheet, band: Frame, dividers: [Int]) -> Bool {
-  grid = sheet.grid
-  if dividers.any(divider => is_whole_wall(grid, band, divider)) { return true }
-
-  // Otherwise the foot of each wall is enough, so that a broken divider is reported, and its two
-  // steps aren't read as one that follows the choice.
-  row = band.bottom - 1
-  is_text = labels.is_literal(grid.text_between(row, band.left, band.right))
-  feet = dividers.filter(
-    divider => grid.mark(band.bottom, divider) is not :dash
-      or (grid.is_lone_bar(row, divider) and not is_text)
-  )
-
-  // The next choice, or one inside a loop, may have its own divider in the same column.
-  if feet.is_empty() or heads.is_head(grid, band) { return false }
-  if feet.size == dividers.size {
-    return not loops.has_inner_wall(sheet, band, before: feet[0])
-  }
-
-  // If some of a case's walls have left no trace, a loop here or just below explains the others.
-  not loops.has_inner_wall(sheet, band, before: band.right)
-    and feet.any(foot => grid.mark(band.bottom, foot) is not :corner or grid.is_lone_bar(row, foot))
 }

@@ -55,8 +55,22 @@ pub fn Grid.is_wall(self, row: Int, column: Int) -> Bool {
   @mark(row, column) is :corner or @is_lone_bar(row, column)
 }
 
+pub fn Grid.is_whole_wall(self, band: Frame, column: Int) -> Bool {
+  @missing_from_wall(band, column) == 0
+}
+
+// Counts the rows of a band, borders included, in which the column has no wall.
+pub fn Grid.missing_from_wall(self, band: Frame, column: Int) -> Int {
+  var missing = 0
+  for row in band.top..=band.bottom {
+    if not @is_wall(row, column) or @is_plus_sign(row, column) { missing += 1 }
+  }
+
+  missing
+}
+
 // Says whether a '+' has no line beside it, as in "a + b".
-pub fn Grid.is_plus_sign(self, row: Int, column: Int) -> Bool {
+fn Grid.is_plus_sign(self, row: Int, column: Int) -> Bool {
   @mark(row, column) is :corner
     and @mark(row, column - 1) is not :dash | :corner
     and @mark(row, column + 1) is not :dash | :corner

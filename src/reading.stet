@@ -2,6 +2,7 @@
 //
 // A frame is cut into bands at the lines that cross all of it, and a band's shape says what it is.
 import ./boxes { Sheet }
+import ./branch_ends
 import ./cases
 import ./choices
 import ./grid { Frame, Grid }
@@ -128,7 +129,7 @@ fn read_block(edit sheet: Sheet, frame: Frame) -> List<Statement> {
 
 // Counts the bands below a head that hold its branches. The first can't be anything else.
 fn branch_bands(edit sheet: Sheet, below: [Frame], dividers: [Int]) -> Int {
-  count = choices.divided_bands(sheet, below, dividers)
+  count = branch_ends.divided_bands(sheet, below, dividers)
   splits.refuse_split_heads(edit sheet, below[1..count], below.get(count))
   count
 }
@@ -192,7 +193,7 @@ fn read_loop(edit sheet: Sheet, frame: loops.LoopFrame, spot: Spot) -> Statement
 fn read_choice(edit sheet: Sheet, head: choices.Head, branches: Frame, spot: Spot) -> Statement {
   left = read_block(edit sheet, Frame { ..branches, right: head.divider })
   right = read_block(edit sheet, Frame { ..branches, left: head.divider })
-  check_foot(sheet.grid, branches, head.divider)
+  branch_ends.check_foot(sheet.grid, branches, head.divider)
 
   shape: Shape = match head.yes_side {
     :left => :choice(left, right)
@@ -208,7 +209,7 @@ fn read_case(edit sheet: Sheet, head: cases.Head, frame: Frame, spot: Spot) -> S
     branches.push(Branch { label: head.labels[at], body: read_block(edit sheet, column) })
   }
 
-  for divider in head.dividers { check_foot(sheet.grid, frame, divider) }
+  for divider in head.dividers { branch_ends.check_foot(sheet.grid, frame, divider) }
   Statement { label: head.subject, shape: :case(with_otherwise_last(branches)), spot }
 }
 
@@ -228,10 +229,4 @@ fn with_otherwise_last(take branches: List<Branch>) -> List<Branch> {
   }
 
   branches
-}
-
-fn check_foot(grid: Grid, branches: Frame, divider: Int) {
-  if not grid.is_wall(branches.bottom, divider) {
-    fail Fault.missing_divider.at(branches.bottom, divider)
-  }
 }

@@ -6,6 +6,7 @@
 //     +----------+------------+
 //     | close    | refund     |
 import ./boxes { Sheet }
+import ./branch_ends
 import ./cases
 import ./choices
 import ./grid { Frame, Grid }
@@ -39,7 +40,8 @@ fn bar_in_head(sheet: Sheet, band: Frame, below: Frame) -> Int? {
   walls = whole_walls(grid, band)
   bar = try walls.first_where(column => grid.is_lone_bar(row, column))
   parts = band.split_at(walls)
-  has_branches = choices.is_divided(sheet, below, walls) or not whole_walls(grid, below).is_empty()
+  has_branches =
+    branch_ends.is_divided(sheet, below, walls) or not whole_walls(grid, below).is_empty()
   if not has_branches or parts.any(part => has_line(sheet, part)) { return none }
 
   // The row's outer slants may belong to narrower heads.
@@ -57,9 +59,7 @@ fn bar_in_head(sheet: Sheet, band: Frame, below: Frame) -> Int? {
 fn whole_walls(grid: Grid, band: Frame) -> List<Int> {
   var walls = List<Int>()
   for column in band.left + 1..band.right {
-    if grid.is_wall(band.top, column) and choices.is_whole_wall(grid, band, column) {
-      walls.push(column)
-    }
+    if grid.is_wall(band.top, column) and grid.is_whole_wall(band, column) { walls.push(column) }
   }
 
   walls
