@@ -6,7 +6,6 @@
 //     | one | two | three |
 //     +-----+-----+-------+
 import ./boxes { Sheet }
-import ./choices
 import ./grid { Frame, Grid }
 import ./heads
 import ./labels { Quoting }

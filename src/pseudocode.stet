@@ -1,6 +1,6 @@
 // Reads and writes pseudocode, in which indentation alone shows the nesting.
 import ./exits { Place }
-import ./procedure { Branch, Procedure, Shape, Statement, first_word, is_loop_test, is_one_word }
+import ./procedure { Branch, Procedure, Statement, first_word, is_loop_test, is_one_word }
 import ./source { Fault, Problem, Spot }
 
 const indent_unit = "  "

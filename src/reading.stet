@@ -14,6 +14,7 @@ import ./procedure { Branch, Procedure, Shape, Statement }
 import ./sides
 import ./source { Fault, Spot, Warning }
 import ./splits
+import ./torn_choices
 
 pub fn read(lines: [Text], edit warnings: List<Warning>) -> List<Procedure> {
   grid = Grid.new(lines)
@@ -136,12 +137,7 @@ fn branch_bands(edit sheet: Sheet, below: [Frame], dividers: [Int]) -> Int {
 
 // An empty box has no steps.
 fn read_steps(edit sheet: Sheet, box: Frame) -> List<Statement> {
-  // A choice looks like two steps if one tear takes both a slant and the divider.
-  if sheet.grid.find(box.bottom, box.left, box.right, mark => mark is :blank) is some(gap)
-      and choices.has_one_slant(sheet.grid, box) {
-    fail Fault.missing_divider.at(box.bottom, gap)
-  }
-
+  torn_choices.refuse_head_as_step(sheet.grid, box)
   sheet.note_corners(box)
   rows = sheet.label_rows(box)
   steps = labels.steps_in(rows.texts)
@@ -167,17 +163,8 @@ fn read_loop(edit sheet: Sheet, frame: loops.LoopFrame, spot: Spot) -> Statement
     }
   }
 
-  // A choice looks like a loop if it loses the line above an empty left branch.
-  lost_line = Fault.broken_line.at(frame.bend(), frame.test.left + 1)
-  if heads.is_head(sheet.grid, frame.test) { fail lost_line }
-
-  // It may have lost a slant too.
-  may_be_choice = frame.tests_first() and choices.is_laid_out_as_head(sheet.grid, frame.test)
-  if may_be_choice and choices.has_slant_in_corner(sheet.grid, frame.test) { fail lost_line }
-
-  var label = frame.read_test(edit sheet)
+  var label = torn_choices.read_loop_test(edit sheet, frame)
   if not procedure.is_loop_test(label) {
-    if may_be_choice and choices.has_one_slant(sheet.grid, frame.test) { fail lost_line }
     sheet.warn(frame.test.spot(), if frame.tests_first() { :assumed_while } else { :assumed_until })
     label = if frame.tests_first() { "while {label}" } else { "until {label}" }
   }

@@ -8,7 +8,6 @@
 import ./boxes { Sheet }
 import ./branch_ends
 import ./cases
-import ./choices
 import ./grid { Frame, Grid }
 import ./heads
 import ./labels
