@@ -226,7 +226,7 @@ fn Sheet.refuse_lost_line(self, box: Frame, first: Int, last: Int) {
 
 // A bar that stands at the start of a row, or right below another, is a wall that joins nothing.
 fn Sheet.refuse_loose_wall(self, box: Frame, row: Int) {
-  if labels.is_literal(@grid.text_between(row, box.left, box.right)) { return }
+  if labels.is_quoted_row(@grid.text_between(row, box.left, box.right)) { return }
   for column in box.left + 1..box.right {
     if not @grid.is_lone_bar(row, column) { continue }
     is_first =
@@ -240,7 +240,7 @@ fn Sheet.refuse_loose_wall(self, box: Frame, row: Int) {
 fn Sheet.refuse_shifted_border(self, box: Frame, row: Int) {
   if not @is_ragged(row) { return }
   text = @grid.text_between(row, box.left, box.right)
-  if marks.looks_drawn(text) and not labels.is_literal(text) {
+  if marks.looks_drawn(text) and not labels.is_quoted_row(text) {
     column = @grid.find(row, box.left, box.right, mark => mark is :bar | :corner | :dash)
     fail Fault.broken_wall.at(row, column else box.right)
   }
@@ -248,7 +248,7 @@ fn Sheet.refuse_shifted_border(self, box: Frame, row: Int) {
 
 // A bar is also a wall if it meets a corner in the border beside its row.
 fn Sheet.refuse_lost_wall(self, box: Frame, row: Int, border: Int) {
-  if labels.is_literal(@grid.text_between(row, box.left, box.right)) { return }
+  if labels.is_quoted_row(@grid.text_between(row, box.left, box.right)) { return }
   for column in box.left + 1..box.right {
     if @grid.mark(border, column) is :corner and @grid.is_lone_bar(row, column) {
       fail Fault.stray_wall.at(row, column)

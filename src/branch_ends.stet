@@ -28,7 +28,7 @@ pub fn is_divided(sheet: Sheet, band: Frame, dividers: [Int]) -> Bool {
   // Otherwise the foot of each wall is enough, so that a broken divider is reported, and its two
   // steps aren't read as one that follows the choice.
   row = band.bottom - 1
-  is_text = labels.is_literal(grid.text_between(row, band.left, band.right))
+  is_text = labels.is_quoted_row(grid.text_between(row, band.left, band.right))
   feet = dividers.filter(
     divider => grid.mark(band.bottom, divider) is not :dash
       or (grid.is_lone_bar(row, divider) and not is_text)

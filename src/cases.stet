@@ -117,7 +117,7 @@ fn dividers_of(sheet: Sheet, strip: Frame, below: Frame) -> List<Int> {
   for column in strip.left + 1..strip.right {
     if grid.mark(strip.bottom, column) is not :corner { continue }
     before = grid.text_between(row, dividers.last() else strip.left, column)
-    is_in_quotes = labels.opens_quote(before) and not labels.is_literal(before)
+    is_in_quotes = labels.begins_with_quote(before) and not labels.is_quoted_row(before)
     runs_up = grid.is_lone_bar(row, column) and column < sheet.row_end(strip, row)
     if (runs_up and not is_in_quotes) or grid.is_whole_wall(below, column) { dividers.push(column) }
   }
@@ -137,10 +137,10 @@ fn is_choice(sheet: Sheet, strip: Frame, divider: Int) -> Bool {
   (first, second) = (labels.unwrap(left), labels.unwrap(right))
   first.is_blank()
     or second.is_blank()
-    or (not is_quoted(left + right) and could_be_answers(first.trim(), second.trim()))
+    or (not has_quoted_row(left + right) and could_be_answers(first.trim(), second.trim()))
 }
 
-fn is_quoted(rows: [Text]) -> Bool { rows.any(row => labels.is_literal(row)) }
+fn has_quoted_row(rows: [Text]) -> Bool { rows.any(row => labels.is_quoted_row(row)) }
 
 // Says whether a pair of labels is a choice's, unless they're quoted. What's left of its slants may
 // be between them, as in "yes | / no".
@@ -207,7 +207,7 @@ fn wrap_captions(branches: [Branch], rooms: [Int], least: Quoting) -> List<List<
 fn refuse_wall_among_slants(grid: Grid, slanted: Frame, divider: Int) {
   for row in slanted.top + 2..slanted.bottom {
     if grid.is_lone_bar(row, divider)
-        and not labels.is_literal(heads.between_slants(grid, slanted, row)) {
+        and not labels.is_quoted_row(heads.between_slants(grid, slanted, row)) {
       fail Fault.drawn_condition.at(row, divider)
     }
   }
@@ -267,7 +267,7 @@ fn stands_alone(grid: Grid, row: Int, column: Int) -> Bool {
 fn is_in_quoted_label(sheet: Sheet, strip: Frame, row: Int, dividers: [Int], column: Int) -> Bool {
   left = dividers.last_where(divider => divider < column) else strip.left
   right = dividers.first_where(divider => divider > column) else sheet.row_end(strip, row)
-  labels.opens_quote(sheet.grid.text_between(row, left, right))
+  labels.begins_with_quote(sheet.grid.text_between(row, left, right))
 }
 
 // Returns none for `otherwise`.
@@ -279,7 +279,7 @@ fn read_label(edit sheet: Sheet, box: Frame, head_top: Int) -> Text? {
     fail Problem { spot: box.spot(), fault: :missing_branch_label }
   }
 
-  if procedure.means_otherwise(label) and not is_quoted(rows) { none } else { label }
+  if procedure.means_otherwise(label) and not has_quoted_row(rows) { none } else { label }
 }
 
 // Refuses a label that may be two, with their wall in the column.
@@ -294,7 +294,7 @@ fn refuse_lost_divider(sheet: Sheet, box: Frame, column: Int, head_top: Int) {
     if column == end or not grid.is_lone_bar(row, column) { continue }
     is_padded = grid.mark(row, column - 1) is :blank or grid.mark(row, column + 1) is :blank
     if (is_padded or grid.is_lone_bar(box.bottom + 1, column))
-        and not labels.is_literal(grid.text_between(row, box.left, end)) {
+        and not labels.is_quoted_row(grid.text_between(row, box.left, end)) {
       fail Fault.missing_divider.at(box.bottom, column)
     }
   }

@@ -15,30 +15,34 @@ pub fn width(text: Str) -> Int {
   total
 }
 
-fn looks_quoted(row: Str) -> Bool {
+fn has_marks_at_both_ends(row: Str) -> Bool {
   row.size >= 2 and row[0] == '`' and row[row.size - 1] == '\''
 }
 
-// In `status` = 'paid', each mark has its own partner.
-fn is_quoted(row: Str) -> Bool {
-  looks_quoted(row) and (has_odd_count(row, '`') or has_odd_count(row, '\''))
+// The marks at the ends aren't quotes in `status` = 'paid', where each has its own partner.
+fn has_quotes_at_both_ends(row: Str) -> Bool {
+  has_marks_at_both_ends(row) and (has_odd_count(row, '`') or has_odd_count(row, '\''))
 }
 
 fn has_odd_count(row: Str, mark: u8) -> Bool { row.bytes.count(byte => byte == mark) % 2 == 1 }
 
-// Says whether a row begins with a quote, closed or not.
-pub fn opens_quote(row: Str) -> Bool {
-  if looks_quoted(row.trim_suffix("~")) { is_literal(row) } else { row.starts_with("`") }
+// The quote needn't be closed, so this can be asked of the first part of a row.
+pub fn begins_with_quote(row: Str) -> Bool {
+  if has_marks_at_both_ends(row.trim_suffix("~")) {
+    is_quoted_row(row)
+  } else {
+    row.starts_with("`")
+  }
 }
 
-// Says whether a row is marked as text, whatever it looks like.
-pub fn is_literal(row: Str) -> Bool { is_quoted(row.trim_suffix("~")) }
+// Says whether a row is marked as text, whatever it looks like. A tilde may follow its quotes.
+pub fn is_quoted_row(row: Str) -> Bool { has_quotes_at_both_ends(row.trim_suffix("~")) }
 
 fn unquoted(row: Str) -> Str {
   // A row loses nothing if each of its backticks and apostrophes has a partner.
   claim if marks_pair_up(row) { result == row }
 
-  if is_quoted(row) { row[1..row.size - 1] } else { row }
+  if has_quotes_at_both_ends(row) { row[1..row.size - 1] } else { row }
 }
 
 fn ends_word_with(row: Str, sign: u8) -> Bool {
@@ -119,7 +123,7 @@ fn blends_in(text: Str) -> Bool {
 }
 
 fn needs_quotes(text: Str) -> Bool {
-  has_signs = is_quoted(text) or ends_word_with(text, '~') or is_hyphenated(text)
+  has_signs = has_quotes_at_both_ends(text) or ends_word_with(text, '~') or is_hyphenated(text)
   has_blank_end = text.is_empty() or text.ends_with(" ")
   has_signs or has_blank_end or blends_in(text)
 }
@@ -133,7 +137,7 @@ pub fn spelled(text: Str, in_quotes: Bool = false) -> Text? {
 
   if not in_quotes and not needs_quotes(text) { return text }
   quoted = "`{text}'"
-  if is_quoted(quoted) { quoted } else { none }
+  if has_quotes_at_both_ends(quoted) { quoted } else { none }
 }
 
 // Returns the width of the text and any quotes around it.

@@ -48,8 +48,8 @@ test "wrapped rows fit, and give the label back" (pieces: List<Piece>, room: Roo
   label = label_of(pieces)
   quoting = each(Quoting.all)
   rows = wrap(label, _ => room, quoting)
-  expect quoting is not :every_row or rows.all(row => is_literal(row))
-  expect quoting is not :first_row or is_literal(rows[0])
+  expect quoting is not :every_row or rows.all(row => is_quoted_row(row))
+  expect quoting is not :first_row or is_quoted_row(rows[0])
   expect quoting is not :step_ends or not rows.join("\n").contains(";\n")
   expect rows.all(row => 1 <= width(row) <= room and row == row.trim())
   expect unwrap(rows) == label

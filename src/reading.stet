@@ -59,7 +59,7 @@ fn find_charts(lines: [Text], grid: Grid) -> List<Chart> {
 }
 
 fn is_part_of_chart(text: Str) -> Bool {
-  not text.is_empty() and marks.looks_drawn(text) and not labels.is_literal(text)
+  not text.is_empty() and marks.looks_drawn(text) and not labels.is_quoted_row(text)
 }
 
 fn indent_of(line: Str) -> Int { line.size - line.trim_start().size }

@@ -46,8 +46,9 @@ fn bar_in_head(sheet: Sheet, band: Frame, below: Frame) -> Int? {
   // The row's outer slants may belong to narrower heads.
   narrower = [parts[0], parts[walls.size]].filter(part => is_head(grid, part))
   if narrower.is_empty() { return bar }
-  is_quoted = labels.is_literal(heads.between_slants(grid, walled, row))
-  if (narrower.size == 2 and not is_quoted) or narrower.any(head => has_flat_row(grid, head)) {
+  is_subject_quoted = labels.is_quoted_row(heads.between_slants(grid, walled, row))
+  if (narrower.size == 2 and not is_subject_quoted)
+      or narrower.any(head => has_flat_row(grid, head)) {
     return none
   }
 
