@@ -8,7 +8,7 @@
 import ./boxes { Sheet }
 import ./grid { Frame, Grid }
 import ./heads
-import ./labels { Quoting }
+import ./labels { QuotedRows }
 import ./marks
 import ./procedure { Branch }
 import ./source { Fault, Problem }
@@ -184,7 +184,7 @@ pub fn captions(branches: [Branch]) -> List<Caption> {
 
 // Wraps each branch's caption to its room, so that the first row isn't taken for a choice's labels.
 pub fn caption_rows(branches: [Branch], rooms: [Int]) -> List<List<Text>> {
-  rows = wrap_captions(branches, rooms, :no_more)
+  rows = wrap_captions(branches, rooms, :no_row)
   if rows is [left, right] and is_row_of_answers(left[0], right[0]) {
     wrap_captions(branches, rooms, :first_row)
   } else {
@@ -192,11 +192,11 @@ pub fn caption_rows(branches: [Branch], rooms: [Int]) -> List<List<Text>> {
   }
 }
 
-fn wrap_captions(branches: [Branch], rooms: [Int], least: Quoting) -> List<List<Text>> {
+fn wrap_captions(branches: [Branch], rooms: [Int], least: QuotedRows) -> List<List<Text>> {
   var wrapped = List<List<Text>>()
   for at, caption in captions(branches) {
-    quoting: Quoting = if caption.in_quotes { :every_row } else { least }
-    wrapped.push(labels.wrap(caption.text, _ => rooms[at], quoting))
+    quoted: QuotedRows = if caption.in_quotes { :every_row } else { least }
+    wrapped.push(labels.wrap(caption.text, _ => rooms[at], quoted))
   }
 
   wrapped

@@ -95,9 +95,9 @@ fn draw_statement(edit canvas: Canvas, statement: Statement, slot: Slot) -> Int 
 // Branches are drawn from left to right, so it's the step that would complete a head that's quoted.
 fn draw_step(edit canvas: Canvas, label: Str, slot: Slot) -> Int {
   room = layout.label_room(slot.left, slot.right)
-  var rows = labels.wrap(label, _ => room, :step_ends)
+  var rows = labels.wrap(label, _ => room, is_step: true)
   if canvas.slanted_rows.has(slot.top + 1) and heads.ends_like_head(rows[0]) {
-    rows = labels.wrap(label, _ => room, :first_row_and_step_ends)
+    rows = labels.wrap(label, _ => room, :first_row, is_step: true)
   }
 
   if heads.begins_like_head(rows[0]) { canvas.slanted_rows.add(slot.top + 1) }

@@ -145,31 +145,30 @@ pub fn spelled_width(text: Str, in_quotes: Bool) -> Int {
   width(text) + if in_quotes or needs_quotes(text) { "`'".size } else { 0 }
 }
 
-// Which rows to quote, besides those that would be misread in any label.
-pub type Quoting = no_more | step_ends | first_row | first_row_and_step_ends | every_row
+// Which of a label's rows are quoted, even if they would be read rightly anywhere else.
+pub type QuotedRows = no_row | first_row | every_row
 
-fn Quoting.in_row(self, index: Int) -> Quoting {
+fn QuotedRows.has(self, index: Int) -> Bool {
   match self {
-    :first_row | :first_row_and_step_ends if index == 0 => :every_row
-    :first_row => :no_more
-    :first_row_and_step_ends => :step_ends
-    else => self
+    :no_row => false
+    :first_row => index == 0
+    :every_row => true
   }
 }
 
 // Returns the row that holds the first `cut` bytes of the text, and the text that's left.
-fn break_at(text: Str, cut: Int, quoting: Quoting) -> (Text, Str)? {
+fn break_at(text: Str, cut: Int, in_quotes: Bool, is_step: Bool) -> (Text, Str)? {
   require 0 <= cut < text.size
   claim if result is some((first, rest)) { as_earlier_row(first) + rest.bytes == text }
 
   is_at_space = text[cut] == ' '
-  would_end_step = quoting is :step_ends and is_at_space and ends_step(text[..cut])
-  row = try spelled(text[..cut], quoting is :every_row or would_end_step)
+  would_end_step = is_step and is_at_space and ends_step(text[..cut])
+  row = try spelled(text[..cut], in_quotes or would_end_step)
   if is_at_space { (row, text[cut + 1..]) } else { (row + "~", text[cut..]) }
 }
 
 // Chooses the last space that fits, or else splits a word. Returns none if all of the text fits.
-fn best_cut(text: Str, room: Int, quoting: Quoting) -> Int? {
+fn best_cut(text: Str, room: Int, in_quotes: Bool, is_step: Bool) -> Int? {
   require room >= least_room
 
   var cuts = List<Int>(), used = 0
@@ -180,40 +179,43 @@ fn best_cut(text: Str, room: Int, quoting: Quoting) -> Int? {
     if used > room { break }
   }
 
-  if used <= room and spelled(text, quoting is :every_row) is some(row) and width(row) <= room {
-    return none
-  }
+  if used <= room and spelled(text, in_quotes) is some(row) and width(row) <= room { return none }
 
-  cut = cuts.last_where(at => text[at] == ' ' and fits(text, at, room, quoting))
-    else cuts.last_where(at => fits(text, at, room, quoting))
+  cut = cuts.last_where(at => text[at] == ' ' and fits(text, at, room, in_quotes, is_step))
+    else cuts.last_where(at => fits(text, at, room, in_quotes, is_step))
     else panic("one character always fits")
   cut
 }
 
-fn fits(text: Str, cut: Int, room: Int, quoting: Quoting) -> Bool {
-  break_at(text, cut, quoting) is some((row, _)) and width(row) <= room
+fn fits(text: Str, cut: Int, room: Int, in_quotes: Bool, is_step: Bool) -> Bool {
+  break_at(text, cut, in_quotes, is_step) is some((row, _)) and width(row) <= room
 }
 
 // `room` gives the width of each row, since a choice's rows narrow between its slants.
-pub fn wrap(label: Str, room: fn(Int) -> Int, quoting: Quoting = :no_more) -> List<Text> {
+pub fn wrap(
+  label: Str,
+  room: fn(Int) -> Int,
+  quoted: QuotedRows = :no_row,
+  is_step: Bool = false,
+) -> List<Text> {
   // Unwrapping gives the label back, to the byte.
   claim unwrap(result) == label
 
   // A step that's wrapped is still one step.
-  claim if quoting is :step_ends | :first_row_and_step_ends {
+  claim if is_step {
     every row in result[..result.size - 1] { not ends_in_semicolon(row) }
   }
 
   var rows = List<Text>(), rest = label
-  while best_cut(rest, room(rows.size), quoting.in_row(rows.size)) is some(cut) {
+  while best_cut(rest, room(rows.size), quoted.has(rows.size), is_step) is some(cut) {
     invariant rows.flat_map(each => as_earlier_row(each)) + rest.bytes == label
 
-    (row, after) = break_at(rest, cut, quoting.in_row(rows.size)) else panic("the cut fits")
+    (row, after) = break_at(rest, cut, quoted.has(rows.size), is_step) else panic("the cut fits")
     rows.push(row)
     rest = after
   }
 
-  rows.push(spelled(rest, quoting.in_row(rows.size) is :every_row) else panic("the rest fits"))
+  rows.push(spelled(rest, quoted.has(rows.size)) else panic("the rest fits"))
   rows
 }
 

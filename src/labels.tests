@@ -15,7 +15,7 @@ test wrapped {
   "ls | wc", 9             => "`ls | wc'"
 }
 
-fn wrapped_step(label: Str, room: Int) -> Text { wrap(label, _ => room, :step_ends).join("\n") }
+fn wrapped_step(label: Str, room: Int) -> Text { wrap(label, _ => room, is_step: true).join("\n") }
 
 test wrapped_step {
   "a := 1; b := 2;", 15  => "a := 1; b := 2;"
@@ -46,11 +46,12 @@ type Room = Int where 5 <= it <= 30
 
 test "wrapped rows fit, and give the label back" (pieces: List<Piece>, room: Room) {
   label = label_of(pieces)
-  quoting = each(Quoting.all)
-  rows = wrap(label, _ => room, quoting)
-  expect quoting is not :every_row or rows.all(row => is_quoted_row(row))
-  expect quoting is not :first_row or is_quoted_row(rows[0])
-  expect quoting is not :step_ends or not rows.join("\n").contains(";\n")
+  quoted = each(QuotedRows.all)
+  is_step = each(false, true)
+  rows = wrap(label, _ => room, quoted, is_step)
+  expect quoted is not :every_row or rows.all(row => is_quoted_row(row))
+  expect quoted is not :first_row or is_quoted_row(rows[0])
+  expect not is_step or not rows.join("\n").contains(";\n")
   expect rows.all(row => 1 <= width(row) <= room and row == row.trim())
   expect unwrap(rows) == label
 }
