@@ -9,6 +9,8 @@ import ./marks
 // A row can always hold one wide character, its quotes and a tilde.
 pub const least_room = 5
 
+pub const quotes_width = 2
+
 pub fn width(text: Str) -> Int {
   var total = 0
   for char in text.chars { total += unicode.char_width(char) }
@@ -136,13 +138,18 @@ pub fn spelled(text: Str, in_quotes: Bool = false) -> Text? {
   claim if result is some(row) { as_earlier_row(row.bytes + ['~']) == text }
 
   if not in_quotes and not needs_quotes(text) { return text }
-  quoted = "`{text}'"
-  if has_quotes_at_both_ends(quoted) { quoted } else { none }
+  if takes_quotes(text) { "`{text}'" } else { none }
 }
 
-// Returns the width of the text and any quotes around it.
-pub fn spelled_width(text: Str, in_quotes: Bool) -> Int {
-  width(text) + if in_quotes or needs_quotes(text) { "`'".size } else { 0 }
+// Returns the width of the row that `spelled` gives, or none if it gives none.
+pub fn spelled_width(text: Str, in_quotes: Bool = false) -> Int? {
+  if not in_quotes and not needs_quotes(text) { return width(text) }
+  if takes_quotes(text) { width(text) + quotes_width } else { none }
+}
+
+// Quotes would be taken for the partners of a text's own marks, if it has an odd number of each.
+fn takes_quotes(text: Str) -> Bool {
+  not has_odd_count(text, '`') or not has_odd_count(text, '\'')
 }
 
 // Which of a label's rows are quoted, even if they would be read rightly anywhere else.
@@ -179,7 +186,9 @@ fn best_cut(text: Str, room: Int, in_quotes: Bool, is_step: Bool) -> Int? {
     if used > room { break }
   }
 
-  if used <= room and spelled(text, in_quotes) is some(row) and width(row) <= room { return none }
+  if used <= room and spelled_width(text, in_quotes) is some(needed) and needed <= room {
+    return none
+  }
 
   cut = cuts.last_where(at => text[at] == ' ' and fits(text, at, room, in_quotes, is_step))
     else cuts.last_where(at => fits(text, at, room, in_quotes, is_step))

@@ -25,6 +25,19 @@ test wrapped_step {
   "next; item", 5        => "next~\n`;'\nitem"
 }
 
+test spelled_width {
+  "a b", false   => 3
+  "a b", true    => 5
+  "a | b", false => 7
+  "`a'", false   => none
+}
+
+test "a text has a width in one row exactly if it can be spelled in one" (pieces: List<Piece>) {
+  text = label_of(pieces)
+  in_quotes = each(false, true)
+  expect spelled_width(text, in_quotes) == spelled(text, in_quotes).map(row => width(row))
+}
+
 // The check on a chart's width counts columns this way too.
 test width {
   ""         => 0

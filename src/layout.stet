@@ -34,19 +34,24 @@ fn room_for(label: Str, fit: Fit, in_quotes: Bool = false) -> Int {
   var room = labels.least_room
   match fit {
     :split_words => {}
-    :whole_words => for word in label.words() {
-      room = max(room, labels.spelled_width(word, in_quotes))
-    }
-    :one_row => room = max(room, labels.spelled_width(label, in_quotes))
+    :whole_words => for word in label.words() { room = max(room, row_room(word, in_quotes)) }
+    :one_row => room = max(room, row_room(label, in_quotes))
   }
 
   room
 }
 
+// A text that can't be spelled in one row is wrapped however much room it has. It gets enough for
+// any part of it in quotes.
+fn row_room(text: Str, in_quotes: Bool) -> Int {
+  labels.spelled_width(text, in_quotes) else labels.width(text) + labels.quotes_width
+}
+
+// The slants close in from row to row, so a condition that fits in the first has a smaller margin.
 fn head_span(condition: Str, fit: Fit) -> Int {
   wrapped = room_for(condition, fit) + head_margin(most_inset)
-  if labels.spelled(condition) is none { return wrapped }
-  min(room_for(condition, :one_row) + head_margin(0), wrapped)
+  one_row = labels.spelled_width(condition) else return wrapped
+  min(max(one_row, labels.least_room) + head_margin(0), wrapped)
 }
 
 // Returns the nearest column that a block's right wall can be in.
