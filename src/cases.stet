@@ -8,10 +8,11 @@
 import ./boxes { Sheet }
 import ./grid { Frame, Grid }
 import ./heads
-import ./labels { QuotedRows }
+import ./labels
 import ./marks
 import ./procedure { Branch }
 import ./source { Fault, Problem }
+import ./wrapping { QuotedRows }
 
 // The labels run from left to right, and `otherwise` has none. The dividers are the columns of the
 // walls between the branches.
@@ -196,7 +197,7 @@ fn wrap_captions(branches: [Branch], rooms: [Int], least: QuotedRows) -> List<Li
   var wrapped = List<List<Text>>()
   for at, caption in captions(branches) {
     quoted: QuotedRows = if caption.in_quotes { :every_row } else { least }
-    wrapped.push(labels.wrap(caption.text, _ => rooms[at], quoted))
+    wrapped.push(wrapping.wrap(caption.text, _ => rooms[at], quoted))
   }
 
   wrapped

@@ -8,6 +8,7 @@ import ./marks
 import ./procedure { Branch, Procedure, Statement }
 import ./reading
 import ./source { Warning }
+import ./wrapping
 
 pub data TooNarrow { least_width: Int }
 
@@ -21,7 +22,7 @@ pub fn draw(procedures: [Procedure], width: Int) -> List<Text> {
   var lines = List<Text>()
   for each in procedures {
     if not lines.is_empty() { lines.push("") }
-    if each.name is some(name) { lines.append(labels.wrap("procedure {name}", _ => width)) }
+    if each.name is some(name) { lines.append(wrapping.wrap("procedure {name}", _ => width)) }
     lines.append(draw_chart(each.body, width).lines())
   }
 
@@ -95,9 +96,9 @@ fn draw_statement(edit canvas: Canvas, statement: Statement, slot: Slot) -> Int 
 // Branches are drawn from left to right, so it's the step that would complete a head that's quoted.
 fn draw_step(edit canvas: Canvas, label: Str, slot: Slot) -> Int {
   room = layout.label_room(slot.left, slot.right)
-  var rows = labels.wrap(label, _ => room, is_step: true)
+  var rows = wrapping.wrap(label, _ => room, is_step: true)
   if canvas.slanted_rows.has(slot.top + 1) and heads.ends_like_head(rows[0]) {
-    rows = labels.wrap(label, _ => room, :first_row, is_step: true)
+    rows = wrapping.wrap(label, _ => room, :first_row, is_step: true)
   }
 
   if heads.begins_like_head(rows[0]) { canvas.slanted_rows.add(slot.top + 1) }
@@ -105,7 +106,7 @@ fn draw_step(edit canvas: Canvas, label: Str, slot: Slot) -> Int {
 }
 
 fn draw_test(edit canvas: Canvas, label: Str, slot: Slot) -> Int {
-  draw_rows(edit canvas, labels.wrap(label, _ => layout.label_room(slot.left, slot.right)), slot)
+  draw_rows(edit canvas, wrapping.wrap(label, _ => layout.label_room(slot.left, slot.right)), slot)
 }
 
 fn draw_rows(edit canvas: Canvas, rows: [Text], slot: Slot) -> Int {
@@ -128,7 +129,7 @@ fn draw_choice_head(edit canvas: Canvas, condition: Str, slot: Slot, divider: In
 
 // Returns the flat row, which is the last that it draws.
 fn draw_slants(edit canvas: Canvas, label: Str, slot: Slot) -> Int {
-  rows = labels.wrap(label, index => layout.condition_room(slot.left, slot.right, index))
+  rows = wrapping.wrap(label, index => layout.condition_room(slot.left, slot.right, index))
   for index in 0..=rows.size {
     row = slot.top + 1 + index
     inset = 1 + min(index, layout.most_inset)

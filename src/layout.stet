@@ -5,6 +5,7 @@
 import ./cases
 import ./labels
 import ./procedure { Branch, Statement }
+import ./wrapping
 
 // How much a label may be squeezed.
 pub type Fit = split_words | whole_words | one_row
@@ -31,7 +32,7 @@ pub fn loop_wall(left: Int) -> Int { left + 4 - left % 2 }
 fn odd_from(column: Int) -> Int { column + 1 - column % 2 }
 
 fn room_for(label: Str, fit: Fit, in_quotes: Bool = false) -> Int {
-  var room = labels.least_room
+  var room = wrapping.least_room
   match fit {
     :split_words => {}
     :whole_words => for word in label.words() { room = max(room, row_room(word, in_quotes)) }
@@ -44,19 +45,19 @@ fn room_for(label: Str, fit: Fit, in_quotes: Bool = false) -> Int {
 // A text that can't be spelled in one row is wrapped however much room it has. It gets enough for
 // any part of it in quotes.
 fn row_room(text: Str, in_quotes: Bool) -> Int {
-  labels.spelled_width(text, in_quotes) else labels.width(text) + labels.quotes_width
+  wrapping.spelled_width(text, in_quotes) else labels.width(text) + wrapping.quotes_width
 }
 
 // The slants close in from row to row, so a condition that fits in the first has a smaller margin.
 fn head_span(condition: Str, fit: Fit) -> Int {
   wrapped = room_for(condition, fit) + head_margin(most_inset)
-  one_row = labels.spelled_width(condition) else return wrapped
-  min(max(one_row, labels.least_room) + head_margin(0), wrapped)
+  one_row = wrapping.spelled_width(condition) else return wrapped
+  min(max(one_row, wrapping.least_room) + head_margin(0), wrapped)
 }
 
 // Returns the nearest column that a block's right wall can be in.
 pub fn right_wall(block: [Statement], left: Int, fit: Fit) -> Int {
-  var right = left + box_margin + labels.least_room
+  var right = left + box_margin + wrapping.least_room
   for statement in block {
     for_label = left + box_margin + room_for(statement.label, fit)
     right = max(right, match statement.shape {
