@@ -9,8 +9,6 @@ pub type Canvas {
   pub readonly rows: List<Row> = [],
   // The tops of the walls whose ends aren't known yet.
   open_walls: List<Spot> = [],
-  // The rows in which a step begins with what could be a head's left slant.
-  pub slanted_rows: Set<Int> = Set(),
 }
 
 pub fn Canvas.new(width: Size) -> Canvas { Canvas { width } }

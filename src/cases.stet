@@ -1,4 +1,4 @@
-// Recognizes a case's head, reads its subject and its labels, and says which labels need quotes.
+// Tells a case's head from a choice's, and reads its subject and its labels.
 //
 //     +-------------------+
 //     |\     subject     /|
@@ -9,10 +9,8 @@ import ./boxes { Sheet }
 import ./grid { Frame, Grid }
 import ./heads
 import ./labels
-import ./marks
-import ./procedure { Branch }
+import ./procedure
 import ./source { Fault, Problem }
-import ./wrapping { QuotedRows }
 
 // The labels run from left to right, and `otherwise` has none. The dividers are the columns of the
 // walls between the branches.
@@ -145,7 +143,7 @@ fn has_quoted_row(rows: [Text]) -> Bool { rows.any(row => labels.is_quoted_row(r
 
 // Says whether a pair of labels is a choice's, unless they're quoted. What's left of its slants may
 // be between them, as in "yes | / no".
-fn could_be_answers(left: Str, right: Str) -> Bool {
+pub fn could_be_answers(left: Str, right: Str) -> Bool {
   heads.is_answer_or_filling(heads.before_left_slant(left))
     and heads.is_answer_or_filling(heads.after_right_slant(right))
 }
@@ -162,45 +160,9 @@ fn refuse_answers_on_top(sheet: Sheet, strip: Frame, divider: Int) {
 }
 
 // Says whether a row holds nothing but one or two unquoted words for yes or no.
-fn is_row_of_answers(left: Str, right: Str) -> Bool {
+pub fn is_row_of_answers(left: Str, right: Str) -> Bool {
   words = "{left} {right}".words().list().filter(word => not heads.is_filling(word))
   1 <= words.size <= 2 and words.all(heads.is_answer_or_filling)
-}
-
-// What's written above a branch.
-pub data Caption { text: Text, in_quotes: Bool }
-
-// Quotes the labels that could be taken for `otherwise`, for a choice's, or for a row of slants.
-pub fn captions(branches: [Branch]) -> List<Caption> {
-  is_like_choice = branches is [left, right]
-    and left.label is some(first)
-    and right.label is some(second)
-    and could_be_answers(first, second)
-  branches.map(branch => {
-    text = branch.label else return Caption { text: "otherwise", in_quotes: false }
-    has_slant = text.chars.any(char => marks.mark_of(char) is :left_slant)
-    Caption { text, in_quotes: is_like_choice or has_slant or procedure.means_otherwise(text) }
-  })
-}
-
-// Wraps each branch's caption to its room, so that the first row isn't taken for a choice's labels.
-pub fn caption_rows(branches: [Branch], rooms: [Int]) -> List<List<Text>> {
-  rows = wrap_captions(branches, rooms, :no_row)
-  if rows is [left, right] and is_row_of_answers(left[0], right[0]) {
-    wrap_captions(branches, rooms, :first_row)
-  } else {
-    rows
-  }
-}
-
-fn wrap_captions(branches: [Branch], rooms: [Int], least: QuotedRows) -> List<List<Text>> {
-  var wrapped = List<List<Text>>()
-  for at, caption in captions(branches) {
-    quoted: QuotedRows = if caption.in_quotes { :every_row } else { least }
-    wrapped.push(wrapping.wrap(caption.text, _ => rooms[at], quoted))
-  }
-
-  wrapped
 }
 
 // `slanted` is the part of the head that's above the labels. A later row of it that a wall runs

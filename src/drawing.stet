@@ -1,11 +1,10 @@
 // Draws procedures as charts.
 import ./canvas { Canvas }
-import ./cases
-import ./heads
 import ./labels
 import ./layout
 import ./marks
 import ./procedure { Branch, Procedure, Statement }
+import ./quoting { LeftSlants }
 import ./reading
 import ./source { Warning }
 import ./wrapping
@@ -37,72 +36,69 @@ pub fn reads_as(lines: [Text], procedures: [Procedure]) -> Bool {
   warnings.is_empty() and procedure.are_same(found, procedures)
 }
 
+// A chart while it's being drawn.
+type Draft { canvas: Canvas, left_slants: LeftSlants }
+
 fn draw_chart(body: [Statement], width: Int) -> Canvas {
   right = min(width - 1, layout.right_wall(body, 0, :one_row))
-  var canvas = Canvas.new(right + 1)
-  bottom = draw_block(edit canvas, body, Slot { top: 0, left: 0, right })
-  canvas.line(bottom, 0, right)
-  for column in [0, right] { canvas.wall(column, 0, bottom) }
-  canvas
+  var draft = Draft { canvas: Canvas.new(right + 1), left_slants: LeftSlants.new() }
+  bottom = draw_block(edit draft, body, Slot { top: 0, left: 0, right })
+  draft.canvas.line(bottom, 0, right)
+  for column in [0, right] { draft.canvas.wall(column, 0, bottom) }
+  take draft.canvas
 }
 
 // A frame whose bottom isn't known yet. Each function below fills one, and returns the row for the
 // line under what it drew. Whatever comes next draws that line.
 type Slot { top: Int, left: Int, right: Int }
 
-fn draw_block(edit canvas: Canvas, block: [Statement], slot: Slot) -> Int {
+fn draw_block(edit draft: Draft, block: [Statement], slot: Slot) -> Int {
   if block.is_empty() {
-    canvas.line(slot.top, slot.left, slot.right)
+    draft.canvas.line(slot.top, slot.left, slot.right)
     return slot.top + 2
   }
 
   var top = slot.top
   for statement in block {
-    canvas.line(top, slot.left, slot.right)
-    top = draw_statement(edit canvas, statement, Slot { ..slot, top })
+    draft.canvas.line(top, slot.left, slot.right)
+    top = draw_statement(edit draft, statement, Slot { ..slot, top })
   }
 
   top
 }
 
-fn draw_statement(edit canvas: Canvas, statement: Statement, slot: Slot) -> Int {
+fn draw_statement(edit draft: Draft, statement: Statement, slot: Slot) -> Int {
   match statement.shape {
-    :step => draw_step(edit canvas, statement.label, slot)
+    :step => draw_step(edit draft, statement.label, slot)
     :test_first(body) => {
-      top = draw_test(edit canvas, statement.label, slot)
+      top = draw_test(edit draft.canvas, statement.label, slot)
       left = layout.loop_wall(slot.left)
-      canvas.open_wall(top, left)
-      draw_block(edit canvas, body, Slot { ..slot, top, left })
+      draft.canvas.open_wall(top, left)
+      draw_block(edit draft, body, Slot { ..slot, top, left })
     }
     :test_last(body) => {
       left = layout.loop_wall(slot.left)
-      top = draw_block(edit canvas, body, Slot { ..slot, left })
-      canvas.wall(left, slot.top, top)
-      canvas.line(top, left, slot.right)
-      draw_test(edit canvas, statement.label, Slot { ..slot, top })
+      top = draw_block(edit draft, body, Slot { ..slot, left })
+      draft.canvas.wall(left, slot.top, top)
+      draft.canvas.line(top, left, slot.right)
+      draw_test(edit draft.canvas, statement.label, Slot { ..slot, top })
     }
     :choice(yes, no) => {
       divider = layout.divider(yes, no, slot.left, slot.right)
-      top = draw_choice_head(edit canvas, statement.label, slot, divider)
-      canvas.open_wall(top, divider)
-      yes_bottom = draw_block(edit canvas, yes, Slot { ..slot, top, right: divider })
-      no_bottom = draw_block(edit canvas, no, Slot { ..slot, top, left: divider })
+      top = draw_choice_head(edit draft.canvas, statement.label, slot, divider)
+      draft.canvas.open_wall(top, divider)
+      yes_bottom = draw_block(edit draft, yes, Slot { ..slot, top, right: divider })
+      no_bottom = draw_block(edit draft, no, Slot { ..slot, top, left: divider })
       max(yes_bottom, no_bottom)
     }
-    :case(branches) => draw_case(edit canvas, statement.label, branches, slot)
+    :case(branches) => draw_case(edit draft, statement.label, branches, slot)
   }
 }
 
-// Branches are drawn from left to right, so it's the step that would complete a head that's quoted.
-fn draw_step(edit canvas: Canvas, label: Str, slot: Slot) -> Int {
+fn draw_step(edit draft: Draft, label: Str, slot: Slot) -> Int {
   room = layout.label_room(slot.left, slot.right)
-  var rows = wrapping.wrap(label, _ => room, is_step: true)
-  if canvas.slanted_rows.has(slot.top + 1) and heads.ends_like_head(rows[0]) {
-    rows = wrapping.wrap(label, _ => room, :first_row, is_step: true)
-  }
-
-  if heads.begins_like_head(rows[0]) { canvas.slanted_rows.add(slot.top + 1) }
-  draw_rows(edit canvas, rows, slot)
+  rows = wrapping.wrap_step(label, room, slot.top + 1, edit draft.left_slants)
+  draw_rows(edit draft.canvas, rows, slot)
 }
 
 fn draw_test(edit canvas: Canvas, label: Str, slot: Slot) -> Int {
@@ -148,15 +144,17 @@ fn draw_slants(edit canvas: Canvas, label: Str, slot: Slot) -> Int {
 // |\     subject     /|
 // | \_______________/ |
 // | one | two | three |
-fn draw_case(edit canvas: Canvas, subject: Str, branches: [Branch], slot: Slot) -> Int {
+fn draw_case(edit draft: Draft, subject: Str, branches: [Branch], slot: Slot) -> Int {
   dividers = layout.dividers(branches, slot.left, slot.right)
   walls = List.filled(1, slot.left) + dividers + [slot.right]
-  flat_row = draw_slants(edit canvas, subject, slot)
+  flat_row = draw_slants(edit draft.canvas, subject, slot)
 
   var top = flat_row
   rooms = List.filled_by(branches.size, at => layout.label_room(walls[at], walls[at + 1]))
-  for at, rows in cases.caption_rows(branches, rooms) {
-    for index, text in rows { canvas.write(flat_row + 1 + index, walls[at] + 2, text) }
+  for at, rows in wrapping.wrap_captions(branches, rooms) {
+    for index, text in rows {
+      draft.canvas.write(flat_row + 1 + index, walls[at] + 2, text)
+    }
 
     // An empty row keeps a label's bar from meeting the wall of a loop below it.
     may_meet = branches[at].body.first()?.shape is some(:test_last(_))
@@ -167,12 +165,12 @@ fn draw_case(edit canvas: Canvas, subject: Str, branches: [Branch], slot: Slot) 
   var bottom = top
   for at, branch in branches {
     column = Slot { top, left: walls[at], right: walls[at + 1] }
-    bottom = max(bottom, draw_block(edit canvas, branch.body, column))
+    bottom = max(bottom, draw_block(edit draft, branch.body, column))
   }
 
   for divider in dividers {
-    for row in flat_row + 1..top { canvas.stroke(row, divider, '|') }
-    canvas.open_wall(top, divider)
+    for row in flat_row + 1..top { draft.canvas.stroke(row, divider, '|') }
+    draft.canvas.open_wall(top, divider)
   }
 
   bottom

@@ -2,9 +2,9 @@
 //
 // Loops' inner walls go in even columns and the dividers between branches in odd ones. So one never
 // seems to continue the other, and a gap in either can't leave a chart that looks whole.
-import ./cases
 import ./labels
 import ./procedure { Branch, Statement }
+import ./quoting
 import ./wrapping
 
 // How much a label may be squeezed.
@@ -108,7 +108,7 @@ pub fn divider(yes: [Statement], no: [Statement], left: Int, right: Int) -> Int 
 // Returns the least distance from each branch's left wall to its right one.
 fn branch_spans(branches: [Branch], left: Int, fit: Fit) -> List<Int> {
   var spans = List<Int>(), wall = left
-  for at, caption in cases.captions(branches) {
+  for at, caption in quoting.captions(branches) {
     for_label = wall + box_margin + room_for(caption.text, fit, caption.in_quotes)
     least = max(for_label, right_wall(branches[at].body, wall, fit))
     right = if at < branches.size - 1 { odd_from(least) } else { least }

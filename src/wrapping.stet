@@ -1,26 +1,14 @@
-// Wraps a label into the rows of a box, so that labels.stet recovers it from them.
+// Wraps a label into the rows of a box, so that labels.stet recovers it from them. Which rows get
+// quotes is for quoting.stet to say.
 import unicode
 import ./labels { as_earlier_row, as_last_row, ends_in_semicolon }
-import ./marks
+import ./procedure { Branch }
+import ./quoting { LeftSlants, QuotedRows }
 
 // A row can always hold one wide character, its quotes and a tilde.
 pub const least_room = 5
 
 pub const quotes_width = 2
-
-// Says whether the text would blur into the padding or the lines around it.
-fn blends_in(text: Str) -> Bool {
-  first = text.chars.first() else return true
-  unicode.char_width(first) == 0
-    or first == ' '
-    or marks.looks_drawn(text)
-    or marks.looks_ruled(text, fills_box: false)
-}
-
-fn needs_quotes(text: Str) -> Bool {
-  has_blank_end = text.is_empty() or text.ends_with(" ")
-  labels.has_signs(text) or has_blank_end or blends_in(text)
-}
 
 // Returns the text as a row of its own. It's quoted if it has to be, or if `in_quotes` asks for it.
 // Returns none if the quotes would pair up with its own marks, so that it takes more than one row.
@@ -29,25 +17,14 @@ pub fn spelled(text: Str, in_quotes: Bool = false) -> Text? {
   claim if result is some(row) { as_earlier_row(row) == text.bytes + [' '] }
   claim if result is some(row) { as_earlier_row(row.bytes + ['~']) == text }
 
-  if not in_quotes and not needs_quotes(text) { return text }
+  if not in_quotes and not quoting.needs_quotes(text) { return text }
   if labels.takes_quotes(text) { "`{text}'" } else { none }
 }
 
 // Returns the width of the row that `spelled` gives, or none if it gives none.
 pub fn spelled_width(text: Str, in_quotes: Bool = false) -> Int? {
-  if not in_quotes and not needs_quotes(text) { return labels.width(text) }
+  if not in_quotes and not quoting.needs_quotes(text) { return labels.width(text) }
   if labels.takes_quotes(text) { labels.width(text) + quotes_width } else { none }
-}
-
-// Which of a label's rows are quoted, even if they would be read rightly anywhere else.
-pub type QuotedRows = no_row | first_row | every_row
-
-fn QuotedRows.has(self, index: Int) -> Bool {
-  match self {
-    :no_row => false
-    :first_row => index == 0
-    :every_row => true
-  }
 }
 
 // Returns the row that holds the first `cut` bytes of the text, and the text that's left.
@@ -56,7 +33,7 @@ fn break_at(text: Str, cut: Int, in_quotes: Bool, is_step: Bool) -> (Text, Str)?
   claim if result is some((first, rest)) { as_earlier_row(first) + rest.bytes == text }
 
   is_at_space = text[cut] == ' '
-  would_end_step = is_step and is_at_space and labels.ends_step(text[..cut])
+  would_end_step = is_step and is_at_space and quoting.would_end_step(text[..cut])
   row = try spelled(text[..cut], in_quotes or would_end_step)
   if is_at_space { (row, text[cut + 1..]) } else { (row + "~", text[cut..]) }
 }
@@ -113,4 +90,32 @@ pub fn wrap(
 
   rows.push(spelled(rest, quoted.has(rows.size)) else panic("the rest fits"))
   rows
+}
+
+// `top` is the chart's row in which the step begins.
+pub fn wrap_step(label: Str, room: Int, top: Int, edit left_slants: LeftSlants) -> List<Text> {
+  var rows = wrap(label, _ => room, is_step: true)
+  if left_slants.would_make_head(top, rows[0]) {
+    rows = wrap(label, _ => room, :first_row, is_step: true)
+  }
+
+  left_slants.note_step(top, rows[0])
+  rows
+}
+
+// Returns the rows above each of a case's branches.
+pub fn wrap_captions(branches: [Branch], rooms: [Int]) -> List<List<Text>> {
+  captions = quoting.captions(branches)
+  rows = wrap_each(captions, rooms, :no_row)
+  if quoting.would_begin_with_answers(rows) { wrap_each(captions, rooms, :first_row) } else { rows }
+}
+
+fn wrap_each(captions: [quoting.Caption], rooms: [Int], at_least: QuotedRows) -> List<List<Text>> {
+  var wrapped = List<List<Text>>()
+  for at, caption in captions {
+    quoted: QuotedRows = if caption.in_quotes { :every_row } else { at_least }
+    wrapped.push(wrap(caption.text, _ => rooms[at], quoted))
+  }
+
+  wrapped
 }
