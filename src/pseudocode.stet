@@ -7,12 +7,13 @@ const indent_unit = "  "
 const step_prefix = "step:"
 const stranded_mark = "# stranded after an exit: the rest of this block never runs"
 
-// What a line is, going by its text alone.
+// What a line is, going by its text alone. A `when` or an `otherwise` is plain, since only a case
+// above it makes it more than a step.
 type Kind =
   | comment
   | heading
   | choice
-  | otherwise
+  | else_line
   | loop_test
   | repeat
   | pass
@@ -35,7 +36,7 @@ fn kind_of(text: Str) -> Kind {
   match first_word(text) {
     "procedure" => :heading
     "if" => :choice
-    "else" => :otherwise
+    "else" => :else_line
     "while" | "until" | "for" | "foreach" => :loop_test
     "repeat" | "do" if is_one_word(text) => :repeat
     // "repeat 3 times" and "case closed" are both plain, unless they have a body below.
@@ -270,7 +271,7 @@ fn Parser.statement(edit self, line: Line) -> Statement {
     :plain => Statement { label: line.text, shape: :step, spot }
     :marked_step => Statement { label: line.after(step_prefix), shape: :step, spot }
     :loop_test => fail line.problem(if @has_body(line) { :missing_label } else { :missing_body })
-    :otherwise => fail line.problem(:stray_else)
+    :else_line => fail line.problem(:stray_else)
     :block_end => fail line.problem(:stray_end)
     :comment | :heading | :pass => panic("this kind of line isn't a statement")
   }
@@ -283,7 +284,7 @@ fn Parser.choice(edit self, line: Line) -> Statement {
 }
 
 fn Parser.else_branch(edit self, indent: Int) -> List<Statement> {
-  if @kind_at(indent) != :otherwise { return [] }
+  if @kind_at(indent) != :else_line { return [] }
   line = @next_at(indent) else panic("the line was just seen")
   if is_one_word(line.text) { return @body_of(line) }
 
