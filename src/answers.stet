@@ -14,6 +14,7 @@ pub fn is_answer(text: Str) -> Bool { answer_in(text) is not none }
 
 const brackets = ascii_set("()[]")
 
+// A side of a choice's divider.
 pub type Side = left | right
 
 // One label is enough, since the other branch is its opposite. No side is ever assumed.

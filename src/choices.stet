@@ -51,14 +51,14 @@ pub fn read_head(edit sheet: Sheet, band: Frame, below: Frame) -> Head {
   Head { condition, divider, yes_side }
 }
 
-fn side_text(grid: Grid, row: Int, left: Int, right: Int) -> Str {
+fn answer_text(grid: Grid, row: Int, left: Int, right: Int) -> Str {
   heads.without_filling(grid.text_between(row, left, right))
 }
 
 // Below the slants, only its column says which branch a single label belongs to.
 fn has_lone_answer(grid: Grid, band: Frame, row: Int, divider: Int) -> Bool {
-  left = side_text(grid, row, band.left, min(divider, band.right))
-  right = side_text(grid, row, divider, band.right)
+  left = answer_text(grid, row, band.left, min(divider, band.right))
+  right = answer_text(grid, row, divider, band.right)
   heads.slants_in(grid, band, row) is none and left.is_empty() != right.is_empty()
 }
 
@@ -92,16 +92,16 @@ fn divider_of(grid: Grid, below: Frame) -> Int {
 
 fn Findings.read_row(edit self, grid: Grid, band: Frame, row: Int, divider: Int) {
   // Below the point where the slants meet, the labels are on either side of the divider.
-  var edges = Slants { left: divider, right: divider }
+  var middle = Slants { left: divider, right: divider }
   if heads.slants_in(grid, band, row) is some(slants) {
     @condition.read_row(grid, row, slants)
-    edges = slants
+    middle = slants
   } else if @condition.last_slants is none or not is_below_slants(grid, band, row, divider) {
     fail Fault.broken_slant.at(row, @lost_slant(grid, band, row))
   }
 
-  read_answer(edit @left, grid, row, band.left, edges.left)
-  read_answer(edit @right, grid, row, edges.right, band.right)
+  read_answer(edit @left, grid, row, band.left, middle.left)
+  read_answer(edit @right, grid, row, middle.right, band.right)
 }
 
 // Returns the column in which a row's missing slant would continue from the row above.
@@ -130,7 +130,7 @@ fn is_below_slants(grid: Grid, band: Frame, row: Int, divider: Int) -> Bool {
 }
 
 fn read_answer(edit answer: Answer?, grid: Grid, row: Int, left: Int, right: Int) {
-  text = side_text(grid, row, left, right)
+  text = answer_text(grid, row, left, right)
   if text.is_empty() { return }
   found = answers.answer_in(text)
   if found is none or answer is not none { fail Fault.unknown_answer.at(row, left + 1) }

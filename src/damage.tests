@@ -204,7 +204,7 @@ fn has_border_in(sketch: Sketch, column: Int) -> Bool {
   sketch.rows.all(row => row[column].role is :wall | :corner | :line or row[column].glyph == "|")
 }
 
-test "a chart that's cut at a side is refused, unless it's the same or still sound" (seed: u64) {
+test "a chart that's cut at an edge is refused, unless it's the same or still sound" (seed: u64) {
   var rng = random.new(seed), warnings = List<Warning>()
   sketch = sketches.new(edit rng, rng.below(3))
   last = sketch.rows[0].size - 1

@@ -11,7 +11,7 @@ import ./labels
 import ./loops
 import ./marks
 import ./procedure { Branch, Procedure, Shape, Statement }
-import ./sides
+import ./cut_edges
 import ./source { Fault, Spot, Warning }
 import ./splits
 import ./torn_choices
@@ -20,7 +20,7 @@ pub fn read(lines: [Text], edit warnings: List<Warning>) -> List<Procedure> {
   grid = Grid.new(lines)
   var procedures = List<Procedure>()
   for chart in find_charts(lines, grid) {
-    sides.refuse_cut(grid, chart.outline)
+    cut_edges.refuse_cut(grid, chart.outline)
     var sheet = Sheet.new(grid, chart.outline)
     body = read_block(edit sheet, chart.outline)
     sheet.refuse_stray_corners()

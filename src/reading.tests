@@ -245,25 +245,25 @@ test "a bar in a label doesn't stand in for a lost divider" {
     == "missing_divider at 3:6"
 }
 
-test "a chart whose side is torn off doesn't lose the end of a label" {
-  expect converted("-----+\n|| a |\n-----+") == "side_cut_off at 2:1"
-  expect converted("+-----\n| a ||\n+-----") == "side_cut_off at 2:6"
-  expect converted("+---\n| a \u{301}\n+---") == "side_cut_off at 2:4"
+test "a chart whose edge is torn off doesn't lose the end of a label" {
+  expect converted("-----+\n|| a |\n-----+") == "edge_cut_off at 2:1"
+  expect converted("+-----\n| a ||\n+-----") == "edge_cut_off at 2:6"
+  expect converted("+---\n| a \u{301}\n+---") == "edge_cut_off at 2:4"
 }
 
 test "a row with no wall is cut off if any line next to it has no corner" {
-  expect converted("+----\n| a\n+---+") == "side_cut_off at 2:5"
-  expect converted("+---+\n| a\n+--") == "side_cut_off at 2:5"
-  expect converted("+---+\n  a |\n ---+") == "side_cut_off at 2:1"
-  expect converted("+---+\n| a |\n-----\n| b\n+---+") == "side_cut_off at 4:5"
-  expect converted("+-------+\n| for a\n|  +-----\n|  | b  |\n+--+----+") == "side_cut_off at 2:9"
+  expect converted("+----\n| a\n+---+") == "edge_cut_off at 2:5"
+  expect converted("+---+\n| a\n+--") == "edge_cut_off at 2:5"
+  expect converted("+---+\n  a |\n ---+") == "edge_cut_off at 2:1"
+  expect converted("+---+\n| a |\n-----\n| b\n+---+") == "edge_cut_off at 4:5"
+  expect converted("+-------+\n| for a\n|  +-----\n|  | b  |\n+--+----+") == "edge_cut_off at 2:9"
 
   // The cut has left a label's bar at the end of its row.
-  expect converted("+------\n| ls |\n+------") == "side_cut_off at 2:7"
+  expect converted("+------\n| ls |\n+------") == "edge_cut_off at 2:7"
 
   // Or signs that look like the stub of a line.
-  expect converted("+------\n| 5 +-\n+------") == "side_cut_off at 2:7"
-  expect converted("+------\n| 5 +-\n| 6 +-\n+------") == "side_cut_off at 2:7"
+  expect converted("+------\n| 5 +-\n+------") == "edge_cut_off at 2:7"
+  expect converted("+------\n| 5 +-\n| 6 +-\n+------") == "edge_cut_off at 2:7"
 }
 
 test "a chart that lacks only walls, or only corners, is read" {

@@ -129,9 +129,9 @@ pub fn new(edit rng: random.Rng, depth: Int) -> Sketch {
   var artist = Artist { rng: random.new(rng.next()), pen: Pen.all[rng.below(Pen.all.size)] }
   left = rng.below(2) * 3
   right = left + least_span(plan) + rng.below(16)
-  var sides = artist.block(plan, 0, left, right)
-  sides.open_walls.extend([Spot { row: 0, column: left }, Spot { row: 0, column: right }])
-  artist.close(sides, left, right)
+  var foot = artist.block(plan, 0, left, right)
+  foot.open_walls.extend([Spot { row: 0, column: left }, Spot { row: 0, column: right }])
+  artist.close(foot, left, right)
   procedure = Procedure { name: none, body: meaning(plan) }
   Sketch {
     rows: artist.inked(),

@@ -36,7 +36,7 @@ pub table Fault        | message: Str {
   no_chart             | "there is no chart here"
   missing_border       | "a chart has to begin and end with a border such as +---+, with no blank line between them"
   cut_off              | "the wall runs on past this border, so steps may be missing; if the chart ends here, draw a corner"
-  side_cut_off         | "the chart is cut off here, with neither a wall nor a corner at its side, so text or branches may be missing"
+  edge_cut_off         | "the chart is cut off here, with neither a wall nor a corner at its side, so text or branches may be missing"
   untitled_chart       | "it's uncertain whether this continues the chart above; join it to that one, or give it a title"
   two_tests            | "this loop's frame runs both above and below its body, so it's uncertain when it's tested"
   missing_test         | "this loop has no test"
