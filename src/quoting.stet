@@ -50,7 +50,7 @@ pub fn LeftSlants.note_step(edit self, top: Int, first_row: Str) {
 }
 
 // Says whether a step's first row needs quotes, as "b /" does beside "\ a". The two would be
-// refused as split_head. Branches are drawn from left to right, so it's the later one that's
+// refused as barred_head. Branches are drawn from left to right, so it's the later one that's
 // quoted.
 pub fn LeftSlants.would_make_head(self, top: Int, first_row: Str) -> Bool {
   @rows.has(top) and heads.ends_like_head(first_row)

@@ -1,19 +1,19 @@
 // Finds the charts in a text, and reads each one's boxes as statements.
 //
 // A frame is cut into bands at the lines that cross all of it, and a band's shape says what it is.
+import ./barred_heads
 import ./boxes { Sheet }
 import ./branch_ends
 import ./cases
 import ./choices
+import ./cut_edges
 import ./grid { Frame, Grid }
 import ./heads
 import ./labels
 import ./loops
 import ./marks
 import ./procedure { Branch, Procedure, Shape, Statement }
-import ./cut_edges
 import ./source { Fault, Spot, Warning }
-import ./splits
 import ./torn_choices
 
 pub fn read(lines: [Text], edit warnings: List<Warning>) -> List<Procedure> {
@@ -131,7 +131,7 @@ fn read_block(edit sheet: Sheet, frame: Frame) -> List<Statement> {
 // Counts the bands below a head that hold its branches. The first can't be anything else.
 fn branch_bands(edit sheet: Sheet, below: [Frame], dividers: [Int]) -> Int {
   count = branch_ends.divided_bands(sheet, below, dividers)
-  splits.refuse_split_heads(edit sheet, below[1..count], below.get(count))
+  barred_heads.refuse_among(edit sheet, below[1..count], below.get(count))
   count
 }
 

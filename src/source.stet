@@ -42,7 +42,7 @@ pub table Fault        | message: Str {
   missing_test         | "this loop has no test"
   broken_slant         | "a slant is broken in this row, so it's uncertain what's the condition and what's a branch's label"
   drawn_condition      | "it's uncertain whether this is part of the condition or of the drawing; erase it, or quote it `like this'"
-  split_head           | "it's uncertain whether this row is one head or steps side by side; move the head's bar out of line with the walls, or quote each step `like this'"
+  barred_head          | "it's uncertain whether this row is one head or steps side by side; move the head's bar out of line with the walls, or quote each step `like this'"
   missing_condition    | "this choice has no condition between its slants"
   unknown_answer       | "expected one label, yes or no, on this side of the slant"
   unlabeled_branches   | "this choice's labels don't say which branch is yes and which is no"

@@ -16,15 +16,15 @@ import ./source { Fault }
 
 // The bands seem to go on with the branches of a choice or a case above them. `after` is the band
 // that follows them.
-pub fn refuse_split_heads(edit sheet: Sheet, bands: [Frame], after: Frame?) {
+pub fn refuse_among(edit sheet: Sheet, bands: [Frame], after: Frame?) {
   for at, band in bands {
     // A loop that's tested last has its body right below those branches.
     if (loops.find(sheet, band) catch _ { none }) is some(found) and not found.tests_first() {
       body = sheet.bands(found.body)
-      refuse_split_heads(edit sheet, body, none)
+      refuse_among(edit sheet, body, none)
     } else if (bands.get(at + 1) else after) is some(below)
         and bar_in_head(sheet, band, below) is some(column) {
-      fail Fault.split_head.at(band.top + 1, column)
+      fail Fault.barred_head.at(band.top + 1, column)
     }
   }
 }

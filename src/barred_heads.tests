@@ -36,7 +36,7 @@ test "a row that could be one head is refused at its bar" {
     `| no \    a | b / yes |`,
     `  no \    a | b   / yes |`,
   )
-  expect below_choice([head, line, steps, line]) == "split_head at 6:13"
+  expect below_choice([head, line, steps, line]) == "barred_head at 6:13"
 }
 
 test "so is one whose bar stands on a loop's wall, or is inside a loop" {
@@ -47,7 +47,7 @@ test "so is one whose bar stands on a loop's wall, or is inside a loop" {
     "|           +-----+     |",
     "| until d         |     |",
     "+-----------------+-----+",
-  ]) == "split_head at 6:13"
+  ]) == "barred_head at 6:13"
 
   expect below_choice([
     `| | no \  a | b   / yes |`,
@@ -56,7 +56,7 @@ test "so is one whose bar stands on a loop's wall, or is inside a loop" {
     "| +---------+-----------+",
     "| until   d | e         |",
     line,
-  ]) == "split_head at 6:13"
+  ]) == "barred_head at 6:13"
 }
 
 test "steps that can't be a head stay steps" {
@@ -95,7 +95,7 @@ test "a head is read beside a step, unless the two could be one case" {
     == "if c; 1; case a; when p; 3; when q; 4; else; 2; cd /; 5"
   expect above_three([top, `| \_______/ | ls /      |`, "| p   | q   | r         |"])
     == "if c; 1; case a; when p; 3; when q; 4; else; 2; cd / ls / r; 5"
-  expect above_three([top, "| p   | q   | r         |"]) == "split_head at 6:13"
+  expect above_three([top, "| p   | q   | r         |"]) == "barred_head at 6:13"
 }
 
 test "two heads are read side by side, unless they could be one quoted subject" {
@@ -103,7 +103,7 @@ test "two heads are read side by side, unless they could be one quoted subject" 
   rest: List<Text> = ["| p   | q   | r   | s   |", parted, "| 3   | 4   | 5   | 6   |", parted]
   expect below_choice([`|\    a    /|\    b    /|`] + rest)
     == "if c; 1; case a; when p; 3; when q; 4; else; 2; case b; when r; 5; when s; 6"
-  expect below_choice(["|\\     `a / | \\ b'     /|"] + rest) == "split_head at 6:13"
+  expect below_choice(["|\\     `a / | \\ b'     /|"] + rest) == "barred_head at 6:13"
 }
 
 // Leaves out the text of heads, which the bars below are typed into.
