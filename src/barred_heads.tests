@@ -1,6 +1,6 @@
 import random
+import ./outcomes { converted }
 import ./procedure { Statement }
-import ./pseudocode
 import ./reading
 import ./sketches { Sketch }
 import ./source { Warning }
@@ -8,7 +8,7 @@ import ./source { Warning }
 const line = "+-----------+-----------+"
 const steps = "| 3         | 4         |"
 
-// Returns the pseudocode of a choice that has the rows below its first steps, or what stopped it.
+// Converts a choice that has the rows below its first steps.
 fn below_choice(rows: List<Text>) -> Text {
   above: List<Text> = [
     "+-----------------------+",
@@ -17,12 +17,7 @@ fn below_choice(rows: List<Text>) -> Text {
     "| 1         | 2         |",
     line,
   ]
-  var warnings = List<Warning>()
-  found = reading.read(above + rows, edit warnings) catch e {
-    return "{e.fault.name} at {e.spot.row + 1}:{e.spot.column + 1}"
-  }
-
-  pseudocode.write(found).lines().map(each => copy each.trim()).join("; ")
+  converted((above + rows).join("\n"))
 }
 
 test "a row that could be one head is refused at its bar" {
@@ -61,7 +56,7 @@ test "so is one whose bar stands on a loop's wall, or is inside a loop" {
 
 test "steps that can't be a head stay steps" {
   slashes = `| \tmp      | logs/     |`
-  expect below_choice([slashes, line]) == `if c; 1; \tmp; else; 2; logs/`
+  expect below_choice([slashes, line]) == "if c\n  1\n  \\tmp\nelse\n  2\n  logs/"
   expect below_choice([
     slashes,
     "+-----------+           |",
@@ -69,14 +64,14 @@ test "steps that can't be a head stay steps" {
     line,
     steps,
     line,
-  ]) == `if c; 1; \tmp; 5; 3; else; 2; logs/; 4`
+  ]) == "if c\n  1\n  \\tmp\n  5\n  3\nelse\n  2\n  logs/\n  4"
   expect below_choice(["| list      | list      |", slashes, line, steps, line])
-    == `if c; 1; list \tmp; 3; else; 2; list logs/; 4`
+    == "if c\n  1\n  list \\tmp\n  3\nelse\n  2\n  list logs/\n  4"
 }
 
 test "a head is read if another of its rows shows that the bar is no wall" {
   expect below_choice([`|\        a | b        /|`, `| no \            / yes |`, line, steps, line])
-    == "if c; 1; else; 2; if a | b; 4; else; 3"
+    == "if c\n  1\nelse\n  2\nif a | b\n  4\nelse\n  3"
 }
 
 // The left branch is parted in two below the rows.
@@ -86,23 +81,49 @@ fn above_three(rows: List<Text>) -> Text {
 }
 
 test "a head is read beside a step, unless the two could be one case" {
-  expect above_three([`| y \ a / n | cd /      |`]) == "if c; 1; if a; 3; else; 4; else; 2; cd /; 5"
+  expect above_three([`| y \ a / n | cd /      |`])
+    == "if c\n  1\n  if a\n    3\n  else\n    4\nelse\n  2\n  cd /\n  5"
 
   top = `|\    a    /| cd /      |`
   expect above_three([top, "| y       n | up        |"])
-    == "if c; 1; if a; 3; else; 4; else; 2; cd / up; 5"
+    == "if c\n  1\n  if a\n    3\n  else\n    4\nelse\n  2\n  cd / up\n  5"
   expect above_three([top, "| p   | q   |           |"])
-    == "if c; 1; case a; when p; 3; when q; 4; else; 2; cd /; 5"
-  expect above_three([top, `| \_______/ | ls /      |`, "| p   | q   | r         |"])
-    == "if c; 1; case a; when p; 3; when q; 4; else; 2; cd / ls / r; 5"
+    == "if c\n  1\n  case a\n    when p\n      3\n    when q\n      4\nelse\n  2\n  cd /\n  5"
+  expect above_three([top, `| \_______/ | ls /      |`, "| p   | q   | r         |"]) == """
+    if c
+      1
+      case a
+        when p
+          3
+        when q
+          4
+    else
+      2
+      cd / ls / r
+      5
+    """
   expect above_three([top, "| p   | q   | r         |"]) == "barred_head at 6:13"
 }
 
 test "two heads are read side by side, unless they could be one quoted subject" {
   parted = "+-----+-----+-----+-----+"
   rest: List<Text> = ["| p   | q   | r   | s   |", parted, "| 3   | 4   | 5   | 6   |", parted]
-  expect below_choice([`|\    a    /|\    b    /|`] + rest)
-    == "if c; 1; case a; when p; 3; when q; 4; else; 2; case b; when r; 5; when s; 6"
+  expect below_choice([`|\    a    /|\    b    /|`] + rest) == """
+    if c
+      1
+      case a
+        when p
+          3
+        when q
+          4
+    else
+      2
+      case b
+        when r
+          5
+        when s
+          6
+    """
   expect below_choice(["|\\     `a / | \\ b'     /|"] + rest) == "barred_head at 6:13"
 }
 

@@ -1,3 +1,5 @@
+import ./outcomes { refusal }
+
 // Reads the rows as a single box.
 fn label_in(rows: List<Text>) -> Text {
   grid = Grid.new(rows)
@@ -8,7 +10,7 @@ fn label_in(rows: List<Text>) -> Text {
     sheet.refuse_stray_corners()
     label
   } catch e {
-    "{e.fault.name} at {e.spot.row + 1}:{e.spot.column + 1}"
+    refusal(e)
   }
 }
 

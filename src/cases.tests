@@ -1,20 +1,7 @@
-import ./pseudocode
-import ./reading
-import ./source { Warning }
-
-// Returns the lines of a chart's pseudocode and then its warnings, or what stopped the conversion.
-fn outline_of(chart: Str) -> Text {
-  var warnings = List<Warning>()
-  procedures = reading.read(source.lines(chart), edit warnings) catch e {
-    return "{e.fault.name} at {e.spot.row + 1}:{e.spot.column + 1}"
-  }
-
-  lines = pseudocode.write(procedures).lines().map(line => copy line.trim())
-  (lines + warnings.map(warning => copy warning.concern.name)).join("; ")
-}
+import ./outcomes { converted }
 
 fn labeled(left: Str, right: Str) -> Text {
-  outline_of("""
+  converted("""
     +-------------------+
     |\\        x        /|
     |{left.pad_end(9)}|{right.pad_end(9)}|
@@ -25,27 +12,27 @@ fn labeled(left: Str, right: Str) -> Text {
 }
 
 test labeled {
-  "M", "F"            => "case x; when M; 1; when F; 2"
-  "no", "otherwise"   => "case x; when no; 1; otherwise; 2"
-  "ELSE", "n/a"       => "case x; when n/a; 2; otherwise; 1"
-  "`true'", "false"   => "case x; when true; 1; when false; 2"
-  "`else'", "Default" => "case x; when else; 1; otherwise; 2"
-  "`a`='b'", "a`='b"  => "case x; when `a`='b'; 1; when a`='b; 2"
+  "M", "F"            => "case x\n  when M\n    1\n  when F\n    2"
+  "no", "otherwise"   => "case x\n  when no\n    1\n  otherwise\n    2"
+  "ELSE", "n/a"       => "case x\n  when n/a\n    2\n  otherwise\n    1"
+  "`true'", "false"   => "case x\n  when true\n    1\n  when false\n    2"
+  "`else'", "Default" => "case x\n  when else\n    1\n  otherwise\n    2"
+  "`a`='b'", "a`='b"  => "case x\n  when `a`='b'\n    1\n  when a`='b\n    2"
   "`a` | 'b'", "c"    => "missing_divider at 4:6"
   "`` \\ / ''", "c"   => "broken_slant at 3:5"
-  "a", "A"            => "case x; when a; 1; when A; 2"
-  `c:\tmp`, "n/a"     => `case x; when c:\tmp; 1; when n/a; 2`
-  "a|b", "c || d"     => "case x; when a|b; 1; when c || d; 2"
-  " -", " /"          => "case x; when -; 1; when /; 2"
+  "a", "A"            => "case x\n  when a\n    1\n  when A\n    2"
+  `c:\tmp`, "n/a"     => "case x\n  when c:\\tmp\n    1\n  when n/a\n    2"
+  "a|b", "c || d"     => "case x\n  when a|b\n    1\n  when c || d\n    2"
+  " -", " /"          => "case x\n  when -\n    1\n  when /\n    2"
   "a", "`a'"          => "repeated_label at 3:12"
   "else", "default"   => "second_otherwise at 3:12"
   "`'", "a"           => "unknown_answer at 3:2"
 }
 
 test "any other head with two branches is a choice, read or refused" {
-  expect labeled("T", "F") == "if x; 1; else; 2"
-  expect labeled("else", "__then__") == "if x; 2; else; 1"
-  expect labeled("", "no") == "if x; 1; else; 2"
+  expect labeled("T", "F") == "if x\n  1\nelse\n  2"
+  expect labeled("else", "__then__") == "if x\n  2\nelse\n  1"
+  expect labeled("", "no") == "if x\n  1\nelse\n  2"
   expect labeled("yes", "Y") == "unlabeled_branches at 2:2"
   expect labeled("M", "") == "unknown_answer at 3:2"
   expect labeled("", "default") == "unknown_answer at 3:12"
@@ -56,7 +43,7 @@ test "any other head with two branches is a choice, read or refused" {
 // The rows go between a subject and the line above two branches.
 fn pair_with(rows: Str) -> Text {
   line = "+-------+-------+"
-  outline_of("+---------------+\n|\\      x      /|\n{rows}\n{line}\n| 1     | 2     |\n{line}")
+  converted("+---------------+\n|\\      x      /|\n{rows}\n{line}\n| 1     | 2     |\n{line}")
 }
 
 test "two labels can't begin with a row that has only words for yes or no" {
@@ -87,34 +74,36 @@ test "underscores above such a row don't hide it" {
 }
 
 test pair_with {
-  "| y sir | n sir |"                    => "case x; when y sir; 1; when n sir; 2"
-  "| `yes' | no    |\n| sir   | way   |" => "case x; when yes sir; 1; when no way; 2"
-  "| yes   | maybe |\n| sir   |       |" => "case x; when yes sir; 1; when maybe; 2"
-  "| no no | no    |\n|       | way   |" => "case x; when no no; 1; when no way; 2"
-  "| no~   | no-   |\n| ne    | go    |" => "case x; when none; 1; when no-go; 2"
-  "| say   |       |\n| yes   | no    |" => "case x; when say yes; 1; when no; 2"
-  "| yes   |       |\n|       | no    |" => "if x; 1; else; 2"
+  "| y sir | n sir |"                    => "case x\n  when y sir\n    1\n  when n sir\n    2"
+  "| `yes' | no    |\n| sir   | way   |" => "case x\n  when yes sir\n    1\n  when no way\n    2"
+  "| yes   | maybe |\n| sir   |       |" => "case x\n  when yes sir\n    1\n  when maybe\n    2"
+  "| no no | no    |\n|       | way   |" => "case x\n  when no no\n    1\n  when no way\n    2"
+  "| no~   | no-   |\n| ne    | go    |" => "case x\n  when none\n    1\n  when no-go\n    2"
+  "| say   |       |\n| yes   | no    |" => "case x\n  when say yes\n    1\n  when no\n    2"
+  "| yes   |       |\n|       | no    |" => "if x\n  1\nelse\n  2"
 }
 
 // The rows go between a subject and the line above three branches.
 fn head_with(rows: Str) -> Text {
-  outline_of("+-----------+\n|\\    x    /|\n{rows}\n+---+---+---+\n| 1 | 2 | 3 |\n+---+---+---+")
+  converted("+-----------+\n|\\    x    /|\n{rows}\n+---+---+---+\n| 1 | 2 | 3 |\n+---+---+---+")
 }
 
 test "a head's slants and padding may vary" {
   above = each("", "| \\_______/ |\n", "|  \\     /  |\n", "|           |\n", "|   |   |   |\n")
-  expect head_with(above + "| y | n | + |") == "case x; when y; 1; when n; 2; when +; 3"
+  expect head_with(above + "| y | n | + |")
+    == "case x\n  when y\n    1\n  when n\n    2\n  when +\n    3"
 }
 
 test "three labels may begin with words for yes and no" {
-  expect head_with("| y | n |   |\n| a | b | c |") == "case x; when y a; 1; when n b; 2; when c; 3"
+  expect head_with("| y | n |   |\n| a | b | c |")
+    == "case x\n  when y a\n    1\n  when n b\n    2\n  when c\n    3"
 }
 
 test head_with {
-  "| \\ a + b / |\n| a |   |c~ |\n|   | b |d  |" => "case x a + b; when a; 1; when b; 2; when cd; 3"
-  "| a | b | cde |"                              => "case x; when a; 1; when b; 2; when cde; 3; ragged_edge"
-  "| a | b | c |\n|       | d |"                 => "case x; when a; 1; when b; 2; when c d; 3; gap"
-  "| a | b | c|"                                 => "case x; when a; 1; when b; 2; when c; 3; ragged_edge"
+  "| \\ a + b / |\n| a |   |c~ |\n|   | b |d  |" => "case x a + b\n  when a\n    1\n  when b\n    2\n  when cd\n    3"
+  "| a | b | cde |"                              => "case x\n  when a\n    1\n  when b\n    2\n  when cde\n    3\nragged_edge at 3:15"
+  "| a | b | c |\n|       | d |"                 => "case x\n  when a\n    1\n  when b\n    2\n  when c d\n    3\ngap at 4:5"
+  "| a | b | c|"                                 => "case x\n  when a\n    1\n  when b\n    2\n  when c\n    3\nragged_edge at 3:12"
   "| a | b | c | d |"                            => "outside_chart at 3:17"
   "| a |   | c |"                                => "missing_branch_label at 3:6"
   "| a | b | a |"                                => "repeated_label at 3:10"
@@ -128,7 +117,7 @@ test head_with {
 }
 
 test "a break in the line below a choice's labels is reported there, though it looks like a case" {
-  expect outline_of(
+  expect converted(
     "+-------+\n|\\  x  /|\n| y   n |\n+---+-  +\n| a | b |\n+---+---+\n| c | d |\n+---+---+"
   ) == "broken_line at 4:5"
 }
@@ -140,13 +129,13 @@ test "a step doesn't become a label when the line above it is broken" {
 
   // These were choices with one label.
   erased = each("|       |", "|   +   |")
-  expect outline_of(
+  expect converted(
     "+-------+\n|\\  x  /|\n| y |   |\n{erased}\n|   | a |\n+---+---+\n|   | b |\n+---+---+"
   ).ends_with(" at 4:5")
 }
 
 fn under_three_labels(labels_row: Str, line: Str, steps: Str) -> Text {
-  outline_of("+-----------+\n|\\    x    /|\n{labels_row}\n{line}\n{steps}\n{line}")
+  converted("+-----------+\n|\\    x    /|\n{labels_row}\n{line}\n{steps}\n{line}")
 }
 
 test under_three_labels {
@@ -154,17 +143,17 @@ test under_three_labels {
   "| a | b | c |", "+---+-------+", "| 1 | 2     |" => "missing_divider at 4:9"
   "| a |bbb|ccc|", "+---+-------+", "| 1 |222|333|" => "missing_divider at 4:9"
   "| a | b | c |", "+---+---+---+", "| 1 | 2   3 |" => "broken_wall at 5:9"
-  "| a | bbbbb |", "+---+--- ---+", "| 1 | 2     |" => "case x; when a; 1; when bbbbb; 2; gap; gap"
+  "| a | bbbbb |", "+---+--- ---+", "| 1 | 2     |" => "case x\n  when a\n    1\n  when bbbbb\n    2\ngap at 4:9\ngap at 6:9"
 }
 
 test "a wall that's broken further down doesn't end the case" {
   above =
     "+-----------+\n|\\    x    /|\n| a | b | c |\n+---+---+---+\n| 1 | 2 | 3 |\n+---+---+---+\n"
-  expect outline_of(above + "| 4 | 5   6 |\n+---+-------+") == "broken_wall at 7:9"
-  expect outline_of(above + "| 4   5   6 |\n+---+---+---+") == "broken_wall at 7:5"
-  expect outline_of(above + "| 4   5 | 6 |\n+-----------+") == "broken_wall at 7:5"
-  expect outline_of(above + "| 4   5   6 |\n+------- ---+") == "broken_wall at 7:5"
-  expect outline_of(above + "| 4   5   6 |\n+-------+---+") == "stray_corner at 8:9"
+  expect converted(above + "| 4 | 5   6 |\n+---+-------+") == "broken_wall at 7:9"
+  expect converted(above + "| 4   5   6 |\n+---+---+---+") == "broken_wall at 7:5"
+  expect converted(above + "| 4   5 | 6 |\n+-----------+") == "broken_wall at 7:5"
+  expect converted(above + "| 4   5   6 |\n+------- ---+") == "broken_wall at 7:5"
+  expect converted(above + "| 4   5   6 |\n+-------+---+") == "stray_corner at 8:9"
 }
 
 test "a loop may follow a case with its wall in line with one of several dividers" {
@@ -174,11 +163,12 @@ test "a loop may follow a case with its wall in line with one of several divider
     "| while d   |\n|   +-------+\n|   | 4     |\n+---+-------+",
     "| while d   |\n|       +---+\n|       | 4 |\n+-------+---+",
   )
-  expect outline_of(above + loop_rows) == "case x; when a; 1; when b; 2; when c; 3; while d; 4"
+  expect converted(above + loop_rows)
+    == "case x\n  when a\n    1\n  when b\n    2\n  when c\n    3\nwhile d\n  4"
 
   step_then_loop =
     "| 4         |\n+-------+---+\n|       | 5 |\n|       +---+\n| until d   |\n+-----------+"
-  expect outline_of(above + step_then_loop).ends_with("when c; 3; 4; repeat; 5; until d")
+  expect converted(above + step_then_loop).ends_with("  when c\n    3\n4\nrepeat\n  5\nuntil d")
 }
 
 test "a loop's wall below the head parts no labels, even under a quoted bar" {
@@ -192,11 +182,11 @@ test "a loop's wall below the head parts no labels, even under a quoted bar" {
     | until d |     |
     +---------+-----+
     """
-  expect outline_of(chart) == "case x; when a|b; repeat; 1; until d; when c; 2"
+  expect converted(chart) == "case x\n  when a|b\n    repeat\n      1\n    until d\n  when c\n    2"
 }
 
 fn after_a_choice(slants: Str) -> Text {
-  outline_of("""
+  converted("""
     +---------------+
     |y\\     c     /n|
     +-------+-------+
@@ -211,18 +201,45 @@ fn after_a_choice(slants: Str) -> Text {
 }
 
 test "cases side by side don't become one that follows their choice" {
-  expect after_a_choice(`|\  a  /|\  b  /|`)
-    == "if c; 1; case a; when p; 3; when q; 4; else; 2; case b; when r; 5; when s; 6"
-  expect after_a_choice(`|\     a b     /|`)
-    == "if c; 1; else; 2; case a b; when p; 3; when q; 4; when r; 5; when s; 6"
+  expect after_a_choice(`|\  a  /|\  b  /|`) == """
+    if c
+      1
+      case a
+        when p
+          3
+        when q
+          4
+    else
+      2
+      case b
+        when r
+          5
+        when s
+          6
+    """
+  expect after_a_choice(`|\     a b     /|`) == """
+    if c
+      1
+    else
+      2
+    case a b
+      when p
+        3
+      when q
+        4
+      when r
+        5
+      when s
+        6
+    """
 
   broken = each(`|\  a  / \  b  /|`, `|\  a  /x\  b  /|`, `|\  a       b  /|`, `|\  a  /        |`)
   expect after_a_choice(broken) == "broken_wall at 6:9"
 }
 
 test "a case has a subject, and more than one branch" {
-  expect outline_of("+-------+\n|\\     /|\n| a | b |\n+---+---+\n| 1 | 2 |\n+---+---+")
+  expect converted("+-------+\n|\\     /|\n| a | b |\n+---+---+\n| 1 | 2 |\n+---+---+")
     == "missing_subject at 2:2"
-  expect outline_of("+-------+\n|\\  x  /|\n| a     |\n+-------+\n| 1     |\n+-------+")
+  expect converted("+-------+\n|\\  x  /|\n| a     |\n+-------+\n| 1     |\n+-------+")
     == "missing_divider at 4:5"
 }

@@ -1,11 +1,8 @@
 import random
-import ./pseudocode
-import ./reading
-import ./source { Warning }
+import ./outcomes { converted }
 
-// Returns the pseudocode and then the warnings of an L whose test has these rows, or what stopped
-// the conversion.
-fn converted(rows: [Text], is_above: Bool) -> Text {
+// Converts an L whose test has these rows.
+fn framed(rows: [Text], is_above: Bool) -> Text {
   width = rows[0].char_count()
   test = rows.map(row => "|{row}|")
   dashes = "-".repeat(width - 2)
@@ -17,9 +14,7 @@ fn converted(rows: [Text], is_above: Bool) -> Text {
     List.filled(1, foot) + [body, bend] + test + [end]
   }
 
-  var warnings = List<Warning>()
-  found = reading.read(lines, edit warnings) catch e { return e.fault.name }
-  pseudocode.write(found) + warnings.map(warning => copy warning.concern.name).join(" ")
+  converted(lines.join("\n"))
 }
 
 test "a choice that has lost a slant, and the line above an empty branch, isn't a loop" {
@@ -37,12 +32,13 @@ test "a choice that has lost a slant, and the line above an empty branch, isn't 
     "   for sale?/,         / N ",
     "   for sale?/,  _________/ ,           N ",
   )
-  expect converted(head.split(',').map(row => copy row), is_above: true) == "broken_line"
+  rows = head.split(',').map(row => copy row)
+  expect framed(rows, is_above: true) == "broken_line at {rows.size + 2}:2"
 }
 
 test "a test below its body isn't taken for a head with one slant" {
   test = each(`\n is read`, "done?   /n", "a  /")
-  expect converted([test], is_above: false) == "repeat\n  b\nuntil {test}\nassumed_until"
+  expect framed([test], is_above: false) == "repeat\n  b\nuntil {test}\nassumed_until at 4:2"
 }
 
 const beginnings: List<Text> = ["while", "for each file in", "another?", "i <", "n >", "no more in"]
@@ -75,7 +71,8 @@ test "a loop is read whatever slashes its test ends in, however it's wrapped and
     keyword = if is_above { "while" } else { "until" }
     has_keyword = beginning < 2
     test = if has_keyword { label } else { "{keyword} {label}" }
-    code = if is_above { "{test}\n  b\n" } else { "repeat\n  b\n{test}\n" }
-    expect converted(rows, is_above) == code + if has_keyword { "" } else { "assumed_{keyword}" }
+    code = if is_above { "{test}\n  b" } else { "repeat\n  b\n{test}" }
+    warning = if is_above { "assumed_while at 2:2" } else { "assumed_until at 4:2" }
+    expect framed(rows, is_above) == if has_keyword { code } else { "{code}\n{warning}" }
   }
 }

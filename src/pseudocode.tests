@@ -1,8 +1,9 @@
 import random
+import ./outcomes
 import ./samples
 
 fn rewritten(text: Str) -> Text {
-  write(read(text)) catch e { "{e.fault.name} at {e.spot.row + 1}:{e.spot.column + 1}" }
+  write(read(text)) catch e { outcomes.refusal(e) }
 }
 
 test "every construct is written as it was read" {

@@ -1,21 +1,9 @@
 import random
 import unicode
+import ./outcomes { converted, located }
 import ./pseudocode
 import ./samples
 import ./sketches
-
-// Returns a chart's pseudocode and then its warnings, or what stopped the conversion.
-fn converted(chart: Str) -> Text {
-  var warnings = List<Warning>()
-  procedures = read(source.lines(chart), edit warnings) catch e {
-    return located(e.fault.name, e.spot)
-  }
-
-  notes = warnings.map(warning => located(warning.concern.name, warning.spot))
-  (pseudocode.write(procedures) + notes.join("\n")).trim_end()
-}
-
-fn located(name: Str, spot: Spot) -> Text { "{name} at {spot.row + 1}:{spot.column + 1}" }
 
 test "stacked boxes are steps, and the text above a chart names it" {
   charts = """
