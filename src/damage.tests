@@ -1,29 +1,21 @@
 // Damages the borders of sketches, and leaves their text as it is. No step may be moved, merged or
 // lost by that.
 import random
+import ./chance { pick, random_area }
 import ./grid { Frame }
 import ./reading
 import ./samples
 import ./sketches { Cell, Sketch }
 import ./source { Problem, Warning }
 
-// Damage runs along a row, runs down a column, or covers a patch that's narrower than any box. A
-// wider one could take away a whole box, which leaves another chart with nothing wrong in it.
-fn random_area(edit rng: random.Rng, sketch: Sketch) -> Frame {
-  top = rng.below(sketch.rows.size)
-  left = rng.below(sketch.rows[0].size)
-  (down, across) = match rng.below(3) {
-    0 => (0, rng.below(40))
-    1 => (rng.below(12), 0)
-    else => (rng.below(4), rng.below(5))
-  }
-
-  bottom = min(top + down, sketch.rows.size - 1)
-  Frame { top, bottom, left, right: min(left + across, sketch.rows[0].size - 1) }
+// A patch is narrower than any box. A wider one could take away a whole box, which leaves another
+// chart with nothing wrong in it.
+fn area_in(edit rng: random.Rng, sketch: Sketch) -> Frame {
+  random_area(edit rng, sketch.rows.size, sketch.rows[0].size, widest_patch: 5)
 }
 
 fn erase(edit rng: random.Rng, edit sketch: Sketch) {
-  area = random_area(edit rng, sketch)
+  area = area_in(edit rng, sketch)
   for edit row in sketch.rows[area.top..area.bottom + 1] {
     for edit cell in row[area.left..area.right + 1] {
       if cell.is_border() { cell = Cell {} }
@@ -35,8 +27,8 @@ const keys = "x0o=_~.*#:!^<>'\u{2014}\u{2013}\u{2212}\u{203e}·•█-|+/\\"
 
 // Types one character over the borders in an area. Inside a line, it may leave regular gaps.
 fn overtype(edit rng: random.Rng, edit sketch: Sketch) {
-  area = random_area(edit rng, sketch)
-  key = rng.choice(keys.char_list()) else panic("there are keys")
+  area = area_in(edit rng, sketch)
+  key = pick(edit rng, keys.char_list())
   gap_every = if rng.chance(0.3) { rng.between(2, 6) } else { Int.max_value() }
   for edit row in sketch.rows[area.top..area.bottom + 1] {
     for at in area.left..=area.right {
@@ -54,9 +46,9 @@ fn overtype(edit rng: random.Rng, edit sketch: Sketch) {
 // Adds or deletes spaces or dashes in a few rows, which pushes the rest of each row along.
 fn shift(edit rng: random.Rng, edit sketch: Sketch) {
   top = rng.below(sketch.rows.size)
-  bottom = min(top + [1, 1, 2, 5][rng.below(4)], sketch.rows.size)
+  bottom = min(top + pick(edit rng, [1, 1, 2, 5]), sketch.rows.size)
   column = rng.below(sketch.rows[0].size)
-  distance = [1, 1, 2, 3, 8][rng.below(5)]
+  distance = pick(edit rng, [1, 1, 2, 3, 8])
   is_added = rng.chance(0.5)
   for edit row in sketch.rows[top..bottom] {
     at = column + (row[column..].find_where(cell => cell.role is :blank | :line) else continue)
@@ -70,10 +62,12 @@ fn shift(edit rng: random.Rng, edit sketch: Sketch) {
 // Deletes all but the text from a stretch of a row that has some, which pulls the text to the left.
 fn close_up(edit rng: random.Rng, edit sketch: Sketch) {
   rows = List.filled_by(sketch.rows.size, at => at)
-  at = rng.choice(rows.filter(at => sketch.rows[at].any(cell => cell.role is :text))) else return
+  with_text = rows.filter(at => sketch.rows[at].any(cell => cell.role is :text))
+  if with_text.is_empty() { return }
+  at = pick(edit rng, with_text)
   var row = copy sketch.rows[at]
   from = rng.below(row.size)
-  to = min(from + [2, 4, 10, row.size][rng.below(4)], row.size)
+  to = min(from + pick(edit rng, [2, 4, 10, row.size]), row.size)
   for column in reverse from..to {
     // A label keeps the spaces between its words.
     parts_words = row[column].role is :blank
@@ -103,7 +97,7 @@ const doodles: List<Text> = ["|", "│", "_|_", "--", "---", "─┬─", "===",
 
 // Draws a few strokes between a pair of slants, in a row that has none of the condition.
 fn doodle(edit rng: random.Rng, edit sketch: Sketch) {
-  strokes = doodles[rng.below(doodles.size)].char_list()
+  strokes = pick(edit rng, doodles).char_list()
   for edit row in sketch.rows {
     left =
       row.find_where(cell => cell.role is :slant and cell.glyph is `\` | "\u{2572}") else continue
@@ -120,9 +114,10 @@ fn nudge(edit rng: random.Rng, edit sketch: Sketch) {
   top = rng.below(sketch.rows.size)
   bottom = min(top + 1 + rng.below(6), sketch.rows.size)
   columns = List.filled_by(sketch.rows[top].size, at => at)
-  from = rng.choice(columns.filter(at => sketch.rows[top][at].role is :wall | :corner | :slant))
-    else return
-  to = from + [-2, -1, 1, 2][rng.below(4)]
+  walls = columns.filter(at => sketch.rows[top][at].role is :wall | :corner | :slant)
+  if walls.is_empty() { return }
+  from = pick(edit rng, walls)
+  to = from + pick(edit rng, [-2, -1, 1, 2])
   var corners = 0
   for edit row in sketch.rows[top..bottom] {
     if row[from].role is :corner { corners += 1 }

@@ -1,4 +1,5 @@
 import random
+import ./chance { pick, random_area }
 import ./grid { Frame }
 import ./pseudocode
 import ./samples
@@ -138,7 +139,7 @@ test "every kind of label reads back, whatever bars, slashes and quotes it has" 
   var rng = random.new(seed)
   for _ in 0..10 {
     var text = ""
-    for _ in 0..=rng.below(8) { text.add(signs[rng.below(signs.size)]) }
+    for _ in 0..=rng.below(8) { text.add(pick(edit rng, signs)) }
     if text.is_blank() { continue }
     for code in [
       "procedure @\n @",
@@ -175,20 +176,6 @@ fn torn(canvas: Canvas, tear: Frame) -> List<Text>? {
   if erased == 0 { none } else { source.lines(damaged.lines().join("\n")) }
 }
 
-// A tear runs along a row, runs down a column, or is a patch that's narrower than any chart. One
-// that takes a whole box off the top or the bottom leaves another chart, with nothing wrong in it.
-fn random_tear(edit rng: random.Rng, canvas: Canvas) -> Frame {
-  top = rng.below(canvas.rows.size)
-  left = rng.below(canvas.rows[0].strokes.size)
-  (down, across) = match rng.below(3) {
-    0 => (0, rng.below(40))
-    1 => (rng.below(12), 0)
-    else => (rng.below(4), rng.below(8))
-  }
-
-  Frame { top, bottom: top + down, left, right: left + across }
-}
-
 fn box_strokes(lines: [Text]) -> Int { lines.join("").bytes.count(byte => byte is '+' | '-' | '|') }
 
 test "a torn chart is refused, or gives the same procedure with a warning" (seed: u64) {
@@ -196,7 +183,10 @@ test "a torn chart is refused, or gives the same procedure with a warning" (seed
   procedures = [Procedure { name: none, body: samples.block(edit rng, 2) }]
   canvas = draw_chart(procedures[0].body, samples.least_width(procedures) + rng.below(20))
   for _ in 0..20 {
-    lines = torn(canvas, random_tear(edit rng, canvas)) else continue
+    // A patch is narrower than any chart. One that takes a whole box off the top or the bottom
+    // leaves another chart, with nothing wrong in it.
+    tear = random_area(edit rng, canvas.rows.size, canvas.rows[0].strokes.size, widest_patch: 8)
+    lines = torn(canvas, tear) else continue
     var warnings = List<Warning>()
     found = reading.read(lines, edit warnings) catch _ { continue }
     expect samples.without_spots(found) == procedures

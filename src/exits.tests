@@ -1,4 +1,5 @@
 import random
+import ./chance { pick }
 import ./procedure { Shape }
 import ./pseudocode
 
@@ -86,7 +87,7 @@ test "a return strands the next step unless it sends something to anyone but the
   var step: Text = each("return", "Return", "RETURN:")
   for word in words {
     spellings = word.spellings.split(',').list()
-    step.add(" {spellings[rng.below(spellings.size)]}")
+    step.add(" {pick(edit rng, spellings)}")
   }
 
   end = if words.is_empty() { "." } else { each("", ".", ";", "!", "?", " ?!", "...", "…", "。") }
@@ -108,10 +109,10 @@ table Action | wordings: Str {
 
 fn worded(edit rng: random.Rng, meaning: Meaning) -> Text {
   wordings = meaning.action.wordings.split(',').list()
-  condition = [" if it's late", " when done", ", unless paid", " IF(x)"][rng.below(4)]
-    + ["", "", " or nothing else is left", ", Otherwise go on"][rng.below(4)]
-  end = ["", ".", ";", " ;", "!"][rng.below(5)]
-  "{wordings[rng.below(wordings.size)]}{if meaning.is_certain { "" } else { condition }}{end}"
+  condition = pick(edit rng, [" if it's late", " when done", ", unless paid", " IF(x)"])
+    + pick(edit rng, ["", "", " or nothing else is left", ", Otherwise go on"])
+  end = pick(edit rng, ["", ".", ";", " ;", "!"])
+  "{pick(edit rng, wordings)}{if meaning.is_certain { "" } else { condition }}{end}"
 }
 
 // Each statement gets a row of its own, which serves as its name. Row 1 has the first meaning.
@@ -137,10 +138,7 @@ fn random_block(edit rng: random.Rng, edit meanings: List<Meaning>, depth: Int) 
       }
     }
 
-    meaning = Meaning {
-      action: Action.all[rng.below(Action.all.size)],
-      is_certain: rng.chance(0.8),
-    }
+    meaning = Meaning { action: pick(edit rng, Action.all), is_certain: rng.chance(0.8) }
 
     meanings.push(meaning)
     spot = Spot { row: meanings.size, column: 0 }

@@ -1,4 +1,5 @@
 import random
+import ./chance { pick }
 import ./outcomes { converted }
 
 // Converts an L whose test has these rows.
@@ -53,8 +54,8 @@ test "a loop is read whatever slashes its test ends in, however it's wrapped and
 ) {
   var rng = random.new(seed)
   for _ in 0..20 {
-    beginning = rng.below(beginnings.size)
-    label = "{beginnings[beginning]} {endings[rng.below(endings.size)]}"
+    beginning = pick(edit rng, beginnings)
+    label = "{beginning} {pick(edit rng, endings)}"
     var rows = List<Text>()
     for word in label.words() {
       if edit rows.last() is some(row) and rng.chance(0.7) {
@@ -69,7 +70,7 @@ test "a loop is read whatever slashes its test ends in, however it's wrapped and
 
     is_above = rng.chance(0.5)
     keyword = if is_above { "while" } else { "until" }
-    has_keyword = beginning < 2
+    has_keyword = beginning is "while" | "for each file in"
     test = if has_keyword { label } else { "{keyword} {label}" }
     code = if is_above { "{test}\n  b" } else { "repeat\n  b\n{test}" }
     warning = if is_above { "assumed_while at 2:2" } else { "assumed_until at 4:2" }

@@ -1,4 +1,5 @@
 import random
+import ./chance { pick }
 import ./outcomes
 import ./samples
 
@@ -106,8 +107,6 @@ const space_pairs: List<Text> = ["  ", "\u{a0} ", "\u{2003}\u{202f}", "\u{3000}"
 // None of this says anything about the nesting.
 const no_width: List<Text> = ["", "", "\u{feff}", "\u{200b}", "\u{2060}"]
 const asides: List<Text> = ["", " \t", "\t\u{3000}", "\t# why", "  # why", "\u{a0}\t#\twhy"]
-
-fn pick(edit rng: random.Rng, choices: [Text]) -> Text { choices[rng.below(choices.size)] }
 
 test "steps are nested as any editor shows them, or refused where tabs and spaces meet" (
   seed: u64,

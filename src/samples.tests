@@ -1,5 +1,6 @@
 // Generated procedures, with labels made of the pieces that are most easily mistaken for notation.
 import random
+import ./chance { pick }
 import ./drawing
 import ./procedure { Branch, Procedure, Shape, Statement }
 import ./source { Spot }
@@ -61,7 +62,7 @@ pub fn block(edit rng: random.Rng, depth: Int) -> List<Statement> {
   var statements = List<Statement>()
   for _ in 0..rng.below(4) {
     text = label(edit rng)
-    keyword = loop_keywords[rng.below(loop_keywords.size)]
+    keyword = pick(edit rng, loop_keywords)
     statements.push(match if depth == 0 { 0 } else { rng.below(7) } {
       0 | 1 => statement(text, :step)
       2 => statement("{keyword} {text}", :test_first(block(edit rng, depth - 1)))
@@ -83,9 +84,9 @@ const keyword_labels: List<Text> = [
 
 fn branches(edit rng: random.Rng, depth: Int) -> List<Branch> {
   var texts = Set<Text>()
-  count = [2, 2, 3, 4][rng.below(4)]
+  count = pick(edit rng, [2, 2, 3, 4])
   while texts.size < count {
-    keyword = keyword_labels[rng.below(keyword_labels.size)]
+    keyword = pick(edit rng, keyword_labels)
     texts.add(if rng.chance(0.4) { keyword } else { label(edit rng) })
   }
 
@@ -100,7 +101,7 @@ fn branches(edit rng: random.Rng, depth: Int) -> List<Branch> {
 
 pub fn label(edit rng: random.Rng) -> Text {
   var pieces = List<Piece>()
-  for _ in 0..rng.below(7) { pieces.push(Piece.all[rng.below(Piece.all.size)]) }
+  for _ in 0..rng.below(7) { pieces.push(pick(edit rng, Piece.all)) }
   label_of(pieces)
 }
 

@@ -2,6 +2,7 @@
 // follow README.md's notation, and share no code with the program's own drawing or reading.
 import random
 import unicode
+import ./chance { pick }
 import ./procedure { Branch, Procedure, Shape, Statement }
 import ./source { Spot }
 
@@ -126,7 +127,7 @@ fn Sketch.repeats_one_sign(self, spot: Spot) -> Bool {
 
 pub fn new(edit rng: random.Rng, depth: Int) -> Sketch {
   plan = random_block(edit rng, depth)
-  var artist = Artist { rng: random.new(rng.next()), pen: Pen.all[rng.below(Pen.all.size)] }
+  var artist = Artist { rng: random.new(rng.next()), pen: pick(edit rng, Pen.all) }
   left = rng.below(2) * 3
   right = left + least_span(plan) + rng.below(16)
   var foot = artist.block(plan, 0, left, right)
@@ -157,7 +158,7 @@ type Column { label: Label, body: List<Plan> }
 
 fn random_label(edit rng: random.Rng) -> Label {
   var label = List<Text>()
-  for _ in 0..=rng.below(3) { label.push(phrases[rng.below(phrases.size)]) }
+  for _ in 0..=rng.below(3) { label.push(pick(edit rng, phrases)) }
   label
 }
 
@@ -179,7 +180,7 @@ fn random_block(edit rng: random.Rng, depth: Int) -> List<Plan> {
     block.push(match if depth == 0 { 0 } else { rng.below(4) } {
       0 => :steps(cut_after_semicolons(label))
       1 => {
-        label.insert(0, ["while", "until", "for", "repeat"][rng.below(4)])
+        label.insert(0, pick(edit rng, ["while", "until", "for", "repeat"]))
         :frame(label, is_heads, random_block(edit rng, depth - 1))
       }
       2 => :fan(label, random_columns(edit rng, depth - 1))
@@ -195,11 +196,11 @@ fn random_block(edit rng: random.Rng, depth: Int) -> List<Plan> {
 
 fn random_columns(edit rng: random.Rng, depth: Int) -> List<Column> {
   var columns = List<Column>()
-  count = [2, 2, 3, 4][rng.below(4)]
+  count = pick(edit rng, [2, 2, 3, 4])
   otherwise_at = rng.below(2 * count)
   while columns.size < count {
     var label = random_label(edit rng)
-    if columns.size == otherwise_at { label = [otherwise_words[rng.below(otherwise_words.size)]] }
+    if columns.size == otherwise_at { label = [pick(edit rng, otherwise_words)] }
     if columns.any(column => column.label == label) { continue }
 
     // With only words for yes and no, two branches would be a choice.
@@ -393,7 +394,7 @@ fn Artist.subject(edit self, subject: Label, top: Int, left: Int, right: Int) ->
     @place(text, row, left + row - top, right - (row - top))
   }
 
-  style = HeadStyle.all[@rng.below(HeadStyle.all.size)]
+  style = pick(edit @rng, HeadStyle.all)
   if style is :compact { return row }
   row += 1
   inset = row - top
@@ -409,7 +410,7 @@ fn Artist.subject(edit self, subject: Label, top: Int, left: Int, right: Int) ->
 fn Artist.wall_between(edit self, low: Int, high: Int) -> Int {
   used = @wall_columns.filter(column => low <= column <= high)
   fresh = min(low + @rng.below(10), high)
-  column = if @rng.chance(0.5) { @rng.choice(used) else fresh } else { fresh }
+  column = if @rng.chance(0.5) and not used.is_empty() { pick(edit @rng, used) } else { fresh }
   @wall_columns.push(column)
   column
 }
@@ -441,7 +442,7 @@ fn Artist.head(
 ) -> Int {
   // If a last row such as "\ no /" lost both its slants, it would be a sound row of answers.
   ends_in_answer = condition[condition.size - 1] is "n" | "no"
-  style = if ends_in_answer { :pointed } else { HeadStyle.all[@rng.below(HeadStyle.all.size)] }
+  style = if ends_in_answer { :pointed } else { pick(edit @rng, HeadStyle.all) }
   beside_answers = widest_answer + 1
   var row = top, inset = 0
   for text in @wrapped(condition, right - left - 2 * beside_answers - 1) {
@@ -462,13 +463,13 @@ fn Artist.head(
       @slants(row + 1, left + inset + 1, right - inset - 1)
       for column in left + inset + 2..right - inset - 1 { @put("_", :slant, row + 1, column) }
       row += 2
-      @put(["V", " ", "{@pen.bar}"][@rng.below(3)], :slant, row, divider)
+      @put(pick(edit @rng, ["V", " ", "{@pen.bar}"]), :slant, row, divider)
       left_end = divider
       right_end = divider
     }
   }
 
-  (yes, no) = answer_pairs[@rng.below(answer_pairs.size)]
+  (yes, no) = pick(edit @rng, answer_pairs)
   left_out = @rng.below(4)
   if left_out != 0 {
     @place(if yes_is_left { yes } else { no }, row, left, left_end)
@@ -505,7 +506,7 @@ fn Artist.wrapped(edit self, label: Label, room: Int) -> List<Text> {
 // Writes between two columns: against either of them, a space from the left one, or in the middle.
 fn Artist.place(edit self, text: Str, row: Int, left: Int, right: Int) {
   spare = right - left - 1 - unicode.display_width(text)
-  var column = left + 1 + [0, min(1, spare), min(1, spare), spare / 2, spare][@rng.below(5)]
+  var column = left + 1 + pick(edit @rng, [0, min(1, spare), min(1, spare), spare / 2, spare])
   for glyph in unicode.graphemes(text) {
     @put(glyph, :text, row, column)
     if unicode.display_width(glyph) == 2 { @put("", :text, row, column + 1) }
