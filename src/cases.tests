@@ -146,31 +146,6 @@ test under_three_labels {
   "| a | bbbbb |", "+---+--- ---+", "| 1 | 2     |" => "case x\n  when a\n    1\n  when bbbbb\n    2\ngap at 4:9\ngap at 6:9"
 }
 
-test "a wall that's broken further down doesn't end the case" {
-  above =
-    "+-----------+\n|\\    x    /|\n| a | b | c |\n+---+---+---+\n| 1 | 2 | 3 |\n+---+---+---+\n"
-  expect converted(above + "| 4 | 5   6 |\n+---+-------+") == "broken_wall at 7:9"
-  expect converted(above + "| 4   5   6 |\n+---+---+---+") == "broken_wall at 7:5"
-  expect converted(above + "| 4   5 | 6 |\n+-----------+") == "broken_wall at 7:5"
-  expect converted(above + "| 4   5   6 |\n+------- ---+") == "broken_wall at 7:5"
-  expect converted(above + "| 4   5   6 |\n+-------+---+") == "stray_corner at 8:9"
-}
-
-test "a loop may follow a case with its wall in line with one of several dividers" {
-  above =
-    "+-----------+\n|\\    x    /|\n| a | b | c |\n+---+---+---+\n| 1 | 2 | 3 |\n+---+---+---+\n"
-  loop_rows = each(
-    "| while d   |\n|   +-------+\n|   | 4     |\n+---+-------+",
-    "| while d   |\n|       +---+\n|       | 4 |\n+-------+---+",
-  )
-  expect converted(above + loop_rows)
-    == "case x\n  when a\n    1\n  when b\n    2\n  when c\n    3\nwhile d\n  4"
-
-  step_then_loop =
-    "| 4         |\n+-------+---+\n|       | 5 |\n|       +---+\n| until d   |\n+-----------+"
-  expect converted(above + step_then_loop).ends_with("  when c\n    3\n4\nrepeat\n  5\nuntil d")
-}
-
 test "a loop's wall below the head parts no labels, even under a quoted bar" {
   chart = """
     +---------------+

@@ -1,5 +1,6 @@
 import random
 import unicode
+import ./branch_ends { choice_followed_by }
 import ./outcomes { converted, located }
 import ./pseudocode
 import ./samples
@@ -87,77 +88,6 @@ test "a frame that isn't a clear L is refused" {
   expect converted("+-+-+\n| |a|\n| +-+\n| |b|\n+-+-+") == "stray_wall at 2:3"
 }
 
-fn choice_labeled(left: Str, right: Str) -> Text {
-  converted("""
-    +-------------------+
-    |\\    a / b > 1    /|
-    | {left.pad_end(4)} \\     / {right.pad_end(4)} |
-    +---------+---------+
-    | left    | right   |
-    +---------+---------+
-    """)
-}
-
-test choice_labeled {
-  "yes", "no"   => "if a / b > 1\n  left\nelse\n  right"
-  "no", "yes"   => "if a / b > 1\n  right\nelse\n  left"
-  "", "T"       => "if a / b > 1\n  right\nelse\n  left"
-  "", "F"       => "if a / b > 1\n  left\nelse\n  right"
-  "", ""        => "unlabeled_branches at 2:2"
-  "yes", "yes"  => "unlabeled_branches at 2:2"
-  "yes", "late" => "unknown_answer at 3:15"
-}
-
-const slant_styles: [u8] = embed "../examples/slants.txt"
-
-test "slants may be drawn in several ways" {
-  text = slant_styles.utf8_lossy()
-  body = "  if paid?\n    ship\n  else\n    wait"
-  expect converted(text)
-    == ["Pointed", "Flat", "Compact"].map(name => "procedure {name}\n{body}").join("\n\n")
-}
-
-fn choice_followed_by(rows: Str) -> Text {
-  converted("+-------+\n|y\\ c /n|\n+---+---+\n| a | b |\n+---+---+\n{rows}")
-}
-
-test choice_followed_by {
-  "| d | e |\n+---+---+"                       => "if c\n  a\n  d\nelse\n  b\n  e"
-  "| d   e |\n+-------+"                       => "if c\n  a\nelse\n  b\nd   e"
-  "|d\\e f/g|\n+-------+"                      => "if c\n  a\nelse\n  b\nd\\e f/g"
-  "|   | d |\n|   +---+\n|until e|\n+-------+" => "if c\n  a\nelse\n  b\nrepeat\n  d\nuntil e"
-  "| d   e |\n+---+---+"                       => "broken_wall at 6:5"
-  "| d  |e |\n+---+---+"                       => "broken_wall at 6:5"
-  "| d | e |\n+-------+"                       => "missing_divider at 7:5"
-  "| d | e |\n+--- ---+"                       => "missing_divider at 7:5"
-}
-
-test "a choice has a condition and exactly two branches" {
-  expect converted("+-----+\n|y\\ /n|\n+--+--+\n|a |b |\n+--+--+") == "missing_condition at 2:2"
-  expect converted("+-----+\n|y\\c/n|\n+--+--+") == "missing_branches at 3:1"
-  expect converted("+-----+\n|y\\c/n|\n+-+-+-+\n|a|b|c|\n+-+-+-+") == "extra_branch at 3:5"
-}
-
-test "a loop's wall that lines up with the divider above is refused, until it's moved" {
-  above = "+---------+\n|y\\  a  /n|\n+----+----+\n| b  | c  |\n+----+----+\n| while d |\n"
-  expect converted(above + "|    +----+\n|    | e  |\n+----+----+") == "broken_wall at 6:6"
-  expect converted(above + "|   +-----+\n|   | e   |\n+---+-----+")
-    == "if a\n  b\nelse\n  c\nwhile d\n  e"
-}
-
-test "a loop's wall below a head isn't taken for the divider" {
-  chart = """
-    +-------------------+
-    | no \\    c    / yes|
-    +---+-----+---+-----+
-    |   | a   |   | b   |
-    |   +-----+   +-----+
-    | until d | until e |
-    +---------+---------+
-    """
-  expect converted(chart) == "if c\n  repeat\n    b\n  until e\nelse\n  repeat\n    a\n  until d"
-}
-
 test "a break that leaves every owner clear only gets a warning" {
   chart = """
     +--- ---+
@@ -228,11 +158,6 @@ test "a stray character in a line is reported where it is" {
   expect converted("+---+\n| a |\n+-x-+") == "missing_border at 3:3"
 }
 
-test "a bar in a label doesn't stand in for a lost divider" {
-  expect converted("+-------+\n|y\\ c /n|\n+--   --+\n|   a|b |\n+--   --+")
-    == "missing_divider at 3:6"
-}
-
 test "a chart whose edge is torn off doesn't lose the end of a label" {
   expect converted("-----+\n|| a |\n-----+") == "edge_cut_off at 2:1"
   expect converted("+-----\n| a ||\n+-----") == "edge_cut_off at 2:6"
@@ -265,24 +190,6 @@ test "a chart that lacks only walls, or only corners, is read" {
   expect converted("-----\n-----\n| a |\n-----") == "a"
   expect converted("+---\n| a |\n+---") == "a\nragged_edge at 2:5"
   expect converted("+-----+\n| a |\n+------") == "a\nragged_edge at 2:5"
-}
-
-test "a condition doesn't lose a row along with its slants" {
-  expect converted("+-------+\n|\\  c  /|\n|   v   |\n|y \\ / n|\n+---+---+\n| a | b |\n+---+---+")
-    == "broken_slant at 3:3"
-}
-
-test "a backslash in a condition doesn't stand in for a lost slant" {
-  expect converted("+-------+\n|   \\c /|\n|y\\  / n|\n+---+---+\n| a | b |\n+---+---+")
-    == "broken_slant at 3:3"
-}
-
-test "an operator in a label doesn't continue the divider above it" {
-  expect choice_followed_by("|y\\a||/n|\n+---+---+\n| d | e |\n+---+---+")
-    == "if c\n  a\nelse\n  b\nif a||\n  d\nelse\n  e"
-  expect choice_followed_by("|y\\a+b/n|\n+---+---+\n| d | e |\n+---+---+")
-    == "if c\n  a\nelse\n  b\nif a+b\n  d\nelse\n  e"
-  expect choice_followed_by("| d || e|\n|   +---+\n|   | f |\n+---+---+") == "broken_wall at 6:5"
 }
 
 test "in any style, branches follow their labels and loops follow their frames" (seed: u64) {
@@ -339,11 +246,6 @@ test "an overtyped line isn't hidden by the corners of its neighbors" {
   expect converted(chart) == "unknown_line at 7:6"
 }
 
-test "what's typed over a slant's flat part doesn't join the condition" {
-  expect converted("+-------+\n|\\  c  /|\n|\\__x__/|\n| y   n |\n+---+---+\n| a | b |\n+---+---+")
-    == "broken_slant at 3:3"
-}
-
 test "a choice that has lost a slant isn't taken for steps, or for a loop" {
   expect converted("+-------+\n|y\\ c   |\n+--   --+\n| a   b |\n+--   --+")
     == "missing_divider at 3:4"
@@ -362,63 +264,6 @@ test "a border that's pushed along its row doesn't become part of a label" {
   expect converted("+-------+\n|y\\ c /n|\n+---+---+\n|d| |\n+---+---+") == "broken_wall at 4:3"
 }
 
-test "a step doesn't join a branch because the chart's edge is pushed to the divider" {
-  expect choice_followed_by("| d |\n+---+") == "broken_wall at 6:9"
-  expect choice_followed_by("|   | e |\n|   +---+\n|d  |\n+---+") == "broken_wall at 8:9"
-  expect choice_followed_by("    | for d |\n|   +---+\n|   | e |\n+---+---+")
-    == "broken_wall at 6:1"
-}
-
-test "nor because an inner wall is pushed there" {
-  chart = """
-    +-----------+
-    |y\\   c   /n|
-    +---+-------+
-    |   |y\\ d /n|
-    |   +---+---+
-    |   | a | b |
-    |   +---+---+
-    |       | for e |
-    |   |   +---+
-    |   |   | f |
-    +---+---+---+
-    """
-  expect converted(chart) == "broken_wall at 8:5"
-}
-
-test "nor because a line is stretched there" {
-  chart = """
-    +-----------+
-    |y\\   c   /n|
-    +---+-------+
-    |   |y\\ d /n|
-    |   +---+---+
-    |   | a | b |
-    |   +---+---+
-    |   |       |
-    +-------+ e     |
-    |   +---+---+
-    |   |   | f |
-    |   |   +---+
-    |   | for g |
-    +---+-------+
-    """
-  expect converted(chart) == "broken_line at 9:5"
-}
-
-fn choice_answered_by(row: Str) -> Text {
-  converted("+-------+\n|\\__ c /|\n{row}\n+---+---+\n| a | b |\n+---+---+")
-}
-
-test choice_answered_by {
-  "| y     |"    => "if c\n  a\nelse\n  b"
-  "|     y |"    => "if c\n  b\nelse\n  a"
-  "|    y     |" => "shifted_answer at 3:12"
-  "|  y |"       => "shifted_answer at 3:6"
-  "|  y"         => "shifted_answer at 3:9"
-  "| n   y   |"  => "if c\n  b\nelse\n  a\nragged_edge at 3:11"
-}
-
 test "a line that has been joined to the row above it doesn't become part of a label" {
   expect converted("+------+\n| pay  ||------|\n| ship |\n+------+") == "outside_chart at 2:16"
 }
@@ -430,22 +275,6 @@ test "a chart that's cut off at an inner line doesn't pass for a whole one" {
 
   // Some people draw every line alike.
   expect converted("|-----|\n| pay |\n|-----|") == "pay"
-}
-
-fn condition_above(text: Str) -> Text {
-  converted("+---------+\n|\\ paid? /|\n|y\\{text}/n|\n+----+----+\n| a  | b  |\n+----+----+")
-    .lines()[0]
-}
-
-test condition_above {
-  "  |  " => "drawn_condition at 3:4"
-  " _|_ " => "drawn_condition at 3:4"
-  " --- " => "drawn_condition at 3:4"
-  " === " => "drawn_condition at 3:4"
-  "_____" => "if paid?"
-  " `|' " => "if paid? |"
-  " ||  " => "if paid? ||"
-  " a|b " => "if paid? a|b"
 }
 
 test "every kind of space indents pseudocode and pads a box as plain ones do" {
