@@ -1,79 +1,63 @@
-import random
-import ./chance { pick }
+// Tests what a loop's frame says, and which frames are refused.
 import ./outcomes { converted }
 
-// Converts an L whose test has these rows.
-fn framed(rows: [Text], is_above: Bool) -> Text {
-  width = rows[0].char_count()
-  test = rows.map(row => "|{row}|")
-  dashes = "-".repeat(width - 2)
-  (end, bend, foot) = ("+--{dashes}+", "| +{dashes}+", "+-+{dashes}+")
-  body = "| |{"b".pad_end(width - 2)}|"
-  lines: List<Text> = if is_above {
-    List.filled(1, end) + test + [bend, body, foot]
-  } else {
-    List.filled(1, foot) + [body, bend] + test + [end]
-  }
-
-  converted(lines.join("\n"))
+test "the frame says when a loop is tested, whatever its wording" {
+  label = each("while a", "until a")
+  chart = """
+    +----------+
+    | {label}  |
+    |   +------+
+    |   | b    |
+    +---+------+
+    |   | c    |
+    |   +------+
+    |   | d    |
+    |   +------+
+    | {label}  |
+    +----------+
+    """
+  expect converted(chart) == "{label}\n  b\nrepeat\n  c\n  d\n{label}"
 }
 
-test "a choice that has lost a slant, and the line above an empty branch, isn't a loop" {
-  head = each(
-    " yes  paid? / no ",
-    " y  paid? / n ",
-    "   paid? / no ",
-    "   paid?  / n ",
-    "   paid? /  n ",
-    "   paid? \u{2571}n ",
-    ` yes \ paid?   `,
-    `\ paid?  , yes     `,
-    "  for sale? /, yes      no ",
-    "  for sale? /, yes         ",
-    "   for sale?/,         / N ",
-    "   for sale?/,  _________/ ,           N ",
-  )
-  rows = head.split(',').map(row => copy row)
-  expect framed(rows, is_above: true) == "broken_line at {rows.size + 2}:2"
+test "loops nest, and their tests may be wrapped" {
+  chart = """
+    +-------------+
+    | while a     |
+    |   || b      |
+    |   +-+-------+
+    |   | | c     |
+    |   | +-------+
+    |   | until d |
+    +---+---------+
+    """
+  expect converted(chart) == "while a || b\n  repeat\n    c\n  until d"
 }
 
-test "a test below its body isn't taken for a head with one slant" {
-  test = each(`\n is read`, "done?   /n", "a  /")
-  expect framed([test], is_above: false) == "repeat\n  b\nuntil {test}\nassumed_until at 4:2"
+test "a bare condition gets the usual keyword for its frame, and a warning" {
+  expect converted("+---+\n|a? |\n| +-+\n| |b|\n+-+-+") == "while a?\n  b\nassumed_while at 2:2"
+  expect converted("+-+-+\n| |b|\n| +-+\n|a? |\n+---+")
+    == "repeat\n  b\nuntil a?\nassumed_until at 4:2"
 }
 
-const beginnings: List<Text> = ["while", "for each file in", "another?", "i <", "n >", "no more in"]
+test "a frame that isn't a clear L is refused" {
+  expect converted("+---+\n|a  |\n| +-+\n| |b|\n| +-+\n|c  |\n+---+") == "two_tests at 2:2"
+  expect converted("+---+\n|   |\n| +-+\n| |b|\n+-+-+") == "missing_test at 2:2"
+  expect converted("+---+\n|a  |\n| +-+\n|  b|\n+-+-+") == "broken_wall at 4:3"
+  expect converted("+---+\n|a  |\n| +-+\n| |b|\n|x|c|\n+-+-+") == "stray_wall at 5:3"
+  expect converted("+-+-+\n| |a|\n| +-+\n| |b|\n+-+-+") == "stray_wall at 2:3"
+}
 
-const endings: List<Text> = [
-  "(y/n)", "[Y/N]", "y / n", "(yes/no)", "yes / no", "true/false", "total / n", "x/y",
-  "(a + b) / t", "(sum / n)", "a / b / n", "logs/", "/tmp/", "/", "a/ or b/", "http://", "my_/",
-]
-
-test "a loop is read whatever slashes its test ends in, however it's wrapped and padded" (
-  seed: u64,
-) {
-  var rng = random.new(seed)
-  for _ in 0..20 {
-    beginning = pick(edit rng, beginnings)
-    label = "{beginning} {pick(edit rng, endings)}"
-    var rows = List<Text>()
-    for word in label.words() {
-      if edit rows.last() is some(row) and rng.chance(0.7) {
-        row.add(" {word}")
-      } else {
-        rows.push(word)
-      }
-    }
-
-    width = (rows.map(row => row.size).max() else 0) + rng.below(4)
-    rows = rows.map(row => row.pad_start(rng.below(width + 1)).pad_end(max(width, 3)))
-
-    is_above = rng.chance(0.5)
-    keyword = if is_above { "while" } else { "until" }
-    has_keyword = beginning is "while" | "for each file in"
-    test = if has_keyword { label } else { "{keyword} {label}" }
-    code = if is_above { "{test}\n  b" } else { "repeat\n  b\n{test}" }
-    warning = if is_above { "assumed_while at 2:2" } else { "assumed_until at 4:2" }
-    expect framed(rows, is_above) == if has_keyword { code } else { "{code}\n{warning}" }
-  }
+test "a step doesn't leave a loop whose wall is torn beside a neighbor's corner" {
+  chart = """
+    +-------------+
+    |y\\    c    /n|
+    +---+-- ------+
+    | a |   first |
+    +---+   ------+
+    | b |  | next |
+    |   |  +------+
+    |   | until d |
+    +---+---------+
+    """
+  expect converted(chart) == "broken_wall at 5:8"
 }

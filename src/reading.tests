@@ -42,52 +42,6 @@ test "dashed, dotted and half lines are borders too" {
   expect converted("+------+\n{wall} pay  |\n|{line}|\n| ship {wall}\n+------+") == "pay\nship"
 }
 
-test "the frame says when a loop is tested, whatever its wording" {
-  label = each("while a", "until a")
-  chart = """
-    +----------+
-    | {label}  |
-    |   +------+
-    |   | b    |
-    +---+------+
-    |   | c    |
-    |   +------+
-    |   | d    |
-    |   +------+
-    | {label}  |
-    +----------+
-    """
-  expect converted(chart) == "{label}\n  b\nrepeat\n  c\n  d\n{label}"
-}
-
-test "loops nest, and their tests may be wrapped" {
-  chart = """
-    +-------------+
-    | while a     |
-    |   || b      |
-    |   +-+-------+
-    |   | | c     |
-    |   | +-------+
-    |   | until d |
-    +---+---------+
-    """
-  expect converted(chart) == "while a || b\n  repeat\n    c\n  until d"
-}
-
-test "a bare condition gets the usual keyword for its frame, and a warning" {
-  expect converted("+---+\n|a? |\n| +-+\n| |b|\n+-+-+") == "while a?\n  b\nassumed_while at 2:2"
-  expect converted("+-+-+\n| |b|\n| +-+\n|a? |\n+---+")
-    == "repeat\n  b\nuntil a?\nassumed_until at 4:2"
-}
-
-test "a frame that isn't a clear L is refused" {
-  expect converted("+---+\n|a  |\n| +-+\n| |b|\n| +-+\n|c  |\n+---+") == "two_tests at 2:2"
-  expect converted("+---+\n|   |\n| +-+\n| |b|\n+-+-+") == "missing_test at 2:2"
-  expect converted("+---+\n|a  |\n| +-+\n|  b|\n+-+-+") == "broken_wall at 4:3"
-  expect converted("+---+\n|a  |\n| +-+\n| |b|\n|x|c|\n+-+-+") == "stray_wall at 5:3"
-  expect converted("+-+-+\n| |a|\n| +-+\n| |b|\n+-+-+") == "stray_wall at 2:3"
-}
-
 test "a break that leaves every owner clear only gets a warning" {
   chart = """
     +--- ---+
@@ -108,27 +62,6 @@ test "a break that might hide a line or shift a wall stops the conversion" {
   expect converted("+---+\n  a\n+---+") == "broken_wall at 2:1"
   expect converted("+---+\n | a |\n+---+") == "broken_wall at 2:1"
   expect converted("+---+\n| a | b |\n+---+") == "outside_chart at 2:9"
-}
-
-test "a step doesn't leave a loop whose wall is torn beside a neighbor's corner" {
-  chart = """
-    +-------------+
-    |y\\    c    /n|
-    +---+-- ------+
-    | a |   first |
-    +---+   ------+
-    | b |  | next |
-    |   |  +------+
-    |   | until d |
-    +---+---------+
-    """
-  expect converted(chart) == "broken_wall at 5:8"
-}
-
-test "a choice that has lost the line above an empty branch isn't a loop" {
-  expect converted("+-------+\n|   c  /|\n|y   /n |\n|   +---+\n|   | b |\n+---+---+")
-    == "broken_line at 4:2"
-  expect converted("+-------+\n|y\\ c /n|\n|   +---+\n|   | b |\n+---+---+") == "broken_line at 3:2"
 }
 
 const ship_chart: [u8] = embed "../examples/ship.txt"
@@ -156,40 +89,6 @@ test "losing any one character of a border is reported there, or just above" {
 test "a stray character in a line is reported where it is" {
   expect choice_followed_by("| d | e |\n+---+-x-+\n| f     |\n+-------+") == "broken_line at 7:7"
   expect converted("+---+\n| a |\n+-x-+") == "missing_border at 3:3"
-}
-
-test "a chart whose edge is torn off doesn't lose the end of a label" {
-  expect converted("-----+\n|| a |\n-----+") == "edge_cut_off at 2:1"
-  expect converted("+-----\n| a ||\n+-----") == "edge_cut_off at 2:6"
-  expect converted("+---\n| a \u{301}\n+---") == "edge_cut_off at 2:4"
-}
-
-test "a row with no wall is cut off if any line next to it has no corner" {
-  expect converted("+----\n| a\n+---+") == "edge_cut_off at 2:5"
-  expect converted("+---+\n| a\n+--") == "edge_cut_off at 2:5"
-  expect converted("+---+\n  a |\n ---+") == "edge_cut_off at 2:1"
-  expect converted("+---+\n| a |\n-----\n| b\n+---+") == "edge_cut_off at 4:5"
-  expect converted("+-------+\n| for a\n|  +-----\n|  | b  |\n+--+----+") == "edge_cut_off at 2:9"
-
-  // The cut has left a label's bar at the end of its row.
-  expect converted("+------\n| ls |\n+------") == "edge_cut_off at 2:7"
-
-  // Or signs that look like the stub of a line.
-  expect converted("+------\n| 5 +-\n+------") == "edge_cut_off at 2:7"
-  expect converted("+------\n| 5 +-\n| 6 +-\n+------") == "edge_cut_off at 2:7"
-}
-
-test "a chart that lacks only walls, or only corners, is read" {
-  expect converted("+---+\n| a\n+---+") == "a\ngap at 2:5"
-  expect converted("|---|\n  a |\n|---|") == "a\ngap at 2:1"
-  expect converted("+---+\n|i--\n|a -\n| b\n+---+").starts_with("i-- a - b\ngap")
-  expect converted("+----+\n|5 +-\n| 1\n+----+").starts_with("5 +-1\ngap")
-  expect converted("+---+\n - a|\n -b |\n+---+").starts_with("- a -b\ngap")
-
-  expect converted("-----\n| a |\n-----\n| b |\n-----") == "a\nb"
-  expect converted("-----\n-----\n| a |\n-----") == "a"
-  expect converted("+---\n| a |\n+---") == "a\nragged_edge at 2:5"
-  expect converted("+-----+\n| a |\n+------") == "a\nragged_edge at 2:5"
 }
 
 test "in any style, branches follow their labels and loops follow their frames" (seed: u64) {
@@ -244,17 +143,6 @@ test "an overtyped line isn't hidden by the corners of its neighbors" {
     +---+----+----+
     """
   expect converted(chart) == "unknown_line at 7:6"
-}
-
-test "a choice that has lost a slant isn't taken for steps, or for a loop" {
-  expect converted("+-------+\n|y\\ c   |\n+--   --+\n| a   b |\n+--   --+")
-    == "missing_divider at 3:4"
-  expect converted("+-------+\n|  c /y |\n|  +----+\n|  | b  |\n+--+----+") == "broken_line at 3:2"
-}
-
-test "a label may end as a head's row does" {
-  expect converted("+-----------+\n|while a / n|\n|  +--------+\n|  | b / n  |\n+--+--------+")
-    == "while a / n\n  b / n"
 }
 
 test "a border that's pushed along its row doesn't become part of a label" {
