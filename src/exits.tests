@@ -1,7 +1,17 @@
+// Tests exits, and the steps that they strand.
 import random
+import server/scenarios { CommandResult, run_command }
 import ./chance { pick }
+import ./main { with_tool }
+import ./outcomes { stranded_at, stranded_mark }
 import ./procedure { Shape }
 import ./pseudocode
+
+fn stranded_lines(code: Str) -> List<Int> {
+  stranded(pseudocode.read(code)[0].body, :in_no_loop).map(spot => spot.row + 1)
+}
+
+// Which wordings are exits, and which have a condition.
 
 test ending_of {
   "Return total"    => :out_of_procedure
@@ -13,36 +23,6 @@ test ending_of {
   "stop the motor"  => :next_statement
   "exit := 3"       => :next_statement
   "return_code = 1" => :next_statement
-}
-
-fn stranded_lines(code: Str) -> List<Int> {
-  stranded(pseudocode.read(code)[0].body, :in_no_loop).map(spot => spot.row + 1)
-}
-
-test stranded_lines {
-  "a\nreturn\nb\nwhile c\n d"                       => [3, 4]
-  "if a\n return\nb"                                => []
-  "if a\n return\nelse\n stop\nb"                   => [5]
-  "if a\n continue\nelse\n return\nb"               => []
-  "break\na\nwhile b\n leave\n c\nleave\nd"         => [5]
-  "while a\n if b\n  continue\n else\n  return\n c" => [6]
-  "while a\n return\nb"                             => []
-  "repeat\n return\nuntil a\nb"                     => [4]
-  "repeat\n break\n a\nuntil b\nc"                  => [3]
-  "repeat\n if a\n  continue\n return\nuntil b\nc"  => []
-  "repeat\n while a\n  break\n return\nuntil b\nc"  => [6]
-}
-
-test "a case strands what follows only if it has an otherwise, and no branch reaches its end" {
-  expect stranded_lines("case a\n when b\n  return\n otherwise\n  stop\nc") == [6]
-  expect stranded_lines("case a\n when b\n  return\n when default\n  stop\nc") == []
-  expect stranded_lines("case a\n when b\n  return\n  c\n otherwise\n  pass\nd") == [4]
-}
-
-test "break in a branch leaves the loop around the case, and never just the case" {
-  expect stranded_lines("while a\n case b\n  when c\n   break\n  else\n   break\n d\ne") == [7]
-  expect stranded_lines("repeat\n case a\n  when b\n   break\n  else\n   stop\nuntil c\nd") == []
-  expect stranded_lines("case a\n when b\n  break\n  c\n else\n  break\nd") == []
 }
 
 test "an exit is taken as it's worded" {
@@ -71,6 +51,47 @@ test "an inch mark doesn't quote the rest of its step" {
   expect stranded_lines("return the 12\" pipe if it's bent\na") == []
 }
 
+test "an exit's condition may have the word else or otherwise" with scenarios {
+  boxes = """
+    +---+--------------------------------------+
+    |   | take an order                        |
+    |   +--------------------------------------+
+    |   | exit loop if nothing else is waiting |
+    |   +--------------------------------------+
+    |   | pack it                              |
+    |   +--------------------------------------+
+    | until closing time                       |
+    +------------------------------------------+
+    | exit unless told otherwise               |
+    +------------------------------------------+
+    | return a if b else c                     |
+    +------------------------------------------+
+    | return something else                    |
+    +------------------------------------------+
+    | lock up                                  |
+    +------------------------------------------+
+
+    """
+  code = """
+    repeat
+      take an order
+      exit loop if nothing else is waiting
+      pack it
+    until closing time
+    exit unless told otherwise
+    return a if b else c
+    return something else
+    {stranded_mark}
+    lock up
+
+    """
+  with_tool(() => {
+    expect run_command("read", input: boxes)
+      == CommandResult { stdout: code, stderr: stranded_at(["16:2"]) }
+    expect run_command("draw", input: code).stderr == stranded_at(["10:1"])
+  })
+}
+
 // The words that may follow "return", each with several ways to write it.
 table Word | spellings: Str {
   to       | "to,TO,To,to:"
@@ -93,6 +114,207 @@ test "a return strands the next step unless it sends something to anyone but the
   end = if words.is_empty() { "." } else { each("", ".", ";", "!", "?", " ?!", "...", "…", "。") }
   is_ordinary = words.has(:to) and words[0] != :to and words.last() != :caller
   expect stranded_lines("{step}{end}\na").is_empty() == is_ordinary
+}
+
+test "a step after goods are returned isn't stranded" with scenarios {
+  refund = """
+    +---------------------------------+
+    | Return goods to supplier        |
+    +---------------------------------+
+    | issue a credit note             |
+    +---------------------------------+
+    | Return the total to the caller. |
+    +---------------------------------+
+    | close the case                  |
+    +---------------------------------+
+
+    """
+  code = """
+    Return goods to supplier
+    issue a credit note
+    Return the total to the caller.
+    {stranded_mark}
+    close the case
+
+    """
+  with_tool(() => {
+    expect run_command("read", input: refund)
+      == CommandResult { stdout: code, stderr: stranded_at(["8:2"]) }
+    expect run_command("draw", input: code)
+      == CommandResult { stdout: refund, stderr: stranded_at(["5:1"]) }
+  })
+}
+
+test "a branch that returns goods goes on after its choice" with scenarios {
+  damaged = """
+    +--------------------------------------+
+    |\\              damaged?              /|
+    | no  \\                          / yes |
+    +---------------------+----------------+
+    | return it TO stock. | return "scrap" |
+    +---------------------+----------------+
+    | refund the customer                  |
+    +--------------------------------------+
+
+    """
+  code = "if damaged?\n  return \"scrap\"\nelse\n  return it TO stock.\nrefund the customer\n"
+  with_tool(() => {
+    expect run_command("read", input: damaged) == CommandResult { stdout: code }
+    expect run_command("draw", input: code).stderr == ""
+  })
+}
+
+test "a return whose 'to' is second, quoted or part of a name is still an exit" with scenarios {
+  var charts = List<Text>(), codes = List<Text>()
+  for (name, step) in [
+    ("A", "return to the menu"),
+    ("B", `return "sent to the bank"`),
+    ("C", "return total_to_pay"),
+  ] {
+    line = "+-{"-".repeat(step.size)}-+"
+    charts.push("{name}\n{line}\n| {step} |\n{line}\n| {"log it".pad_end(step.size)} |\n{line}\n")
+    codes.push("procedure {name}\n  {step}\n  {stranded_mark}\n  log it\n")
+  }
+
+  with_tool(() => {
+    found = run_command("read", input: charts.join("\n"))
+    expect found.exit_code == 0 and found.stdout == codes.join("\n")
+    expect found.stderr.count("stranded") == 3
+    expect run_command("draw", input: found.stdout).stderr.count("stranded") == 3
+  })
+}
+
+// How both commands point out stranded steps.
+
+test "a stranded step is pointed out by both commands, and kept" with scenarios {
+  drawn = "+-------+\n| exit  |\n+-------+\n| pay   |\n+-------+\n"
+  code = "exit\n{stranded_mark}\npay\n"
+  with_tool(() => {
+    expect run_command("read", input: drawn)
+      == CommandResult { stdout: code, stderr: stranded_at(["4:2"]) }
+    expect run_command("draw", input: code)
+      == CommandResult { stdout: drawn, stderr: stranded_at(["3:1"]) }
+  })
+}
+
+test "stranded steps are marked and reported in every procedure, at every depth" with scenarios {
+  code = """
+    if a
+      continue
+    else
+      return
+      {stranded_mark}
+      b
+    c
+
+    procedure d
+      while e
+        break
+        {stranded_mark}
+        f
+        g
+      h
+
+    """
+  with_tool(() => {
+    drawn = run_command("draw", input: code)
+    expect drawn.stderr.lines().map(line => line.cut(' ').0)
+      == ["<stdin>:6:3:", "<stdin>:13:5:", "<stdin>:14:5:"]
+
+    again = run_command("read", input: drawn.stdout)
+    expect again.stdout == code
+    expect again.stderr.count("stranded") == 3
+  })
+}
+
+test "steps are stranded after a case, and in its branches" with scenarios {
+  charts = """
+    A
+    +-------------------------------+
+    | for each order                |
+    |   +---------------------------+
+    |   |\\         status          /|
+    |   | void     | held  | else   |
+    |   +----------+-------+--------+
+    |   | continue | break | return |
+    |   +----------+-------+--------+
+    |   | count it                  |
+    +---+---------------------------+
+    | report                        |
+    +-------------------------------+
+
+    B
+    +--------------------------+
+    |\\         status         /|
+    | void   | held   | paid   |
+    +--------+--------+--------+
+    | stop   | return | return |
+    +--------+        |        |
+    | log it |        |        |
+    +--------+--------+--------+
+    | report                   |
+    +--------------------------+
+
+    """
+  code = """
+    procedure A
+      for each order
+        case status
+          when void
+            continue
+          when held
+            break
+          otherwise
+            return
+        {stranded_mark}
+        count it
+      report
+
+    procedure B
+      case status
+        when void
+          stop
+          {stranded_mark}
+          log it
+        when held
+          return
+        when paid
+          return
+      report
+
+    """
+  with_tool(() => {
+    expect run_command("read", input: charts)
+      == CommandResult { stdout: code, stderr: stranded_at(["10:6", "22:2"]) }
+  })
+}
+
+// Which statements no run can reach.
+
+test stranded_lines {
+  "a\nreturn\nb\nwhile c\n d"                       => [3, 4]
+  "if a\n return\nb"                                => []
+  "if a\n return\nelse\n stop\nb"                   => [5]
+  "if a\n continue\nelse\n return\nb"               => []
+  "break\na\nwhile b\n leave\n c\nleave\nd"         => [5]
+  "while a\n if b\n  continue\n else\n  return\n c" => [6]
+  "while a\n return\nb"                             => []
+  "repeat\n return\nuntil a\nb"                     => [4]
+  "repeat\n break\n a\nuntil b\nc"                  => [3]
+  "repeat\n if a\n  continue\n return\nuntil b\nc"  => []
+  "repeat\n while a\n  break\n return\nuntil b\nc"  => [6]
+}
+
+test "a case strands what follows only if it has an otherwise, and no branch reaches its end" {
+  expect stranded_lines("case a\n when b\n  return\n otherwise\n  stop\nc") == [6]
+  expect stranded_lines("case a\n when b\n  return\n when default\n  stop\nc") == []
+  expect stranded_lines("case a\n when b\n  return\n  c\n otherwise\n  pass\nd") == [4]
+}
+
+test "break in a branch leaves the loop around the case, and never just the case" {
+  expect stranded_lines("while a\n case b\n  when c\n   break\n  else\n   break\n d\ne") == [7]
+  expect stranded_lines("repeat\n case a\n  when b\n   break\n  else\n   stop\nuntil c\nd") == []
+  expect stranded_lines("case a\n when b\n  break\n  c\n else\n  break\nd") == []
 }
 
 // What a person means by a step, whichever way they word it.

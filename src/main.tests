@@ -1,10 +1,11 @@
 // These tests run the real main on a simulated machine.
 import server/scenarios { CommandResult, run_command }
+import ./outcomes { stranded_at, stranded_mark }
 
 const chart = "+-----+\n| pay |\n+-----+\n"
-const stranded_mark = "# stranded after an exit: the rest of this block never runs"
 
-fn with_tool(scene: fn()) {
+// Runs a scene in which `run_command` runs the real main. The tests of other modules use it too.
+pub fn with_tool(scene: fn()) {
   scenarios.run(main, autostart: false, files: [("in", chart)], scene)
 }
 
@@ -57,48 +58,6 @@ test "pseudocode is drawn within the width, or the width that it needs is given"
     expect run_command("draw -w 17", input: "if a\n  b")
       == CommandResult { exit_code: 1, stderr: "structogram: this needs a width of at least 18\n" }
     expect run_command("draw -w 0", input: "pay").exit_code == 2
-  })
-}
-
-test "a stranded step is pointed out by both commands, and kept" with scenarios {
-  drawn = "+-------+\n| exit  |\n+-------+\n| pay   |\n+-------+\n"
-  code = "exit\n{stranded_mark}\npay\n"
-  warning = "warning: this is stranded after an exit, and can never run\n"
-  with_tool(() => {
-    expect run_command("read", input: drawn)
-      == CommandResult { stdout: code, stderr: "<stdin>:4:2: {warning}" }
-    expect run_command("draw", input: code)
-      == CommandResult { stdout: drawn, stderr: "<stdin>:3:1: {warning}" }
-  })
-}
-
-test "stranded steps are marked and reported in every procedure, at every depth" with scenarios {
-  code = """
-    if a
-      continue
-    else
-      return
-      {stranded_mark}
-      b
-    c
-
-    procedure d
-      while e
-        break
-        {stranded_mark}
-        f
-        g
-      h
-
-    """
-  with_tool(() => {
-    drawn = run_command("draw", input: code)
-    expect drawn.stderr.lines().map(line => line.cut(' ').0)
-      == ["<stdin>:6:3:", "<stdin>:13:5:", "<stdin>:14:5:"]
-
-    again = run_command("read", input: drawn.stdout)
-    expect again.stdout == code
-    expect again.stderr.count("stranded") == 3
   })
 }
 
@@ -168,75 +127,6 @@ test "a chart may have both tabs and spaces" with scenarios {
   })
 }
 
-test "a step after goods are returned isn't stranded" with scenarios {
-  refund = """
-    +---------------------------------+
-    | Return goods to supplier        |
-    +---------------------------------+
-    | issue a credit note             |
-    +---------------------------------+
-    | Return the total to the caller. |
-    +---------------------------------+
-    | close the case                  |
-    +---------------------------------+
-
-    """
-  code = """
-    Return goods to supplier
-    issue a credit note
-    Return the total to the caller.
-    {stranded_mark}
-    close the case
-
-    """
-  warning = "warning: this is stranded after an exit, and can never run\n"
-  with_tool(() => {
-    expect run_command("read", input: refund)
-      == CommandResult { stdout: code, stderr: "<stdin>:8:2: {warning}" }
-    expect run_command("draw", input: code)
-      == CommandResult { stdout: refund, stderr: "<stdin>:5:1: {warning}" }
-  })
-}
-
-test "a branch that returns goods goes on after its choice" with scenarios {
-  damaged = """
-    +--------------------------------------+
-    |\\              damaged?              /|
-    | no  \\                          / yes |
-    +---------------------+----------------+
-    | return it TO stock. | return "scrap" |
-    +---------------------+----------------+
-    | refund the customer                  |
-    +--------------------------------------+
-
-    """
-  code = "if damaged?\n  return \"scrap\"\nelse\n  return it TO stock.\nrefund the customer\n"
-  with_tool(() => {
-    expect run_command("read", input: damaged) == CommandResult { stdout: code }
-    expect run_command("draw", input: code).stderr == ""
-  })
-}
-
-test "a return whose 'to' is second, quoted or part of a name is still an exit" with scenarios {
-  var charts = List<Text>(), codes = List<Text>()
-  for (name, step) in [
-    ("A", "return to the menu"),
-    ("B", `return "sent to the bank"`),
-    ("C", "return total_to_pay"),
-  ] {
-    line = "+-{"-".repeat(step.size)}-+"
-    charts.push("{name}\n{line}\n| {step} |\n{line}\n| {"log it".pad_end(step.size)} |\n{line}\n")
-    codes.push("procedure {name}\n  {step}\n  {stranded_mark}\n  log it\n")
-  }
-
-  with_tool(() => {
-    found = run_command("read", input: charts.join("\n"))
-    expect found.exit_code == 0 and found.stdout == codes.join("\n")
-    expect found.stderr.count("stranded") == 3
-    expect run_command("draw", input: found.stdout).stderr.count("stranded") == 3
-  })
-}
-
 test "a case is read with wrapped text, an empty branch and its otherwise last" with scenarios {
   claim_chart = """
     +---------------------------------------------------+
@@ -274,69 +164,6 @@ test "a case is read with wrapped text, an empty branch and its otherwise last" 
     """
   with_tool(() => {
     expect run_command("read", input: claim_chart) == CommandResult { stdout: code }
-  })
-}
-
-test "steps are stranded after a case, and in its branches" with scenarios {
-  charts = """
-    A
-    +-------------------------------+
-    | for each order                |
-    |   +---------------------------+
-    |   |\\         status          /|
-    |   | void     | held  | else   |
-    |   +----------+-------+--------+
-    |   | continue | break | return |
-    |   +----------+-------+--------+
-    |   | count it                  |
-    +---+---------------------------+
-    | report                        |
-    +-------------------------------+
-
-    B
-    +--------------------------+
-    |\\         status         /|
-    | void   | held   | paid   |
-    +--------+--------+--------+
-    | stop   | return | return |
-    +--------+        |        |
-    | log it |        |        |
-    +--------+--------+--------+
-    | report                   |
-    +--------------------------+
-
-    """
-  code = """
-    procedure A
-      for each order
-        case status
-          when void
-            continue
-          when held
-            break
-          otherwise
-            return
-        {stranded_mark}
-        count it
-      report
-
-    procedure B
-      case status
-        when void
-          stop
-          {stranded_mark}
-          log it
-        when held
-          return
-        when paid
-          return
-      report
-
-    """
-  warning = "warning: this is stranded after an exit, and can never run\n"
-  with_tool(() => {
-    expect run_command("read", input: charts)
-      == CommandResult { stdout: code, stderr: "<stdin>:10:6: {warning}<stdin>:22:2: {warning}" }
   })
 }
 
@@ -516,7 +343,7 @@ test "an exit strands the rest of its box" with scenarios {
     print the total;
 
     """
-  stderr = "<stdin>:4:2: warning: this is stranded after an exit, and can never run\n"
+  stderr = stranded_at(["4:2"])
   with_tool(() => {
     expect run_command("read", input: boxes) == CommandResult { stdout: code, stderr }
   })
@@ -553,7 +380,7 @@ test "a semicolon splits the steps in a branch, but no condition or loop's test"
     print sum;
 
     """
-  stderr = "<stdin>:11:6: warning: this is stranded after an exit, and can never run\n"
+  stderr = stranded_at(["11:6"])
   with_tool(() => {
     expect run_command("read", input: boxes) == CommandResult { stdout: code, stderr }
   })
@@ -769,48 +596,6 @@ test "a row keeps its backticks and apostrophes if each has a partner" with scen
     """
   with_tool(() => {
     expect run_command("read", input: boxes) == CommandResult { stdout: code }
-  })
-}
-
-test "an exit's condition may have the word else or otherwise" with scenarios {
-  boxes = """
-    +---+--------------------------------------+
-    |   | take an order                        |
-    |   +--------------------------------------+
-    |   | exit loop if nothing else is waiting |
-    |   +--------------------------------------+
-    |   | pack it                              |
-    |   +--------------------------------------+
-    | until closing time                       |
-    +------------------------------------------+
-    | exit unless told otherwise               |
-    +------------------------------------------+
-    | return a if b else c                     |
-    +------------------------------------------+
-    | return something else                    |
-    +------------------------------------------+
-    | lock up                                  |
-    +------------------------------------------+
-
-    """
-  code = """
-    repeat
-      take an order
-      exit loop if nothing else is waiting
-      pack it
-    until closing time
-    exit unless told otherwise
-    return a if b else c
-    return something else
-    {stranded_mark}
-    lock up
-
-    """
-  warning = "warning: this is stranded after an exit, and can never run\n"
-  with_tool(() => {
-    expect run_command("read", input: boxes)
-      == CommandResult { stdout: code, stderr: "<stdin>:16:2: {warning}" }
-    expect run_command("draw", input: code).stderr == "<stdin>:10:1: {warning}"
   })
 }
 
