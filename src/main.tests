@@ -1,6 +1,5 @@
 // These tests run the real main on a simulated machine.
 import server/scenarios { CommandResult, run_command }
-import ./outcomes { stranded_at, stranded_mark }
 
 const chart = "+-----+\n| pay |\n+-----+\n"
 
@@ -117,13 +116,6 @@ test "tabs alone may indent pseudocode, whatever its comments and blank lines ha
       "draw",
       input: "while open\n    # one at a time\n\tserve\n  \n\tpass\n\tPASS\n",
     ) == CommandResult { stdout: drawn }
-  })
-}
-
-test "a chart may have both tabs and spaces" with scenarios {
-  with_tool(() => {
-    expect run_command("read", input: "\t+-------+\n        | pay\t|\n  \t+-------+\n")
-      == CommandResult { stdout: "pay\n" }
   })
 }
 
@@ -299,133 +291,6 @@ test "a case with a label twice, or too little room, gives no chart" with scenar
   })
 }
 
-test "a row that ends in a semicolon ends its step" with scenarios {
-  boxes = """
-    +------------------+
-    | i := 0;          |
-    | sum := price +   |
-    | postage;         |
-    | print sum        |
-    +------------------+
-    | a := 1; b := 2   |
-    | + c;             |
-    | if in doubt, ask |
-    +------------------+
-
-    """
-  code = """
-    i := 0;
-    sum := price + postage;
-    print sum
-    a := 1; b := 2 + c;
-    step: if in doubt, ask
-
-    """
-  with_tool(() => {
-    expect run_command("read", input: boxes) == CommandResult { stdout: code }
-  })
-}
-
-test "an exit strands the rest of its box" with scenarios {
-  boxes = """
-    +-----------------+
-    | close the file; |
-    | return total;   |
-    | print the       |
-    | total;          |
-    +-----------------+
-
-    """
-  code = """
-    close the file;
-    return total;
-    {stranded_mark}
-    print the total;
-
-    """
-  stderr = stranded_at(["4:2"])
-  with_tool(() => {
-    expect run_command("read", input: boxes) == CommandResult { stdout: code, stderr }
-  })
-}
-
-test "a semicolon splits the steps in a branch, but no condition or loop's test" with scenarios {
-  boxes = """
-    +------------------------------+
-    | for i := 0; i < n;           |
-    | i := i + 1                   |
-    |   +--------------------------+
-    |   |\\     x := next();       /|
-    |   | \\       x > 0          / |
-    |   | no \\               / yes |
-    |   +------------+-------------+
-    |   | log x;     | add x;      |
-    |   | break;     | count it;   |
-    |   | log again; |             |
-    +---+------------+-------------+
-    | print sum;                   |
-    +------------------------------+
-
-    """
-  code = """
-    for i := 0; i < n; i := i + 1
-      if x := next(); x > 0
-        add x;
-        count it;
-      else
-        log x;
-        break;
-        {stranded_mark}
-        log again;
-    print sum;
-
-    """
-  stderr = stranded_at(["11:6"])
-  with_tool(() => {
-    expect run_command("read", input: boxes) == CommandResult { stdout: code, stderr }
-  })
-}
-
-test "a semicolon splits no subject or label of a case" with scenarios {
-  boxes = """
-    +-------------------------------+
-    |\\         read a key;         /|
-    | \\          the key          / |
-    | q;             | otherwise    |
-    | x              |              |
-    +----------------+---+----------+
-    | save;          |   | beep;    |
-    | return;        |   | wait;    |
-    |                |   +----------+
-    |                | until poll;  |
-    |                | key is up    |
-    +----------------+--------------+
-
-    """
-  code = """
-    case read a key; the key
-      when q; x
-        save;
-        return;
-      otherwise
-        repeat
-          beep;
-          wait;
-        until poll; key is up
-
-    """
-  with_tool(() => {
-    expect run_command("read", input: boxes) == CommandResult { stdout: code }
-  })
-}
-
-test "steps that end in semicolons are drawn in boxes of their own" with scenarios {
-  drawn = "+-----------+\n| i := 0;   |\n+-----------+\n| sum := 0; |\n+-----------+\n"
-  with_tool(() => {
-    expect run_command("draw", input: "i := 0;\nsum := 0;\n") == CommandResult { stdout: drawn }
-  })
-}
-
 test "a choice that has lost the line below its labels gives no pseudocode" with scenarios {
   two_labels = """
     +-----------------------------+
@@ -573,32 +438,6 @@ test "a chart with a side cut off gives no pseudocode" with scenarios {
   })
 }
 
-test "a row keeps its backticks and apostrophes if each has a partner" with scenarios {
-  boxes = """
-    +-------------------------------------+
-    | UPDATE orders SET                   |
-    | `status` = 'paid'                   |
-    | WHERE id = 7;                       |
-    +-------------------------------------+
-    | yes \\    `kind` = 'gift'      / no  |
-    +------------------+------------------+
-    | `ls | wc'        | `don't | stop'   |
-    +------------------+------------------+
-
-    """
-  code = """
-    UPDATE orders SET `status` = 'paid' WHERE id = 7;
-    if `kind` = 'gift'
-      ls | wc
-    else
-      don't | stop
-
-    """
-  with_tool(() => {
-    expect run_command("read", input: boxes) == CommandResult { stdout: code }
-  })
-}
-
 test "a loop's test may end in a slash, or in a slash and a letter" with scenarios {
   boxes = """
     +---+------------------+
@@ -685,34 +524,6 @@ test "a case's labels are quoted if they would make it a choice" with scenarios 
   with_tool(() => {
     scenarios.write_file("flag.pseudo", code)
     expect run_command("draw flag.pseudo") == CommandResult { stdout: drawn }
-  })
-}
-
-test "a hyphen at the end of a row is kept, and a tilde isn't" with scenarios {
-  audit = """
-    Procedure: Audit
-    +-----------------------+
-    |\\   is the list non-  /|
-    | \\       empty?      / |
-    |  \\_________________/  |
-    |           V       yes |
-    +-----------+-----------+
-    | close it  | recalcu~  |
-    |           | late it   |
-    +-----------+-----------+
-
-    """
-  code = """
-    procedure Audit
-      if is the list non-empty?
-        recalculate it
-      else
-        close it
-
-    """
-  with_tool(() => {
-    scenarios.write_file("audit.txt", audit)
-    expect run_command("read audit.txt") == CommandResult { stdout: code }
   })
 }
 

@@ -1,4 +1,6 @@
 // Tests how tabs and other spaces are evened out.
+import server/scenarios { CommandResult, run_command }
+import ./main { with_tool }
 import ./outcomes { converted }
 import ./pseudocode
 
@@ -14,4 +16,11 @@ test "every kind of space indents pseudocode and pads a box as plain ones do" {
     expect pseudocode.write(procedures) == "if a\n  b\n  c\n"
     expect converted("+-----+\n|{gap}a{gap}|\n+-----+\n|{gap} {gap}|\n+-----+\n{gap}") == "a"
   }
+}
+
+test "a chart may have both tabs and spaces" with scenarios {
+  with_tool(() => {
+    expect run_command("read", input: "\t+-------+\n        | pay\t|\n  \t+-------+\n")
+      == CommandResult { stdout: "pay\n" }
+  })
 }
