@@ -1,4 +1,6 @@
 // Tests a choice's labels and its divider.
+import server/scenarios { CommandResult, run_command }
+import ./main { with_tool }
 import ./outcomes { converted }
 
 fn choice_labeled(left: Str, right: Str) -> Text {
@@ -57,4 +59,37 @@ test "a loop's wall below a head isn't taken for the divider" {
 test "a bar in a label doesn't stand in for a lost divider" {
   expect converted("+-------+\n|y\\ c /n|\n+--   --+\n|   a|b |\n+--   --+")
     == "missing_divider at 3:6"
+}
+
+test "two choices side by side each follow their own labels" with scenarios {
+  boxes = """
+    +-------------------------------------+
+    | no \\            paid?         / yes |
+    +------------------+------------------+
+    | note it          | pack it          |
+    +------------------+------------------+
+    | y \\  late?   / n | n \\  heavy?  / y |
+    +--------+---------+--------+---------+
+    | cancel | remind  | post   | freight |
+    +--------+---------+--------+---------+
+
+    """
+  code = """
+    if paid?
+      pack it
+      if heavy?
+        freight
+      else
+        post
+    else
+      note it
+      if late?
+        cancel
+      else
+        remind
+
+    """
+  with_tool(() => {
+    expect run_command("read", input: boxes) == CommandResult { stdout: code }
+  })
 }

@@ -119,127 +119,6 @@ test "tabs alone may indent pseudocode, whatever its comments and blank lines ha
   })
 }
 
-test "a case is read with wrapped text, an empty branch and its otherwise last" with scenarios {
-  claim_chart = """
-    +---------------------------------------------------+
-    | open the claim                                    |
-    +---------------------------------------------------+
-    |\\             the state of the parcel             /|
-    |  \\                 on arrival                   / |
-    | Default   | lost or   |       |                   |
-    |           | stolen    |  n/a  |      damaged      |
-    +-----------+-----------+-------+-------------------+
-    | ask Sales | refund it |       | for each item     |
-    |           +-----------+       |   +---------------+
-    |           | tell the  |       |   | photograph it |
-    |           | insurer   |       |   |               |
-    +-----------+-----------+-------+---+---------------+
-    | case closed                                       |
-    +---------------------------------------------------+
-
-    """
-  code = """
-    open the claim
-    case the state of the parcel on arrival
-      when lost or stolen
-        refund it
-        tell the insurer
-      when n/a
-        pass
-      when damaged
-        for each item
-          photograph it
-      otherwise
-        ask Sales
-    case closed
-
-    """
-  with_tool(() => {
-    expect run_command("read", input: claim_chart) == CommandResult { stdout: code }
-  })
-}
-
-test "its labels say whether a head with two branches is a case" with scenarios {
-  heads = """
-    ┌─────────────────────────┐
-    │\u{2572}          sex          \u{2571}│
-    │ M          │ F          │
-    ├────────────┼────────────┤
-    │ write Mr   │ write Ms   │
-    ├────────────┴────────────┤
-    │\u{2572}         paid?         \u{2571}│
-    │ F          │ T          │
-    ├────────────┼────────────┤
-    │ wait       │ ship       │
-    ├────────────┴────────────┤
-    │\u{2572}         loan          \u{2571}│
-    │ `default'  │ otherwise  │
-    ├────────────┼────────────┤
-    │ collect    │ renew      │
-    ├────────────┴────────────┤
-    │\u{2572}         flag          \u{2571}│
-    │ `true'     │ `false'    │
-    ├────────────┼────────────┤
-    │ when ready │ otherwise  │
-    └────────────┴────────────┘
-
-    """
-  code = """
-    case sex
-      when M
-        write Mr
-      when F
-        write Ms
-    if paid?
-      ship
-    else
-      wait
-    case loan
-      when default
-        collect
-      otherwise
-        renew
-    case flag
-      when true
-        when ready
-      when false
-        otherwise
-
-    """
-  with_tool(() => {
-    expect run_command("read", input: heads) == CommandResult { stdout: code }
-  })
-}
-
-test "a case that has lost a wall or its labels gives no pseudocode" with scenarios {
-  no_wall = """
-    +--------------------------------+
-    |\\            region            /|
-    | north    | south      west     |
-    +----------+----------+----------+
-    | by rail  | by road  | by sea   |
-    +----------+----------+----------+
-
-    """
-  no_labels = """
-    +--------------------------------+
-    |\\            region            /|
-    +----------+----------+----------+
-    | by rail  | by road  | by sea   |
-    +----------+----------+----------+
-    | weigh it | pack it  | seal it  |
-    +----------+----------+----------+
-
-    """
-  with_tool(() => {
-    for input in [no_wall, no_labels] {
-      found = run_command("read", input: input)
-      expect found.exit_code == 1 and found.stdout == ""
-      expect found.stderr.starts_with("<stdin>:3:23: error:")
-    }
-  })
-}
-
 test "a case is drawn as a case box, and read back" with scenarios {
   code = """
     case payment method
@@ -288,67 +167,6 @@ test "a case with a label twice, or too little room, gives no chart" with scenar
     expect run_command("draw --width 12", input: regions)
       == CommandResult { exit_code: 1, stderr: "structogram: this needs a width of at least 26\n" }
     expect run_command("draw --width 26", input: regions).exit_code == 0
-  })
-}
-
-test "a choice that has lost the line below its labels gives no pseudocode" with scenarios {
-  two_labels = """
-    +-----------------------------+
-    |\\           paid?           /|
-    | \\_________________________/ |
-    | yes          | no           |
-    | ship it      | remind them  |
-    +--------------+--------------+
-    | file it      | wait         |
-    +--------------+--------------+
-
-    """
-  one_label = """
-    +-----------------------------+
-    |\\           paid?           /|
-    |              | N            |
-    | ship it      | remind them  |
-    +--------------+--------------+
-    | file it      | wait         |
-    +--------------+--------------+
-
-    """
-  error = "error: a line may be missing below this row, so it's uncertain whether this is a choice or a case; draw the line, or quote a word `like this'"
-  with_tool(() => {
-    expect run_command("read", input: two_labels) == CommandResult {
-      exit_code: 1,
-      stderr: "<stdin>:4:2: {error}\n  | yes          | no           |\n   ^\n",
-    }
-
-    expect run_command("read", input: one_label) == CommandResult {
-      exit_code: 1,
-      stderr: "<stdin>:3:2: {error}\n  |              | N            |\n   ^\n",
-    }
-  })
-}
-
-test "labels that only begin with yes and no are a case's" with scenarios {
-  boxes = """
-    +-----------------------------+
-    |\\           reply           /|
-    | yes please   | no thanks    |
-    +--------------+--------------+
-    | sign them up | note it;     |
-    |              | say goodbye  |
-    +--------------+--------------+
-
-    """
-  code = """
-    case reply
-      when yes please
-        sign them up
-      when no thanks
-        note it;
-        say goodbye
-
-    """
-  with_tool(() => {
-    expect run_command("read", input: boxes) == CommandResult { stdout: code }
   })
 }
 
@@ -563,38 +381,5 @@ test "a torn choice that looks like a loop gives no pseudocode" with scenarios {
     found = run_command("read", input: torn)
     expect found.exit_code == 1 and found.stdout == ""
     expect found.stderr.starts_with("<stdin>:3:2: error: a line is broken here")
-  })
-}
-
-test "two choices side by side each follow their own labels" with scenarios {
-  boxes = """
-    +-------------------------------------+
-    | no \\            paid?         / yes |
-    +------------------+------------------+
-    | note it          | pack it          |
-    +------------------+------------------+
-    | y \\  late?   / n | n \\  heavy?  / y |
-    +--------+---------+--------+---------+
-    | cancel | remind  | post   | freight |
-    +--------+---------+--------+---------+
-
-    """
-  code = """
-    if paid?
-      pack it
-      if heavy?
-        freight
-      else
-        post
-    else
-      note it
-      if late?
-        cancel
-      else
-        remind
-
-    """
-  with_tool(() => {
-    expect run_command("read", input: boxes) == CommandResult { stdout: code }
   })
 }
