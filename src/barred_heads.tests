@@ -1,4 +1,7 @@
+// Tests that a head with a bar in it never becomes steps of the branches above.
 import random
+import server/scenarios { CommandResult, run_command }
+import ./main { with_tool }
 import ./outcomes { converted }
 import ./procedure { Statement }
 import ./reading
@@ -125,6 +128,68 @@ test "two heads are read side by side, unless they could be one quoted subject" 
           6
     """
   expect below_choice(["|\\     `a / | \\ b'     /|"] + rest) == "barred_head at 6:13"
+}
+
+test "a head whose bar lines up with the dividers around it gives no pseudocode" with scenarios {
+  choice = """
+    +-------------------------------+
+    | yes \\       paid?       / no  |
+    +---------------+---------------+
+    | ship          | remind        |
+    +---------------+---------------+
+    | no  \\   `late | lost'   / yes |
+    +---------------+---------------+
+    | close         | refund        |
+    +---------------+---------------+
+
+    """
+  case = """
+    +-------------------------------+
+    | yes \\       paid?       / no  |
+    +---------------+---------------+
+    | ship          | remind        |
+    +---------------+---------------+
+    |\\         kind | mask         /|
+    | gold          | otherwise     |
+    +---------------+---------------+
+    | close         | refund        |
+    +---------------+---------------+
+
+    """
+  with_tool(() => {
+    found = run_command("read", input: each(choice, case))
+    expect found.exit_code == 1 and found.stdout == ""
+    expect found.stderr.starts_with("<stdin>:6:17: error:")
+  })
+}
+
+test "steps side by side may have slashes that make no head" with scenarios {
+  boxes = """
+    +-------------------------------+
+    | yes \\     windows?      / no  |
+    +---------------+---------------+
+    | say hello     | say hi        |
+    +---------------+---------------+
+    | cd \\          | cd /          |
+    +---------------+---------------+
+    | dir           | ls            |
+    +---------------+---------------+
+
+    """
+  code = """
+    if windows?
+      say hello
+      cd \\
+      dir
+    else
+      say hi
+      cd /
+      ls
+
+    """
+  with_tool(() => {
+    expect run_command("read", input: boxes) == CommandResult { stdout: code }
+  })
 }
 
 // Leaves out the text of heads, which the bars below are typed into.

@@ -1,4 +1,6 @@
 // Tests charts that are cut off at their left or right edge. damage.tests cuts generated ones.
+import server/scenarios { run_command }
+import ./main { with_tool }
 import ./outcomes { converted }
 
 test "a chart whose edge is torn off doesn't lose the end of a label" {
@@ -33,4 +35,28 @@ test "a chart that lacks only walls, or only corners, is read" {
   expect converted("-----\n-----\n| a |\n-----") == "a"
   expect converted("+---\n| a |\n+---") == "a\nragged_edge at 2:5"
   expect converted("+-----+\n| a |\n+------") == "a\nragged_edge at 2:5"
+}
+
+test "a chart with an edge cut off gives no pseudocode" with scenarios {
+  no_right = """
+    +-------------------------
+    | yes \\          paid?
+    +-------------------------
+    | pack and ship it
+    +-------------------------
+
+    """
+  no_left = """
+    ---------+
+     ship it |
+    ---------+
+
+    """
+  with_tool(() => {
+    for (input, spot) in [(no_right, "2:26"), (no_left, "2:1")] {
+      found = run_command("read", input: input)
+      expect found.exit_code == 1 and found.stdout == ""
+      expect found.stderr.starts_with("<stdin>:{spot}: error: the chart is cut off")
+    }
+  })
 }

@@ -170,126 +170,6 @@ test "a case with a label twice, or too little room, gives no chart" with scenar
   })
 }
 
-test "a head whose bar lines up with the dividers around it gives no pseudocode" with scenarios {
-  choice = """
-    +-------------------------------+
-    | yes \\       paid?       / no  |
-    +---------------+---------------+
-    | ship          | remind        |
-    +---------------+---------------+
-    | no  \\   `late | lost'   / yes |
-    +---------------+---------------+
-    | close         | refund        |
-    +---------------+---------------+
-
-    """
-  case = """
-    +-------------------------------+
-    | yes \\       paid?       / no  |
-    +---------------+---------------+
-    | ship          | remind        |
-    +---------------+---------------+
-    |\\         kind | mask         /|
-    | gold          | otherwise     |
-    +---------------+---------------+
-    | close         | refund        |
-    +---------------+---------------+
-
-    """
-  with_tool(() => {
-    found = run_command("read", input: each(choice, case))
-    expect found.exit_code == 1 and found.stdout == ""
-    expect found.stderr.starts_with("<stdin>:6:17: error:")
-  })
-}
-
-test "steps side by side may have slashes that make no head" with scenarios {
-  boxes = """
-    +-------------------------------+
-    | yes \\     windows?      / no  |
-    +---------------+---------------+
-    | say hello     | say hi        |
-    +---------------+---------------+
-    | cd \\          | cd /          |
-    +---------------+---------------+
-    | dir           | ls            |
-    +---------------+---------------+
-
-    """
-  code = """
-    if windows?
-      say hello
-      cd \\
-      dir
-    else
-      say hi
-      cd /
-      ls
-
-    """
-  with_tool(() => {
-    expect run_command("read", input: boxes) == CommandResult { stdout: code }
-  })
-}
-
-test "a chart with a side cut off gives no pseudocode" with scenarios {
-  no_right = """
-    +-------------------------
-    | yes \\          paid?
-    +-------------------------
-    | pack and ship it
-    +-------------------------
-
-    """
-  no_left = """
-    ---------+
-     ship it |
-    ---------+
-
-    """
-  with_tool(() => {
-    for (input, spot) in [(no_right, "2:26"), (no_left, "2:1")] {
-      found = run_command("read", input: input)
-      expect found.exit_code == 1 and found.stdout == ""
-      expect found.stderr.starts_with("<stdin>:{spot}: error: the chart is cut off")
-    }
-  })
-}
-
-test "a loop's test may end in a slash, or in a slash and a letter" with scenarios {
-  boxes = """
-    +---+------------------+
-    |   | ask              |
-    |   +------------------+
-    | another? (y/n)       |
-    +----------------------+
-    | i < total / n        |
-    |   +------------------+
-    |   | add one to i     |
-    +---+------------------+
-    |for each file in logs/|
-    |     +----------------+
-    |     |delete it       |
-    +-----+----------------+
-
-    """
-  code = """
-    repeat
-      ask
-    until another? (y/n)
-    while i < total / n
-      add one to i
-    for each file in logs/
-      delete it
-
-    """
-  warning = "warning: this test says neither 'while' nor 'until', and is taken as"
-  stderr = "<stdin>:4:2: {warning} 'until'\n<stdin>:6:2: {warning} 'while'\n"
-  with_tool(() => {
-    expect run_command("read", input: boxes) == CommandResult { stdout: code, stderr }
-  })
-}
-
 test "a step is quoted where its rows would be misread, and a long word is split" with scenarios {
   code = "read one; write it;\nrecalculate_shipping\nls | wc\n"
   drawn = """
@@ -365,21 +245,5 @@ test "gaps and a ragged edge are reported in order, and the pseudocode is writte
   with_tool(() => {
     expect run_command("read", input: boxes)
       == CommandResult { stdout: "weigh it\nprint a long label\npost it\n", stderr }
-  })
-}
-
-test "a torn choice that looks like a loop gives no pseudocode" with scenarios {
-  torn = """
-    +------------------+
-    |      paid? / no  |
-    |      +-----------+
-    |      | remind    |
-    +------+-----------+
-
-    """
-  with_tool(() => {
-    found = run_command("read", input: torn)
-    expect found.exit_code == 1 and found.stdout == ""
-    expect found.stderr.starts_with("<stdin>:3:2: error: a line is broken here")
   })
 }

@@ -1,6 +1,8 @@
 // Tests that a torn choice is refused, and that a sound loop or step is read whatever its slashes.
 import random
+import server/scenarios { CommandResult, run_command }
 import ./chance { pick }
+import ./main { with_tool }
 import ./outcomes { converted }
 
 // Converts an L whose test has these rows.
@@ -94,4 +96,54 @@ test "a choice that has lost a slant isn't taken for steps, or for a loop" {
 test "a label may end as a head's row does" {
   expect converted("+-----------+\n|while a / n|\n|  +--------+\n|  | b / n  |\n+--+--------+")
     == "while a / n\n  b / n"
+}
+
+test "a torn choice that looks like a loop gives no pseudocode" with scenarios {
+  torn = """
+    +------------------+
+    |      paid? / no  |
+    |      +-----------+
+    |      | remind    |
+    +------+-----------+
+
+    """
+  with_tool(() => {
+    found = run_command("read", input: torn)
+    expect found.exit_code == 1 and found.stdout == ""
+    expect found.stderr.starts_with("<stdin>:3:2: error: a line is broken here")
+  })
+}
+
+test "a loop's test may end in a slash, or in a slash and a letter" with scenarios {
+  boxes = """
+    +---+------------------+
+    |   | ask              |
+    |   +------------------+
+    | another? (y/n)       |
+    +----------------------+
+    | i < total / n        |
+    |   +------------------+
+    |   | add one to i     |
+    +---+------------------+
+    |for each file in logs/|
+    |     +----------------+
+    |     |delete it       |
+    +-----+----------------+
+
+    """
+  code = """
+    repeat
+      ask
+    until another? (y/n)
+    while i < total / n
+      add one to i
+    for each file in logs/
+      delete it
+
+    """
+  warning = "warning: this test says neither 'while' nor 'until', and is taken as"
+  stderr = "<stdin>:4:2: {warning} 'until'\n<stdin>:6:2: {warning} 'while'\n"
+  with_tool(() => {
+    expect run_command("read", input: boxes) == CommandResult { stdout: code, stderr }
+  })
 }
