@@ -60,65 +60,6 @@ test "pseudocode is drawn within the width, or the width that it needs is given"
   })
 }
 
-test "only pass in lowercase is an empty block" with scenarios {
-  marks = """
-    +----------------+
-    |\\  mark >= 50  /|
-    | \\_____   ____/ |
-    | yes   \\ /   no |
-    +--------+-------+
-    | Pass   | Fail  |
-    +--------+-------+
-
-    """
-  passes = "+------+\n| Pass |\n+------+\n| PASS |\n+------+\n| pass |\n+------+\n"
-  with_tool(() => {
-    step = each("Pass", "step: Pass")
-    expect run_command("draw", input: "if mark >= 50\n  {step}\nelse\n  Fail\n")
-      == CommandResult { stdout: marks }
-    expect run_command("read", input: passes)
-      == CommandResult { stdout: "Pass\nPASS\nstep: pass\n" }
-  })
-}
-
-test "pseudocode that's indented with both tabs and spaces is refused" with scenarios {
-  error = "error: tabs and spaces are both used for indentation by this line, so the nesting is uncertain; use only one of them"
-  with_tool(() => {
-    expect run_command(
-      "draw",
-      input: "if paid\n    if in stock\n        ship\n\tsend the invoice\n",
-    )
-      == CommandResult {
-        exit_code: 1,
-        stderr: "<stdin>:4:9: {error}\n          send the invoice\n          ^\n",
-      }
-
-    expect run_command("draw", input: "while open\n \tserve\n") == CommandResult {
-      exit_code: 1,
-      stderr: "<stdin>:2:9: {error}\n          serve\n          ^\n",
-    }
-  })
-}
-
-test "tabs alone may indent pseudocode, whatever its comments and blank lines have" with scenarios {
-  drawn = """
-    +------------+
-    | while open |
-    |   +--------+
-    |   | serve  |
-    |   +--------+
-    |   | PASS   |
-    +---+--------+
-
-    """
-  with_tool(() => {
-    expect run_command(
-      "draw",
-      input: "while open\n    # one at a time\n\tserve\n  \n\tpass\n\tPASS\n",
-    ) == CommandResult { stdout: drawn }
-  })
-}
-
 test "a case is drawn as a case box, and read back" with scenarios {
   code = """
     case payment method
@@ -143,30 +84,6 @@ test "a case is drawn as a case box, and read back" with scenarios {
   with_tool(() => {
     expect run_command("draw", input: code) == CommandResult { stdout: drawn }
     expect run_command("read", input: drawn) == CommandResult { stdout: code }
-  })
-}
-
-test "a case with a label twice, or too little room, gives no chart" with scenarios {
-  twice = """
-    case region
-      when north
-        by rail
-      when south
-        by road
-      when north
-        by sea
-
-    """
-  regions = "CASE region\n  When north\n    by rail\n  When south\n    pass\n  Else\n    by sea\n"
-  with_tool(() => {
-    expect run_command("draw", input: twice) == CommandResult {
-      exit_code: 1,
-      stderr: "<stdin>:6:3: error: an earlier branch of this case has the same label\n    when north\n    ^\n",
-    }
-
-    expect run_command("draw --width 12", input: regions)
-      == CommandResult { exit_code: 1, stderr: "structogram: this needs a width of at least 26\n" }
-    expect run_command("draw --width 26", input: regions).exit_code == 0
   })
 }
 

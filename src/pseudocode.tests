@@ -1,5 +1,8 @@
+// Tests how pseudocode is read and written.
 import random
+import server/scenarios { CommandResult, run_command }
 import ./chance { pick }
+import ./main { with_tool }
 import ./outcomes
 import ./samples
 
@@ -62,6 +65,8 @@ test rewritten {
   "procedure a\n b\nc"                => "outside_procedure at 3:1"
 }
 
+// Cases.
+
 test "a case's keywords match in capitals too, and may have a colon" {
   otherwise = each("otherwise", "Else", "DEFAULT", "default:")
   expect rewritten("CASE: a\n When b\n  c\n when: B\n      d\n # why\n {otherwise}\n  e")
@@ -94,6 +99,70 @@ test "only a case with a subject has branches" {
   expect rewritten("case a\n otherwise\n  b") == "one_branch at 1:1"
   expect rewritten("case a\nwhen b\n c") == "bad_indent at 3:2"
   expect rewritten("step: case a\n when b\n  c") == "bad_indent at 2:2"
+}
+
+test "a case with a label twice, or too little room, gives no chart" with scenarios {
+  twice = """
+    case region
+      when north
+        by rail
+      when south
+        by road
+      when north
+        by sea
+
+    """
+  regions = "CASE region\n  When north\n    by rail\n  When south\n    pass\n  Else\n    by sea\n"
+  with_tool(() => {
+    expect run_command("draw", input: twice) == CommandResult {
+      exit_code: 1,
+      stderr: "<stdin>:6:3: error: an earlier branch of this case has the same label\n    when north\n    ^\n",
+    }
+
+    expect run_command("draw --width 12", input: regions)
+      == CommandResult { exit_code: 1, stderr: "structogram: this needs a width of at least 26\n" }
+    expect run_command("draw --width 26", input: regions).exit_code == 0
+  })
+}
+
+// Tabs and spaces.
+
+test "pseudocode that's indented with both tabs and spaces is refused" with scenarios {
+  error = "error: tabs and spaces are both used for indentation by this line, so the nesting is uncertain; use only one of them"
+  with_tool(() => {
+    expect run_command(
+      "draw",
+      input: "if paid\n    if in stock\n        ship\n\tsend the invoice\n",
+    )
+      == CommandResult {
+        exit_code: 1,
+        stderr: "<stdin>:4:9: {error}\n          send the invoice\n          ^\n",
+      }
+
+    expect run_command("draw", input: "while open\n \tserve\n") == CommandResult {
+      exit_code: 1,
+      stderr: "<stdin>:2:9: {error}\n          serve\n          ^\n",
+    }
+  })
+}
+
+test "tabs alone may indent pseudocode, whatever its comments and blank lines have" with scenarios {
+  drawn = """
+    +------------+
+    | while open |
+    |   +--------+
+    |   | serve  |
+    |   +--------+
+    |   | PASS   |
+    +---+--------+
+
+    """
+  with_tool(() => {
+    expect run_command(
+      "draw",
+      input: "while open\n    # one at a time\n\tserve\n  \n\tpass\n\tPASS\n",
+    ) == CommandResult { stdout: drawn }
+  })
 }
 
 test "a step that's indented with a wide space stays in its block" {
@@ -140,6 +209,29 @@ test "steps are nested as any editor shows them, or refused where tabs and space
   if refusal is some(fault) { expect found.cut(':').0 == fault } else { expect found == code }
 }
 
+// Which lines are steps, and which are left out.
+
+test "only pass in lowercase is an empty block" with scenarios {
+  marks = """
+    +----------------+
+    |\\  mark >= 50  /|
+    | \\_____   ____/ |
+    | yes   \\ /   no |
+    +--------+-------+
+    | Pass   | Fail  |
+    +--------+-------+
+
+    """
+  passes = "+------+\n| Pass |\n+------+\n| PASS |\n+------+\n| pass |\n+------+\n"
+  with_tool(() => {
+    step = each("Pass", "step: Pass")
+    expect run_command("draw", input: "if mark >= 50\n  {step}\nelse\n  Fail\n")
+      == CommandResult { stdout: marks }
+    expect run_command("read", input: passes)
+      == CommandResult { stdout: "Pass\nPASS\nstep: pass\n" }
+  })
+}
+
 // A line that begins with one of these may be refused, since it could be meant as more than a step.
 const keywords: List<Text> = [
   "procedure", "if", "else", "while", "until", "for", "foreach", "repeat", "do", "end", "step:",
@@ -174,6 +266,8 @@ test "a line in any case is kept in its block or refused, unless it's pass or a 
     }
   }
 }
+
+// The check on what's written.
 
 // No two of these are the same procedures.
 const different: List<Text> = [
