@@ -1,4 +1,5 @@
-// These tests run the real main on a simulated machine.
+// Tests the command line: its input, its messages and its exit codes. The tests of each rule are
+// beside that rule's code.
 import server/scenarios { CommandResult, run_command }
 
 const chart = "+-----+\n| pay |\n+-----+\n"
@@ -57,88 +58,6 @@ test "pseudocode is drawn within the width, or the width that it needs is given"
     expect run_command("draw -w 17", input: "if a\n  b")
       == CommandResult { exit_code: 1, stderr: "structogram: this needs a width of at least 18\n" }
     expect run_command("draw -w 0", input: "pay").exit_code == 2
-  })
-}
-
-test "a case is drawn as a case box, and read back" with scenarios {
-  code = """
-    case payment method
-      when card
-        take the money
-      when invoice
-        send a bill
-      otherwise
-        reject it
-
-    """
-  drawn = """
-    +------------------------------------------+
-    |\\             payment method             /|
-    | \\______________________________________/ |
-    | card           | invoice     | otherwise |
-    +----------------+-------------+-----------+
-    | take the money | send a bill | reject it |
-    +----------------+-------------+-----------+
-
-    """
-  with_tool(() => {
-    expect run_command("draw", input: code) == CommandResult { stdout: drawn }
-    expect run_command("read", input: drawn) == CommandResult { stdout: code }
-  })
-}
-
-test "a step is quoted where its rows would be misread, and a long word is split" with scenarios {
-  code = "read one; write it;\nrecalculate_shipping\nls | wc\n"
-  drawn = """
-    +-------------+
-    | `read one;' |
-    | write it;   |
-    +-------------+
-    | recalculat~ |
-    | e_shipping  |
-    +-------------+
-    | `ls | wc'   |
-    +-------------+
-
-    """
-  with_tool(() => {
-    expect run_command("draw --width 15", input: code) == CommandResult { stdout: drawn }
-  })
-}
-
-test "a step that would complete a head is quoted" with scenarios {
-  drawn = """
-    +----------------+
-    |\\   windows?   /|
-    | \\_____   ____/ |
-    | yes   \\ /   no |
-    +--------+-------+
-    | \\ a    | `b /' |
-    +--------+-------+
-
-    """
-  with_tool(() => {
-    expect run_command("draw", input: "if windows?\n  \\ a\nelse\n  b /\n")
-      == CommandResult { stdout: drawn }
-  })
-}
-
-test "a case's labels are quoted if they would make it a choice" with scenarios {
-  code = "procedure Route\n  case flag\n    when true\n      ship\n    when false\n      wait\n"
-  drawn = """
-    procedure Route
-    +------------------+
-    |\\      flag      /|
-    | \\______________/ |
-    | `true' | `false' |
-    +--------+---------+
-    | ship   | wait    |
-    +--------+---------+
-
-    """
-  with_tool(() => {
-    scenarios.write_file("flag.pseudo", code)
-    expect run_command("draw flag.pseudo") == CommandResult { stdout: drawn }
   })
 }
 

@@ -1,3 +1,4 @@
+// Tests that a label is wrapped to fit, and can be recovered.
 import ./samples { Piece, label_of }
 
 fn wrapped(label: Str, room: Int) -> Text { wrap(label, _ => room).join("\n") }
