@@ -1,4 +1,4 @@
-// Decides which rows `draw` quotes, and says for each what `read` would do if it were bare. The
+// Decides which rows `draw` quotes, and says for each what `read` could do if it were bare. The
 // names of refusals are those of source.Fault.
 import unicode
 import ./cases
@@ -68,7 +68,7 @@ pub fn captions(branches: [Branch]) -> List<Caption> {
   branches.map(branch => {
     text = branch.label else return Caption { text: "otherwise", in_quotes: false }
 
-    // With a slash further along its row, it would be refused as broken_slant or drawn_condition.
+    // With a slash further on, its row would be taken for more slants, or refused as broken_slant.
     has_slant = text.chars.any(char => marks.mark_of(char) is :left_slant)
 
     // A label such as "default" would be read as `otherwise`, or refused as second_otherwise.

@@ -4,7 +4,28 @@ import server/scenarios { CommandResult, run_command }
 import ./chance { pick }
 import ./drawing { draw, parsed, reads_as }
 import ./main { with_tool }
+import ./outcomes { converted }
 import ./samples
+
+// Reads a chart that has had its quotes rubbed out, which shows what each of them is there for.
+fn without_quotes(code: Str, width: Int) -> Text {
+  converted(draw(parsed(code), width).join("\n").replace("`", " ").replace("'", " "))
+}
+
+test without_quotes {
+  "pre- and post", 10                               => "pre-and post"
+  "| b", 80                                         => "stray_wall at 2:4"
+  "ab ------ cd", 12                                => "broken_line at 3:10"
+  "ab ====== cd", 12                                => "unknown_line at 3:2"
+  "if ====\n a", 80                                 => "drawn_condition at 2:3"
+  "read one; write it;", 15                         => "read one;\nwrite it;"
+  "if c\n x\n \\ a\n x\nelse\n x\n b /\n x", 80     => "barred_head at 8:10"
+  "case x\n when true\n  a\n when false\n  b", 80   => "if x\n  a\nelse\n  b"
+  "case x\n when a | b\n  a\n when c\n  b", 80      => "missing_divider at 5:6"
+  "case x\n when a \\ b\n  a\n when c / d\n  b", 80 => "broken_slant at 4:6"
+  "case x\n when default\n  a\n else\n  b", 80      => "second_otherwise at 4:15"
+  "case x\n when yes please\n  a\n when no way\n  b", 18 => "answers_as_labels at 4:2"
+}
 
 const signs: List<Text> = ["`", "`", "'", "'", "|", `\`, "/", "~", " ", "n"]
 
