@@ -44,7 +44,7 @@ fn bar_in_head(sheet: Sheet, band: Frame, below: Frame) -> Int? {
   if not has_branches or parts.any(part => has_line(sheet, part)) { return none }
 
   // The row's outer slants may belong to narrower heads.
-  narrower = [parts[0], parts[walls.size]].filter(part => is_head(grid, part))
+  narrower = [parts[0], parts[walls.size]].filter(part => is_head_with_divider(grid, part))
   if narrower.is_empty() { return bar }
   is_subject_quoted = labels.is_quoted_row(heads.between_slants(grid, walled, row))
   if (narrower.size == 2 and not is_subject_quoted)
@@ -73,8 +73,7 @@ fn has_line(sheet: Sheet, frame: Frame) -> Bool {
   loops.has_inner_wall(sheet, frame, before: frame.right)
 }
 
-// A head has a divider below it.
-fn is_head(grid: Grid, box: Frame) -> Bool {
+fn is_head_with_divider(grid: Grid, box: Frame) -> Bool {
   heads.is_head(grid, box)
     and grid.find(box.bottom, box.left, box.right, mark => mark is not :dash) is not none
 }
